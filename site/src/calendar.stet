@@ -1,0 +1,62 @@
+// School days. The rules count in day numbers, and a Date is only for reading and showing one.
+import time { Date }
+
+// The number of days since January 1, 1970.
+pub type Day = Int
+
+// A day that someone may enter. The limit catches a mistyped year, and keeps the forecast short.
+pub type EnteredDay = Day where 10_957 <= it <= 47_481, "must be in the years 2000 to 2099"
+
+pub table Weekday | short: Str | label: Str {
+  monday          | "Mon"      | "Monday"
+  tuesday         | "Tue"      | "Tuesday"
+  wednesday       | "Wed"      | "Wednesday"
+  thursday        | "Thu"      | "Thursday"
+  friday          | "Fri"      | "Friday"
+}
+
+pub fn date_of(day: Day) -> Date { Date.from_day_number(day) }
+
+pub fn entered_day(date: Date) -> EnteredDay? { EnteredDay.of(date.day_number()) }
+
+// Day 0 was a Thursday.
+fn days_since_monday(day: Day) -> Int { (day + 3).floor_mod(7) }
+
+// Returns none for a Saturday or a Sunday.
+pub fn weekday_of(day: Day) -> Weekday? {
+  match days_since_monday(day) {
+    0 => :monday
+    1 => :tuesday
+    2 => :wednesday
+    3 => :thursday
+    4 => :friday
+    else => none
+  }
+}
+
+pub fn Weekday.on_or_after(self, day: Day) -> Day {
+  claim day <= result < day + 7 and weekday_of(result) == self
+
+  day + (Int(self) - days_since_monday(day)).floor_mod(7)
+}
+
+pub fn monday_of(day: Day) -> Day { day - days_since_monday(day) }
+
+// If the new month is too short for the day, this gives its last day.
+pub fn plus_months(day: Day, months: Int) -> Day {
+  (date_of(day).plus_months(months) else panic("entered days are far from year 9999")).day_number()
+}
+
+pub fn months_between(from: Day, to: Day) -> Int { date_of(from).months_until(date_of(to)) }
+
+pub fn first_of_month(day: Day) -> Day { date_of(day).with_day(1).day_number() }
+
+pub fn september_first_on_or_after(day: Day) -> Day {
+  this_year = plus_months(first_of_month(day), 9 - date_of(day).month)
+  if this_year >= day { this_year } else { plus_months(this_year, 12) }
+}
+
+// Adds the weekday or takes it out, and returns them in the week's order.
+pub fn toggled(weekdays: [Weekday], weekday: Weekday) -> List<Weekday> {
+  Weekday.all.filter(other => weekdays.has(other) != (other == weekday))
+}

@@ -1,0 +1,35 @@
+// Small values that the tests of the rules share.
+import time { Date }
+import ./calendar { EnteredDay, Weekday }
+import ./child { Child }
+import ./room { Room }
+
+pub fn day(text: Str) -> EnteredDay {
+  (Date.parse(text) else panic("that isn't a date")).day_number()
+}
+
+// Reads weekdays that are written as in "-T-T-".
+pub fn days(pattern: Str) -> List<Weekday> {
+  Weekday.all.filter(weekday => pattern[Int(weekday)] != '-')
+}
+
+pub const rooms: List<Room> = [
+  Room { id: 1, name: "Infants", until_months: 18, capacity: 2, children_per_teacher: 1 },
+  Room { id: 2, name: "Toddlers", until_months: 36, capacity: 3, children_per_teacher: 2 },
+  Room { id: 3, name: "Pre-K", until_months: 60, capacity: 4, children_per_teacher: 3 },
+]
+
+// A child who has been enrolled since the first Monday of 2027.
+pub fn enrolled(name: Str, birthday: Str, pattern: Str = "MTWTF") -> Child {
+  Child {
+    name,
+    birthday: day(birthday),
+    start: day("2027-01-04"),
+    weekdays: days(pattern),
+    is_enrolled: true,
+  }
+}
+
+pub fn waiting(name: Str, birthday: Str, pattern: Str = "MTWTF") -> Child {
+  Child { ..enrolled(name, birthday, pattern), is_enrolled: false }
+}
