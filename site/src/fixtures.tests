@@ -3,6 +3,7 @@ import time { Date }
 import ./calendar { EnteredDay, Weekday }
 import ./child { Child }
 import ./room { Room }
+import ./roster { Roster }
 
 pub fn day(text: Str) -> EnteredDay {
   (Date.parse(text) else panic("that isn't a date")).day_number()
@@ -32,4 +33,11 @@ pub fn enrolled(name: Str, birthday: Str, pattern: Str = "MTWTF") -> Child {
 
 pub fn waiting(name: Str, birthday: Str, pattern: Str = "MTWTF") -> Child {
   Child { ..enrolled(name, birthday, pattern), is_enrolled: false }
+}
+
+// The children get the ids 1, 2, 3 and so on.
+pub fn school(children: [Child]) -> Roster {
+  var roster = Roster(3, rooms)
+  for child in children { roster.add(child) }
+  roster
 }

@@ -1,0 +1,82 @@
+// How full each room is on any day. A Forecast can only be made from a whole roster, so nothing
+// that the table hides or shows can reach a headcount.
+import ./calendar { Day }
+import ./room { Room }
+import ./roster { Roster }
+import ./schedule { Schedule }
+
+pub type Forecast { pub readonly rooms: List<Room>, pub readonly enrolled: List<Schedule> }
+
+pub fn Forecast.new(roster: Roster) -> Forecast {
+  claim result.rooms == roster.rooms
+
+  // Every enrolled child is counted once, and a waiting child takes up no place.
+  claim result.enrolled
+    == roster.children.filter(child => child.is_enrolled).map(child => child.schedule(roster.rooms))
+
+  enrolled = roster.children.filter(child => child.is_enrolled)
+  Forecast { rooms: roster.rooms, enrolled: enrolled.map(child => child.schedule(roster.rooms)) }
+}
+
+pub fn Forecast.heads(self, room: Size, day: Day) -> Size {
+  @enrolled.count(schedule => schedule.is_in(room, day))
+}
+
+// One room on one day. `spare` is negative if the room overflows.
+pub data Load { room: Size, day: Day, heads: Size, spare: Int, teachers: Int }
+
+pub fn Forecast.load(self, room: Size, day: Day) -> Load {
+  require room < @rooms.size
+  claim result.heads == @heads(room, day) and result.heads + result.spare == @rooms[room].capacity
+  claim result.heads <= result.teachers * @rooms[room].children_per_teacher
+
+  heads = @heads(room, day)
+  Load {
+    room,
+    day,
+    heads,
+    spare: @rooms[room].capacity - heads,
+    teachers: @rooms[room].teachers_for(heads),
+  }
+}
+
+pub spec fn Forecast.is_within_limits(self, day: Day) -> Bool {
+  every room in 0..@rooms.size { @heads(room, day) <= @rooms[room].capacity }
+}
+
+fn Forecast.overflow_on(self, day: Day) -> Load? {
+  claim (result is none) == @is_within_limits(day)
+  claim if result is some(load) { load.day == day and load.spare < 0 }
+
+  for room in 0..@rooms.size {
+    if @heads(room, day) > @rooms[room].capacity { return @load(room, day) }
+  }
+
+  none
+}
+
+// A day by which every child has left, and which is no earlier than `from`.
+fn Forecast.end(self, from: Day) -> Day {
+  claim result >= from
+  claim every schedule in @enrolled {
+    every move in schedule.moves { move <= result }
+  }
+
+  var end = from
+  for schedule in @enrolled { end = max(end, schedule.moves.max() else end) }
+  end
+}
+
+// The first day from `from` on, however far ahead, that any room has more children than places.
+pub fn Forecast.first_overflow(self, from: Day) -> Load? {
+  claim if result is some(load) { load.day >= from and not @is_within_limits(load.day) }
+  claim every day: Day {
+    if from <= day and day < (result?.day else day + 1) { @is_within_limits(day) }
+  }
+
+  for day in from..@end(from) {
+    if @overflow_on(day) is some(load) { return load }
+  }
+
+  none
+}

@@ -1,0 +1,60 @@
+import ./calendar { Weekday }
+import ./child { Child }
+import ./fixtures { day, enrolled, rooms, school, waiting }
+
+test "heads, spare places and teachers follow the children from room to room" {
+  forecast = Forecast(school([
+    enrolled("Ada", "2025-09-10", "M-W--"),
+    enrolled("Bo", "2025-01-10"),
+    enrolled("Cy", "2025-02-10", "MT---"),
+    waiting("Di", "2025-02-10"),
+  ]))
+  for (date, figures) in [
+    ("2027-03-08", (2, 1, 1)), ("2027-03-15", (3, 0, 2)), ("2027-03-18", (1, 2, 1)),
+    ("2027-03-20", (0, 3, 0)),
+  ] {
+    load = forecast.load(1, day(date))
+    expect (load.heads, load.spare, load.teachers) == figures
+  }
+}
+
+test "the first overflow is on a day that the extra child really comes, even years ahead" {
+  var children = List.filled(4, enrolled("Quad", "2026-01-10"))
+  children.push(enrolled("Ada", "2026-06-10", "---T-"))
+  forecast = Forecast(school(children))
+
+  // Ada is three on Sunday, June 10, 2029, and joins the other four in Pre-K that week.
+  overflow = forecast.first_overflow(day("2029-02-01"))
+  expect overflow == Load { room: 2, day: day("2029-06-14"), heads: 5, spare: -1, teachers: 2 }
+  expect forecast.first_overflow(day("2031-01-10")) is none
+}
+
+expect Forecast(school([])).first_overflow(day("2027-01-04")) is none
+
+type Offset = Int where 0 <= it <= 1500
+data Drawn { age: Offset, weekdays: List<Weekday>, is_enrolled: Bool, moves: [Offset?; 2] }
+
+test "whatever the moves, the rooms' heads add up to the enrolled children who come that day" (
+  drawn: List<Drawn>,
+  weekday: Weekday,
+) {
+  today = weekday.on_or_after(day("2027-03-01"))
+  children = drawn.map(it => {
+    var child = Child {
+      ..enrolled("Ada", "2025-01-01"),
+      birthday: today - it.age,
+      weekdays: it.weekdays,
+      is_enrolled: it.is_enrolled,
+    }
+
+    for i, move in it.moves {
+      if move is some(offset) { child.chosen_moves[rooms[i].id] = today - 750 + offset }
+    }
+
+    child
+  })
+
+  forecast = Forecast(school(children))
+  expect [0, 1, 2].sum(room => forecast.heads(room, today))
+    == drawn.count(it => it.is_enrolled and it.weekdays.has(weekday))
+}

@@ -1,0 +1,75 @@
+// Everything that the director has entered: the rooms, and the children enrolled or waiting.
+import json { Json }
+import ./child { Child }
+import ./room { Months, Room }
+
+pub type Roster {
+  // The age at which the youngest room takes a baby.
+  pub readonly youngest_months: Months,
+  pub readonly rooms: List<Room>,
+  pub readonly children: List<Child>,
+  next_id: Int,
+}
+  claim are_in_order(@rooms)
+  claim every child in @children { child.id < @next_id }
+  // allow(slow-guard): A school has a few hundred children at most.
+  claim every later in 0..@children.size {
+    every earlier in 0..later { @children[earlier].id < @children[later].id }
+  }
+
+pub Roster is Json
+
+// There's at least one room, each is for older children than the last, and no two share an id.
+pub fn are_in_order(rooms: [Room]) -> Bool {
+  rooms.size > 0 and every later in 0..rooms.size {
+    every earlier in 0..later {
+      rooms[earlier].until_months < rooms[later].until_months
+        and rooms[earlier].id != rooms[later].id
+    }
+  }
+}
+
+pub fn Roster.new(youngest_months: Months, rooms: List<Room>) -> Roster {
+  require are_in_order(rooms)
+
+  Roster { youngest_months, rooms, children: [], next_id: 1 }
+}
+
+pub fn Roster.child(self, id: Int) -> Child? { @children.first_where(child => child.id == id) }
+
+// Gives the child a new id, and returns it.
+pub fn Roster.add(edit self, child: Child) -> ignorable Int {
+  claim @children == old @children + [Child { ..child, id: result }]
+
+  @children.push(Child { ..child, id: @next_id })
+  @next_id += 1
+  @next_id - 1
+}
+
+// Replaces the child who has the same id, and nobody else.
+pub fn Roster.update(edit self, changed: Child) {
+  claim @children.size == old @children.size
+  claim every i, child in old @children {
+    @children[i] == if child.id == changed.id { changed } else { child }
+  }
+
+  position = @children.find_where(child => child.id == changed.id) else return
+  @children[position] = changed
+}
+
+pub fn Roster.remove(edit self, id: Int) {
+  position = @children.find_where(child => child.id == id) else return
+  _ = @children.remove(position)
+}
+
+pub fn Roster.set_rooms(edit self, youngest_months: Months, rooms: List<Room>) {
+  require are_in_order(rooms)
+
+  // A room that's added later may get a removed one's id, and mustn't inherit its dates.
+  for edit child in @children {
+    child.chosen_moves.retain((room_id, _) => rooms.any(room => room.id == room_id))
+  }
+
+  @youngest_months = youngest_months
+  @rooms = rooms
+}

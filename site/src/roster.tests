@@ -1,0 +1,26 @@
+import ./fixtures { day, enrolled, rooms, school }
+
+test "a removed child's id isn't given out again" {
+  var roster = school([enrolled("Ada", "2025-09-10"), enrolled("Bo", "2025-10-10")])
+  roster.remove(2)
+  roster.remove(2)
+  expect roster.add(enrolled("Cy", "2025-11-10")) == 3
+  expect roster.children.map(child => child.name) == ["Ada", "Cy"]
+}
+
+test "removing a room forgets the dates that were chosen for it" {
+  var ada = enrolled("Ada", "2025-09-10")
+  ada.chosen_moves[1] = day("2027-05-03")
+  ada.chosen_moves[2] = day("2028-05-01")
+  var roster = school([ada])
+  roster.set_rooms(3, [rooms[0], rooms[2]])
+  expect roster.children[0].chosen_moves.keys() == [1]
+}
+
+test "a saved roster reads back, unless it breaks a rule" {
+  roster = school([enrolled("Ada", "2025-09-10"), enrolled("Bo", "2025-10-10")])
+  saved = json.encode(roster)
+  expect json.try_decode<Roster>(saved) == roster
+  expect json.try_decode<Roster>(saved.replace(`"id":2,"name":"Bo"`, `"id":1,"name":"Bo"`)) is none
+  expect json.try_decode<Roster>(saved.replace(`"until_months":36`, `"until_months":18`)) is none
+}
