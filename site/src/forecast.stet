@@ -63,7 +63,7 @@ fn Forecast.end(self, from: Day) -> Day {
   }
 
   var end = from
-  for schedule in @enrolled { end = max(end, schedule.moves.max() else end) }
+  for schedule in @enrolled { end = max(end, schedule.end()) }
   end
 }
 

@@ -30,6 +30,9 @@ pub fn Schedule.is_in(self, room: Size, day: Day) -> Bool {
   @room_on(day) == room and @comes_on(day)
 }
 
+// The first day that the child has left the school.
+pub fn Schedule.end(self) -> Day { max(@start, @moves.max() else @start) }
+
 // The days from `from` up to but not including `until`, in one room.
 pub data Stay { key room: Size, from: Day, until: Day }
 

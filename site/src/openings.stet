@@ -1,0 +1,69 @@
+// Whether there's a place for one more child, and for how long.
+import ./calendar { Day, Weekday }
+import ./changes
+import ./child { Child }
+import ./forecast { Forecast, Load }
+import ./roster { Roster }
+import ./schedule { Schedule }
+
+// The spare places that the director has selected in one room's heading.
+pub data Opening { room: Size, weekdays: List<Weekday> }
+
+// A child who asked for a later start mustn't have outgrown the room by then.
+pub fn is_right_age(child: Child, roster: Roster, room: Size, day: Day) -> Bool {
+  schedule = child.schedule(roster.rooms)
+  day >= changes.old_enough_from(child, roster)
+    and Schedule { ..schedule, start: day }.room_on(day) == room
+    and schedule.stay_at(day)?.room == room
+}
+
+// Whether a waiting child is the room's age on `day`, wants each of the selected weekdays, and
+// wants none that's full in the week from `day`.
+pub fn Opening.fits(self, child: Child, roster: Roster, forecast: Forecast, day: Day) -> Bool {
+  require @room < forecast.rooms.size
+
+  // Nobody is offered a place that would overflow the room that week.
+  claim if result {
+    not child.is_enrolled and every date in day..day + 7 {
+      if calendar.weekday_of(date) is some(weekday) and child.weekdays.has(weekday) {
+        forecast.heads(@room, date) < forecast.rooms[@room].capacity
+      }
+    }
+  }
+
+  not child.is_enrolled
+    and is_right_age(child, roster, @room, day)
+    and @weekdays.all(weekday => child.weekdays.has(weekday))
+    and child.weekdays.all(weekday => forecast.load(@room, weekday.on_or_after(day)).spare > 0)
+}
+
+// The room that this schedule comes to on `day`, if it has no place left.
+fn full_room(forecast: Forecast, extra: Schedule, day: Day) -> Load? {
+  if not extra.comes_on(day) { return none }
+  load = forecast.load(try extra.room_on(day), day)
+  if load.spare > 0 { none } else { load }
+}
+
+// The first day in `from..until` that an extra child would overflow a room. The forecast mustn't
+// already count that child in those rooms on those days.
+pub fn first_clash(forecast: Forecast, extra: Schedule, from: Day, until: Day) -> Load? {
+  for day in from..until {
+    if full_room(forecast, extra, day) is some(load) { return load }
+  }
+
+  none
+}
+
+// The earliest start from which an extra child overflows no room, all the way through the school.
+// That's their own start if it will do, and otherwise a Monday.
+pub fn first_lasting_start(forecast: Forecast, extra: Schedule) -> Day? {
+  var start = extra.start
+  for day in reverse extra.start..extra.end() {
+    if full_room(forecast, extra, day) is not none {
+      start = Weekday.monday.on_or_after(day + 1)
+      break
+    }
+  }
+
+  if start < extra.end() { start } else { none }
+}

@@ -1,0 +1,46 @@
+import ./fixtures { day, days, enrolled, rooms, school, waiting }
+
+// Infants has two places. Both are taken on Tuesdays until Ada moves up, on March 15.
+const two_infants = school([enrolled("Ada", "2025-09-10", "-T---"), enrolled("Bo", "2026-06-10")])
+
+fn fits(child: Child, selected: Str, on: Str) -> Bool {
+  Opening { room: 0, weekdays: days(selected) }.fits(
+    child,
+    two_infants,
+    Forecast(two_infants),
+    day(on),
+  )
+}
+
+test "a child has to want the selected days, and every day they want has to be free" {
+  cy = waiting("Cy", "2026-05-01", "-T-T-")
+  expect not fits(cy, "---T-", "2027-03-08")
+  expect fits(cy, "---T-", "2027-03-15") and fits(cy, "-T-T-", "2027-03-15")
+  expect not fits(cy, "---TF", "2027-03-15")
+  expect not fits(Child { ..cy, is_enrolled: true }, "---T-", "2027-03-15")
+}
+
+test "a child has to be the room's age on the table's date" {
+  baby = waiting("Di", "2026-12-16", "M----")
+  expect not fits(baby, "M----", "2027-03-15") and fits(baby, "M----", "2027-03-16")
+  toddler = waiting("Ed", "2025-09-15", "M----")
+  expect fits(toddler, "M----", "2027-03-08") and not fits(toddler, "M----", "2027-03-15")
+  expect not fits(Child { ..toddler, start: day("2027-03-15") }, "M----", "2027-03-08")
+}
+
+test "a child who doesn't fit yet is told when they first would" {
+  cy = waiting("Cy", "2026-05-01", "-T-T-").schedule(rooms)
+  expect first_clash(Forecast(two_infants), cy, cy.start, cy.end())?.day == day("2027-01-05")
+  expect first_lasting_start(Forecast(two_infants), cy) == day("2027-03-15")
+  di = waiting("Di", "2026-05-01", "M-W-F").schedule(rooms)
+  expect first_clash(Forecast(two_infants), di, di.start, di.end()) is none
+  expect first_lasting_start(Forecast(two_infants), di) == di.start
+}
+
+test "a place that's free now may be needed by younger children who move up" {
+  forecast = Forecast(school(List.filled(4, enrolled("Quad", "2025-09-10"))))
+  ed = waiting("Ed", "2025-06-01", "--W--").schedule(rooms)
+  clash = first_clash(forecast, ed, ed.start, ed.end())
+  expect clash?.room == 1 and clash?.day == day("2027-03-17")
+  expect first_lasting_start(forecast, ed) is none
+}
