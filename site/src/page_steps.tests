@@ -1,0 +1,38 @@
+// What the page tests share. Their clock starts on Monday, March 1, 2027.
+import json
+import test_tabs { BrowserTab, css, open_blank_tab }
+import ./fixtures { enrolled, school, waiting }
+
+// Infants has 2 places at 1 to 1, Toddlers 3 at 1 to 2, and Pre-K 4 at 1 to 3.
+pub const small_school = school([
+  enrolled("Ada", "2025-09-10", "-TWT-"),  // She moves to Toddlers on March 15.
+  enrolled("Bo", "2026-06-10"),
+  enrolled("Cy", "2025-01-10"),
+  enrolled("Di", "2024-03-05", "MTWT-"),  // She moves to Pre-K on March 8.
+  enrolled("Ed", "2024-08-20", "M-W-F"),
+  waiting("Flo", "2026-05-01", "-T-T-"),
+  waiting("Gil", "2025-02-01", "-T-T-"),
+  waiting("Hal", "2025-03-01", "-TW--"),
+  waiting("Ivy", "2025-04-01", "-T--F"),
+])
+
+pub fn open_small_school() -> BrowserTab {
+  tab = open_blank_tab()
+  tab.store(:local, "roster", json.encode(small_school))
+  tab.visit("/")
+  tab
+}
+
+// Each section's title and the names under it, as in "Infants: Ada Bo".
+pub fn sections(tab: BrowserTab) -> List<Text> {
+  titles = tab.texts(css(".heading strong"))
+  List.filled_by(titles.size, i => {
+    names = tab.texts(css(".roster tbody:nth-of-type({i + 1}) .name"))
+    "{titles[i]}: {names.join(" ")}"
+  })
+}
+
+// One line of a room's heading, which is "heads", "spare" or "teachers".
+pub fn figures(tab: BrowserTab, room: Int, line: Str) -> Text {
+  tab.texts(css("tbody.room-{room} .heading td .{line}")).join(", ")
+}

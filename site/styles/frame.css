@@ -1,0 +1,25 @@
+/* The page fills the window, and the table scrolls inside it. */
+body { background: var(--desk); }
+
+.app {
+  display: grid;
+  grid-template: auto minmax(0, 1fr) / minmax(0, 1fr) auto;
+  gap: 10px 12px;
+  height: 100dvh;
+  max-width: 1640px;
+  margin-inline: auto;
+  padding: 10px 14px 14px;
+}
+
+.top { grid-column: 1 / -1; display: flex; flex-wrap: wrap; align-items: center; gap: 6px; }
+.top h1 { display: flex; align-items: center; gap: 8px; margin: 0 auto 0 0; font-size: 21px; }
+.top h1 svg { color: var(--primary-text); }
+
+main {
+  display: flex;
+  flex-direction: column;
+  overflow: hidden;
+  border: 1px solid var(--border);
+  border-radius: 12px;
+  background: var(--paper);
+}

@@ -1,0 +1,72 @@
+.roster {
+  flex: 1;
+  min-height: 0;
+  margin: 0;
+  padding: 0;
+  overflow: auto;
+  /* The cursor has to clear both the column headers and a room's heading. */
+  scroll-padding-top: 108px;
+  font-variant-numeric: tabular-nums;
+}
+
+.roster table { width: 100%; font-size: 13px; outline: none; }
+.roster :is(th, td) { padding: 0 8px; }
+.roster tr > :first-child { padding-left: 14px; }
+
+.roster thead th { z-index: 3; height: 40px; background: var(--paper); }
+.roster th.weekday { width: 54px; padding: 0; text-align: center; line-height: 1.2; color: var(--foreground); }
+.roster th.weekday small { display: block; font-size: 11px; font-weight: 400; color: var(--muted-foreground); }
+.roster th.is-shown { box-shadow: inset 0 -3px var(--primary); }
+
+/* Headings are all one height, so that each covers the last as it sticks to the top. */
+.roster .heading { position: sticky; top: 40px; z-index: 2; }
+.roster .heading > * {
+  height: 64px;
+  border-block: 0;
+  background: color-mix(in srgb, var(--room) 11%, var(--paper));
+  box-shadow: none;
+}
+.roster .heading > th { position: static; box-shadow: inset 4px 0 var(--room); font-weight: 400; }
+.roster .heading > th > div { display: flex; align-items: center; gap: 12px; }
+.roster .heading > td { padding: 0 1px; }
+.roster table:focus .has-cursor { outline: 2px solid var(--primary); outline-offset: -2px; }
+
+.fold { display: flex; align-items: center; gap: 4px; color: var(--room); opacity: 1; }
+.fold strong { font: 700 17px var(--font-heading); color: var(--foreground); }
+.fold[aria-expanded="false"] svg { rotate: -90deg; }
+.fold:disabled svg { visibility: hidden; }
+.about { overflow: hidden; text-overflow: ellipsis; color: var(--muted-foreground); }
+
+.figures { display: grid; width: 100%; padding: 2px; text-align: center; font-size: 12px; line-height: 18px; }
+.figures.key { width: auto; margin-left: auto; text-align: right; color: var(--muted-foreground); }
+.figures .heads { font-size: 14px; font-weight: 700; }
+.figures .spare { border-radius: 9px; color: var(--muted-foreground); }
+.is-open .spare { background: var(--free-tint); color: var(--free); font-weight: 700; }
+.is-over .spare { background: var(--over); color: var(--paper); font-weight: 700; }
+
+/* Children */
+.roster .child { --row-background: var(--paper); }
+.roster .child:is(:hover, :has(.is-current)) { --row-background: color-mix(in srgb, var(--room) 6%, var(--paper)); }
+.roster .child > * { height: 26px; border-color: color-mix(in srgb, var(--border) 55%, transparent); }
+.name { font-weight: 600; }
+.room-name { color: var(--room); font-weight: 600; }
+.move.is-soon { font-weight: 700; }
+.move small { font-weight: 400; color: var(--muted-foreground); }
+.move svg { width: 13px; height: 13px; margin-left: 4px; color: var(--primary-text); }
+
+.mark {
+  display: block;
+  width: 30px;
+  height: 14px;
+  margin: auto;
+  border: 1.5px solid color-mix(in srgb, var(--room) 70%, transparent);
+  border-radius: 7px;
+  color: var(--paper);
+  font-size: 10px;
+  font-weight: 700;
+  line-height: 14px;
+  text-align: center;
+}
+.mark.counted { border: 0; background: color-mix(in srgb, var(--room) 62%, var(--paper)); }
+.mark.counted:has(span) { background: var(--room); }
+.mark.absent { border: 0; background: radial-gradient(circle, var(--border) 2px, transparent 2.5px); }
