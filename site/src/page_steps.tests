@@ -2,6 +2,7 @@
 import json
 import test_tabs { BrowserTab, css, open_blank_tab }
 import ./fixtures { enrolled, school, waiting }
+import ./roster { Roster }
 
 // Infants has 2 places at 1 to 1, Toddlers 3 at 1 to 2, and Pre-K 4 at 1 to 3.
 pub const small_school = school([
@@ -16,9 +17,11 @@ pub const small_school = school([
   waiting("Ivy", "2025-04-01", "-T--F"),
 ])
 
-pub fn open_small_school() -> BrowserTab {
+pub fn open_small_school() -> BrowserTab { open_school(small_school) }
+
+pub fn open_school(roster: Roster) -> BrowserTab {
   tab = open_blank_tab()
-  tab.store(:local, "roster", json.encode(small_school))
+  tab.store(:local, "roster", json.encode(roster))
   tab.visit("/")
   tab
 }
@@ -36,3 +39,5 @@ pub fn sections(tab: BrowserTab) -> List<Text> {
 pub fn figures(tab: BrowserTab, room: Int, line: Str) -> Text {
   tab.texts(css("tbody.room-{room} .heading td .{line}")).join(", ")
 }
+
+pub fn go_to(tab: BrowserTab, date: Str) { tab.type("Show the roster on", date) }

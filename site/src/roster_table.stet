@@ -81,6 +81,9 @@ view SectionRows(section: Section) {
   if @group is none and section is :starting_later | :left { return }
   <tbody class="room-{if section is :room(room) { room % 6 } else { -1 }}">
     <Heading section={section} cursor={@cursor} group={@group} line={@line}/>
+    if @group is none {
+      <tr class="no-rows"><td colspan={@table.visible_columns.size}>{why_no_rows(section)}</td></tr>
+    }
     if @group is some(group) and not group.is_folded and @line is some(line) {
       for offset, at in group.positions key @table.id_at(at) else "" {
         row = @table.row_at(at) else continue
@@ -97,4 +100,9 @@ view SectionRows(section: Section) {
       }
     }
   </tbody>
+}
+
+fn why_no_rows(section: Section) -> Str {
+  if not @table.shown_query.search.is_blank() { return "Nobody here matches the search." }
+  if section is :waiting { "Nobody is waiting." } else { "Nobody is in this room on this date." }
 }

@@ -1,6 +1,8 @@
 // How dates, ages and rooms are put into words.
 import locale
 import ./calendar { Day, date_of }
+import ./forecast { Load }
+import ./room { Room }
 import ./roster { Roster }
 
 // As in "Mar 4, 2027".
@@ -26,4 +28,16 @@ pub fn age_range(roster: Roster, room: Size) -> Text {
 
 pub fn spare(places: Int) -> Text {
   if places > 0 { "{places} free" } else if places == 0 { "full" } else { "{-places} over" }
+}
+
+pub fn distance(days: Int) -> Text {
+  match days {
+    0 => "Today"
+    1..=13 => "{days.with_noun("day", "days")} ahead"
+    else => "{days / 7} weeks ahead"
+  }
+}
+
+pub fn room_on_day(rooms: [Room], load: Load) -> Text {
+  "{rooms[load.room].name} on {weekday_and_date(load.day)}"
 }

@@ -23,3 +23,15 @@ main {
   border-radius: 12px;
   background: var(--paper);
 }
+
+.top input { width: 190px; }
+
+.date-bar { display: flex; flex-wrap: wrap; align-items: center; gap: 6px 12px; padding: 8px 12px; border-bottom: 1px solid var(--border); }
+.date-bar.is-ahead { background: color-mix(in srgb, var(--primary) 9%, var(--paper)); }
+.stepper { display: flex; align-items: center; border: 1px solid var(--input); border-radius: 9px; background: var(--paper); }
+.stepper input { width: 150px; border: 0; background: none; box-shadow: none; font-size: 16px; font-weight: 700; }
+.distance { font-weight: 600; }
+
+.overflow { margin-left: auto; color: var(--free); }
+.overflow > * { display: flex; align-items: center; gap: 6px; }
+.overflow .is-over { padding: 5px 12px; border-radius: 16px; background: var(--over); color: var(--paper); font-weight: 600; }

@@ -70,3 +70,4 @@
 .mark.counted { border: 0; background: color-mix(in srgb, var(--room) 62%, var(--paper)); }
 .mark.counted:has(span) { background: var(--room); }
 .mark.absent { border: 0; background: radial-gradient(circle, var(--border) 2px, transparent 2.5px); }
+.roster .no-rows td { height: 32px; color: var(--muted-foreground); white-space: normal; }
