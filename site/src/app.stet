@@ -3,13 +3,27 @@ import extra/data_table
 import widgets/toasts
 import widgets/tooltips
 import ./date_bar { DateBar }
+import ./icon_button { IconButton }
 import ./roster_table { RosterTable }
+import ./store
 
 view Page() {
   <div class="app">
     <header class="top">
       <h1><Icon name={icons.blocks}/>"Room Roster"</h1>
       <data_table.Search table={roster_table.table} label="Find a child"/>
+      <IconButton
+        label="Undo"
+        icon={icons.undo_2}
+        disabled={not store.can_undo}
+        on.click={store.undo()}
+      />
+      <IconButton
+        label="Redo"
+        icon={icons.redo_2}
+        disabled={not store.can_redo}
+        on.click={store.redo()}
+      />
     </header>
     <main>
       <DateBar/>

@@ -1,6 +1,7 @@
 // What's drawn in each cell of a child's row.
 import icons { Icon }
 import locale
+import ./actions
 import ./calendar { Weekday }
 import ./child { Child }
 import ./outlook
@@ -27,7 +28,9 @@ view ScheduleCell(id: Int, field: Str) {
   child = store.roster.child(id) else return
 
   if Weekday.from_name(field) is some(weekday) {
-    <Attendance child={child} weekday={weekday}/>
+    <div class="toggle" on.click={if not event.shift { actions.toggle_weekday(id, weekday) }}>
+      <Attendance child={child} weekday={weekday}/>
+    </div>
   } else if field == "room" {
     if child.schedule(store.rooms).stay_at(outlook.day) is some(stay) {
       <RoomName room={stay.room}/>

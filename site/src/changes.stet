@@ -7,7 +7,7 @@ import ./roster { Roster }
 import ./schedule { Stay }
 
 pub type Refusal =
-  | blank
+  | no_such_room
   | out_of_range
   | starts_before_birth
   | ends_before_start

@@ -1,6 +1,6 @@
 // What the page tests share. Their clock starts on Monday, March 1, 2027.
 import json
-import test_tabs { BrowserTab, css, open_blank_tab }
+import test_tabs { BrowserTab, css, in_row, open_blank_tab }
 import ./fixtures { enrolled, school, waiting }
 import ./roster { Roster }
 
@@ -41,3 +41,16 @@ pub fn figures(tab: BrowserTab, room: Int, line: Str) -> Text {
 }
 
 pub fn go_to(tab: BrowserTab, date: Str) { tab.type("Show the roster on", date) }
+
+// A child's cell, by the class of what's drawn in it.
+pub fn cell(name: Str, class: Str) -> Text { in_row(name, css(".{class}")) }
+
+pub fn row(tab: BrowserTab, name: Str) -> Text {
+  tab.texts(in_row(name, css("td")))[..6].join(" | ")
+}
+
+pub fn set_cell(tab: BrowserTab, name: Str, class: Str, text: Str) {
+  tab.double_click(cell(name, class))
+  tab.type(css(".roster input"), text)
+  tab.press("enter")
+}

@@ -2,6 +2,7 @@
 // because a room keeps its heading even when it has no rows to show.
 import extra/data_table { Column, FilterOption, column }
 import extra/data_table/grid
+import ./actions
 import ./calendar { Weekday }
 import ./cells { Cell }
 import ./headings { Heading }
@@ -33,7 +34,36 @@ pub live table = data_table.table(
   is_paged: false,
 )
 
-pub live cursor = grid.cursor(@table, can_edit: (_, _) => false, group_by: "section")
+pub live cursor = grid.cursor(
+  @table,
+  can_edit: (_, field) => field != "age_months",
+  group_by: "section",
+  on.edit: actions.edit_rows(value),
+)
+
+// The row that the cursor is on, unless it's on a heading.
+pub live current_row: Row? = row_at_cursor()
+
+fn row_at_cursor() -> Row? {
+  cell = try @cursor.cell
+  @table.row_at(try @cursor.lines.get(cell.line)?.position())?.record
+}
+
+fn weekday_at_cursor() -> Weekday? {
+  cell = try @cursor.cell
+  Weekday.from_name(@table.visible_columns[cell.column].field)
+}
+
+fn press(event: KeyEvent) {
+  if event.key is " " | "Enter"
+      and weekday_at_cursor() is some(weekday)
+      and @current_row is some(row) {
+    event.prevent_default()
+    actions.toggle_weekday(row.id, weekday)
+  } else {
+    _ = @cursor.press(event)
+  }
+}
 
 pub view RosterTable() {
   <div class="data-table data-grid roster">
@@ -45,7 +75,8 @@ pub view RosterTable() {
       aria-multiselectable="true"
       aria-activedescendant={@cursor.cell.map(cell => @cursor.id_of(cell))}
       tabindex="0"
-      on.keydown={if event.target_is_self { _ = @cursor.press(event) }}
+      on.keydown={if event.target_is_self { press(event) }}
+      on.paste={@cursor.paste(event)}
       on.pointerup={@cursor.end_drag()}
     >
       <ColumnHeaders/>

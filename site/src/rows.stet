@@ -1,7 +1,8 @@
 // The table's rows and sections, as they stand on one day.
 import fields
 import time { Date }
-import ./calendar { Day, Weekday, date_of }
+import ./calendar { Day, EnteredDay, Weekday, date_of }
+import ./changes
 import ./child { Child }
 import ./room { Name, Room }
 
@@ -75,4 +76,34 @@ pub fn row_for(child: Child, rooms: [Room], day: Day) -> Row {
     thursday: child.weekdays.has(:thursday),
     friday: child.weekdays.has(:friday),
   }
+}
+
+fn Row.comes_on(self, weekday: Weekday) -> Bool {
+  [@monday, @tuesday, @wednesday, @thursday, @friday][Int(weekday)]
+}
+
+// Applies what was typed or pasted into a child's row. Only the cells that differ are applied,
+// since another tab may have changed the rest, and a room otherwise follows from the birthday.
+pub fn edited(take child: Child, rooms: [Room], day: Day, before: Row, after: Row) -> Child {
+  if after.name != before.name { child.name = after.name.trim() }
+  child.weekdays = Weekday.all.filter(weekday => {
+    comes = after.comes_on(weekday)
+    if comes != before.comes_on(weekday) { comes } else { child.weekdays.has(weekday) }
+  })
+
+  birthday = edited_day(child.birthday, before.birthday, after.birthday)
+  start = edited_day(child.start, before.start, after.start)
+  child = changes.with_dates(child, birthday, start, child.last_day)
+
+  if after.room != before.room {
+    room = rooms.find_where(it => it.name == after.room) else fail changes.Refusal.no_such_room
+    child = changes.in_room(child, rooms, day, room)
+  }
+
+  if after.moves_up == before.moves_up { return child }
+  changes.with_move(child, rooms, day, after.moves_up?.day_number())
+}
+
+fn edited_day(current: EnteredDay, before: Date, after: Date) -> EnteredDay {
+  if after == before { current } else { changes.entered(after.day_number()) }
 }

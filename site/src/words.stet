@@ -1,6 +1,7 @@
 // How dates, ages and rooms are put into words.
 import locale
 import ./calendar { Day, date_of }
+import ./changes { Refusal }
 import ./forecast { Load }
 import ./room { Room }
 import ./roster { Roster }
@@ -40,4 +41,16 @@ pub fn distance(days: Int) -> Text {
 
 pub fn room_on_day(rooms: [Room], load: Load) -> Text {
   "{rooms[load.room].name} on {weekday_and_date(load.day)}"
+}
+
+pub fn refusal(reason: Refusal) -> Text {
+  match reason {
+    :no_such_room => "Choose one of the rooms."
+    :out_of_range => "A date has to be in the years 2000 to 2099."
+    :starts_before_birth => "A child can't start before they're born."
+    :ends_before_start => "A child's last day can't be before their first."
+    :has_left => "This child has moved on by then."
+    :before_arrival(day) => "The move has to come after the first day in that room, {date(day)}."
+    :after_last_day(day) => "This child's last day is {date(day)}. Change that first."
+  }
 }

@@ -71,3 +71,5 @@
 .mark.counted:has(span) { background: var(--room); }
 .mark.absent { border: 0; background: radial-gradient(circle, var(--border) 2px, transparent 2.5px); }
 .roster .no-rows td { height: 32px; color: var(--muted-foreground); white-space: normal; }
+.toggle { margin-inline: -8px; padding-block: 5px; cursor: pointer; }
+.toggle:hover .mark { outline: 2px solid color-mix(in srgb, var(--room) 35%, transparent); }

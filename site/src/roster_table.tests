@@ -1,0 +1,105 @@
+import test_tabs { css, in_row, open_tab }
+import ./page_steps { cell, figures, go_to, open_small_school, row, sections, set_cell }
+
+with test_tabs
+
+test "a click or Space turns a weekday on or off, and it's still so after a reload" {
+  tab = open_small_school()
+  tab.click(in_row("Ed", css("[aria-label='No Tuesdays']")))
+  expect figures(tab, 1, "heads") == "3, 3, 3, 2, 2"
+  for key in ["right", "space", "up", "enter"] { tab.press(key) }
+  expect figures(tab, 1, "heads") == "3, 3, 1, 2, 2"
+  tab.reload()
+  expect figures(tab, 1, "heads") == "3, 3, 1, 2, 2"
+}
+
+test "a new birthday changes the room and the move-up date with it" {
+  tab = open_small_school()
+  set_cell(tab, "Ed", "birthday", "8/20/23")
+  expect row(tab, "Ed") == "Ed | Aug 20, 2023 | 3y 6m | Jan 4, 2027 | Pre-K | Aug 21, 2028 leaves"
+  expect sections(tab)[2] == "Pre-K: Ed"
+}
+
+test "a move-up date can be typed, and Delete brings back the usual one" {
+  tab = open_small_school()
+  set_cell(tab, "Di", "move", "Mar 3, 2027")
+  expect figures(tab, 1, "heads") == "3, 2, 2, 1, 2"
+    and tab.count(css("[aria-label='Set by hand']")) == 1
+  tab.click(cell("Di", "move"))
+  tab.press("delete")
+  expect tab.texts(cell("Di", "move")) == ["Mar 8, 2027"]
+}
+
+test "choosing a room moves the child from the table's date, and not before" {
+  tab = open_small_school()
+  go_to(tab, "2027-04-05")
+  tab.double_click(cell("Ed", "room-name"))
+  tab.type(css(".roster select"), "Pre-K")
+  tab.press("tab")
+  expect sections(tab)[2] == "Pre-K: Di Ed"
+  tab.click("Back to today")
+  expect row(tab, "Ed").ends_with("Toddlers | Apr 5, 2027")
+}
+
+test "a child who starts later is listed apart, and counted from their first day" {
+  tab = open_small_school()
+  set_cell(tab, "Cy", "start", "2027-03-04")
+  expect sections(tab)[3] == "Starting later: Cy" and figures(tab, 1, "heads") == "2, 1, 2, 2, 2"
+}
+
+test "a mistake is explained, and changes nothing" {
+  tab = open_small_school()
+  saved = tab.stored(:local, "roster")
+  for (field, typed, message) in [
+    ("birthday", "1/1/1925", "A date has to be in the years 2000 to 2099."),
+    ("start", "1/1/2020", "A child can't start before they're born."),
+    ("move", "1/1/2027", "The move has to come after the first day in that room, Jan 4, 2027."),
+  ] {
+    set_cell(tab, "Ed", field, typed)
+    expect tab.is_visible(message)
+  }
+
+  for (field, typed) in [("name", " "), ("birthday", "2/30/2025")] {
+    set_cell(tab, "Ed", field, typed)
+    expect tab.attribute(css(".roster input"), "aria-invalid") == "true"
+    tab.press("escape")
+  }
+
+  expect tab.stored(:local, "roster") == saved and tab.is_disabled("Undo")
+}
+
+test "an edit that's interrupted by the date control applies to the date it was typed on" {
+  tab = open_small_school()
+  tab.double_click(cell("Di", "move"))
+  tab.type(css(".roster input"), "2027-05-03")
+  tab.click("Next month")
+  expect row(tab, "Di").ends_with("Toddlers | May 3, 2027")
+}
+
+test "a paste is one step to undo, and is kept whole or not at all" {
+  tab = open_small_school()
+  tab.click(cell("Cy", "birthday"))
+  tab.paste("Roster", "2023-01-10\n1990-01-01")
+  expect sections(tab)[2] == "Pre-K: "
+  tab.paste("Roster", "2023-01-10\n2023-02-10")
+  expect sections(tab)[2] == "Pre-K: Cy Di"
+  tab.click("Undo")
+  expect sections(tab)[2] == "Pre-K: " and tab.is_disabled("Undo")
+  tab.click("Redo")
+  expect sections(tab)[2] == "Pre-K: Cy Di"
+}
+
+test "two tabs that edit one child at once keep each other's changes" {
+  first = open_small_school()
+  second = open_tab("/")
+  set_cell(first, "Bo", "name", "Bob")
+  first.double_click(cell("Ed", "name"))
+  first.type(css(".roster input"), "Eddie")
+  second.click(in_row("Ed", css("[aria-label='No Tuesdays']")))
+  expect first.is_disabled("Undo")
+  first.press("enter")
+  for tab in [first, second] {
+    expect sections(tab)[..2] == ["Infants: Ada Bob", "Toddlers: Cy Di Eddie"]
+    expect figures(tab, 1, "heads") == "3, 3, 3, 2, 2"
+  }
+}
