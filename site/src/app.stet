@@ -5,13 +5,14 @@ import widgets/tooltips
 import ./date_bar { DateBar }
 import ./icon_button { IconButton }
 import ./roster_table { RosterTable }
+import ./sheet
 import ./store
 
 view Page() {
   <div class="app">
     <header class="top">
       <h1><Icon name={icons.blocks}/>"Room Roster"</h1>
-      <data_table.Search table={roster_table.table} label="Find a child"/>
+      <data_table.Search table={sheet.table} label="Find a child"/>
       <IconButton
         label="Undo"
         icon={icons.undo_2}

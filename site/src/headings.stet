@@ -2,27 +2,36 @@
 import icons { Icon }
 import extra/data_table { Group }
 import extra/data_table/cells { Cell }
-import extra/data_table/grid
 import ./calendar { Weekday }
+import ./opening_summary { OpeningSummary }
 import ./outlook
-import ./rows { Row, Section }
+import ./rows { Section }
+import ./sheet { monday_column }
 import ./store
 import ./words
 
-pub const monday_column = 6
-
 // `group` and `line` are none if the section has no rows to show.
-pub view Heading(section: Section, cursor: grid.cursor<Row>, group: Group?, line: Size?) {
-  live current = if cursor.cell is some(cell) and cell.line == line { some(cell) } else { none }
+pub view Heading(section: Section, group: Group?, line: Size?) {
+  live current = if sheet.cursor.cell is some(cell) and cell.line == line {
+    some(cell)
+  } else {
+    none
+  }
+
   live span = if section is :room(_) { monday_column } else { monday_column + Weekday.all.size }
   live is_current = @current is some(cell) and cell.column < @span
+
+  fn take_cursor(cell: Cell) {
+    sheet.cursor.go_to(cell)
+    Window.focus(sheet.cursor.id)
+  }
 
   <tr class="heading">
     <th
       scope="rowgroup"
       colspan={@span}
       class.has-cursor={@is_current}
-      id={if @is_current { @current.map(cell => cursor.id_of(cell)) } else { none }}
+      id={if @is_current { @current.map(cell => sheet.cursor.id_of(cell)) } else { none }}
     >
       <div>
         <button
@@ -30,12 +39,16 @@ pub view Heading(section: Section, cursor: grid.cursor<Row>, group: Group?, line
           tabindex="-1"
           disabled={group is none}
           aria-expanded={group?.is_folded == false}
-          on.click={if group is some(it) { cursor.set_folded(it, not it.is_folded) }}
+          on.click={if group is some(it) { sheet.cursor.set_folded(it, not it.is_folded) }}
         >
           <Icon name={icons.chevron_down}/>
           <strong>{title(section)}</strong>
         </button>
-        <span class="about">{about(section)}</span>
+        if section is :waiting and outlook.opening is some(opening) {
+          <OpeningSummary opening={opening}/>
+        } else {
+          <span class="about">{about(section)}</span>
+        }
         if section is :room(_) {
           <span class="figures key" aria-hidden="true">
             <span>"Heads"</span><span class="spare">"Spare"</span><span>"Teachers"</span>
@@ -48,9 +61,11 @@ pub view Heading(section: Section, cursor: grid.cursor<Row>, group: Group?, line
         column = monday_column + Int(weekday)
         <td
           class.has-cursor={@current?.column == column}
-          id={line.map(at => cursor.id_of(Cell { line: at, column }))}
+          id={line.map(at => sheet.cursor.id_of(Cell { line: at, column }))}
+          on.click={if line is some(at) { take_cursor(Cell { line: at, column }) }}
         >
-          <Figures room={room} weekday={weekday}/>
+          // The cursor can't reach the heading of a room with no rows, so Tab has to.
+          <Figures room={room} weekday={weekday} tabindex={if line is none { 0 } else { -1 }}/>
         </td>
       }
     }
@@ -77,12 +92,20 @@ fn about(section: Section) -> Text {
   "{children} · {words.age_range(store.roster, position)} · {limits}"
 }
 
-view Figures(room: Size, weekday: Weekday) {
+view Figures(room: Size, weekday: Weekday, ...button) {
   live load = outlook.counts.load(room, weekday.on_or_after(outlook.day))
 
-  <div class="figures" class.is-open={@load.spare > 0} class.is-over={@load.spare < 0}>
+  <button
+    class="plain figures"
+    class.is-open={@load.spare > 0}
+    class.is-over={@load.spare < 0}
+    aria-label="{store.rooms[room].name} on {weekday.label}: {words.figures(@load)}"
+    aria-pressed={outlook.selected_weekdays(room).has(weekday)}
+    on.click={outlook.toggle_opening(room, weekday)}
+    ...
+  >
     <span class="heads">"{@load.heads}"</span>
     <span class="spare">{words.spare(@load.spare)}</span>
     <span class="teachers">"{@load.teachers}"</span>
-  </div>
+  </button>
 }

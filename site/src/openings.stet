@@ -37,6 +37,19 @@ pub fn Opening.fits(self, child: Child, roster: Roster, forecast: Forecast, day:
     and child.weekdays.all(weekday => forecast.load(@room, weekday.on_or_after(day)).spare > 0)
 }
 
+// The first week in which every selected weekday has a spare place. That's `day` if it will do,
+// and otherwise a Monday.
+pub fn Opening.first_free(self, forecast: Forecast, day: Day) -> Day? {
+  // A room that has any places is sure to be free once every child has left.
+  if forecast.rooms[@room].capacity == 0 { return none }
+  var week = day
+  while @weekdays.any(weekday => forecast.load(@room, weekday.on_or_after(week)).spare <= 0) {
+    week = calendar.monday_of(week) + 7
+  }
+
+  week
+}
+
 // The room that this schedule comes to on `day`, if it has no place left.
 fn full_room(forecast: Forecast, extra: Schedule, day: Day) -> Load? {
   if not extra.comes_on(day) { return none }

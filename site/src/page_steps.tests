@@ -54,3 +54,6 @@ pub fn set_cell(tab: BrowserTab, name: Str, class: Str, text: Str) {
   tab.type(css(".roster input"), text)
   tab.press("enter")
 }
+
+// The figures for one weekday in a room's heading.
+pub fn opening(room: Str, weekday: Str) -> Text { css("[aria-label^='{room} on {weekday}:']") }

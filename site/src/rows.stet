@@ -4,13 +4,17 @@ import time { Date }
 import ./calendar { Day, EnteredDay, Weekday, date_of }
 import ./changes
 import ./child { Child }
+import ./forecast { Forecast }
+import ./openings { Opening }
 import ./room { Name, Room }
+import ./roster { Roster }
 
 pub type Section = room(Size) | starting_later | waiting | left
 
 // Every section, in the table's order.
-pub fn sections(rooms: [Room]) -> List<Section> {
-  List.filled_by(rooms.size, room => Section.room(room)) + [:starting_later, :waiting, :left]
+pub fn sections(rooms: [Room], opening: Opening?) -> List<Section> {
+  all = List.filled_by(rooms.size, room => Section.room(room)) + [:starting_later, :waiting, :left]
+  all.sorted_by(section => section.rank(rooms, opening))
 }
 
 pub fn section_of(child: Child, rooms: [Room], day: Day) -> Section {
@@ -26,12 +30,13 @@ pub fn section_of(child: Child, rooms: [Room], day: Day) -> Section {
   if day < child.start { :starting_later } else { :left }
 }
 
-// The table groups its rows by this number, and shows the groups in its order.
-pub fn Section.rank(self, rooms: [Room]) -> Int {
+// The table groups its rows by this number, and shows the groups in its order. While an opening is
+// selected, the waiting list comes straight after that room.
+pub fn Section.rank(self, rooms: [Room], opening: Opening?) -> Int {
   match self {
     :room(room) => 2 * room
     :starting_later => 2 * rooms.size
-    :waiting => 2 * rooms.size + 1
+    :waiting => 2 * (opening?.room else rooms.size) + 1
     :left => 2 * rooms.size + 2
   }
 }
@@ -55,11 +60,21 @@ pub data Row {
 
 pub Row is fields.Fields
 
-pub fn row_for(child: Child, rooms: [Room], day: Day) -> Row {
+// An opening filters the waiting list, and never hides an enrolled child.
+pub fn listed(roster: Roster, forecast: Forecast, day: Day, opening: Opening?) -> List<Child> {
+  claim every child in roster.children {
+    if child.is_enrolled or opening is none { result.has(child) }
+  }
+
+  selected = opening else return roster.children
+  roster.children.filter(child => child.is_enrolled or selected.fits(child, roster, forecast, day))
+}
+
+pub fn row_for(child: Child, rooms: [Room], day: Day, opening: Opening?) -> Row {
   stay = child.schedule(rooms).stay_at(day)
   Row {
     id: child.id,
-    section: section_of(child, rooms, day).rank(rooms),
+    section: section_of(child, rooms, day).rank(rooms, opening),
     name: child.name,
     birthday: date_of(child.birthday),
     age_months: if day < child.birthday {

@@ -1,6 +1,6 @@
 // How dates, ages and rooms are put into words.
 import locale
-import ./calendar { Day, date_of }
+import ./calendar { Day, Weekday, date_of }
 import ./changes { Refusal }
 import ./forecast { Load }
 import ./room { Room }
@@ -53,4 +53,12 @@ pub fn refusal(reason: Refusal) -> Text {
     :before_arrival(day) => "The move has to come after the first day in that room, {date(day)}."
     :after_last_day(day) => "This child's last day is {date(day)}. Change that first."
   }
+}
+
+// As in "Tue and Thu".
+pub fn weekdays(days: [Weekday]) -> Text { locale.list(days.map(day => "{day.short}")) }
+
+pub fn figures(load: Load) -> Text {
+  teachers = load.teachers.with_noun("teacher", "teachers")
+  "{load.heads.with_noun("head", "heads")}, {spare(load.spare)}, {teachers}"
 }

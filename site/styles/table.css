@@ -73,3 +73,11 @@
 .roster .no-rows td { height: 32px; color: var(--muted-foreground); white-space: normal; }
 .toggle { margin-inline: -8px; padding-block: 5px; cursor: pointer; }
 .toggle:hover .mark { outline: 2px solid color-mix(in srgb, var(--room) 35%, transparent); }
+
+/* A selected opening */
+button.figures { border-radius: 8px; cursor: pointer; }
+button.figures:hover { background: var(--paper); }
+button.figures[aria-pressed="true"] { background: var(--primary); color: var(--primary-foreground); }
+button.figures[aria-pressed="true"]:not(.is-open, .is-over) .spare { color: inherit; }
+.opening { display: grid; margin-right: auto; }
+.opening b { color: var(--foreground); }

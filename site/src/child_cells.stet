@@ -12,7 +12,7 @@ import ./words
 // A move within this many days stands out.
 const soon_days = 31
 
-pub view Cell(row: Row, field: Text) {
+pub view ChildCell(row: Row, field: Text) {
   match field {
     "name" => <span class="name">{row.name}</span>
     "birthday" => <span class="birthday">{locale.date(row.birthday)}</span>

@@ -1,0 +1,41 @@
+import test_tabs { css }
+import ./page_steps { cell, opening, open_small_school, sections }
+
+with test_tabs
+
+test "an opening filters the waiting list, and changes no figure and nothing that's saved" {
+  tab = open_small_school()
+  (at_first, figures) = (sections(tab), tab.texts(css(".figures")))
+  saved = tab.stored(:local, "roster")
+  tab.click(opening("Toddlers", "Tuesday"))
+
+  // Flo is a baby, and Hal also needs Wednesday, which is full.
+  expect sections(tab) == ["Infants: Ada Bo", "Toddlers: ", "Waiting list: Gil Ivy", "Pre-K: "]
+  tab.click(opening("Toddlers", "Thursday"))
+  expect sections(tab)[2] == "Waiting list: Gil"
+  expect tab.texts(css(".opening > *"))
+    == ["Toddlers on Tue and Thu", "4 waiting · 3 the right age · 1 whose days fit"]
+  expect tab.texts(css(".figures")) == figures and tab.stored(:local, "roster") == saved
+  tab.click("Show everyone")
+  expect sections(tab) == at_first
+}
+
+test "days that are full say when they open up, and the list follows the date" {
+  tab = open_small_school()
+  tab.click(opening("Toddlers", "Friday"))
+  tab.click(opening("Infants", "Tuesday"))
+  expect sections(tab)[..3] == ["Infants: ", "Waiting list: ", "Toddlers: Cy Di Ed"]
+  tab.click("Opens up Mar 15, 2027")
+  expect sections(tab)[1] == "Waiting list: Flo"
+}
+
+test "an opening can be selected and cleared from the keyboard" {
+  tab = open_small_school()
+  tab.click(cell("Cy", "move"))
+  for key in ["right", "right", "up", "space"] { tab.press(key) }
+  expect sections(tab)[2] == "Waiting list: Gil Ivy"
+  for key in ["right", "right", "right", "enter"] { tab.press(key) }
+  expect sections(tab)[2] == "Waiting list: Ivy"
+  for key in ["space", "left", "left", "left", "space"] { tab.press(key) }
+  expect sections(tab)[3] == "Waiting list: Flo Gil Hal Ivy"
+}

@@ -1,0 +1,113 @@
+// The table's columns, cursor and keys, on top of those of extra/data_table.
+import extra/data_table { Column, FilterOption, Group, column }
+import extra/data_table/cells { Cell }
+import extra/data_table/grid
+import ./actions
+import ./calendar { Weekday }
+import ./outlook
+import ./rows { Row, Section }
+import ./store
+
+pub const monday_column = 6
+
+pub live sections = rows.sections(store.rooms, outlook.opening)
+live room_options = store.rooms.map(room => FilterOption { value: room.name, label: room.name })
+
+live columns: List<Column> = [
+  column("name", "Child", width: 150),
+  column("birthday", "Birthday", width: 104, searchable: false),
+  column("age_months", "Age", width: 66, searchable: false),
+  column("start", "Starts", width: 104, searchable: false),
+  column("room", "Room", sortable: false, options: @room_options, width: 96, searchable: false),
+  column("moves_up", "Moves up", width: 160, searchable: false),
+  column("section", "Section", hidden: true, searchable: false),
+]
+  + Weekday.all.map(
+    day => column(day.name, day.label, sortable: false, width: 54, searchable: false)
+  )
+
+pub live table = data_table.table(
+  outlook.shown_rows,
+  row => "{row.id}",
+  @columns,
+  default_sort: "name",
+  is_paged: false,
+)
+
+pub live cursor = grid.cursor(
+  @table,
+  can_edit: (_, field) => field != "age_months",
+  group_by: "section",
+  on.edit: actions.edit_rows(value),
+)
+
+// The row that the cursor is on, unless it's on a heading.
+pub live current_row: Row? = row_at_cursor()
+
+fn row_at_cursor() -> Row? {
+  cell = try @cursor.cell
+  @table.row_at(try @cursor.lines.get(cell.line)?.position())?.record
+}
+
+fn weekday_at_cursor() -> Weekday? {
+  cell = try @cursor.cell
+  Weekday.from_name(@table.visible_columns[cell.column].field)
+}
+
+fn room_heading_at_cursor() -> Size? {
+  cell = try @cursor.cell
+  :heading(group) = @cursor.lines[cell.line] else return none
+  :room(room) = (try @sections.first_where(section => group_of(section) == group)) else return none
+  room
+}
+
+// The section's position among the cursor's groups, if it has any rows.
+pub fn group_of(section: Section) -> Size? {
+  name = "{section.rank(store.rooms, outlook.opening)}"
+  @cursor.groups.find_where(group => group.name == name)
+}
+
+pub fn press(event: KeyEvent) {
+  is_ours = match event.key {
+    " " | "Enter" => weekday_at_cursor() is some(weekday) and toggle(weekday)
+    "ArrowLeft" => step_along_heading(-1)
+    "ArrowRight" => step_along_heading(1)
+    else => false
+  }
+
+  if is_ours { event.prevent_default() } else { _ = @cursor.press(event) }
+}
+
+// To the grid a heading is one cell, but a room's has its title and then a stop for each weekday.
+fn step_along_heading(step: Int) -> Bool {
+  cell = @cursor.cell else return false
+  if room_heading_at_cursor() is none { return false }
+  title = monday_column - 1
+  next = (max(cell.column, title) + step).clamp(title, title + Weekday.all.size)
+  @cursor.go_to(Cell { line: cell.line, column: next })
+  true
+}
+
+// Returns false if the cursor is on a heading that has no weekdays.
+fn toggle(weekday: Weekday) -> Bool {
+  if @current_row is some(row) {
+    actions.toggle_weekday(row.id, weekday)
+  } else {
+    outlook.toggle_opening(room_heading_at_cursor() else return false, weekday)
+  }
+
+  true
+}
+
+var folded_for_opening: Group? = none
+live opening_room = outlook.opening?.room
+
+// The selected room folds, so that the children who fit appear just below the heading.
+task make_way_for_the_waiting_list {
+  restart on @opening_room
+
+  if @folded_for_opening.take() is some(group) { @cursor.set_folded(group, false) }
+  room = @opening_room else return
+  @folded_for_opening = group_of(:room(room)).map(at => @cursor.groups[at])
+  if @folded_for_opening is some(group) { @cursor.set_folded(group, true) }
+}
