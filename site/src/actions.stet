@@ -1,9 +1,12 @@
 // What the director can do to a child. A change that's refused says why, and changes nothing.
 import extra/data_table/grid
+import widgets/dialog
 import widgets/toasts
-import ./calendar { Weekday }
+import ./calendar { Day, Weekday }
 import ./changes { Refusal }
 import ./child { Child }
+import ./forecast { Load }
+import ./openings
 import ./outlook
 import ./rows { Row }
 import ./store
@@ -27,4 +30,77 @@ pub fn toggle_weekday(id: Int, weekday: Weekday) {
     ..child,
     weekdays: calendar.toggled(child.weekdays, weekday),
   })
+}
+
+pub fn hold_back(id: Int) {
+  child = store.roster.child(id) else return
+  if not child.is_enrolled { return }
+  trial = openings.try_holding_back(child, outlook.counts, outlook.day) catch reason {
+    return explain(reason)
+  }
+
+  store.change(roster => roster.update(trial.child))
+  room = store.rooms[trial.stay.room].name
+  report("{child.name} stays in {room} until {words.date(trial.stay.until)}.", trial.clash)
+}
+
+pub fn enroll(id: Int) {
+  child = store.roster.child(id) else return
+  if child.is_enrolled { return }
+  trial = openings.try_enrolling(child, store.roster, outlook.counts, outlook.day) catch reason {
+    return explain(reason)
+  }
+
+  store.change(roster => roster.update(trial.child))
+  outlook.clear_opening()
+  room = store.rooms[trial.stay.room].name
+  report("{child.name} starts in {room} on {words.date(trial.stay.from)}.", trial.clash)
+}
+
+// One button enrolls and then holds back, so the second half of a double click mustn't count.
+pub fn take_next_step(child: Child, click: PointerEvent) {
+  if click.click_count > 1 { return }
+  if child.is_enrolled { hold_back(child.id) } else { enroll(child.id) }
+}
+
+// An overflow is the director's to allow, so it's reported and not refused.
+action report(done: Text, clash: Load?) {
+  overlap if running
+
+  load = clash else return toasts.show("{done} There's room for that.", kind: :success)
+  warning = "{done} That overflows {words.room_on_day(store.rooms, load)}."
+  if await toasts.show_with_button(warning, "Show that day", kind: :warning) {
+    outlook.go_to(load.day)
+  }
+}
+
+pub fn return_to_waiting(id: Int) {
+  store.change_child(id, child => Child { ..child, is_enrolled: false })
+}
+
+pub fn set_last_day(id: Int, last_day: Day?) {
+  store.change_child(id, child => {
+    changes.with_dates(
+      child,
+      child.birthday,
+      child.start,
+      last_day.map(day => changes.entered(day)),
+    )
+  }) catch reason {
+    explain(reason)
+  }
+}
+
+pub action remove(child: Child) {
+  skip if running
+
+  detail = "If they're leaving on a later date, give them a last day instead."
+  if await dialog.confirm(
+    "Remove {child.name}?",
+    detail: detail,
+    accept: "Remove",
+    is_destructive: true,
+  ) {
+    store.change(roster => roster.remove(child.id))
+  }
 }

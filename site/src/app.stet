@@ -1,7 +1,9 @@
 import icons { Icon }
 import extra/data_table
+import widgets/dialog
 import widgets/toasts
 import widgets/tooltips
+import ./child_bar { ChildBar }
 import ./date_bar { DateBar }
 import ./icon_button { IconButton }
 import ./roster_table { RosterTable }
@@ -29,7 +31,9 @@ view Page() {
     <main>
       <DateBar/>
       <RosterTable/>
+      <ChildBar/>
     </main>
+    <dialog.ConfirmDialog/>
     <toasts.ToastList/>
     <tooltips.Tooltips/>
   </div>

@@ -17,7 +17,7 @@ pub type Refusal =
 
 pub fn entered(day: Day) -> EnteredDay { EnteredDay.of(day) else fail Refusal.out_of_range }
 
-fn current_stay(child: Child, rooms: [Room], day: Day) -> Stay {
+pub fn current_stay(child: Child, rooms: [Room], day: Day) -> Stay {
   child.schedule(rooms).stay_at(day) else fail Refusal.has_left
 }
 

@@ -61,6 +61,19 @@ view NextMove(child: Child) {
       </span>
     }
   </span>
+
+  verb = if child.is_enrolled { "Hold back" } else { "Enroll" }
+
+  <button
+    class="plain row-step"
+    class.is-offered={outlook.opening is not none and not child.is_enrolled}
+    tabindex="-1"
+    aria-label="{verb} {child.name}"
+    on.click={actions.take_next_step(child, event)}
+    on.dblclick={event.stop_propagation()}
+  >
+    {verb}
+  </button>
 }
 
 // The mark has the color of the room that counts the child on that column's date. If that isn't

@@ -4,7 +4,7 @@ import ./changes
 import ./child { Child }
 import ./forecast { Forecast, Load }
 import ./roster { Roster }
-import ./schedule { Schedule }
+import ./schedule { Schedule, Stay }
 
 // The spare places that the director has selected in one room's heading.
 pub data Opening { room: Size, weekdays: List<Weekday> }
@@ -79,4 +79,26 @@ pub fn first_lasting_start(forecast: Forecast, extra: Schedule) -> Day? {
   }
 
   if start < extra.end() { start } else { none }
+}
+
+// A change to one child that hasn't been saved, and the first day that it would overflow a room.
+pub data Trial { child: Child, stay: Stay, clash: Load? }
+
+pub fn try_holding_back(child: Child, forecast: Forecast, day: Day) -> Trial {
+  usual = changes.current_stay(child, forecast.rooms, day)
+  held = changes.held_back(child, forecast.rooms, day)
+  stay = changes.current_stay(held, forecast.rooms, day)
+  clash = first_clash(forecast, held.schedule(forecast.rooms), usual.until, stay.until)
+  Trial { child: held, stay, clash }
+}
+
+pub fn try_enrolling(child: Child, roster: Roster, forecast: Forecast, day: Day) -> Trial {
+  enrolled = changes.enrolled_from(child, roster, day)
+  stay = changes.current_stay(enrolled, roster.rooms, day)
+  schedule = enrolled.schedule(roster.rooms)
+  Trial {
+    child: enrolled,
+    stay,
+    clash: first_clash(forecast, schedule, schedule.start, schedule.end()),
+  }
 }

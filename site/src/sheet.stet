@@ -19,7 +19,7 @@ live columns: List<Column> = [
   column("age_months", "Age", width: 66, searchable: false),
   column("start", "Starts", width: 104, searchable: false),
   column("room", "Room", sortable: false, options: @room_options, width: 96, searchable: false),
-  column("moves_up", "Moves up", width: 160, searchable: false),
+  column("moves_up", "Moves up", width: 176, searchable: false),
   column("section", "Section", hidden: true, searchable: false),
 ]
   + Weekday.all.map(

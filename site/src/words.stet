@@ -51,7 +51,7 @@ pub fn refusal(reason: Refusal) -> Text {
     :ends_before_start => "A child's last day can't be before their first."
     :has_left => "This child has moved on by then."
     :before_arrival(day) => "The move has to come after the first day in that room, {date(day)}."
-    :after_last_day(day) => "This child's last day is {date(day)}. Change that first."
+    :after_last_day(day) => "This child's last day is {date(day)}."
   }
 }
 

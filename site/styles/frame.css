@@ -35,3 +35,16 @@ main {
 .overflow { margin-left: auto; color: var(--free); }
 .overflow > * { display: flex; align-items: center; gap: 6px; }
 .overflow .is-over { padding: 5px 12px; border-radius: 16px; background: var(--over); color: var(--paper); font-weight: 600; }
+
+.child-bar { display: grid; flex: none; grid-template-columns: minmax(0, 1fr); align-content: center; gap: 2px; min-height: 76px; padding: 4px 8px 8px 14px; border-top: 1px solid var(--border); outline: none; font-size: 13px; }
+.child-bar > div { display: flex; align-items: center; gap: 4px 10px; }
+.child-bar > p { margin: 0; color: var(--muted-foreground); }
+.child-bar b { color: var(--foreground); }
+.child-bar strong { font: 700 16px var(--font-heading); white-space: nowrap; overflow: hidden; text-overflow: ellipsis; }
+.path { display: flex; flex: 1; flex-wrap: wrap; margin: 0; padding: 0; list-style: none; font-size: 12px; color: var(--muted-foreground); }
+.path li { margin: 0; }
+.path li:not(:last-child)::after { content: "›"; margin-inline: 6px; }
+.advice { display: flex; align-items: center; gap: 6px; }
+.advice.is-open { color: var(--free); }
+.advice.is-over { color: var(--over); }
+.other-changes { margin-left: auto; }

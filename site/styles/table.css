@@ -81,3 +81,21 @@ button.figures[aria-pressed="true"] { background: var(--primary); color: var(--p
 button.figures[aria-pressed="true"]:not(.is-open, .is-over) .spare { color: inherit; }
 .opening { display: grid; margin-right: auto; }
 .opening b { color: var(--foreground); }
+
+/* A row's own button shows under the pointer, or when the child fits the selected opening. */
+.roster td:has(.row-step) { position: relative; }
+.row-step {
+  position: absolute;
+  inset: 3px 4px 3px auto;
+  display: none;
+  padding: 0 8px;
+  border: 1px solid var(--input);
+  border-radius: 10px;
+  background: var(--paper);
+  font-size: 11px;
+  font-weight: 600;
+}
+.row-step.is-offered { display: block; border: 0; background: var(--primary); color: var(--primary-foreground); }
+@media (hover: hover) {
+  .child:hover .row-step { display: block; }
+}

@@ -1,0 +1,134 @@
+// The bar under the table. For the child that the cursor is on, it shows the rooms ahead, and what
+// holding them back or enrolling them would do.
+import icons { Icon }
+import time { Date }
+import widgets/menus
+import ./actions
+import ./calendar { Day }
+import ./changes { Refusal }
+import ./child { Child }
+import ./child_cells { RoomName }
+import ./icon_button { IconButton }
+import ./openings { Trial }
+import ./outlook
+import ./sheet
+import ./store
+import ./words
+
+type Advice = possible(Trial) | refused(Refusal)
+
+pub view ChildBar() {
+  <footer class="child-bar" tabindex="-1">
+    if sheet.current_row is some(row) and store.roster.child(row.id) is some(child) {
+      <div><Path child={child}/></div>
+      <div><NextStep child={child}/><OtherChanges child={child} key={child.id}/></div>
+    } else {
+      <p><b>"Roll the date forward"</b>" to see which weekdays open up."</p>
+      <p>
+        <b>"Select a weekday"</b>
+        " in a room's heading to see who could take it, or "
+        <b>"select a child"</b>
+        " to edit, hold back or enroll."
+      </p>
+    }
+  </footer>
+}
+
+view Path(child: Child) {
+  <strong>{child.name}</strong>
+  <ol class="path">
+    for stay in child.schedule(store.rooms).stays_from(outlook.day) {
+      <li><RoomName room={stay.room}/>" until {words.date(stay.until)}"</li>
+    }
+  </ol>
+}
+
+fn advice_for(child: Child) -> Advice {
+  {
+    if child.is_enrolled {
+      return :possible(openings.try_holding_back(child, outlook.counts, outlook.day))
+    }
+
+    Advice.possible(openings.try_enrolling(child, store.roster, outlook.counts, outlook.day))
+  } catch reason {
+    :refused(reason)
+  }
+}
+
+fn better_start(child: Child, trial: Trial) -> Day? {
+  if child.is_enrolled or trial.clash is none { return none }
+  openings.first_lasting_start(outlook.counts, trial.child.schedule(store.rooms))
+}
+
+view NextStep(child: Child) {
+  match advice_for(child) {
+    :refused(reason) => <span class="advice muted">{words.refusal(reason)}</span>
+    :possible(trial) => {
+      <button class="primary small" on.click={actions.take_next_step(child, event)}>
+        if child.is_enrolled {
+          "Hold back a month"
+        } else {
+          "Enroll from {words.date(trial.stay.from)}"
+        }
+      </button>
+      if trial.clash is some(load) {
+        <span class="advice is-over">
+          <Icon name={icons.triangle_alert}/>
+          "That would overflow {words.room_on_day(store.rooms, load)}."
+        </span>
+      } else {
+        <span class="advice is-open">
+          <Icon name={icons.circle_check}/>
+          if child.is_enrolled {
+            "There's a place for the extra month."
+          } else {
+            "There's a place in every room on the way."
+          }
+        </span>
+      }
+      if better_start(child, trial) is some(day) {
+        <button class="link" on.click={outlook.go_to(day)}>"Fits from {words.date(day)}"</button>
+      }
+    }
+  }
+}
+
+view OtherChanges(child: Child) {
+  <menus.Popover class="ghost small other-changes" popup_label="When {child.name} leaves">
+    view label() {
+      if child.last_day is some(day) { "Last day {words.date(day)}" } else { "Last day…" }
+    }
+    <LastDayForm child={child}/>
+  </menus.Popover>
+  if child.is_enrolled {
+    <IconButton
+      label="Put back on the waiting list"
+      icon={icons.hourglass}
+      class="small"
+      on.click={actions.return_to_waiting(child.id)}
+    />
+  }
+  <IconButton
+    label="Remove from the roster"
+    icon={icons.trash_2}
+    class="small"
+    on.click={actions.remove(child)}
+  />
+}
+
+view LastDayForm(child: Child) {
+  var date: Date? = child.last_day.map(day => calendar.date_of(day))
+
+  fn save() {
+    actions.set_last_day(child.id, @date?.day_number())
+    menus.close_popover()
+  }
+
+  <form on.submit={save()}>
+    <label>"Last day" <input type="date" value={edit @date}/></label>
+    <small class="muted">
+      "Leave this blank if they'll stay until they outgrow the oldest room."
+    </small>
+    <footer><button class="primary">"Save"</button></footer>
+  </form>
+}

@@ -1,0 +1,91 @@
+import test_tabs { css }
+import ./fixtures { enrolled }
+import ./page_steps {
+  cell, figures, go_to, open_school, open_small_school, opening, row, sections, small_school,
+}
+
+with test_tabs
+
+test "holding a child back warns first, then shows the first day that a room overflows" {
+  tab = open_small_school()
+  tab.click(cell("Di", "name"))
+  expect tab.texts(css(".path li")) == ["Toddlers until Mar 8, 2027", "Pre-K until Mar 5, 2029"]
+
+  // Ada arrives on Monday the 15th, but Wednesday is the first day that all four come.
+  expect tab.is_visible("That would overflow Toddlers on Wed, Mar 17, 2027.")
+  expect tab.is_visible("No room overflows from today on")
+  tab.click("Hold back a month")
+  expect tab.texts(cell("Di", "move")) == ["Apr 8, 2027"]
+  expect tab.is_visible("First overflow: Toddlers on Wed, Mar 17, 2027")
+  tab.click("Show that day")
+  expect figures(tab, 1, "spare") == "full, full, 1 over, full, 1 free"
+  tab.click("Undo")
+  expect tab.is_visible("No room overflows from today on")
+}
+
+test "a child isn't counted against their own place, and a double click holds back once" {
+  tab = open_small_school()
+  tab.click(cell("Ada", "name"))
+  expect tab.is_visible("There's a place for the extra month.")
+  tab.double_click("Hold back a month")
+  expect tab.texts(cell("Ada", "move")) == ["Apr 15, 2027"]
+  expect tab.is_visible("Ada stays in Infants until Apr 15, 2027. There's room for that.")
+}
+
+test "holding back reports its own overflow, even if another comes first" {
+  var roster = small_school
+  roster.add(enrolled("Jo", "2026-08-01", "-T---"))
+  tab = open_school(roster)
+  tab.click(cell("Di", "name"))
+  tab.click("Hold back a month")
+  expect tab.is_visible("First overflow: Infants on Tue, Mar 2, 2027")
+  expect tab.has_text(css(".toast"), "That overflows Toddlers on Wed, Mar 17, 2027.")
+}
+
+test "a waiting child takes up places once enrolled, and only from the table's date" {
+  tab = open_small_school()
+  go_to(tab, "2027-03-15")
+  tab.click(opening("Toddlers", "Thursday"))
+  tab.click("Enroll Gil")
+  expect sections(tab)[1] == "Toddlers: Ada Cy Ed Gil"
+    and figures(tab, 1, "heads") == "2, 3, 3, 3, 2"
+  tab.click("Back to today")
+  expect sections(tab)[3] == "Starting later: Gil" and figures(tab, 1, "heads") == "3, 2, 3, 2, 2"
+}
+
+test "a child who doesn't fit yet is offered the first date that works" {
+  tab = open_small_school()
+  tab.click(cell("Flo", "name"))
+  expect tab.is_visible("That would overflow Infants on Tue, Mar 2, 2027.")
+
+  // Infants opens up on March 15, but Bo would later join Ada, Cy and her in Toddlers.
+  go_to(tab, "2027-03-15")
+  expect tab.is_visible("That would overflow Toddlers on Tue, Dec 14, 2027.")
+  tab.click("Fits from Jan 10, 2028")
+  expect tab.is_visible("There's a place in every room on the way.")
+  tab.double_click("Enroll from Jan 10, 2028")
+  expect row(tab, "Flo") == "Flo | May 1, 2026 | 20m | Jan 10, 2028 | Toddlers | May 7, 2029"
+  tab.click("Put back on the waiting list")
+  expect figures(tab, 1, "heads") == "1, 2, 2, 2, 1"
+}
+
+test "a child's places are free after their last day" {
+  tab = open_small_school()
+  tab.click(cell("Cy", "name"))
+  tab.click("Last day…")
+  tab.type("Last day", "2027-03-03")
+  tab.click("Save")
+  expect figures(tab, 1, "heads") == "3, 2, 3, 1, 1"
+  expect tab.is_visible("This child's last day is Mar 3, 2027.")
+}
+
+test "removing a child asks first" {
+  tab = open_small_school()
+  tab.click(cell("Cy", "name"))
+  tab.click("Remove from the roster")
+  tab.click("Cancel")
+  expect sections(tab)[1] == "Toddlers: Cy Di Ed"
+  tab.click("Remove from the roster")
+  tab.click("Remove")
+  expect sections(tab)[1] == "Toddlers: Di Ed"
+}
