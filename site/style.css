@@ -1,6 +1,7 @@
 @import "stet/look";
 @import "./styles/frame.css";
 @import "./styles/table.css";
+@import "./styles/year.css";
 
 @palette { color: #3d4fa8; gray: warm }
 

@@ -9,6 +9,7 @@ import ./icon_button { IconButton }
 import ./roster_table { RosterTable }
 import ./sheet
 import ./store
+import ./year_map { YearMap }
 
 view Page() {
   <div class="app">
@@ -33,6 +34,7 @@ view Page() {
       <RosterTable/>
       <ChildBar/>
     </main>
+    <YearMap/>
     <dialog.ConfirmDialog/>
     <toasts.ToastList/>
     <tooltips.Tooltips/>

@@ -12,6 +12,9 @@ pub fn date(day: Day) -> Text { locale.date(date_of(day)) }
 // As in "Mar 4".
 pub fn short_date(day: Day) -> Text { locale.date(date_of(day), :month_and_day) }
 
+// As in "Mar".
+pub fn month(day: Day) -> Text { locale.date(date_of(day), :short_month) }
+
 // As in "Thu, Mar 4, 2027".
 pub fn weekday_and_date(day: Day) -> Text {
   "{locale.date(date_of(day), :short_weekday)}, {date(day)}"

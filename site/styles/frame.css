@@ -36,7 +36,7 @@ main {
 .overflow > * { display: flex; align-items: center; gap: 6px; }
 .overflow .is-over { padding: 5px 12px; border-radius: 16px; background: var(--over); color: var(--paper); font-weight: 600; }
 
-.child-bar { display: grid; flex: none; grid-template-columns: minmax(0, 1fr); align-content: center; gap: 2px; min-height: 76px; padding: 4px 8px 8px 14px; border-top: 1px solid var(--border); outline: none; font-size: 13px; }
+.child-bar { display: grid; flex: none; grid-template-columns: minmax(0, 1fr); align-content: center; gap: 6px; min-height: 76px; padding: 6px 8px 6px 14px; border-top: 1px solid var(--border); outline: none; font-size: 13px; }
 .child-bar > div { display: flex; align-items: center; gap: 4px 10px; }
 .child-bar > p { margin: 0; color: var(--muted-foreground); }
 .child-bar b { color: var(--foreground); }
@@ -48,3 +48,6 @@ main {
 .advice.is-open { color: var(--free); }
 .advice.is-over { color: var(--over); }
 .other-changes { margin-left: auto; }
+
+/* Toasts stay clear of the child bar's buttons. */
+.toasts { --toasts-inset: auto 1rem 100px auto; width: min(34rem, 100vw - 2rem); }

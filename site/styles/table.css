@@ -37,7 +37,7 @@
 .fold:disabled svg { visibility: hidden; }
 .about { overflow: hidden; text-overflow: ellipsis; color: var(--muted-foreground); }
 
-.figures { display: grid; width: 100%; padding: 2px; text-align: center; font-size: 12px; line-height: 18px; }
+.figures { display: grid; grid-template-columns: 1fr; gap: 0; width: 100%; padding: 2px; text-align: center; font-size: 12px; line-height: 18px; }
 .figures.key { width: auto; margin-left: auto; text-align: right; color: var(--muted-foreground); }
 .figures .heads { font-size: 14px; font-weight: 700; }
 .figures .spare { border-radius: 9px; color: var(--muted-foreground); }
