@@ -56,7 +56,7 @@ fn Forecast.overflow_on(self, day: Day) -> Load? {
 }
 
 // A day by which every child has left, and which is no earlier than `from`.
-fn Forecast.end(self, from: Day) -> Day {
+pub fn Forecast.end(self, from: Day) -> Day {
   claim result >= from
   claim every schedule in @enrolled {
     every move in schedule.moves { move <= result }

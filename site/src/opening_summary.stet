@@ -11,7 +11,9 @@ pub view OpeningSummary(opening: Opening) {
     @waiting.count(child => openings.is_right_age(child, store.roster, opening.room, outlook.day))
 
   <span class="about opening" role="status">
-    <b>"{store.rooms[opening.room].name} on {words.weekdays(opening.weekdays)}"</b>
+    <b>
+      "{store.rooms[opening.room].name} on {words.weekdays(opening.weekdays)}: {how_long(opening)}"
+    </b>
     <span>"{@waiting.size} waiting · {@right_age} the right age · {@fitting} whose days fit"</span>
   </span>
   if opening.first_free(outlook.counts, outlook.day) is some(day) and day > outlook.day {
@@ -20,4 +22,13 @@ pub view OpeningSummary(opening: Opening) {
     </button>
   }
   <button class="small" on.click={outlook.clear_opening()}>"Show everyone"</button>
+}
+
+fn how_long(opening: Opening) -> Text {
+  full = opening.next_full_day(outlook.counts, outlook.day) else return "stays free"
+  if full < outlook.day + 7 {
+    "full on {words.short_date(full)}"
+  } else {
+    "free until {words.date(full)}"
+  }
 }

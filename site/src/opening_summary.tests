@@ -13,8 +13,12 @@ test "an opening filters the waiting list, and changes no figure and nothing tha
   expect sections(tab) == ["Infants: Ada Bo", "Toddlers: ", "Waiting list: Gil Ivy", "Pre-K: "]
   tab.click(opening("Toddlers", "Thursday"))
   expect sections(tab)[2] == "Waiting list: Gil"
-  expect tab.texts(css(".opening > *"))
-    == ["Toddlers on Tue and Thu", "4 waiting · 3 the right age · 1 whose days fit"]
+
+  // Bo joins Ada and Cy on December 13.
+  expect tab.texts(css(".opening > *")) == [
+    "Toddlers on Tue and Thu: free until Dec 14, 2027",
+    "4 waiting · 3 the right age · 1 whose days fit",
+  ]
   expect tab.texts(css(".figures")) == figures and tab.stored(:local, "roster") == saved
   tab.click("Show everyone")
   expect sections(tab) == at_first
@@ -25,7 +29,9 @@ test "days that are full say when they open up, and the list follows the date" {
   tab.click(opening("Toddlers", "Friday"))
   tab.click(opening("Infants", "Tuesday"))
   expect sections(tab)[..3] == ["Infants: ", "Waiting list: ", "Toddlers: Cy Di Ed"]
+  expect tab.is_visible("Infants on Tue: full on Mar 2")
   tab.click("Opens up Mar 15, 2027")
+  expect tab.is_visible("Infants on Tue: stays free")
   expect sections(tab)[1] == "Waiting list: Flo"
 }
 

@@ -6,6 +6,9 @@ import ./forecast { Forecast, Load }
 import ./roster { Roster }
 import ./schedule { Schedule, Stay }
 
+// A week's gap between one child's move and the next one's arrival is no use to a family.
+const shortest_opening_days = 28
+
 // The spare places that the director has selected in one room's heading.
 pub data Opening { room: Size, weekdays: List<Weekday> }
 
@@ -37,17 +40,27 @@ pub fn Opening.fits(self, child: Child, roster: Roster, forecast: Forecast, day:
     and child.weekdays.all(weekday => forecast.load(@room, weekday.on_or_after(day)).spare > 0)
 }
 
-// The first week in which every selected weekday has a spare place. That's `day` if it will do,
-// and otherwise a Monday.
-pub fn Opening.first_free(self, forecast: Forecast, day: Day) -> Day? {
-  // A room that has any places is sure to be free once every child has left.
-  if forecast.rooms[@room].capacity == 0 { return none }
-  var week = day
-  while @weekdays.any(weekday => forecast.load(@room, weekday.on_or_after(week)).spare <= 0) {
-    week = calendar.monday_of(week) + 7
+// The first of the selected weekdays, from `from` on, that has no spare place.
+pub fn Opening.next_full_day(self, forecast: Forecast, from: Day) -> Day? {
+  // Once every child has left, each week is like the last.
+  for day in from..forecast.end(from) + 7 {
+    weekday = calendar.weekday_of(day) else continue
+    if @weekdays.has(weekday) and forecast.load(@room, day).spare <= 0 { return day }
   }
 
-  week
+  none
+}
+
+// When the selected weekdays next open up for long enough to offer. That's `day` if it will do,
+// and otherwise a Monday.
+pub fn Opening.first_free(self, forecast: Forecast, day: Day) -> Day? {
+  if forecast.rooms[@room].capacity == 0 { return none }
+  var start = day
+  while @next_full_day(forecast, start) is some(full) and full < start + shortest_opening_days {
+    start = Weekday.monday.on_or_after(full + 1)
+  }
+
+  start
 }
 
 // The room that this schedule comes to on `day`, if it has no place left.

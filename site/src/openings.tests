@@ -1,4 +1,5 @@
 import ./fixtures { day, days, enrolled, rooms, school, waiting }
+import ./room { Room }
 
 // Infants has two places. Both are taken on Tuesdays until Ada moves up, on March 15.
 const two_infants = school([enrolled("Ada", "2025-09-10", "-T---"), enrolled("Bo", "2026-06-10")])
@@ -43,4 +44,20 @@ test "a place that's free now may be needed by younger children who move up" {
   clash = first_clash(forecast, ed, ed.start, ed.end())
   expect clash?.room == 1 and clash?.day == day("2027-03-17")
   expect first_lasting_start(forecast, ed) is none
+}
+
+test "a gap of under four weeks doesn't count as opening up" {
+  tuesdays = Opening { room: 0, weekdays: [:tuesday] }
+
+  // Cy takes Ada's place, and moves up on November 1.
+  for (start, opens) in [("2027-04-05", "2027-11-01"), ("2027-04-12", "2027-03-15")] {
+    var with_cy = two_infants
+    with_cy.add(Child { ..enrolled("Cy", "2026-05-01"), start: day(start) })
+    expect tuesdays.first_free(Forecast(with_cy), day("2027-03-01")) == day(opens)
+  }
+}
+
+test "a room with no places never opens up" {
+  closed = Forecast(Roster(3, [Room { ..rooms[0], capacity: 0 }]))
+  expect Opening { room: 0, weekdays: [:tuesday] }.first_free(closed, day("2027-03-01")) is none
 }
