@@ -2,6 +2,7 @@
 @import "./styles/frame.css";
 @import "./styles/table.css";
 @import "./styles/year.css";
+@import "./styles/dialogs.css";
 
 @palette { color: #3d4fa8; gray: warm }
 

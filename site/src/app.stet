@@ -6,10 +6,15 @@ import widgets/tooltips
 import ./child_bar { ChildBar }
 import ./date_bar { DateBar }
 import ./icon_button { IconButton }
+import ./rooms_dialog { RoomsDialog }
 import ./roster_table { RosterTable }
 import ./sheet
 import ./store
 import ./year_map { YearMap }
+
+type Panel = rooms
+
+var panel: Panel? = none
 
 view Page() {
   <div class="app">
@@ -28,6 +33,9 @@ view Page() {
         disabled={not store.can_redo}
         on.click={store.redo()}
       />
+      <button class="ghost" on.click={@panel = :rooms}>
+        <Icon name={icons.sliders_horizontal}/>"Rooms and limits"
+      </button>
     </header>
     <main>
       <DateBar/>
@@ -35,6 +43,7 @@ view Page() {
       <ChildBar/>
     </main>
     <YearMap/>
+    if @panel == :rooms { <RoomsDialog on.close={@panel = none}/> }
     <dialog.ConfirmDialog/>
     <toasts.ToastList/>
     <tooltips.Tooltips/>

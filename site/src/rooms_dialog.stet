@@ -1,0 +1,74 @@
+// The form for the rooms and their limits. Nothing changes until it's saved.
+import icons { Icon }
+import widgets/dialog
+import ./icon_button { IconButton }
+import ./room { Months }
+import ./room_drafts { Draft, Problem }
+import ./store
+
+pub view RoomsDialog(on.close) {
+  var drafts = store.rooms.map(room_drafts.draft_of)
+  var youngest: Months? = store.roster.youngest_months
+  var next_id = (store.rooms.map(room => room.id).max() else 0) + 1
+  var problem: Problem? = none
+
+  fn add_room() {
+    @drafts.push(Draft { id: @next_id })
+    @next_id += 1
+  }
+
+  fn save() {
+    youngest_months = @youngest else fail Problem.incomplete
+    rooms = room_drafts.finish(@drafts, youngest_months)
+    store.change(roster => roster.set_rooms(youngest_months, rooms))
+    on.close()
+  }
+
+  <dialog.Dialog class="rooms" aria-label="Rooms and their limits" on.close={on.close()}>
+    <form on.submit={save() catch found { @problem = found }}>
+      <h2>"Rooms and limits"</h2>
+      <p class="muted">
+        "A child moves up on the Monday on or after reaching a room's age limit, or on the next September 1 if the room waits for that. Dates that you've set by hand stay as they are."
+      </p>
+      for i, draft in @drafts {
+        <RoomFields
+          draft={edit @drafts[i]}
+          number={i + 1}
+          can_remove={@drafts.size > 1}
+          on.remove={@drafts.retain(it => it.id != draft.id)}
+        />
+      }
+      <div class="row">
+        <button type="button" on.click={add_room()}><Icon name={icons.plus}/>"Add a room"</button>
+        <label class="end youngest">
+          "Youngest age taken, in months" <input inputmode="numeric" value={edit @youngest}/>
+        </label>
+      </div>
+      if @problem is some(problem) { <p class="alert danger" role="alert">{problem.message}</p> }
+      <footer>
+        <button type="button" on.click={on.close()}>"Cancel"</button>
+        <button class="primary">"Save"</button>
+      </footer>
+    </form>
+  </dialog.Dialog>
+}
+
+view RoomFields(edit draft: Draft, number: Int, can_remove: Bool, on.remove) {
+  <div class="room-fields room-{(number - 1) % 6}" role="group" aria-label="Room {number}">
+    <label>"Name" <input value={edit @draft.name}/></label>
+    <label>"Up to (months)" <input inputmode="numeric" value={edit @draft.until_months}/></label>
+    <label>"Places" <input inputmode="numeric" value={edit @draft.capacity}/></label>
+    <label>
+      "Per teacher" <input inputmode="numeric" value={edit @draft.children_per_teacher}/>
+    </label>
+    <label>
+      <input type="checkbox" checked={edit @draft.waits_for_september}/>"Wait for September"
+    </label>
+    <IconButton
+      label="Remove this room"
+      icon={icons.trash_2}
+      disabled={not can_remove}
+      on.click={on.remove()}
+    />
+  </div>
+}

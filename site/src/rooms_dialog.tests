@@ -1,0 +1,58 @@
+import test_tabs { BrowserTab, css, role }
+import ./page_steps { cell, figures, open_small_school, opening, sections }
+
+with test_tabs
+
+fn fill(tab: BrowserTab, room: Int, texts: [Str]) {
+  for i, text in texts {
+    tab.type(css("[aria-label='Room {room}'] label:nth-child({i + 1}) input"), text)
+  }
+}
+
+test "new limits change the spare places, the teachers and the move-up dates" {
+  tab = open_small_school()
+  tab.click("Rooms and limits")
+  fill(tab, 2, ["Bunnies", "36", "2", "3"])
+  tab.click(css("[aria-label='Room 2'] [type=checkbox]"))
+  tab.click("Save")
+  expect figures(tab, 1, "spare") == "1 over, full, 1 over, full, full"
+  expect figures(tab, 1, "teachers") == "1, 1, 1, 1, 1"
+  expect tab.is_visible("First overflow: Bunnies on Mon, Mar 1, 2027")
+  expect tab.texts(cell("Di", "move")) == ["Sep 1, 2027"]
+}
+
+test "a new room takes its place by age" {
+  tab = open_small_school()
+  tab.click("Rooms and limits")
+  tab.click("Add a room")
+  fill(tab, 4, ["Waddlers", "27", "5", "4"])
+  tab.click("Save")
+  expect sections(tab)[..3] == ["Infants: Ada Bo", "Waddlers: Cy", "Toddlers: Di Ed"]
+}
+
+test "a removed room's children go to the next one, even while its opening is selected" {
+  tab = open_small_school()
+  tab.click(opening("Toddlers", "Tuesday"))
+  tab.click("Rooms and limits")
+  tab.click(css("[aria-label='Room 2'] button"))
+  tab.click("Save")
+  expect sections(tab) == ["Infants: Ada Bo", "Pre-K: Cy Di Ed", "Waiting list: Flo Gil Hal Ivy"]
+}
+
+test "rooms that are half filled in, in conflict or canceled aren't saved" {
+  tab = open_small_school()
+  tab.click("Rooms and limits")
+  for (texts, problem) in [
+    (["Toddlers", "36", "", "2"], Problem.incomplete),
+    (["Infants ", "36", "3", "2"], Problem.same_name),
+    (["Toddlers", "18", "3", "2"], Problem.ages),
+    (["Toddlers", "3", "3", "2"], Problem.ages),
+  ] {
+    fill(tab, 2, texts)
+    tab.click("Save")
+    expect tab.texts(css("dialog .alert")) == [problem.message]
+  }
+
+  tab.click("Cancel")
+  expect tab.count(role(:dialog)) == 0 and tab.is_disabled("Undo")
+}
