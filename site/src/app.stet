@@ -3,6 +3,7 @@ import extra/data_table
 import widgets/dialog
 import widgets/toasts
 import widgets/tooltips
+import ./add_dialog { AddDialog }
 import ./child_bar { ChildBar }
 import ./date_bar { DateBar }
 import ./icon_button { IconButton }
@@ -12,9 +13,14 @@ import ./sheet
 import ./store
 import ./year_map { YearMap }
 
-type Panel = rooms
+type Panel = rooms | new_child
 
 var panel: Panel? = none
+
+fn show_new_child(id: Int) {
+  @panel = none
+  sheet.show_child(id)
+}
 
 view Page() {
   <div class="app">
@@ -36,6 +42,9 @@ view Page() {
       <button class="ghost" on.click={@panel = :rooms}>
         <Icon name={icons.sliders_horizontal}/>"Rooms and limits"
       </button>
+      <button class="primary" on.click={@panel = :new_child}>
+        <Icon name={icons.plus}/>"Add a child"
+      </button>
     </header>
     <main>
       <DateBar/>
@@ -44,6 +53,9 @@ view Page() {
     </main>
     <YearMap/>
     if @panel == :rooms { <RoomsDialog on.close={@panel = none}/> }
+    if @panel == :new_child {
+      <AddDialog on.close={@panel = none} on.add={show_new_child(value)}/>
+    }
     <dialog.ConfirmDialog/>
     <toasts.ToastList/>
     <tooltips.Tooltips/>

@@ -111,3 +111,20 @@ task make_way_for_the_waiting_list {
   @folded_for_opening = group_of(:room(room)).map(at => @cursor.groups[at])
   if @folded_for_opening is some(group) { @cursor.set_folded(group, true) }
 }
+
+// Puts the cursor on a child's name, and undoes whatever was hiding their row.
+pub action show_child(id: Int) {
+  restart if running
+
+  outlook.clear_opening()
+  @table.show(@table.shown_query.unfiltered())
+  await next_draw()
+
+  position = @table.records.find_where(row => row.id == id) else return
+  if @cursor.groups.first_where(it => it.positions.has(position)) is some(group) {
+    @cursor.set_folded(group, false)
+  }
+
+  @cursor.go_to(Cell { line: @cursor.lines.find(:row(position)) else return, column: 0 })
+  Window.focus(@cursor.id)
+}

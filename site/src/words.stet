@@ -52,7 +52,7 @@ pub fn refusal(reason: Refusal) -> Text {
     :out_of_range => "A date has to be in the years 2000 to 2099."
     :starts_before_birth => "A child can't start before they're born."
     :ends_before_start => "A child's last day can't be before their first."
-    :has_left => "This child has moved on by then."
+    :has_left => "This child has left or outgrown the school by then."
     :before_arrival(day) => "The move has to come after the first day in that room, {date(day)}."
     :after_last_day(day) => "This child's last day is {date(day)}."
   }

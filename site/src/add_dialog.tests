@@ -1,0 +1,39 @@
+import test_tabs { css, open_tab }
+import ./page_steps { cell, open_small_school, row, sections }
+
+with test_tabs
+
+test "a parent's request is answered as it's typed, and adding the child takes no place" {
+  tab = open_small_school()
+  figures = tab.texts(css(".figures"))
+  tab.type("Find a child", "Ada")
+  tab.click("Add a child")
+  tab.type("Name", " Jo ")
+  tab.type("Birthday or due date", "2026-10-01")
+  tab.click("Tue")
+  tab.click("Thu")
+  expect tab.is_visible(
+    "That would overflow Infants on Tue, Mar 2, 2027. There's a lasting place from Mar 15, 2027."
+  )
+  tab.type("Wants to start", "2027-03-16")
+  expect tab.is_visible("There's a place in Infants from Mar 16, 2027, and in every room after it.")
+  tab.click("Add to the waiting list")
+  expect sections(tab)[3] == "Waiting list: Flo Gil Hal Ivy Jo"
+  expect row(tab, "Jo") == "Jo | Oct 1, 2026 | 5m | Mar 16, 2027 | Infants | Apr 3, 2028"
+  expect tab.texts(css(".figures")) == figures and tab.is_visible("Enroll from Mar 16, 2027")
+}
+
+test "a half-filled form says what's missing, and a new child is scrolled into view" {
+  tab = open_tab("/")
+  tab.click("Add a child")
+  tab.type("Name", "Zed")
+  tab.type("Birthday or due date", "2027-10-01")
+  tab.click("Add to the waiting list")
+  expect tab.is_visible("Give the child's name, and choose at least one weekday.")
+  tab.click("Fri")
+  tab.click("Add to the waiting list")
+  expect tab.is_visible("A child can't start before they're born.")
+  tab.type("Wants to start", "2028-01-03")
+  tab.click("Add to the waiting list")
+  expect tab.bounding_box(cell("Zed", "name")).overlaps(tab.bounding_box(css(".roster")))
+}
