@@ -8,6 +8,7 @@ import ./child_bar { ChildBar }
 import ./date_bar { DateBar }
 import ./icon_button { IconButton }
 import ./rooms_dialog { RoomsDialog }
+import ./roster_menu { RosterMenu }
 import ./roster_table { RosterTable }
 import ./sheet
 import ./store
@@ -26,6 +27,9 @@ view Page() {
   <div class="app">
     <header class="top">
       <h1><Icon name={icons.blocks}/>"Room Roster"</h1>
+      <p class="saving" class.danger={store.is_unreadable or store.has_save_failed}>
+        {saving_note()}
+      </p>
       <data_table.Search table={sheet.table} label="Find a child"/>
       <IconButton
         label="Undo"
@@ -45,6 +49,7 @@ view Page() {
       <button class="primary" on.click={@panel = :new_child}>
         <Icon name={icons.plus}/>"Add a child"
       </button>
+      <RosterMenu/>
     </header>
     <main>
       <DateBar/>
@@ -60,4 +65,13 @@ view Page() {
     <toasts.ToastList/>
     <tooltips.Tooltips/>
   </div>
+}
+
+fn saving_note() -> Str {
+  if store.is_unreadable {
+    return "Your saved roster couldn't be read, so this is the sample."
+  }
+
+  if store.has_save_failed { return "Not saved. Download a backup." }
+  if store.is_sample { "An invented school to try it on" } else { "Saved in this browser" }
 }

@@ -13,6 +13,9 @@ live saved = storage.slot("roster", sample.school(clock.today), on.outside_chang
 
 pub live roster = @saved.value
 pub live rooms = @roster.rooms
+pub live is_sample = @saved.found is none
+pub live is_unreadable = @saved.is_unreadable
+pub live has_save_failed = @saved.has_failed
 pub live can_undo = @history.can_undo()
 pub live can_redo = @history.can_redo()
 

@@ -12,7 +12,9 @@ body { background: var(--desk); }
 }
 
 .top { grid-column: 1 / -1; display: flex; flex-wrap: wrap; align-items: center; gap: 6px; }
-.top h1 { display: flex; align-items: center; gap: 8px; margin: 0 auto 0 0; font-size: 21px; }
+.top h1 { display: flex; align-items: center; gap: 8px; margin: 0; font-size: 21px; }
+.saving { margin: 3px auto 0 8px; font-size: 12px; }
+.saving:not(.danger) { color: var(--muted-foreground); }
 .top h1 svg { color: var(--primary-text); }
 
 main {

@@ -1,0 +1,75 @@
+// Backups, and starting over. Each of these replaces the roster as one step, which Undo takes back.
+import browser
+import icons { Icon }
+import json
+import widgets/dialog
+import widgets/menus
+import widgets/toasts
+import ./calendar
+import ./clock
+import ./roster { Roster }
+import ./sample
+import ./store
+
+pub view RosterMenu() {
+  var is_opening = false
+
+  <menus.Menu class="ghost icon" aria-label="More">
+    view label() { <Icon name={icons.ellipsis}/> }
+    <menus.MenuItem on.click={download()}>"Download a backup"</menus.MenuItem>
+    <menus.MenuItem on.click={@is_opening = true}>"Open a backup…"</menus.MenuItem>
+    <menus.MenuItem
+      on.click={replace_with(Roster(store.roster.youngest_months, store.rooms), "an empty one")}
+    >
+      "Start with no children…"
+    </menus.MenuItem>
+    <menus.MenuItem on.click={replace_with(sample.school(clock.today), "the sample school")}>
+      "Load the sample school…"
+    </menus.MenuItem>
+  </menus.Menu>
+  if @is_opening {
+    <dialog.Dialog aria-label="Open a backup" on.close={@is_opening = false}>
+      <form>
+        <h2>"Open a backup"</h2>
+        <input
+          type="file"
+          accept=".json"
+          aria-label="Backup file"
+          on.change={
+            for file in event.files { open(file) }
+            @is_opening = false
+          }
+        />
+        <footer><button type="button" on.click={@is_opening = false}>"Cancel"</button></footer>
+      </form>
+    </dialog.Dialog>
+  }
+}
+
+fn download() {
+  Files.download(File([json.encode(store.roster)], "roster-{calendar.date_of(clock.today)}.json"))
+}
+
+action open(file: File) {
+  queue if running
+
+  text = await Files.read_text(file)
+  backup = json.try_decode<Roster>(text else "")
+    else return toasts.show("That file isn't a backup of a roster.", kind: :error)
+
+  replace_with(backup, "this backup of {backup.children.size.with_noun("child", "children")}")
+}
+
+action replace_with(next: Roster, what: Text) {
+  skip if running
+
+  detail = "You can undo this until you close or reload the page."
+  if await dialog.confirm(
+    "Replace your roster with {what}?",
+    detail: detail,
+    accept: "Replace",
+    is_destructive: true,
+  ) {
+    store.change(current => current = next)
+  }
+}
