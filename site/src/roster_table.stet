@@ -4,6 +4,7 @@ import extra/data_table
 import extra/data_table/grid
 import ./calendar { Weekday }
 import ./child_cells { ChildCell }
+import ./commands
 import ./headings { Heading }
 import ./outlook
 import ./rows { Section }
@@ -21,7 +22,7 @@ pub view RosterTable() {
       aria-multiselectable="true"
       aria-activedescendant={sheet.cursor.cell.map(cell => sheet.cursor.id_of(cell))}
       tabindex="0"
-      on.keydown={if event.target_is_self { sheet.press(event) }}
+      on.keydown={if event.target_is_self and not commands.press(event) { sheet.press(event) }}
       on.paste={sheet.cursor.paste(event)}
       on.pointerup={sheet.cursor.end_drag()}
     >

@@ -1,0 +1,46 @@
+import test_tabs { css, role }
+import ./page_steps { cell, open_small_school, opening, sections }
+
+with test_tabs
+
+test "the shortcuts work from the table, and don't begin an edit there" {
+  tab = open_small_school()
+  tab.click(cell("Ada", "name"))
+  for (key, date) in [
+    ("]", "2027-03-08"), ("]", "2027-03-15"), ("[", "2027-03-08"), ("alt+t", "2027-03-01"),
+  ] {
+    tab.press(key)
+    expect tab.value("Show the roster on") == date
+  }
+
+  for (key, move) in [
+    ("alt+h", "Apr 15, 2027"), ("control+z", "Mar 15, 2027"), ("control+shift+z", "Apr 15, 2027"),
+  ] {
+    tab.press(key)
+    expect tab.texts(cell("Ada", "move")) == [move]
+  }
+
+  tab.press("?")
+  expect tab.is_visible(role(:dialog, "Keys"))
+}
+
+test "a child who fits an opening can be enrolled by the keys" {
+  tab = open_small_school()
+  tab.click(opening("Toddlers", "Thursday"))
+  for key in ["down", "down", "alt+h"] { tab.press(key) }
+  expect tab.is_disabled("Undo")
+  tab.press("control+enter")
+  expect sections(tab)[1] == "Toddlers: Cy Di Ed Gil"
+    and tab.texts(css(".child-bar strong")) == ["Gil"]
+}
+
+test "Escape gives up an edit first, and then the opening" {
+  tab = open_small_school()
+  tab.click(opening("Toddlers", "Thursday"))
+  tab.double_click(cell("Gil", "name"))
+  tab.type(css(".roster input"), "Gil [?]")
+  tab.press("escape")
+  expect sections(tab)[2] == "Waiting list: Gil" and tab.is_visible("Today")
+  tab.press("escape")
+  expect sections(tab)[3] == "Waiting list: Flo Gil Hal Ivy"
+}
