@@ -28,7 +28,11 @@ view ScheduleCell(id: Int, field: Str) {
   child = store.roster.child(id) else return
 
   if Weekday.from_name(field) is some(weekday) {
-    <div class="toggle" on.click={if not event.shift { actions.toggle_weekday(id, weekday) }}>
+    <div
+      class="toggle"
+      on.click={if not event.shift { actions.toggle_weekday(id, weekday) }}
+      on.dblclick={event.stop_propagation()}
+    >
       <Attendance child={child} weekday={weekday}/>
     </div>
   } else if field == "room" {

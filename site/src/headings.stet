@@ -21,9 +21,8 @@ pub view Heading(section: Section, group: Group?, line: Size?) {
   live span = if section is :room(_) { monday_column } else { monday_column + Weekday.all.size }
   live is_current = @current is some(cell) and cell.column < @span
 
-  fn take_cursor(cell: Cell) {
-    sheet.cursor.go_to(cell)
-    Window.focus(sheet.cursor.id)
+  fn take_cursor(column: Size) {
+    if line is some(at) { sheet.cursor.go_to(Cell { line: at, column }) }
   }
 
   <tr class="heading">
@@ -39,7 +38,10 @@ pub view Heading(section: Section, group: Group?, line: Size?) {
           tabindex="-1"
           disabled={group is none}
           aria-expanded={group?.is_folded == false}
-          on.click={if group is some(it) { sheet.cursor.set_folded(it, not it.is_folded) }}
+          on.click={
+            if group is some(it) { sheet.cursor.set_folded(it, not it.is_folded) }
+            take_cursor(0)
+          }
         >
           <Icon name={icons.chevron_down}/>
           <strong>{title(section)}</strong>
@@ -62,7 +64,7 @@ pub view Heading(section: Section, group: Group?, line: Size?) {
         <td
           class.has-cursor={@current?.column == column}
           id={line.map(at => sheet.cursor.id_of(Cell { line: at, column }))}
-          on.click={if line is some(at) { take_cursor(Cell { line: at, column }) }}
+          on.click={take_cursor(column)}
         >
           // The cursor can't reach the heading of a room with no rows, so Tab has to.
           <Figures room={room} weekday={weekday} tabindex={if line is none { 0 } else { -1 }}/>

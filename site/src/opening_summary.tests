@@ -1,4 +1,4 @@
-import test_tabs { css }
+import test_tabs { css, open_tab, wait }
 import ./page_steps { cell, opening, open_small_school, sections }
 
 with test_tabs
@@ -44,4 +44,18 @@ test "an opening can be selected and cleared from the keyboard" {
   expect sections(tab)[2] == "Waiting list: Ivy"
   for key in ["space", "left", "left", "left", "space"] { tab.press(key) }
   expect sections(tab)[3] == "Waiting list: Flo Gil Hal Ivy"
+}
+
+test "the children who fit come into view, wherever the room's heading was" {
+  tab = open_tab("/")
+  tab.resize(1280, 680)
+
+  // The heading is at the bottom of the table's box, or stuck to its top.
+  tab.scroll_by(css(".roster"), 0.0, each(0.0, 640.0))
+  tab.click(opening("Toddlers", "Tuesday"))
+  wait(1s)
+  (box, heading) = (tab.bounding_box(css(".roster")), tab.bounding_box(css(".room-1 .heading")))
+  answer = tab.bounding_box(css(".no-rows"))
+  expect heading.y + 2.0 * heading.height <= answer.y + 1.0
+  expect answer.y + answer.height <= box.y + box.height + 1.0
 }

@@ -32,6 +32,12 @@ pub view RosterTable() {
       }
     </table>
   </div>
+
+  problem = sheet.cursor.editing?.problem
+
+  <p class="table-news" class.danger={problem is not none} role="status">
+    {problem else sheet.cursor.news}
+  </p>
 }
 
 view ColumnHeaders() {
@@ -57,7 +63,11 @@ view SectionRows(section: Section) {
   live line = if @position is some(at) { sheet.cursor.lines.find(:heading(at)) } else { none }
 
   if @group is none and section is :starting_later | :left { return }
-  <tbody class="room-{if section is :room(room) { room % 6 } else { -1 }}">
+  <tbody
+    id={if section is :waiting { some(sheet.waiting_list_id) } else { none }}
+    class="room-{if section is :room(room) { room % 6 } else { -1 }}"
+    on.click={if event.click_count > 0 { keep_the_keys() }}
+  >
     <Heading section={section} group={@group} line={@line}/>
     if @group is none {
       <tr class="no-rows">
@@ -87,4 +97,9 @@ fn why_no_rows(section: Section) -> Str {
   if section is not :waiting { return "Nobody is in this room on this date." }
   if outlook.opening is none { return "Nobody is waiting." }
   "Nobody fits. A child has to want the selected days, and every day they want has to be free."
+}
+
+// A click mustn't leave the focus on a button in the table, where the arrows would do nothing.
+fn keep_the_keys() {
+  if sheet.cursor.editing is none { Window.focus(sheet.cursor.id) }
 }

@@ -62,6 +62,7 @@ test "a mistake is explained, and changes nothing" {
   for (field, typed) in [("name", " "), ("birthday", "2/30/2025")] {
     set_cell(tab, "Ed", field, typed)
     expect tab.attribute(css(".roster input"), "aria-invalid") == "true"
+    expect not tab.texts(css(".table-news.danger"))[0].is_blank()
     tab.press("escape")
   }
 
@@ -102,4 +103,19 @@ test "two tabs that edit one child at once keep each other's changes" {
     expect sections(tab)[..2] == ["Infants: Ada Bob", "Toddlers: Cy Di Eddie"]
     expect figures(tab, 1, "heads") == "3, 3, 3, 2, 2"
   }
+}
+
+test "an unreadable edit doesn't outlast a change of date" {
+  tab = open_small_school()
+  set_cell(tab, "Di", "move", "soon")
+  tab.click("Next month")
+  expect tab.count(css(".roster input")) == 0 and tab.is_disabled("Undo")
+}
+
+test "a room folds without changing its figures, and the arrows go on from there" {
+  tab = open_small_school()
+  tab.click(css(".room-0 .fold"))
+  expect sections(tab)[0] == "Infants: " and figures(tab, 0, "heads") == "1, 2, 2, 2, 1"
+  for key in ["down", "down"] { tab.press(key) }
+  expect tab.texts(css(".child-bar strong")) == ["Cy"]
 }

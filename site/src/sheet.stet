@@ -9,6 +9,7 @@ import ./rows { Row, Section }
 import ./store
 
 pub const monday_column = 6
+pub const waiting_list_id: Literal = "waiting-list"
 
 pub live sections = rows.sections(store.rooms, outlook.opening)
 live room_options = store.rooms.map(room => FilterOption { value: room.name, label: room.name })
@@ -110,6 +111,8 @@ task make_way_for_the_waiting_list {
   room = @opening_room else return
   @folded_for_opening = group_of(:room(room)).map(at => @cursor.groups[at])
   if @folded_for_opening is some(group) { @cursor.set_folded(group, true) }
+  await next_draw()
+  Window.scroll_into_view(waiting_list_id)
 }
 
 // Puts the cursor on a child's name, and undoes whatever was hiding their row.
@@ -127,4 +130,11 @@ pub action show_child(id: Int) {
 
   @cursor.go_to(Cell { line: @cursor.lines.find(:row(position)) else return, column: 0 })
   Window.focus(@cursor.id)
+}
+
+// A half-typed move-up date is for the room that the child was in when the edit began.
+task drop_a_stale_edit {
+  restart on outlook.day
+
+  if @cursor.editing is not none { @cursor.cancel() }
 }

@@ -99,3 +99,9 @@ button.figures[aria-pressed="true"]:not(.is-open, .is-over) .spare { color: inhe
 @media (hover: hover) {
   .child:hover .row-step { display: block; }
 }
+
+/* Editing */
+.roster .child :is(input, select) { height: 25px; min-height: 0; padding-block: 0; padding-left: 0; font-size: inherit; }
+.table-news { margin: 0; padding: 5px 14px; background: var(--muted); font-size: 13px; }
+.table-news.danger { background: var(--over-tint); color: var(--over); }
+.table-news:empty { padding: 0; }
