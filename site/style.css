@@ -3,6 +3,7 @@
 @import "./styles/table.css";
 @import "./styles/year.css";
 @import "./styles/dialogs.css";
+@import "./styles/narrow.css";
 
 @palette { color: #3d4fa8; gray: warm }
 

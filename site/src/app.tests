@@ -1,5 +1,5 @@
 import test_tabs { css, in_row, open_tab }
-import ./page_steps { figures, open_small_school, sections }
+import ./page_steps { figures, open_small_school, opening, sections }
 
 with test_tabs
 
@@ -28,4 +28,12 @@ test "sorting by next move orders the rows within each room" {
   tab = open_small_school()
   tab.click("Moves up")
   expect sections(tab)[1] == "Toddlers: Di Ed Cy"
+}
+
+test "on a phone, the page fits and a room's weekdays are in view" {
+  tab = open_small_school()
+  tab.resize(390, 800)
+  expect not tab.overflows_horizontally(css("html"))
+  friday = tab.bounding_box(opening("Infants", "Friday"))
+  expect friday.x + friday.width <= 390.0
 }

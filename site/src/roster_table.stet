@@ -71,7 +71,7 @@ view SectionRows(section: Section) {
     <Heading section={section} group={@group} line={@line}/>
     if @group is none {
       <tr class="no-rows">
-        <td colspan={sheet.table.visible_columns.size}>{why_no_rows(section)}</td>
+        <td colspan={sheet.table.visible_columns.size}><span>{why_no_rows(section)}</span></td>
       </tr>
     }
     if @group is some(group) and not group.is_folded and @line is some(line) {

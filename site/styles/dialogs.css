@@ -8,3 +8,9 @@ dialog.rooms form { max-width: none; }
 .room-fields label:has([type="checkbox"]) { width: auto; margin-bottom: 6px; }
 .youngest { display: flex; align-items: center; gap: 10px; }
 .youngest input { width: 60px; }
+
+.pair { display: grid; grid-template-columns: repeat(auto-fit, minmax(150px, 1fr)); gap: 12px; }
+.weekday-choices { display: flex; flex-wrap: wrap; gap: 6px; }
+.weekday-choices label { flex: 1; padding: 7px 8px; border: 1px solid var(--border); border-radius: 8px; }
+.weekday-choices label:has(:checked) { border-color: var(--primary); }
+.answer { min-height: 64px; }

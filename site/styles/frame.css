@@ -26,7 +26,8 @@ main {
   background: var(--paper);
 }
 
-.top input { width: 190px; }
+.find { width: 190px; }
+.find > *, .find input { width: 100%; min-width: 0; }
 
 .date-bar { display: flex; flex-wrap: wrap; align-items: center; gap: 6px 12px; padding: 8px 12px; border-bottom: 1px solid var(--border); }
 .date-bar.is-ahead { background: color-mix(in srgb, var(--primary) 9%, var(--paper)); }

@@ -1,0 +1,39 @@
+/* Without room beside the table, the year goes under it. */
+@media (max-width: 1240px) {
+  .app { grid-template: auto / minmax(0, 1fr); height: auto; }
+  main { height: calc(100dvh - 100px); min-height: 420px; }
+  .year { width: auto; height: 720px; }
+}
+
+/* On a phone, the weekdays stay in view, and the other columns slide under them. */
+@media (max-width: 700px) {
+  .app { padding-inline: 6px; }
+  .saving { flex: 1 0 45%; text-align: right; }
+  .find { flex: 1 1 150px; }
+  main { height: calc(100dvh - 110px); }
+  .stepper { flex: 1 0 100%; justify-content: space-between; }
+  .date-bar { font-size: 13px; }
+  .child-bar > div { flex-wrap: wrap; }
+  .path { flex-basis: 100%; }
+
+  .roster th.weekday { width: 40px; }
+  .roster .child > :nth-child(n + 7) { background: var(--row-background); }
+  .roster :is(th.weekday, .heading > td, .child > :nth-child(n + 7)) {
+    position: sticky;
+    right: 0;
+    &:nth-last-child(2) { right: 40px; }
+    &:nth-last-child(3) { right: 80px; }
+    &:nth-last-child(4) { right: 120px; }
+    &:nth-last-child(5) { right: 160px; }
+  }
+  .figures { padding-inline: 0; font-size: 11px; }
+  .roster .heading > th { overflow: visible; }
+  .roster .heading > th > div { position: sticky; left: 14px; width: calc(100vw - 40px); gap: 4px; }
+  .roster .heading:has(td) > th > div { width: calc(100vw - 232px); }
+  .fold { min-width: 0; }
+  .fold strong { overflow: hidden; text-overflow: ellipsis; }
+  .heading:has(td) .about, .heading:has(.opening) .fold, .opening span { display: none; }
+  .roster .heading:has(.opening) > th > div { flex-wrap: wrap; }
+  .opening { width: 100%; }
+  .no-rows span { display: block; width: calc(100vw - 40px); }
+}
