@@ -40,6 +40,10 @@ pub fn Weekday.on_or_after(self, day: Day) -> Day {
   day + (Int(self) - days_since_monday(day)).floor_mod(7)
 }
 
+pub fn school_day_on_or_after(day: Day) -> Day {
+  if weekday_of(day) is none { Weekday.monday.on_or_after(day) } else { day }
+}
+
 pub fn monday_of(day: Day) -> Day { day - days_since_monday(day) }
 
 // If the new month is too short for the day, this gives its last day.

@@ -22,7 +22,7 @@ pub fn current_stay(child: Child, rooms: [Room], day: Day) -> Stay {
 }
 
 pub fn with_dates(
-  child: Child,
+  take child: Child,
   birthday: EnteredDay,
   start: EnteredDay,
   last_day: EnteredDay?,
@@ -85,6 +85,7 @@ pub fn enrolled_from(child: Child, roster: Roster, day: Day) -> Child {
     result.is_enrolled and result.start >= day and result.start >= child.start
   }
 
-  start = max(max(day, child.start), old_enough_from(child, roster))
+  earliest = max(max(day, child.start), old_enough_from(child, roster))
+  start = calendar.school_day_on_or_after(earliest)
   Child { ..with_dates(child, child.birthday, entered(start), child.last_day), is_enrolled: true }
 }

@@ -50,6 +50,8 @@ test "moving a child up early leaves the days before alone, and moving them back
 test "a child is enrolled from the latest of the table's date, the date asked for and being old enough" {
   bo = waiting("Bo", "2026-11-20")
   expect enrolled_from(bo, school([]), march).start == march
-  expect enrolled_from(bo, school([]), day("2027-01-11")).start == day("2027-02-20")
+
+  // Bo is three months old on a Saturday.
+  expect enrolled_from(bo, school([]), day("2027-01-11")).start == day("2027-02-22")
   expect enrolled_from(Child { ..bo, start: march + 7 }, school([]), march).start == march + 7
 }

@@ -30,6 +30,7 @@ view ScheduleCell(id: Int, field: Str) {
   if Weekday.from_name(field) is some(weekday) {
     <div
       class="toggle"
+      role="presentation"
       on.click={if not event.shift { actions.toggle_weekday(id, weekday) }}
       on.dblclick={event.stop_propagation()}
     >

@@ -12,12 +12,14 @@ const shortest_opening_days = 28
 // The spare places that the director has selected in one room's heading.
 pub data Opening { room: Size, weekdays: List<Weekday> }
 
-// A child who asked for a later start mustn't have outgrown the room by then.
+// The child mustn't have outgrown the room by the first day that they'd really come, either.
 pub fn is_right_age(child: Child, roster: Roster, room: Size, day: Day) -> Bool {
   schedule = child.schedule(roster.rooms)
+  start = max(day, child.start)
+  first_visit = child.weekdays.map(weekday => weekday.on_or_after(start)).min() else start
   day >= changes.old_enough_from(child, roster)
     and Schedule { ..schedule, start: day }.room_on(day) == room
-    and schedule.stay_at(day)?.room == room
+    and schedule.room_on(first_visit) == room
 }
 
 // Whether a waiting child is the room's age on `day`, wants each of the selected weekdays, and

@@ -26,6 +26,7 @@ test "a child has to be the room's age on the table's date" {
   expect not fits(baby, "M----", "2027-03-15") and fits(baby, "M----", "2027-03-16")
   toddler = waiting("Ed", "2025-09-15", "M----")
   expect fits(toddler, "M----", "2027-03-08") and not fits(toddler, "M----", "2027-03-15")
+  expect not fits(toddler, "M----", "2027-03-12")
   expect not fits(Child { ..toddler, start: day("2027-03-15") }, "M----", "2027-03-08")
 }
 

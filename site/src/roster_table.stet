@@ -66,6 +66,7 @@ view SectionRows(section: Section) {
   <tbody
     id={if section is :waiting { some(sheet.waiting_list_id) } else { none }}
     class="room-{if section is :room(room) { room % 6 } else { -1 }}"
+    // allow(a11y): This only hands the focus back to the keys after a click.
     on.click={if event.click_count > 0 { keep_the_keys() }}
   >
     <Heading section={section} group={@group} line={@line}/>
