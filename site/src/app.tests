@@ -37,3 +37,9 @@ test "on a phone, the page fits and a room's weekdays are in view" {
   friday = tab.bounding_box(opening("Infants", "Friday"))
   expect friday.x + friday.width <= 390.0
 }
+
+test "random use never breaks the page" {
+  set_time_limit(120s)
+  tab = open_small_school()
+  tab.run_random_steps(150)
+}

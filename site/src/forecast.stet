@@ -28,7 +28,8 @@ pub data Load { room: Size, day: Day, heads: Size, spare: Int, teachers: Int }
 pub fn Forecast.load(self, room: Size, day: Day) -> Load {
   require room < @rooms.size
   claim result.heads == @heads(room, day) and result.heads + result.spare == @rooms[room].capacity
-  claim result.heads <= result.teachers * @rooms[room].children_per_teacher
+  spec ratio = @rooms[room].children_per_teacher
+  claim (result.teachers - 1) * ratio < result.heads <= result.teachers * ratio
 
   heads = @heads(room, day)
   Load {
@@ -40,13 +41,17 @@ pub fn Forecast.load(self, room: Size, day: Day) -> Load {
   }
 }
 
-pub spec fn Forecast.is_within_limits(self, day: Day) -> Bool {
-  every room in 0..@rooms.size { @heads(room, day) <= @rooms[room].capacity }
+spec fn Forecast.overflows(self, room: Size, day: Day) -> Bool {
+  room < @rooms.size and @heads(room, day) > @rooms[room].capacity
+}
+
+spec fn Forecast.is_within_limits(self, day: Day) -> Bool {
+  every room in 0..@rooms.size { not @overflows(room, day) }
 }
 
 fn Forecast.overflow_on(self, day: Day) -> Load? {
   claim (result is none) == @is_within_limits(day)
-  claim if result is some(load) { load.day == day and load.spare < 0 }
+  claim if result is some(load) { load.day == day and @overflows(load.room, day) }
 
   for room in 0..@rooms.size {
     if @heads(room, day) > @rooms[room].capacity { return @load(room, day) }
@@ -69,7 +74,7 @@ pub fn Forecast.end(self, from: Day) -> Day {
 
 // The first day from `from` on, however far ahead, that any room has more children than places.
 pub fn Forecast.first_overflow(self, from: Day) -> Load? {
-  claim if result is some(load) { load.day >= from and not @is_within_limits(load.day) }
+  claim if result is some(load) { load.day >= from and @overflows(load.room, load.day) }
   claim every day: Day {
     if from <= day and day < (result?.day else day + 1) { @is_within_limits(day) }
   }

@@ -61,10 +61,10 @@ pub view Heading(section: Section, group: Group?, line: Size?) {
     if section is :room(room) {
       for weekday in Weekday.all {
         column = monday_column + Int(weekday)
+        // allow(a11y): The handler only brings the cursor to a click on the button inside.
         <td
           class.has-cursor={@current?.column == column}
           id={line.map(at => sheet.cursor.id_of(Cell { line: at, column }))}
-          // allow(a11y): This only brings the cursor to a click on the button inside.
           on.click={take_cursor(column)}
         >
           // The cursor can't reach the heading of a room with no rows, so Tab has to.

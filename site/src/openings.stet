@@ -29,8 +29,10 @@ pub fn Opening.fits(self, child: Child, roster: Roster, forecast: Forecast, day:
 
   // Nobody is offered a place that would overflow the room that week.
   claim if result {
-    not child.is_enrolled and every date in day..day + 7 {
-      if calendar.weekday_of(date) is some(weekday) and child.weekdays.has(weekday) {
+    not child.is_enrolled and every date: Day {
+      if day <= date < day + 7
+          and calendar.weekday_of(date) is some(weekday)
+          and child.weekdays.has(weekday) {
         forecast.heads(@room, date) < forecast.rooms[@room].capacity
       }
     }
@@ -65,8 +67,17 @@ pub fn Opening.first_free(self, forecast: Forecast, day: Day) -> Day? {
   start
 }
 
+// Wherever this schedule goes on `day`, there's a place for one more.
+spec fn has_place(forecast: Forecast, extra: Schedule, day: Day) -> Bool {
+  every room in 0..forecast.rooms.size {
+    if extra.is_in(room, day) { forecast.heads(room, day) < forecast.rooms[room].capacity }
+  }
+}
+
 // The room that this schedule comes to on `day`, if it has no place left.
 fn full_room(forecast: Forecast, extra: Schedule, day: Day) -> Load? {
+  claim (result is none) == has_place(forecast, extra, day)
+
   if not extra.comes_on(day) { return none }
   load = forecast.load(try extra.room_on(day), day)
   if load.spare > 0 { none } else { load }
@@ -75,6 +86,13 @@ fn full_room(forecast: Forecast, extra: Schedule, day: Day) -> Load? {
 // The first day in `from..until` that an extra child would overflow a room. The forecast mustn't
 // already count that child in those rooms on those days.
 pub fn first_clash(forecast: Forecast, extra: Schedule, from: Day, until: Day) -> Load? {
+  claim every day in from..(result?.day else until) { has_place(forecast, extra, day) }
+  claim if result is some(load) {
+    from <= load.day < until
+      and extra.is_in(load.room, load.day)
+      and not has_place(forecast, extra, load.day)
+  }
+
   for day in from..until {
     if full_room(forecast, extra, day) is some(load) { return load }
   }
@@ -85,6 +103,10 @@ pub fn first_clash(forecast: Forecast, extra: Schedule, from: Day, until: Day) -
 // The earliest start from which an extra child overflows no room, all the way through the school.
 // That's their own start if it will do, and otherwise a Monday.
 pub fn first_lasting_start(forecast: Forecast, extra: Schedule) -> Day? {
+  claim if result is some(day) {
+    every later in day..extra.end() { has_place(forecast, extra, later) }
+  }
+
   var start = extra.start
   for day in reverse extra.start..extra.end() {
     if full_room(forecast, extra, day) is not none {

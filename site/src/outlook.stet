@@ -21,6 +21,9 @@ pub live listed = rows.listed(store.roster, @counts, @day, @opening)
 pub live shown_rows = @listed.map(child => rows.row_for(child, store.rooms, @day, @opening))
 
 pub fn go_to(target: Day) {
+  // Looking ahead never edits the roster.
+  claim never uses Storage.set
+
   @chosen_day = EnteredDay.of(max(target, clock.today)) else return
 }
 

@@ -63,10 +63,11 @@ view SectionRows(section: Section) {
   live line = if @position is some(at) { sheet.cursor.lines.find(:heading(at)) } else { none }
 
   if @group is none and section is :starting_later | :left { return }
+
+  // allow(a11y): The handler only gives the focus back to the table after a click.
   <tbody
     id={if section is :waiting { some(sheet.waiting_list_id) } else { none }}
     class="room-{if section is :room(room) { room % 6 } else { -1 }}"
-    // allow(a11y): This only hands the focus back to the keys after a click.
     on.click={if event.click_count > 0 { keep_the_keys() }}
   >
     <Heading section={section} group={@group} line={@line}/>
