@@ -19,12 +19,14 @@ pub type Roster {
 
 pub Roster is Json
 
-// There's at least one room, each is for older children than the last, and no two share an id.
+// There's at least one room, each is for older children than the last, and no two share an id or
+// a name.
 pub fn are_in_order(rooms: [Room]) -> Bool {
   rooms.size > 0 and every later in 0..rooms.size {
     every earlier in 0..later {
       rooms[earlier].until_months < rooms[later].until_months
         and rooms[earlier].id != rooms[later].id
+        and rooms[earlier].name != rooms[later].name
     }
   }
 }

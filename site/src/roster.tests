@@ -20,6 +20,7 @@ test "removing a room forgets the dates that were chosen for it" {
 test "a saved roster reads back, unless it breaks a rule" {
   roster = school([enrolled("Ada", "2025-09-10"), enrolled("Bo", "2025-10-10")])
   saved = json.encode(roster)
+  expect json.try_decode<Roster>(saved.replace("Toddlers", "Infants")) is none
   expect json.try_decode<Roster>(saved) == roster
   expect json.try_decode<Roster>(saved.replace(`"id":2,"name":"Bo"`, `"id":1,"name":"Bo"`)) is none
   expect json.try_decode<Roster>(saved.replace(`"until_months":36`, `"until_months":18`)) is none

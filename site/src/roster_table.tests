@@ -119,3 +119,20 @@ test "a room folds without changing its figures, and the arrows go on from there
   for key in ["down", "down"] { tab.press(key) }
   expect tab.texts(css(".child-bar strong")) == ["Cy"]
 }
+
+test "a row can be edited with no pointer at all" {
+  tab = open_small_school()
+  tab.focus("Roster")
+  for key in ["down", "A", "v", "a", "tab", "end", "space"] { tab.press(key) }
+  expect sections(tab)[0] == "Infants: Ava Bo" and figures(tab, 0, "heads") == "1, 2, 2, 2, 2"
+}
+
+test "one child's weekdays can be copied to another" {
+  tab = open_small_school()
+  tab.click(cell("Ada", "move"))
+  for key in ["right", "shift+end", "control+c"] { tab.press(key) }
+  tab.click(cell("Bo", "move"))
+  tab.press("right")
+  tab.paste("Roster", tab.copied() else "")
+  expect figures(tab, 0, "heads") == "0, 2, 2, 2, 0"
+}
