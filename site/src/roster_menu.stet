@@ -2,6 +2,7 @@
 import browser
 import icons { Icon }
 import json
+import uploads
 import widgets/dialog
 import widgets/menus
 import widgets/toasts
@@ -13,6 +14,11 @@ import ./store
 
 pub view RosterMenu() {
   var is_opening = false
+
+  fn choose(files: [File]) {
+    if files.first() is some(file) { open(file) }
+    @is_opening = false
+  }
 
   <menus.Menu class="ghost icon" aria-label="More">
     view label() { <Icon name={icons.ellipsis}/> }
@@ -31,15 +37,12 @@ pub view RosterMenu() {
     <dialog.Dialog aria-label="Open a backup" on.close={@is_opening = false}>
       <form>
         <h2>"Open a backup"</h2>
-        <input
-          type="file"
-          accept=".json"
-          aria-label="Backup file"
-          on.change={
-            for file in event.files { open(file) }
-            @is_opening = false
-          }
-        />
+        <uploads.DropZone class="empty" on.files={choose(value)}>
+          <p>"Drop a backup here."</p>
+          <uploads.FileButton accept=".json" multiple={false} on.files={choose(value)}>
+            "Choose a file"
+          </uploads.FileButton>
+        </uploads.DropZone>
         <footer><button type="button" on.click={@is_opening = false}>"Cancel"</button></footer>
       </form>
     </dialog.Dialog>

@@ -11,7 +11,7 @@ fn choose(tab: BrowserTab, item: Str) {
 fn open_backup(tab: BrowserTab, contents: [u8]) {
   tab.add_file("backup.json", "application/json", contents)
   choose(tab, "Open a backup…")
-  tab.type("Backup file", "backup.json")
+  tab.drop_files("Choose a file", ["backup.json"])
 }
 
 test "a backup brings back a roster that was emptied" {
