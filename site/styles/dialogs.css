@@ -2,7 +2,14 @@ dialog h2 { font: 700 20px var(--font-heading); }
 
 dialog.rooms { width: 720px; max-width: calc(100vw - 24px); }
 dialog.rooms form { max-width: none; }
-.room-fields { display: flex; flex-wrap: wrap; align-items: end; gap: 8px 10px; padding-left: 12px; border-left: 4px solid var(--room); }
+.room-fields {
+  display: flex;
+  flex-wrap: wrap;
+  align-items: end;
+  gap: 8px 10px;
+  padding-left: 12px;
+  border-left: 4px solid var(--room);
+}
 .room-fields label { width: 96px; font-size: 12px; }
 .room-fields label:first-child { flex: 1 1 120px; }
 .room-fields label:has([type="checkbox"]) { width: auto; margin-bottom: 6px; }
@@ -11,6 +18,11 @@ dialog.rooms form { max-width: none; }
 
 .pair { display: grid; grid-template-columns: repeat(auto-fit, minmax(150px, 1fr)); gap: 12px; }
 .weekday-choices { display: flex; flex-wrap: wrap; gap: 6px; }
-.weekday-choices label { flex: 1; padding: 7px 8px; border: 1px solid var(--border); border-radius: 8px; }
+.weekday-choices label {
+  flex: 1;
+  padding: 7px 8px;
+  border: 1px solid var(--border);
+  border-radius: 8px;
+}
 .weekday-choices label:has(:checked) { border-color: var(--primary); }
 .answer { min-height: 64px; }

@@ -29,22 +29,73 @@ main {
 .find { width: 190px; }
 .find > *, .find input { width: 100%; min-width: 0; }
 
-.date-bar { display: flex; flex-wrap: wrap; align-items: center; gap: 6px 12px; padding: 8px 12px; border-bottom: 1px solid var(--border); }
+.date-bar {
+  display: flex;
+  flex-wrap: wrap;
+  align-items: center;
+  gap: 6px 12px;
+  padding: 8px 12px;
+  border-bottom: 1px solid var(--border);
+}
 .date-bar.is-ahead { background: color-mix(in srgb, var(--primary) 9%, var(--paper)); }
-.stepper { display: flex; align-items: center; border: 1px solid var(--input); border-radius: 9px; background: var(--paper); }
-.stepper input { width: 150px; border: 0; background: none; box-shadow: none; font-size: 16px; font-weight: 700; }
+.stepper {
+  display: flex;
+  align-items: center;
+  border: 1px solid var(--input);
+  border-radius: 9px;
+  background: var(--paper);
+}
+.stepper input {
+  width: 150px;
+  border: 0;
+  background: none;
+  box-shadow: none;
+  font-size: 16px;
+  font-weight: 700;
+}
 .distance { font-weight: 600; }
 
 .overflow { margin-left: auto; color: var(--free); }
 .overflow > * { display: flex; align-items: center; gap: 6px; }
-.overflow .is-over { padding: 5px 12px; border-radius: 16px; background: var(--over); color: var(--paper); font-weight: 600; }
+.overflow .is-over {
+  padding: 5px 12px;
+  border-radius: 16px;
+  background: var(--over);
+  color: var(--paper);
+  font-weight: 600;
+}
 
-.child-bar { display: grid; flex: none; grid-template-columns: minmax(0, 1fr); align-content: center; gap: 6px; min-height: 76px; padding: 6px 8px 6px 14px; border-top: 1px solid var(--border); outline: none; font-size: 13px; }
+.child-bar {
+  display: grid;
+  flex: none;
+  grid-template-columns: minmax(0, 1fr);
+  align-content: center;
+  gap: 6px;
+  min-height: 76px;
+  padding: 6px 8px 6px 14px;
+  border-top: 1px solid var(--border);
+  outline: none;
+  font-size: 13px;
+}
 .child-bar > div { display: flex; align-items: center; gap: 4px 10px; }
 .child-bar > p { margin: 0; color: var(--muted-foreground); }
 .child-bar b { color: var(--foreground); }
-.child-bar strong { font: 700 16px var(--font-heading); white-space: nowrap; overflow: hidden; text-overflow: ellipsis; }
-.path { display: flex; flex: 1; flex-wrap: wrap; margin: 0; padding: 0; list-style: none; font-size: 12px; color: var(--muted-foreground); }
+.child-bar strong {
+  font: 700 16px var(--font-heading);
+  white-space: nowrap;
+  overflow: hidden;
+  text-overflow: ellipsis;
+}
+.path {
+  display: flex;
+  flex: 1;
+  flex-wrap: wrap;
+  margin: 0;
+  padding: 0;
+  list-style: none;
+  font-size: 12px;
+  color: var(--muted-foreground);
+}
 .path li { margin: 0; }
 .path li:not(:last-child)::after { content: "›"; margin-inline: 6px; }
 .advice { display: flex; align-items: center; gap: 6px; }

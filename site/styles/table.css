@@ -14,8 +14,19 @@
 .roster tr > :first-child { padding-left: 14px; }
 
 .roster thead th { z-index: 3; height: 40px; background: var(--paper); }
-.roster th.weekday { width: 54px; padding: 0; text-align: center; line-height: 1.2; color: var(--foreground); }
-.roster th.weekday small { display: block; font-size: 11px; font-weight: 400; color: var(--muted-foreground); }
+.roster th.weekday {
+  width: 54px;
+  padding: 0;
+  text-align: center;
+  line-height: 1.2;
+  color: var(--foreground);
+}
+.roster th.weekday small {
+  display: block;
+  font-size: 11px;
+  font-weight: 400;
+  color: var(--muted-foreground);
+}
 .roster th.is-shown { box-shadow: inset 0 -3px var(--primary); }
 
 /* Headings are all one height, so that each covers the last as it sticks to the top. */
@@ -37,7 +48,16 @@
 .fold:disabled svg { visibility: hidden; }
 .about { overflow: hidden; text-overflow: ellipsis; color: var(--muted-foreground); }
 
-.figures { display: grid; grid-template-columns: 1fr; gap: 0; width: 100%; padding: 2px; text-align: center; font-size: 12px; line-height: 18px; }
+.figures {
+  display: grid;
+  grid-template-columns: 1fr;
+  gap: 0;
+  width: 100%;
+  padding: 2px;
+  text-align: center;
+  font-size: 12px;
+  line-height: 18px;
+}
 .figures.key { width: auto; margin-left: auto; text-align: right; color: var(--muted-foreground); }
 .figures .heads { font-size: 14px; font-weight: 700; }
 .figures .spare { border-radius: 9px; color: var(--muted-foreground); }
@@ -46,8 +66,13 @@
 
 /* Children */
 .roster .child { --row-background: var(--paper); }
-.roster .child:is(:hover, :has(.is-current)) { --row-background: color-mix(in srgb, var(--room) 6%, var(--paper)); }
-.roster .child > * { height: 26px; border-color: color-mix(in srgb, var(--border) 55%, transparent); }
+.roster .child:is(:hover, :has(.is-current)) {
+  --row-background: color-mix(in srgb, var(--room) 6%, var(--paper));
+}
+.roster .child > * {
+  height: 26px;
+  border-color: color-mix(in srgb, var(--border) 55%, transparent);
+}
 .name { font-weight: 600; }
 .room-name { color: var(--room); font-weight: 600; }
 .move.is-soon { font-weight: 700; }
@@ -69,7 +94,10 @@
 }
 .mark.counted { border: 0; background: color-mix(in srgb, var(--room) 62%, var(--paper)); }
 .mark.counted:has(span) { background: var(--room); }
-.mark.absent { border: 0; background: radial-gradient(circle, var(--border) 2px, transparent 2.5px); }
+.mark.absent {
+  border: 0;
+  background: radial-gradient(circle, var(--border) 2px, transparent 2.5px);
+}
 .roster .no-rows td { height: 32px; color: var(--muted-foreground); white-space: normal; }
 .toggle { margin-inline: -8px; padding-block: 5px; cursor: pointer; }
 .toggle:hover .mark { outline: 2px solid color-mix(in srgb, var(--room) 35%, transparent); }
@@ -77,7 +105,10 @@
 /* A selected opening */
 button.figures { border-radius: 8px; cursor: pointer; }
 button.figures:hover { background: var(--paper); }
-button.figures[aria-pressed="true"] { background: var(--primary); color: var(--primary-foreground); }
+button.figures[aria-pressed="true"] {
+  background: var(--primary);
+  color: var(--primary-foreground);
+}
 button.figures[aria-pressed="true"]:not(.is-open, .is-over) .spare { color: inherit; }
 .opening { display: grid; margin-right: auto; }
 .opening b { color: var(--foreground); }
@@ -95,13 +126,24 @@ button.figures[aria-pressed="true"]:not(.is-open, .is-over) .spare { color: inhe
   font-size: 11px;
   font-weight: 600;
 }
-.row-step.is-offered { display: block; border: 0; background: var(--primary); color: var(--primary-foreground); }
+.row-step.is-offered {
+  display: block;
+  border: 0;
+  background: var(--primary);
+  color: var(--primary-foreground);
+}
 @media (hover: hover) {
   .child:hover .row-step { display: block; }
 }
 
 /* Editing */
-.roster .child :is(input, select) { height: 25px; min-height: 0; padding-block: 0; padding-left: 0; font-size: inherit; }
+.roster .child :is(input, select) {
+  height: 25px;
+  min-height: 0;
+  padding-block: 0;
+  padding-left: 0;
+  font-size: inherit;
+}
 .table-news { margin: 0; padding: 5px 14px; background: var(--muted); font-size: 13px; }
 .table-news.danger { background: var(--over-tint); color: var(--over); }
 .table-news:empty { padding: 0; }
