@@ -1,5 +1,5 @@
 import test_tabs { css, in_row, open_tab }
-import ./page_steps { figures, open_small_school, opening, sections }
+import ./page_steps { figures, go_to, open_small_school, opening, sections }
 
 with test_tabs
 
@@ -22,6 +22,7 @@ test "a heading counts the enrolled children for each weekday, and not those who
   expect figures(tab, 1, "spare") == "full, 1 free, full, 1 free, 1 free"
   expect figures(tab, 1, "teachers") == "2, 1, 2, 1, 1"
   expect figures(tab, 2, "teachers") == "0, 0, 0, 0, 0"
+  expect tab.count(in_row("Gil", css("[aria-label$='not counted']"))) == 2
 }
 
 test "sorting by next move orders the rows within each room" {
@@ -42,4 +43,16 @@ test "random use never breaks the page" {
   set_time_limit(120s)
   tab = open_small_school()
   tab.run_random_steps(150)
+}
+
+test "in the sample school, each headcount is the number of that room's marks in its column" {
+  tab = open_tab("/")
+
+  // Children move in the middle of the last two dates' weeks.
+  go_to(tab, each("2027-03-08", "2027-03-26", "2027-08-28"))
+  for room in 0..4 {
+    marks =
+      List.filled_by(5, day => "{tab.count(css("td:nth-child({7 + day}) .counted.room-{room}"))}")
+    expect figures(tab, room, "heads") == marks.join(", ")
+  }
 }

@@ -56,6 +56,7 @@ test "a page that's left open overnight moves on to the new day" {
   tab = open_small_school()
   wait(16h)
   expect tab.value("Show the roster on") == "2027-03-02" and tab.is_visible("Today")
+  expect tab.count(css(".weeks .past")) == 3
 }
 
 test "the first overflow is named, and a click goes to it" {
@@ -65,6 +66,8 @@ test "the first overflow is named, and a click goes to it" {
   tab = open_school(roster)
   tab.click("First overflow: Toddlers on Wed, May 5, 2027")
   expect figures(tab, 1, "spare") == "1 free, 1 free, 1 over, 1 free, 1 free"
+  go_to(tab, "2031-01-06")
+  expect tab.is_visible("First overflow: Toddlers on Wed, May 5, 2027")
 }
 
 test "a search hides rows, and changes nothing in the headings" {

@@ -56,3 +56,12 @@ test "rooms that are half filled in, in conflict or canceled aren't saved" {
   tab.click("Cancel")
   expect tab.count(role(:dialog)) == 0 and tab.is_disabled("Undo")
 }
+
+test "a baby can't be enrolled before the youngest age that the school takes" {
+  tab = open_small_school()
+  tab.click("Rooms and limits")
+  tab.type("Youngest age taken, in months", "13")
+  tab.click("Save")
+  tab.click(cell("Flo", "name"))
+  expect tab.is_visible("Enroll from Jun 1, 2027")
+}

@@ -135,4 +135,6 @@ test "one child's weekdays can be copied to another" {
   tab.press("right")
   tab.paste("Roster", tab.copied() else "")
   expect figures(tab, 0, "heads") == "0, 2, 2, 2, 0"
+  tab.paste("Roster", "Yes\tNo\tNo\tYes\tNo")
+  expect figures(tab, 0, "heads") == "1, 1, 1, 2, 0"
 }
