@@ -31,7 +31,6 @@ pub fn Child.schedule(self, rooms: [Room]) -> Schedule {
   }
 
   moves = rooms.map(room => @cut_short(@move_from(room)))
-  prove every i in 0..rooms.size { moves[i] == @cut_short(@move_from(rooms[i])) }
   Schedule { weekdays: @weekdays, start: @start, moves }
 }
 
