@@ -79,14 +79,10 @@ pub fn return_to_waiting(id: Int) {
 }
 
 pub fn set_last_day(id: Int, last_day: Day?) {
-  store.change_child(id, child => {
-    changes.with_dates(
-      child,
-      child.birthday,
-      child.start,
-      last_day.map(day => changes.entered(day)),
-    )
-  }) catch reason {
+  store.change_child(
+    id,
+    child => changes.with_last_day(child, store.rooms, last_day),
+  ) catch reason {
     explain(reason)
   }
 }

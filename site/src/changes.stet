@@ -32,6 +32,16 @@ pub fn with_dates(
   Child { ..child, birthday, start, last_day }
 }
 
+// A last day that comes after the child would have left keeps them in the oldest room until then.
+pub fn with_last_day(child: Child, rooms: [Room], last_day: Day?) -> Child {
+  var changed = with_dates(child, child.birthday, child.start, last_day.map(day => entered(day)))
+  if last_day is some(last) and rooms.last() is some(oldest) and child.move_from(oldest) <= last {
+    changed.chosen_moves[oldest.id] = entered(last + 1)
+  }
+
+  changed
+}
+
 // Sets when the child leaves the room that they're in on `day`. None restores the usual date.
 pub fn with_move(take child: Child, rooms: [Room], day: Day, move: Day?) -> Child {
   stay = current_stay(child, rooms, day)

@@ -55,3 +55,8 @@ test "a child is enrolled from the latest of the table's date, the date asked fo
   expect enrolled_from(bo, school([]), day("2027-01-11")).start == day("2027-02-22")
   expect enrolled_from(Child { ..bo, start: march + 7 }, school([]), march).start == march + 7
 }
+
+test "a child keeps their place through their last day, whether that's early or late" {
+  last_day = day(each("2027-06-04", "2031-08-22"))
+  expect with_last_day(ada, rooms, last_day).schedule(rooms).end() == last_day + 1
+}

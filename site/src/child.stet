@@ -11,7 +11,7 @@ pub data Child {
   is_enrolled: Bool,
   // The first day, or for a child who's waiting, the day that the family asked for.
   start: EnteredDay,
-  // This is only set for a child who leaves before outgrowing the oldest room.
+  // Without this, a child stays until they move out of the oldest room.
   last_day: EnteredDay? = none,
   // The move-up dates that the director chose, by the id of the room that the child leaves.
   chosen_moves: Map<Int, EnteredDay> = Map(),
