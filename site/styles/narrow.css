@@ -26,6 +26,7 @@
     &:nth-last-child(4) { right: 120px; }
     &:nth-last-child(5) { right: 160px; }
   }
+  .roster :is(thead tr, .child) > :nth-child(7) { border-left: 1px solid var(--border); }
   .figures { padding-inline: 0; font-size: 11px; }
   .roster .heading > th { overflow: visible; }
   .roster .heading > th > div { position: sticky; left: 14px; width: calc(100vw - 40px); gap: 4px; }
