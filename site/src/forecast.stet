@@ -19,6 +19,8 @@ pub fn Forecast.new(roster: Roster) -> Forecast {
 }
 
 pub fn Forecast.heads(self, room: Size, day: Day) -> Size {
+  claim result == @enrolled.count(it => it.belongs_to(room, day) and it.comes_on(day))
+
   @enrolled.count(schedule => schedule.is_in(room, day))
 }
 

@@ -27,6 +27,8 @@ pub fn Schedule.comes_on(self, day: Day) -> Bool {
 }
 
 pub fn Schedule.is_in(self, room: Size, day: Day) -> Bool {
+  claim result == (@belongs_to(room, day) and @comes_on(day))
+
   @room_on(day) == room and @comes_on(day)
 }
 
