@@ -41,6 +41,9 @@ pub fn Weekday.on_or_after(self, day: Day) -> Day {
 }
 
 pub fn school_day_on_or_after(day: Day) -> Day {
+  claim day <= result <= day + 2 and weekday_of(result) is not none
+  claim every skipped in day..result { weekday_of(skipped) is none }
+
   if weekday_of(day) is none { Weekday.monday.on_or_after(day) } else { day }
 }
 
@@ -48,6 +51,12 @@ pub fn monday_of(day: Day) -> Day { day - days_since_monday(day) }
 
 // If the new month is too short for the day, this gives its last day.
 pub fn plus_months(day: Day, months: Int) -> Day {
+  spec from = date_of(day)
+  spec to = date_of(result)
+  claim to.year * 12 + to.month == from.year * 12 + from.month + months
+  claim to.day == min(from.day, time.month_length(to.year, to.month))
+  claim if months > 0 { result > day }
+
   (date_of(day).plus_months(months) else panic("entered days are far from year 9999")).day_number()
 }
 
@@ -56,6 +65,8 @@ pub fn months_between(from: Day, to: Day) -> Int { date_of(from).months_until(da
 pub fn first_of_month(day: Day) -> Day { date_of(day).with_day(1).day_number() }
 
 pub fn september_first_on_or_after(day: Day) -> Day {
+  claim day <= result < day + 366 and date_of(result).month == 9 and date_of(result).day == 1
+
   this_year = plus_months(first_of_month(day), 9 - date_of(day).month)
   if this_year >= day { this_year } else { plus_months(this_year, 12) }
 }

@@ -18,6 +18,13 @@ pub data Room {
 
 // The first day that a child is no longer in this room, unless the director chooses another.
 pub fn Room.usual_move(self, birthday: Day) -> Day {
+  spec of_age = calendar.plus_months(birthday, @until_months)
+  claim if @waits_for_september {
+    result == calendar.september_first_on_or_after(of_age)
+  } else {
+    of_age <= result < of_age + 7 and calendar.weekday_of(result) == :monday
+  }
+
   outgrown = calendar.plus_months(birthday, @until_months)
   if @waits_for_september { return calendar.september_first_on_or_after(outgrown) }
   Weekday.monday.on_or_after(outgrown)

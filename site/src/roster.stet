@@ -60,12 +60,24 @@ pub fn Roster.update(edit self, changed: Child) {
 }
 
 pub fn Roster.remove(edit self, id: Int) {
+  claim @children == old @children.filter(child => child.id != id)
+
   position = @children.find_where(child => child.id == id) else return
   _ = @children.remove(position)
 }
 
 pub fn Roster.set_rooms(edit self, youngest_months: Months, rooms: List<Room>) {
   require are_in_order(rooms)
+  claim @rooms == rooms and @youngest_months == youngest_months
+
+  // Every child is kept, with the dates that were set by hand for the rooms that remain.
+  claim @children.size == old @children.size
+  claim every i, child in old @children {
+    @children[i] == Child { ..child, chosen_moves: @children[i].chosen_moves }
+      and every room in rooms {
+        @children[i].chosen_moves.get(room.id) == child.chosen_moves.get(room.id)
+      }
+  }
 
   // A room that's added later may get a removed one's id, and mustn't inherit its dates.
   for edit child in @children {

@@ -33,7 +33,11 @@ pub fn Schedule.is_in(self, room: Size, day: Day) -> Bool {
 }
 
 // The first day that the child has left the school.
-pub fn Schedule.end(self) -> Day { max(@start, @moves.max() else @start) }
+pub fn Schedule.end(self) -> Day {
+  claim every day: Day { (@room_on(day) is not none) == (@start <= day < result) }
+
+  max(@start, @moves.max() else @start)
+}
 
 // The days from `from` up to but not including `until`, in one room.
 pub data Stay { key room: Size, from: Day, until: Day }
@@ -42,6 +46,11 @@ pub data Stay { key room: Size, from: Day, until: Day }
 pub fn Schedule.stay_at(self, day: Day) -> Stay? {
   claim result?.room == @room_on(max(day, @start))
   claim if result is some(stay) { stay.until == @moves[stay.room] }
+  claim if result is some(stay) {
+    every date: Day {
+      @belongs_to(stay.room, date) == (stay.from <= date < stay.until)
+    }
+  }
 
   room = try @room_on(max(day, @start))
   Stay { room, from: max(@start, @moves[..room].max() else @start), until: @moves[room] }
