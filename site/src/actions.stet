@@ -79,10 +79,7 @@ pub fn return_to_waiting(id: Int) {
 }
 
 pub fn set_last_day(id: Int, last_day: Day?) {
-  store.change_child(
-    id,
-    child => changes.with_last_day(child, store.rooms, last_day),
-  ) catch reason {
+  store.change_child(id, child => changes.with_last_day(child, last_day)) catch reason {
     explain(reason)
   }
 }

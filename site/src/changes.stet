@@ -14,6 +14,7 @@ pub type Refusal =
   | has_left
   | before_arrival(arrival: Day)
   | after_last_day(last_day: Day)
+  | set_by_last_day(last_day: Day)
 
 pub fn entered(day: Day) -> EnteredDay { EnteredDay.of(day) else fail Refusal.out_of_range }
 
@@ -33,18 +34,26 @@ pub fn with_dates(
 }
 
 // A last day that comes after the child would have left keeps them in the oldest room until then.
-pub fn with_last_day(child: Child, rooms: [Room], last_day: Day?) -> Child {
-  var changed = with_dates(child, child.birthday, child.start, last_day.map(day => entered(day)))
-  if last_day is some(last) and rooms.last() is some(oldest) and child.move_from(oldest) <= last {
-    changed.chosen_moves[oldest.id] = entered(last + 1)
+pub fn with_last_day(child: Child, last_day: Day?) -> Child {
+  // Nothing else changes, so blanking a last day gives back the child as they were without one.
+  claim if succeeds {
+    result.last_day == last_day and identical(result, Child { ..child, last_day: result.last_day })
   }
 
-  changed
+  claim succeeds
+    == (child.birthday <= child.start
+      and if last_day is some(last) { child.start <= last and EnteredDay.of(last) is not none })
+
+  with_dates(child, child.birthday, child.start, last_day.map(day => entered(day)))
 }
 
 // Sets when the child leaves the room that they're in on `day`. None restores the usual date.
 pub fn with_move(take child: Child, rooms: [Room], day: Day, move: Day?) -> Child {
   stay = current_stay(child, rooms, day)
+  if child.last_day is some(last) and stay.room == rooms.size - 1 {
+    fail Refusal.set_by_last_day(last)
+  }
+
   room = rooms[stay.room]
   chosen = move else {
     _ = child.chosen_moves.swap_remove(room.id)
@@ -74,8 +83,8 @@ pub fn in_room(take child: Child, rooms: [Room], day: Day, room: Size) -> Child 
     if child.move_from(younger) > from { child.chosen_moves[younger.id] = entered(from) }
   }
 
+  if child.leaves(rooms, room) > from { return child }
   target = rooms[room]
-  if child.move_from(target) > from { return child }
   if target.usual_move(child.birthday) > from {
     _ = child.chosen_moves.swap_remove(target.id)
   } else {

@@ -58,5 +58,24 @@ test "a child is enrolled from the latest of the table's date, the date asked fo
 
 test "a child keeps their place through their last day, whether that's early or late" {
   last_day = day(each("2027-06-04", "2031-08-22"))
-  expect with_last_day(ada, rooms, last_day).schedule(rooms).end() == last_day + 1
+  expect with_last_day(ada, last_day).schedule(rooms).end() == last_day + 1
+}
+
+test "taking back a last day brings back the date that it overrode, even one set by hand" {
+  child = each(ada, held_back(ada, rooms, day("2030-01-07")))
+  leaving = with_last_day(child, day(each("2027-06-04", "2030-10-15", "2031-08-22")))
+  expect with_last_day(leaving, none) == child
+}
+
+test "a last day still holds after a birthday is corrected, or an older room is added" {
+  last_day = day("2030-09-13")
+  leaving = with_last_day(ada, last_day)
+  older = with_dates(leaving, day("2024-09-10"), ada.start, last_day)
+  expect older.schedule(rooms).end() == last_day + 1
+
+  // She's five on September 10, 2029, and then goes on to the new room.
+  more_rooms = rooms + [Room { ..rooms[2], id: 4, name: "Kindergarten", until_months: 66 }]
+  schedule = with_last_day(older, last_day).schedule(more_rooms)
+  expect schedule.stay_at(last_day)
+    == Stay { room: 3, from: day("2029-09-10"), until: last_day + 1 }
 }

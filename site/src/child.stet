@@ -11,7 +11,8 @@ pub data Child {
   is_enrolled: Bool,
   // The first day, or for a child who's waiting, the day that the family asked for.
   start: EnteredDay,
-  // Without this, a child stays until they move out of the oldest room.
+  // A child stays through this day, however old. Without it, they stay until they move out of the
+  // oldest room.
   last_day: EnteredDay? = none,
   // The move-up dates that the director chose, by the id of the room that the child leaves.
   chosen_moves: Map<Int, EnteredDay> = Map(),
@@ -23,25 +24,49 @@ pub fn Child.move_from(self, room: Room) -> Day {
 
 // For a child who's waiting, this is the schedule that enrolling would give.
 pub fn Child.schedule(self, rooms: [Room]) -> Schedule {
-  claim result.moves.size == rooms.size
+  claim result.moves.size == rooms.size and result.start == @start and result.weekdays == @weekdays
+  claim every room: Size {
+    every day: Day {
+      result.belongs_to(room, day) == @belongs_to(rooms, room, day)
+    }
+  }
 
   // With `Schedule.room_on`'s claims, this puts the child in exactly one room on each day attended.
   claim every day: Day {
     @attends(rooms, day) == (result.room_on(day) is not none and result.comes_on(day))
   }
 
-  moves = rooms.map(room => @cut_short(@move_from(room)))
+  moves = List.filled_by(rooms.size, room => @leaves(rooms, room))
   Schedule { weekdays: @weekdays, start: @start, moves }
 }
 
-fn Child.cut_short(self, move: Day) -> Day {
-  if @last_day is some(last_day) { min(move, last_day + 1) } else { move }
+// The first day that the child is no longer in this room. A last day overrides the move-up dates
+// here, and isn't written into them, so that they come back when it's taken away.
+pub fn Child.leaves(self, rooms: [Room], room: Size) -> Day {
+  require room < rooms.size
+
+  move = @move_from(rooms[room])
+  last_day = @last_day else return move
+  if room == rooms.size - 1 { last_day + 1 } else { min(move, last_day + 1) }
+}
+
+// By their age, or by the dates that were set by hand, this is the child's room on `day`. They may
+// not have started yet.
+pub spec fn Child.is_due_in(self, rooms: [Room], room: Int, day: Day) -> Bool {
+  0 <= room < rooms.size
+    and day <= (@last_day else day)
+    and (every younger in 0..room { @move_from(rooms[younger]) <= day })
+    and (day < @move_from(rooms[room]) or (room == rooms.size - 1 and @last_day is not none))
+}
+
+pub spec fn Child.belongs_to(self, rooms: [Room], room: Int, day: Day) -> Bool {
+  @start <= day and @is_due_in(rooms, room, day)
 }
 
 // The child has started, hasn't left or outgrown the school, and comes on that day of the week.
 pub spec fn Child.attends(self, rooms: [Room], day: Day) -> Bool {
   @start <= day
     and day <= (@last_day else day)
-    and (any room in rooms { day < @move_from(room) })
+    and (any room in rooms { day < @move_from(room) or @last_day is not none })
     and (any weekday in @weekdays { calendar.weekday_of(day) == weekday })
 }

@@ -1,7 +1,8 @@
-import test_tabs { css }
+import test_tabs { BrowserTab, css }
 import ./fixtures { enrolled }
 import ./page_steps {
-  cell, figures, go_to, open_school, open_small_school, opening, row, sections, small_school,
+  cell, figures, go_to, open_school, open_small_school, opening, row, sections, set_cell,
+  small_school,
 }
 
 with test_tabs
@@ -69,14 +70,42 @@ test "a child who doesn't fit yet is offered the first date that works" {
   expect figures(tab, 1, "heads") == "1, 2, 2, 2, 1"
 }
 
+fn set_last_day(tab: BrowserTab, name: Str, date: Str) {
+  tab.click(cell(name, "name"))
+  tab.click(css("button.other-changes"))
+  tab.type("Last day", date)
+  tab.click("Save")
+}
+
 test "a child's places are free after their last day" {
   tab = open_small_school()
-  tab.click(cell("Cy", "name"))
-  tab.click("Last day…")
-  tab.type("Last day", "2027-03-03")
-  tab.click("Save")
+  set_last_day(tab, "Cy", "2027-03-03")
   expect figures(tab, 1, "heads") == "3, 2, 3, 1, 1"
   expect tab.is_visible("This child's last day is Mar 3, 2027.")
+}
+
+test "blanking a late last day brings back the day that the child outgrows the school" {
+  tab = open_small_school()
+  saved = tab.stored(:local, "roster")
+  go_to(tab, "2029-08-20")
+  set_last_day(tab, "Di", "2029-08-24")
+  expect tab.texts(css(".path li")) == ["Pre-K until Aug 25, 2029"]
+  expect figures(tab, 2, "heads") == "3, 4, 4, 4, 2"
+  set_last_day(tab, "Di", "")
+  expect figures(tab, 2, "heads") == "2, 3, 3, 3, 2"
+  tab.click("Back to today")
+  tab.click(cell("Di", "name"))
+  expect tab.texts(css(".path li")) == ["Toddlers until Mar 8, 2027", "Pre-K until Mar 5, 2029"]
+  expect tab.stored(:local, "roster") == saved
+}
+
+test "a date for leaving the oldest room can't contradict a last day" {
+  tab = open_small_school()
+  go_to(tab, "2027-03-08")
+  set_last_day(tab, "Di", "2029-08-24")
+  set_cell(tab, "Di", "move", "2029-06-04")
+  expect tab.is_visible("This child's last day is Aug 24, 2029. Change that instead.")
+  expect tab.texts(cell("Di", "move")) == ["Aug 25, 2029 leaves"]
 }
 
 test "removing a child asks first" {

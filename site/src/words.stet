@@ -55,6 +55,7 @@ pub fn refusal(reason: Refusal) -> Text {
     :has_left => "This child has left or outgrown the school by then."
     :before_arrival(day) => "The move has to come after the first day in that room, {date(day)}."
     :after_last_day(day) => "This child's last day is {date(day)}."
+    :set_by_last_day(day) => "This child's last day is {date(day)}. Change that instead."
   }
 }
 
