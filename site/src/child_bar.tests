@@ -1,8 +1,8 @@
-import test_tabs { BrowserTab, css }
+import test_tabs { css }
 import ./fixtures { enrolled }
 import ./page_steps {
   cell, figures, go_to, open_school, open_small_school, opening, row, sections, set_cell,
-  small_school,
+  set_last_day, small_school,
 }
 
 with test_tabs
@@ -68,13 +68,6 @@ test "a child who doesn't fit yet is offered the first date that works" {
   expect row(tab, "Flo") == "Flo | May 1, 2026 | 20m | Jan 10, 2028 | Toddlers | May 7, 2029"
   tab.click("Put back on the waiting list")
   expect figures(tab, 1, "heads") == "1, 2, 2, 2, 1"
-}
-
-fn set_last_day(tab: BrowserTab, name: Str, date: Str) {
-  tab.click(cell(name, "name"))
-  tab.click(css("button.other-changes"))
-  tab.type("Last day", date)
-  tab.click("Save")
 }
 
 test "a child's places are free after their last day" {

@@ -55,5 +55,12 @@ pub fn set_cell(tab: BrowserTab, name: Str, class: Str, text: Str) {
   tab.press("enter")
 }
 
+pub fn set_last_day(tab: BrowserTab, name: Str, date: Str) {
+  tab.click(cell(name, "name"))
+  tab.click(css("button.other-changes"))
+  tab.type("Last day", date)
+  tab.click("Save")
+}
+
 // The figures for one weekday in a room's heading.
 pub fn opening(room: Str, weekday: Str) -> Text { css("[aria-label^='{room} on {weekday}:']") }

@@ -17,7 +17,35 @@ pub type Roster {
     every earlier in 0..later { @children[earlier].id < @children[later].id }
   }
 
-pub Roster is Json
+pub Roster is Json {
+  is_saved = true
+  version = 2
+
+  // Version 1 copied a late last day into the oldest room's move, where it would outlast the last
+  // day itself. Dropping that copy changes no count.
+  fn upgrade(take old: RosterV1) -> Roster {
+    RosterV1 { youngest_months, rooms, children, next_id } = take old
+    oldest = rooms[rooms.size - 1].id
+    var roster = Roster { youngest_months, rooms, children, next_id }
+    for edit child in roster.children {
+      if child.last_day is some(last) and child.chosen_moves.get(oldest) == last + 1 {
+        _ = child.chosen_moves.swap_remove(oldest)
+      }
+    }
+
+    roster
+  }
+}
+
+type RosterV1 { youngest_months: Months, rooms: List<Room>, children: List<Child>, next_id: Int }
+  claim are_in_order(@rooms)
+  claim every child in @children { child.id < @next_id }
+  // allow(slow-guard): A school has a few hundred children at most.
+  claim every later in 0..@children.size {
+    every earlier in 0..later { @children[earlier].id < @children[later].id }
+  }
+
+pub RosterV1 is Json
 
 // There's at least one room, each is for older children than the last, and no two share an id or
 // a name.

@@ -1,5 +1,5 @@
-import test_tabs { BrowserTab }
-import ./page_steps { figures, open_small_school, sections, set_cell }
+import test_tabs { BrowserTab, css }
+import ./page_steps { cell, figures, open_small_school, sections, set_cell, set_last_day }
 
 with test_tabs
 
@@ -45,4 +45,36 @@ test "the page says when it couldn't read or save the roster" {
   tab.store(:local, "roster", "damaged")
   tab.reload()
   expect tab.is_visible("Your saved roster couldn't be read, so this is the sample.")
+}
+
+// Both children's last day is August 24, 2029. Di's move is a copy of that, and Jo's was typed.
+const first_version = `{"youngest_months":3,"next_id":3,`
+  + `"rooms":[{"id":3,"name":"Pre-K","until_months":60,"capacity":4,"children_per_teacher":3}],`
+  + `"children":[{"id":1,"name":"Di","birthday":19787,"weekdays":["monday"],"is_enrolled":true,`
+  + `"start":20822,"last_day":21785,"chosen_moves":[[3,21786]]},`
+  + `{"id":2,"name":"Jo","birthday":19787,"weekdays":["monday"],"is_enrolled":true,`
+  + `"start":20822,"last_day":21785,"chosen_moves":[[3,21644]]}]}`
+
+test "a last day that the first version saved or backed up can be taken back too" {
+  tab = open_small_school()
+  if each(true, false) {
+    tab.store(:local, "roster", first_version)
+    tab.reload()
+  } else {
+    open_backup(tab, first_version)
+    tab.click("Replace")
+  }
+
+  expect tab.texts(css(".move")) == ["Aug 25, 2029 leaves", "Aug 25, 2029 leaves"]
+  for name in ["Di", "Jo"] { set_last_day(tab, name, "") }
+  expect tab.texts(css(".move")) == ["Mar 5, 2029 leaves", "Apr 5, 2029 leaves"]
+
+  // What this version saves is never taken for a copy.
+  set_last_day(tab, "Jo", "2029-04-04")
+  tab.reload()
+  choose(tab, "Download a backup")
+  open_backup(tab, tab.downloads()[0].body)
+  tab.click("Replace")
+  set_last_day(tab, "Jo", "")
+  expect tab.texts(cell("Jo", "move")) == ["Apr 5, 2029 leaves"]
 }
