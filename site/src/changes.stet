@@ -86,7 +86,10 @@ pub fn in_room(take child: Child, rooms: [Room], day: Day, room: Size) -> Child 
   if child.leaves(rooms, room) > from { return child }
   target = rooms[room]
   if target.usual_move(child.birthday) > from {
-    _ = child.chosen_moves.swap_remove(target.id)
+    // The child was moved up early, and may have jumped the older rooms too.
+    for skipped in rooms[room..] {
+      if child.move_from(skipped) <= from { _ = child.chosen_moves.swap_remove(skipped.id) }
+    }
   } else {
     child.chosen_moves[target.id] = entered(calendar.plus_months(from, 1))
   }

@@ -47,6 +47,17 @@ test "moving a child up early leaves the days before alone, and moving them back
   expect moves(in_room(ada, rooms, day("2027-04-05"), 0)) == ["2027-05-05", "2028-09-11"]
 }
 
+test "moving a child back after a jump of two rooms gives back the room that they skipped" {
+  jumped = in_room(ada, rooms, march, 2)
+  expect moves(jumped) == ["2027-03-01", "2027-03-01"]
+  expect moves(in_room(jumped, rooms, march + each(0, 1), 0)) == ["2027-03-15", "2028-09-11"]
+}
+
+test "moving a child up and back keeps a later move that was set by hand" {
+  held = held_back(ada, rooms, day("2028-01-03"))
+  expect in_room(in_room(held, rooms, march, 1), rooms, march, 0) == held
+}
+
 test "a child is enrolled from the latest of the table's date, the date asked for and being old enough" {
   bo = waiting("Bo", "2026-11-20")
   expect enrolled_from(bo, school([]), march).start == march
