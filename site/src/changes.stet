@@ -28,6 +28,11 @@ pub fn with_dates(
   start: EnteredDay,
   last_day: EnteredDay?,
 ) -> Child {
+  claim succeeds == (birthday <= start <= (last_day else start))
+  claim if succeeds {
+    identical(result, Child { ..old child, birthday, start, last_day })
+  }
+
   if start < birthday { fail Refusal.starts_before_birth }
   if last_day is some(last) and last < start { fail Refusal.ends_before_start }
   Child { ..child, birthday, start, last_day }
@@ -47,8 +52,52 @@ pub fn with_last_day(child: Child, last_day: Day?) -> Child {
   with_dates(child, child.birthday, child.start, last_day.map(day => entered(day)))
 }
 
+spec fn only_moves_differ(before: Child, after: Child) -> Bool {
+  identical(after, Child { ..before, chosen_moves: after.chosen_moves })
+}
+
+pub spec fn is_in_same_room(before: Child, after: Child, rooms: [Room], day: Day) -> Bool {
+  every room in 0..rooms.size {
+    before.belongs_to(rooms, room, day) == after.belongs_to(rooms, room, day)
+  }
+}
+
+// A move has to fall after the child's first day in the room, and can't contradict a last day.
+spec fn can_move(child: Child, rooms: [Room], day: Day, move: Day?) -> Bool {
+  stay = child.schedule(rooms).stay_at(day) else return false
+  if child.last_day is not none and stay.room == rooms.size - 1 { return false }
+  date = move else return true
+  stay.from < date
+    and EnteredDay.of(date) is not none
+    and min(stay.until, date) <= (child.last_day else date)
+}
+
 // Sets when the child leaves the room that they're in on `day`. None restores the usual date.
 pub fn with_move(take child: Child, rooms: [Room], day: Day, move: Day?) -> Child {
+  claim succeeds == can_move(old child, rooms, day, move)
+  claim if succeeds { only_moves_differ(old child, result) }
+
+  // That room gets the date, and every other room keeps its own.
+  claim if succeeds {
+    moved = rooms[current_stay(old child, rooms, day).room].id
+    every id: Int {
+      if id == moved {
+        result.chosen_moves.get(id) == move
+      } else {
+        result.chosen_moves.get(id) == (old child).chosen_moves.get(id)
+      }
+    }
+  }
+
+  // The child's room changes only on the days between the old date and the new one.
+  claim if succeeds and roster.are_in_order(rooms) {
+    moved = rooms[current_stay(old child, rooms, day).room]
+    (was, now) = ((old child).move_from(moved), result.move_from(moved))
+    every date: Day {
+      min(was, now) <= date < max(was, now) or is_in_same_room(old child, result, rooms, date)
+    }
+  }
+
   stay = current_stay(child, rooms, day)
   if child.last_day is some(last) and stay.room == rooms.size - 1 {
     fail Refusal.set_by_last_day(last)
@@ -71,15 +120,111 @@ pub fn with_move(take child: Child, rooms: [Room], day: Day, move: Day?) -> Chil
 
 // Keeps the child one calendar month longer in the room that they're in on `day`.
 pub fn held_back(child: Child, rooms: [Room], day: Day) -> Child {
-  with_move(child, rooms, day, calendar.plus_months(current_stay(child, rooms, day).until, 1))
+  claim if succeeds { only_moves_differ(child, result) }
+
+  // They're in that room for the month, or up to their last day, and no other day changes.
+  claim if succeeds and roster.are_in_order(rooms) {
+    stay = current_stay(child, rooms, day)
+    every date: Day {
+      if stay.until <= date < calendar.plus_months(stay.until, 1)
+          and date <= (child.last_day else date) {
+        result.belongs_to(rooms, stay.room, date)
+      } else {
+        is_in_same_room(child, result, rooms, date)
+      }
+    }
+  }
+
+  stay = current_stay(child, rooms, day)
+  move = calendar.plus_months(stay.until, 1)
+  held = with_move(child, rooms, day, move)
+  prove stay.until == child.move_from(rooms[stay.room]) and move == held.move_from(rooms[stay.room])
+  held
+}
+
+// The date that's set by hand for the room at `position`, once `room` is chosen for `day`.
+spec fn date_after_choosing(
+  child: Child,
+  rooms: [Room],
+  day: Day,
+  room: Size,
+  position: Size,
+) -> Day? {
+  require room < rooms.size and position < rooms.size
+
+  has_left = child.move_from(rooms[position]) <= day
+  if position < room and not has_left { return day }
+  if position >= room and child.leaves(rooms, room) <= day {
+    has_outgrown = rooms[room].usual_move(child.birthday) <= day
+    if has_left and not has_outgrown { return none }
+    if position == room { return calendar.plus_months(day, 1) }
+  }
+
+  child.chosen_moves.get(rooms[position].id)
 }
 
 // Sets the child's moves so that they're in this room on `day`, or on their first day if that's
 // later. A child who has outgrown the room gets a month there.
 pub fn in_room(take child: Child, rooms: [Room], day: Day, room: Size) -> Child {
+  require room < rooms.size
+  spec before = old child
+  spec first = max(day, before.start)
+  claim if succeeds { only_moves_differ(before, result) }
+  claim if succeeds and roster.are_in_order(rooms) { result.belongs_to(rooms, room, first) }
+
+  // Moving up changes no earlier day, nor any from when they'd have reached that room anyway.
+  claim if succeeds and roster.are_in_order(rooms) and first < before.leaves(rooms, room) {
+    every date: Day {
+      if date < first or every younger in 0..room { before.move_from(rooms[younger]) <= date } {
+        is_in_same_room(before, result, rooms, date)
+      }
+    }
+  }
+
+  // A date only changes if it's in the way. So a past move out of a younger room is kept, and so is
+  // a move that's still to come out of this room or an older one.
+  claim if succeeds and roster.are_in_order(rooms) {
+    every position, other in rooms {
+      if (position < room) == (before.move_from(other) <= first) {
+        result.chosen_moves.get(other.id) == before.chosen_moves.get(other.id)
+      }
+    }
+  }
+
+  claim if succeeds and roster.are_in_order(rooms) {
+    every position, other in rooms {
+      result.chosen_moves.get(other.id) == date_after_choosing(before, rooms, first, room, position)
+    }
+  }
+
+  claim if succeeds {
+    every id: Int {
+      (any other in rooms { other.id == id })
+        or result.chosen_moves.get(id) == before.chosen_moves.get(id)
+    }
+  }
+
+  // A room that they haven't outgrown is never refused to a child who's still at the school.
+  claim if fails {
+    EnteredDay.of(first) is none
+      or first > (before.last_day else first)
+      or first >= rooms[room].usual_move(before.birthday)
+  }
+
   from = max(day, child.start)
   if child.last_day is some(last) and last < from { fail Refusal.after_last_day(last) }
-  for younger in rooms[..room] {
+  for at, younger in rooms[..room] {
+    invariant only_moves_differ(before, child)
+    invariant if roster.are_in_order(rooms) {
+      every i, other in rooms {
+        if i < at and before.move_from(other) > from {
+          child.chosen_moves.get(other.id) == from
+        } else {
+          child.chosen_moves.get(other.id) == before.chosen_moves.get(other.id)
+        }
+      }
+    }
+
     if child.move_from(younger) > from { child.chosen_moves[younger.id] = entered(from) }
   }
 
@@ -87,7 +232,19 @@ pub fn in_room(take child: Child, rooms: [Room], day: Day, room: Size) -> Child 
   target = rooms[room]
   if target.usual_move(child.birthday) > from {
     // The child was moved up early, and may have jumped the older rooms too.
-    for skipped in rooms[room..] {
+    spec raised = child
+    for at, skipped in rooms[room..] {
+      invariant only_moves_differ(before, child)
+      invariant if roster.are_in_order(rooms) {
+        every i, other in rooms {
+          if room <= i < room + at and raised.move_from(other) <= from {
+            child.chosen_moves.get(other.id) is none
+          } else {
+            child.chosen_moves.get(other.id) == raised.chosen_moves.get(other.id)
+          }
+        }
+      }
+
       if child.move_from(skipped) <= from { _ = child.chosen_moves.swap_remove(skipped.id) }
     }
   } else {
@@ -101,13 +258,30 @@ pub fn old_enough_from(child: Child, roster: Roster) -> Day {
   calendar.plus_months(child.birthday, roster.youngest_months)
 }
 
-// Enrolls a child from `day`, or later if the family asked for later or the baby is too young.
+spec fn may_start(child: Child, roster: Roster, day: Day) -> Bool {
+  day >= child.start
+    and day >= calendar.plus_months(child.birthday, roster.youngest_months)
+    and calendar.weekday_of(day) is not none
+}
+
+// A child starts on `day`, or later if the family asked for later or the baby is too young.
+pub fn first_day(child: Child, roster: Roster, day: Day) -> Day {
+  claim day <= result and may_start(child, roster, result)
+  claim every earlier in day..result { not may_start(child, roster, earlier) }
+
+  calendar.school_day_on_or_after(max(max(day, child.start), old_enough_from(child, roster)))
+}
+
 pub fn enrolled_from(child: Child, roster: Roster, day: Day) -> Child {
   claim if succeeds {
     result.is_enrolled and result.start >= day and result.start >= child.start
   }
 
-  earliest = max(max(day, child.start), old_enough_from(child, roster))
-  start = calendar.school_day_on_or_after(earliest)
-  Child { ..with_dates(child, child.birthday, entered(start), child.last_day), is_enrolled: true }
+  claim if succeeds {
+    result.start == first_day(child, roster, day)
+      and identical(result, Child { ..child, is_enrolled: true, start: result.start })
+  }
+
+  start = entered(first_day(child, roster, day))
+  Child { ..with_dates(child, child.birthday, start, child.last_day), is_enrolled: true }
 }

@@ -100,6 +100,18 @@ fn Row.comes_on(self, weekday: Weekday) -> Bool {
 // Applies what was typed or pasted into a child's row. Only the cells that differ are applied,
 // since another tab may have changed the rest, and a room otherwise follows from the birthday.
 pub fn edited(take child: Child, rooms: [Room], day: Day, before: Row, after: Row) -> Child {
+  spec was = old child
+
+  // No edit of a row enrolls a child, or changes a cell that wasn't edited.
+  claim if succeeds {
+    (result.id, result.is_enrolled, result.last_day) == (was.id, was.is_enrolled, was.last_day)
+      and (after.name != before.name or result.name == was.name)
+      and (after.birthday != before.birthday or result.birthday == was.birthday)
+      and (after.start != before.start or result.start == was.start)
+      and ((after.room, after.moves_up) != (before.room, before.moves_up)
+        or result.chosen_moves == was.chosen_moves)
+  }
+
   if after.name != before.name { child.name = after.name.trim() }
   child.weekdays = Weekday.all.filter(weekday => {
     comes = after.comes_on(weekday)
