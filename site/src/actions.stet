@@ -6,10 +6,10 @@ import ./calendar { Day, Weekday }
 import ./changes { Refusal }
 import ./child { Child }
 import ./forecast { Load }
-import ./openings
 import ./outlook
 import ./rows { Row }
 import ./store
+import ./trials
 import ./words
 
 fn explain(reason: Refusal) { toasts.show(words.refusal(reason), kind: :error) }
@@ -33,28 +33,24 @@ pub fn toggle_weekday(id: Int, weekday: Weekday) {
 }
 
 pub fn hold_back(id: Int) {
-  child = store.roster.child(id) else return
-  if not child.is_enrolled { return }
-  trial = openings.try_holding_back(child, outlook.counts, outlook.day) catch reason {
+  if store.roster.child(id)?.is_enrolled != true { return }
+  trial = store.carry_out(roster => trials.try_holding_back(roster, id, outlook.day)) catch reason {
     return explain(reason)
   }
 
-  store.change(roster => roster.update(trial.child))
   room = store.rooms[trial.stay.room].name
-  report("{child.name} stays in {room} until {words.date(trial.stay.until)}.", trial.clash)
+  report("{trial.child.name} stays in {room} until {words.date(trial.stay.until)}.", trial.clash)
 }
 
 pub fn enroll(id: Int) {
-  child = store.roster.child(id) else return
-  if child.is_enrolled { return }
-  trial = openings.try_enrolling(child, store.roster, outlook.counts, outlook.day) catch reason {
+  if store.roster.child(id)?.is_enrolled != false { return }
+  trial = store.carry_out(roster => trials.try_enrolling(roster, id, outlook.day)) catch reason {
     return explain(reason)
   }
 
-  store.change(roster => roster.update(trial.child))
   outlook.clear_opening()
   room = store.rooms[trial.stay.room].name
-  report("{child.name} starts in {room} on {words.date(trial.stay.from)}.", trial.clash)
+  report("{trial.child.name} starts in {room} on {words.date(trial.stay.from)}.", trial.clash)
 }
 
 // One button enrolls and then holds back, so the second half of a double click mustn't count.

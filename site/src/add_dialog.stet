@@ -8,6 +8,7 @@ import ./clock
 import ./openings
 import ./outlook
 import ./store
+import ./trials
 import ./words
 
 pub view AddDialog(on.close, on.add: Int) {
@@ -81,7 +82,9 @@ fn answer(birthday: Date?, start: Date?, weekdays: [Weekday]) -> Text {
 }
 
 fn availability(child: Child) -> Text {
-  trial = openings.try_enrolling(child, store.roster, outlook.counts, clock.today)
+  var with_child = copy store.roster
+  id = with_child.add(child)
+  trial = trials.try_enrolling(with_child, id, clock.today)
   room = store.rooms[trial.stay.room].name
   clash = trial.clash
     else return "There's a place in {room} from {words.date(trial.stay.from)}, and in every room after it."

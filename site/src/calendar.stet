@@ -19,8 +19,8 @@ pub fn date_of(day: Day) -> Date { Date.from_day_number(day) }
 
 pub fn entered_day(date: Date) -> EnteredDay? { EnteredDay.of(date.day_number()) }
 
-// Day 0 was a Thursday.
-fn days_since_monday(day: Day) -> Int { (day + 3).floor_mod(7) }
+// Day 0 was a Thursday. Adding after the first remainder can't overflow, so a claim covers any day.
+fn days_since_monday(day: Day) -> Int { (day.floor_mod(7) + 3) % 7 }
 
 // Returns none for a Saturday or a Sunday.
 pub fn weekday_of(day: Day) -> Weekday? {

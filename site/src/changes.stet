@@ -12,6 +12,8 @@ pub type Refusal =
   | starts_before_birth
   | ends_before_start
   | has_left
+  | not_enrolled
+  | not_waiting
   | before_arrival(arrival: Day)
   | after_last_day(last_day: Day)
   | set_by_last_day(last_day: Day)

@@ -70,3 +70,11 @@ pub spec fn Child.attends(self, rooms: [Room], day: Day) -> Bool {
     and (any room in rooms { day < @move_from(room) or @last_day is not none })
     and (any weekday in @weekdays { calendar.weekday_of(day) == weekday })
 }
+
+pub spec fn Child.wants(self, day: Day) -> Bool {
+  calendar.weekday_of(day) is some(weekday) and @weekdays.has(weekday)
+}
+
+pub spec fn Child.takes_a_place(self, rooms: [Room], room: Int, day: Day) -> Bool {
+  @is_enrolled and @belongs_to(rooms, room, day) and @wants(day)
+}

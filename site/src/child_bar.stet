@@ -9,10 +9,11 @@ import ./changes { Refusal }
 import ./child { Child }
 import ./child_cells { RoomName }
 import ./icon_button { IconButton }
-import ./openings { Trial }
+import ./openings
 import ./outlook
 import ./sheet
 import ./store
+import ./trials { Trial }
 import ./words
 
 type Advice = possible(Trial) | refused(Refusal)
@@ -46,10 +47,10 @@ view Path(child: Child) {
 fn advice_for(child: Child) -> Advice {
   {
     if child.is_enrolled {
-      return :possible(openings.try_holding_back(child, outlook.counts, outlook.day))
+      return :possible(trials.try_holding_back(store.roster, child.id, outlook.day))
     }
 
-    Advice.possible(openings.try_enrolling(child, store.roster, outlook.counts, outlook.day))
+    Advice.possible(trials.try_enrolling(store.roster, child.id, outlook.day))
   } catch reason {
     :refused(reason)
   }

@@ -1,3 +1,4 @@
+import json
 import test_tabs { css }
 import ./fixtures { enrolled }
 import ./page_steps {
@@ -41,6 +42,35 @@ test "holding back reports its own overflow, even if another comes first" {
   tab.click("Hold back a month")
   expect tab.is_visible("First overflow: Infants on Tue, Mar 2, 2027")
   expect tab.has_text(css(".toast"), "That overflows Toddlers on Wed, Mar 17, 2027.")
+}
+
+test "a warning is about the roster that's saved, even if another tab has just changed it" {
+  tab = open_small_school()
+  (name, button, warning) = each(
+    ("Ada", "Hold back a month", "That overflows Infants on Tue, Mar 16, 2027."),
+    ("Gil", "Enroll from Mar 1, 2027", "That overflows Toddlers on Tue, Mar 2, 2027."),
+  )
+  tab.click(cell(name, "name"))
+  var newer = small_school
+  newer.add(enrolled("Jo", "2026-08-01", "-T---"))
+  newer.add(enrolled("Kit", "2025-02-01", "-T---"))
+  tab.store(:local, "roster", json.encode(newer), is_heard: false)
+  tab.click(button)
+  expect tab.has_text(css(".toast"), warning) and tab.count(css("tr.child")) == 11
+}
+
+test "a child that another tab has just removed isn't said to have a place" {
+  tab = open_small_school()
+  (name, id, button, refusal) = each(
+    ("Ada", 1, "Hold back a month", "This child is no longer enrolled."),
+    ("Gil", 7, "Enroll from Mar 1, 2027", "This child is no longer on the waiting list."),
+  )
+  tab.click(cell(name, "name"))
+  var newer = small_school
+  newer.remove(id)
+  tab.store(:local, "roster", json.encode(newer), is_heard: false)
+  tab.click(button)
+  expect tab.is_visible(refusal) and tab.stored(:local, "roster") == json.encode(newer)
 }
 
 test "a waiting child takes up places once enrolled, and only from the table's date" {

@@ -14,8 +14,28 @@ pub fn Forecast.new(roster: Roster) -> Forecast {
   claim result.enrolled
     == roster.children.filter(child => child.is_enrolled).map(child => child.schedule(roster.rooms))
 
+  claim every room: Size {
+    every day: Day { result.heads(room, day) == roster.heads(room, day) }
+  }
+
   enrolled = roster.children.filter(child => child.is_enrolled)
-  Forecast { rooms: roster.rooms, enrolled: enrolled.map(child => child.schedule(roster.rooms)) }
+  schedules = enrolled.map(child => child.schedule(roster.rooms))
+  prove every room: Size {
+    every day: Day {
+      schedules.count(it => it.belongs_to(room, day) and it.comes_on(day))
+        == roster.heads(room, day)
+    }
+  } by {
+    prove every i, child in enrolled {
+      (schedules[i].belongs_to(room, day) and schedules[i].comes_on(day))
+        == child.takes_a_place(roster.rooms, room, day)
+    }
+
+    prove schedules.count(it => it.belongs_to(room, day) and it.comes_on(day))
+      == enrolled.count(child => child.takes_a_place(roster.rooms, room, day))
+  }
+
+  Forecast { rooms: roster.rooms, enrolled: schedules }
 }
 
 pub fn Forecast.heads(self, room: Size, day: Day) -> Size {

@@ -4,7 +4,7 @@ import ./changes
 import ./child { Child }
 import ./forecast { Forecast, Load }
 import ./roster { Roster }
-import ./schedule { Schedule, Stay }
+import ./schedule { Schedule }
 
 // A week's gap between one child's move and the next one's arrival is no use to a family.
 const shortest_opening_days = 28
@@ -83,21 +83,27 @@ fn full_room(forecast: Forecast, extra: Schedule, day: Day) -> Load? {
   if load.spare > 0 { none } else { load }
 }
 
-// The first day in `from..until` that an extra child would overflow a room. The forecast mustn't
-// already count that child in those rooms on those days.
-pub fn first_clash(forecast: Forecast, extra: Schedule, from: Day, until: Day) -> Load? {
-  claim every day in from..(result?.day else until) { has_place(forecast, extra, day) }
-  claim if result is some(load) {
-    from <= load.day < until
-      and extra.is_in(load.room, load.day)
-      and not has_place(forecast, extra, load.day)
+// The first day that a child's new schedule takes them to a full room. If the forecast already
+// counts them on the same weekdays, `counted` says where, and they don't need a second place there.
+pub fn first_clash(forecast: Forecast, extra: Schedule, counted: Schedule? = none) -> Load? {
+  claim every day: Day {
+    if day < (result?.day else day + 1) { not clashes(forecast, extra, counted, day) }
   }
 
-  for day in from..until {
+  claim if result is some(load) {
+    extra.is_in(load.room, load.day) and clashes(forecast, extra, counted, load.day)
+  }
+
+  for day in extra.start..extra.end() {
+    if counted?.room_on(day) == extra.room_on(day) { continue }
     if full_room(forecast, extra, day) is some(load) { return load }
   }
 
   none
+}
+
+pub spec fn clashes(forecast: Forecast, extra: Schedule, counted: Schedule?, day: Day) -> Bool {
+  counted?.room_on(day) != extra.room_on(day) and not has_place(forecast, extra, day)
 }
 
 // The earliest start from which an extra child overflows no room, all the way through the school.
@@ -116,26 +122,4 @@ pub fn first_lasting_start(forecast: Forecast, extra: Schedule) -> Day? {
   }
 
   if start < extra.end() { start } else { none }
-}
-
-// A change to one child that hasn't been saved, and the first day that it would overflow a room.
-pub data Trial { child: Child, stay: Stay, clash: Load? }
-
-pub fn try_holding_back(child: Child, forecast: Forecast, day: Day) -> Trial {
-  usual = changes.current_stay(child, forecast.rooms, day)
-  held = changes.held_back(child, forecast.rooms, day)
-  stay = changes.current_stay(held, forecast.rooms, day)
-  clash = first_clash(forecast, held.schedule(forecast.rooms), usual.until, stay.until)
-  Trial { child: held, stay, clash }
-}
-
-pub fn try_enrolling(child: Child, roster: Roster, forecast: Forecast, day: Day) -> Trial {
-  enrolled = changes.enrolled_from(child, roster, day)
-  stay = changes.current_stay(enrolled, roster.rooms, day)
-  schedule = enrolled.schedule(roster.rooms)
-  Trial {
-    child: enrolled,
-    stay,
-    clash: first_clash(forecast, schedule, schedule.start, schedule.end()),
-  }
 }

@@ -32,17 +32,17 @@ test "a child has to be the room's age on the table's date" {
 
 test "a child who doesn't fit yet is told when they first would" {
   cy = waiting("Cy", "2026-05-01", "-T-T-").schedule(rooms)
-  expect first_clash(Forecast(two_infants), cy, cy.start, cy.end())?.day == day("2027-01-05")
+  expect first_clash(Forecast(two_infants), cy)?.day == day("2027-01-05")
   expect first_lasting_start(Forecast(two_infants), cy) == day("2027-03-15")
   di = waiting("Di", "2026-05-01", "M-W-F").schedule(rooms)
-  expect first_clash(Forecast(two_infants), di, di.start, di.end()) is none
+  expect first_clash(Forecast(two_infants), di) is none
   expect first_lasting_start(Forecast(two_infants), di) == di.start
 }
 
 test "a place that's free now may be needed by younger children who move up" {
   forecast = Forecast(school(List.filled(4, enrolled("Quad", "2025-09-10"))))
   ed = waiting("Ed", "2025-06-01", "--W--").schedule(rooms)
-  clash = first_clash(forecast, ed, ed.start, ed.end())
+  clash = first_clash(forecast, ed)
   expect clash?.room == 1 and clash?.day == day("2027-03-17")
   expect first_lasting_start(forecast, ed) is none
 }

@@ -1,5 +1,6 @@
 // Everything that the director has entered: the rooms, and the children enrolled or waiting.
 import json { Json }
+import ./calendar { Day }
 import ./child { Child }
 import ./room { Months, Room }
 
@@ -67,6 +68,11 @@ pub fn Roster.new(youngest_months: Months, rooms: List<Room>) -> Roster {
 
 pub fn Roster.child(self, id: Int) -> Child? { @children.first_where(child => child.id == id) }
 
+// The headcount by the saved records alone, which a Forecast is proved to agree with.
+pub spec fn Roster.heads(self, room: Int, day: Day) -> Int {
+  @children.count(child => child.takes_a_place(@rooms, room, day))
+}
+
 // Gives the child a new id, and returns it.
 pub fn Roster.add(edit self, child: Child) -> ignorable Int {
   claim @children == old @children + [Child { ..child, id: result }]
@@ -80,7 +86,18 @@ pub fn Roster.add(edit self, child: Child) -> ignorable Int {
 pub fn Roster.update(edit self, changed: Child) {
   claim @children.size == old @children.size
   claim every i, child in old @children {
-    @children[i] == if child.id == changed.id { changed } else { child }
+    identical(@children[i], if child.id == changed.id { changed } else { child })
+  }
+
+  // So each count changes by that child's place alone.
+  claim @rooms == old @rooms
+  claim if (old self).child(changed.id) is some(was) {
+    every room: Size {
+      every day: Day {
+        @heads(room, day) - Int(changed.takes_a_place(@rooms, room, day))
+          == (old self).heads(room, day) - Int(was.takes_a_place(@rooms, room, day))
+      }
+    }
   }
 
   position = @children.find_where(child => child.id == changed.id) else return

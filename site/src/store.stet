@@ -5,6 +5,7 @@ import ./child { Child }
 import ./clock
 import ./roster { Roster }
 import ./sample
+import ./trials { Trial }
 
 var history = History<Roster>.new(max_steps: 200)
 
@@ -24,9 +25,25 @@ pub fn change<E>(make_change: fn(edit Roster) fails E) fails E {
   @saved.read_again()
   var changed = copy @roster
   make_change(edit changed)
-  if changed == @roster { return }
-  @history.record(@roster)
-  @saved.set(changed)
+  save(@roster, changed)
+}
+
+// The trial is made on the newest roster, so its warning is about the one that's saved.
+pub fn carry_out<E>(try_change: fn(Roster) -> Trial fails E) -> Trial fails E {
+  claim if succeeds {
+    any save(was, now) returned _ { trials.is_true_warning(was, now, result.clash) }
+  }
+
+  @saved.read_again()
+  trial = try_change(@roster)
+  save(trial.before, trial.after)
+  trial
+}
+
+fn save(before: Roster, after: Roster) {
+  if after == before { return }
+  @history.record(before)
+  @saved.set(after)
 }
 
 pub fn change_child<E>(id: Int, changed: fn(Child) -> Child fails E) fails E {
