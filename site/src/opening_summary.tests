@@ -1,5 +1,5 @@
 import test_tabs { css, open_tab, wait }
-import ./page_steps { cell, opening, open_small_school, sections }
+import ./page_steps { cell, go_to, opening, open_small_school, sections, set_cell }
 
 with test_tabs
 
@@ -33,6 +33,18 @@ test "days that are full say when they open up, and the list follows the date" {
   tab.click("Opens up Mar 15, 2027")
   expect tab.is_visible("Infants on Tue: stays free")
   expect sections(tab)[1] == "Waiting list: Flo"
+}
+
+test "a child isn't offered an opening that's gone by the week that they'd start" {
+  tab = open_small_school()
+
+  // Bo takes the last place on December 13, which is the Monday after a start on the 8th.
+  (start, offered) = each(("2027-12-07", "Gil"), ("2027-12-08", ""), ("2027-12-20", ""))
+  set_cell(tab, "Gil", "start", start)
+  go_to(tab, "2027-03-15")
+  tab.click(opening("Toddlers", "Thursday"))
+  expect tab.is_visible("Toddlers on Thu: free until Dec 16, 2027")
+  expect sections(tab)[2] == "Waiting list: {offered}"
 }
 
 test "an opening can be selected and cleared from the keyboard" {

@@ -30,6 +30,16 @@ test "a child has to be the room's age on the table's date" {
   expect not fits(Child { ..toddler, start: day("2027-03-15") }, "M----", "2027-03-08")
 }
 
+test "a child who'd move up in their first week needs a place in the next room too" {
+  // Ed would come to Infants on Thursday, March 11, and to Toddlers on the Monday after.
+  ed = waiting("Ed", "2025-09-15", "M--T-")
+  thursdays = Opening { room: 0, weekdays: [:thursday] }
+  for (toddlers, is_offered) in [(2, true), (3, false)] {
+    roster = school(List.filled(toddlers, enrolled("Cy", "2025-01-10")))
+    expect thursdays.fits(ed, roster, Forecast(roster), day("2027-03-11")) == is_offered
+  }
+}
+
 test "a child who doesn't fit yet is told when they first would" {
   cy = waiting("Cy", "2026-05-01", "-T-T-").schedule(rooms)
   expect first_clash(Forecast(two_infants), cy)?.day == day("2027-01-05")

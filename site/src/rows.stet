@@ -66,6 +66,14 @@ pub fn listed(roster: Roster, forecast: Forecast, day: Day, opening: Opening?) -
     if child.is_enrolled or opening is none { result.has(child) }
   }
 
+  // It lists just the waiting children who fit, once each.
+  claim if opening is some(it) {
+    result
+      == roster.children.filter(child => child.is_enrolled or it.fits(child, roster, forecast, day))
+  } else {
+    result == roster.children
+  }
+
   selected = opening else return roster.children
   roster.children.filter(child => child.is_enrolled or selected.fits(child, roster, forecast, day))
 }

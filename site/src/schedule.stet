@@ -26,6 +26,20 @@ pub fn Schedule.comes_on(self, day: Day) -> Bool {
   calendar.weekday_of(day) is some(weekday) and @weekdays.has(weekday)
 }
 
+// The first of the child's weekdays from `from` on, or none if they have no weekdays.
+pub fn Schedule.first_visit(self, from: Day) -> Day? {
+  claim if result is some(visit) { from <= visit < from + 7 and @comes_on(visit) }
+  claim every day: Day {
+    if from <= day < (result else day + 1) { not @comes_on(day) }
+  }
+
+  for day in from..from + 7 {
+    if @comes_on(day) { return day }
+  }
+
+  none
+}
+
 pub fn Schedule.is_in(self, room: Size, day: Day) -> Bool {
   claim result == (@belongs_to(room, day) and @comes_on(day))
 

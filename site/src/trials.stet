@@ -4,7 +4,7 @@ import ./calendar { Day }
 import ./changes { Refusal }
 import ./child { Child }
 import ./forecast { Forecast, Load }
-import ./openings
+import ./openings { Opening }
 import ./roster { Roster }
 import ./schedule { Stay }
 
@@ -76,6 +76,14 @@ fn try_replacing(roster: Roster, child: Child, changed: Child, day: Day) -> Tria
   proved require roster.child(changed.id) is some(saved) and identical(saved, child)
   proved require changed.is_enrolled and changed.weekdays == child.weekdays
   claim if succeeds { changes_only(roster, result.after, changed) }
+  claim if succeeds {
+    changed.belongs_to(roster.rooms, result.stay.room, max(day, changed.start))
+  }
+
+  claim if succeeds and result.clash is some(load) {
+    changed.takes_a_place(roster.rooms, load.room, load.day)
+      and roster.heads(load.room, load.day) >= roster.rooms[load.room].capacity
+  }
 
   counted = if child.is_enrolled { some(child.schedule(roster.rooms)) } else { none }
   (forecast, schedule) = (Forecast(roster), changed.schedule(roster.rooms))
@@ -95,5 +103,35 @@ fn try_replacing(roster: Roster, child: Child, changed: Child, day: Day) -> Tria
     child: changed,
     stay: changes.current_stay(changed, roster.rooms, day),
     clash,
+  }
+}
+
+// A child who's offered an opening starts in that room, and overflows none in their first week.
+pub proof fn an_offer_is_good(opening: Opening, roster: Roster, child: Child, day: Day) {
+  require opening.room < roster.rooms.size and not opening.weekdays.is_empty()
+  require roster.child(child.id) is some(saved) and identical(saved, child)
+  claim if try_enrolling(roster, child.id, day) returns trial
+      and opening.fits(child, roster, Forecast(roster), day) returns true {
+    trial.stay.room == opening.room
+      and if trial.clash is some(load) { load.day >= trial.child.start + 7 }
+  }
+
+  if try_enrolling(roster, child.id, day) returns trial
+      and opening.fits(child, roster, Forecast(roster), day) returns true {
+    first = changes.first_day(child, roster, day)
+    prove identical(trial.child, Child { ..child, is_enrolled: true, start: trial.child.start })
+      and trial.child.start == first
+    prove child.weekdays.has(opening.weekdays[0])
+    prove openings.is_right_age(child, roster, opening.room, day)
+    prove openings.is_up_to_first_visit(child, day, first)
+    prove child.is_due_in(roster.rooms, opening.room, first)
+    prove trial.child.belongs_to(roster.rooms, opening.room, first)
+    prove trial.stay.room == opening.room
+    if trial.clash is some(load) {
+      prove trial.child.takes_a_place(roster.rooms, load.room, load.day)
+      prove child.belongs_to(roster.rooms, load.room, load.day) and child.wants(load.day)
+      prove roster.heads(load.room, load.day) >= roster.rooms[load.room].capacity
+      prove not openings.has_place(Forecast(roster), child.schedule(roster.rooms), load.day)
+    }
   }
 }
