@@ -35,6 +35,16 @@ test "days that are full say when they open up, and the list follows the date" {
   expect sections(tab)[1] == "Waiting list: Flo"
 }
 
+test "an opening is called full only if the full day is in the table's week" {
+  tab = open_small_school()
+  tab.click(opening("Toddlers", "Thursday"))
+  go_to(tab, "2027-12-09")
+  expect tab.is_visible("Toddlers on Thu: free until Dec 16, 2027")
+  go_to(tab, "2027-12-10")
+  expect tab.is_visible("Toddlers on Thu: full on Dec 16")
+    and tab.is_visible("Opens up Jan 10, 2028")
+}
+
 test "a child isn't offered an opening that's gone by the week that they'd start" {
   tab = open_small_school()
 

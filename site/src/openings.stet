@@ -82,20 +82,63 @@ fn has_places_for_a_week(forecast: Forecast, extra: Schedule, from: Day) -> Bool
   true
 }
 
+spec fn Opening.is_full_on(self, forecast: Forecast, day: Day) -> Bool {
+  calendar.weekday_of(day) is some(weekday)
+    and @weekdays.has(weekday)
+    and @room < forecast.rooms.size
+    and forecast.heads(@room, day) >= forecast.rooms[@room].capacity
+}
+
 // The first of the selected weekdays, from `from` on, that has no spare place.
 pub fn Opening.next_full_day(self, forecast: Forecast, from: Day) -> Day? {
+  require @room < forecast.rooms.size
+
+  // "Free until" names the first full day, and "stays free" means that there's never one.
+  claim if result is some(full) { from <= full and @is_full_on(forecast, full) }
+  claim every day: Day {
+    if from <= day < (result else day + 1) { not @is_full_on(forecast, day) }
+  }
+
   // Once every child has left, each week is like the last.
-  for day in from..forecast.end(from) + 7 {
+  end = forecast.end(from)
+  for day in from..end + 7 {
     weekday = calendar.weekday_of(day) else continue
     if @weekdays.has(weekday) and forecast.load(@room, day).spare <= 0 { return day }
+  }
+
+  prove every weekday in @weekdays { not @is_full_on(forecast, weekday.on_or_after(end)) }
+  prove @weekdays.is_empty() or forecast.rooms[@room].capacity > 0
+  prove every day: Day {
+    if day >= end { forecast.heads(@room, day) == 0 }
   }
 
   none
 }
 
+spec fn Opening.is_free_for_four_weeks(self, forecast: Forecast, from: Day) -> Bool {
+  every day: Day {
+    if from <= day < from + 28 { not @is_full_on(forecast, day) }
+  }
+}
+
+// A family is offered the date that they asked about, or a later Monday.
+pub spec fn can_be_offered(start: Day, asked: Day) -> Bool {
+  start == asked or (start > asked and calendar.weekday_of(start) == :monday)
+}
+
 // When the selected weekdays next open up for long enough to offer. That's `day` if it will do,
 // and otherwise a Monday.
 pub fn Opening.first_free(self, forecast: Forecast, day: Day) -> Day? {
+  require @room < forecast.rooms.size
+  claim (result is none) == (forecast.rooms[@room].capacity == 0)
+  claim if result is some(opens) {
+    can_be_offered(opens, day)
+      and @is_free_for_four_weeks(forecast, opens)
+      and every earlier in day..opens {
+        not (can_be_offered(earlier, day) and @is_free_for_four_weeks(forecast, earlier))
+      }
+  }
+
   if forecast.rooms[@room].capacity == 0 { return none }
   var start = day
   while @next_full_day(forecast, start) is some(full) and full < start + shortest_opening_days {
@@ -144,11 +187,23 @@ pub spec fn clashes(forecast: Forecast, extra: Schedule, counted: Schedule?, day
   counted?.room_on(day) != extra.room_on(day) and not has_place(forecast, extra, day)
 }
 
+// From `start` on the child still has a day to come, and there's a place on every such day.
+pub spec fn has_lasting_place(forecast: Forecast, extra: Schedule, start: Day) -> Bool {
+  (any day in start..extra.end() { extra.comes_on(day) })
+    and every day in start..extra.end() { has_place(forecast, extra, day) }
+}
+
 // The earliest start from which an extra child overflows no room, all the way through the school.
 // That's their own start if it will do, and otherwise a Monday.
 pub fn first_lasting_start(forecast: Forecast, extra: Schedule) -> Day? {
   claim if result is some(day) {
-    every later in day..extra.end() { has_place(forecast, extra, later) }
+    can_be_offered(day, extra.start) and has_lasting_place(forecast, extra, day)
+  }
+
+  claim every day: Day {
+    if can_be_offered(day, extra.start) and has_lasting_place(forecast, extra, day) {
+      result is some(earliest) and earliest <= day
+    }
   }
 
   var start = extra.start
@@ -159,5 +214,5 @@ pub fn first_lasting_start(forecast: Forecast, extra: Schedule) -> Day? {
     }
   }
 
-  if start < extra.end() { start } else { none }
+  if (try extra.first_visit(start)) < extra.end() { start } else { none }
 }

@@ -57,6 +57,17 @@ test "a place that's free now may be needed by younger children who move up" {
   expect first_lasting_start(forecast, ed) is none
 }
 
+test "a child isn't said to fit from a Monday that's after their last visit" {
+  // Every Tuesday of hers is full, unless she stays for the one after Ada has moved up.
+  for (last_day, start) in [
+    ("2027-03-08", none), ("2027-03-15", none), ("2027-03-16", some("2027-03-15")),
+  ] {
+    cy = Child { ..waiting("Cy", "2026-05-01", "-T---"), last_day: day(last_day) }
+    expect first_lasting_start(Forecast(two_infants), cy.schedule(rooms))
+      == start.map(it => day(it))
+  }
+}
+
 test "a gap of under four weeks doesn't count as opening up" {
   tuesdays = Opening { room: 0, weekdays: [:tuesday] }
 

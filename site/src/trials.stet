@@ -135,3 +135,34 @@ pub proof fn an_offer_is_good(opening: Opening, roster: Roster, child: Child, da
     }
   }
 }
+
+// Going to the date that "Fits from" names, and enrolling the child there, gives no warning.
+pub proof fn a_later_start_is_good(roster: Roster, id: Int, day: Day) {
+  claim if try_enrolling(roster, id, day) returns now
+      and openings.first_lasting_start(
+        Forecast(roster),
+        now.child.schedule(roster.rooms),
+      ) returns some(start)
+      and try_enrolling(roster, id, start) returns later {
+    later.child.start == start and later.clash is none
+  }
+
+  if try_enrolling(roster, id, day) returns now
+      and openings.first_lasting_start(
+        Forecast(roster),
+        now.child.schedule(roster.rooms),
+      ) returns some(start)
+      and try_enrolling(roster, id, start) returns later {
+    schedule = now.child.schedule(roster.rooms)
+    prove start >= now.child.start and calendar.weekday_of(start) is not none
+    prove later.child.start == start
+    prove identical(later.child, Child { ..now.child, start: later.child.start })
+    if later.clash is some(load) {
+      prove later.child.takes_a_place(roster.rooms, load.room, load.day)
+      prove now.child.takes_a_place(roster.rooms, load.room, load.day)
+      prove schedule.belongs_to(load.room, load.day) and start <= load.day < schedule.end()
+      prove openings.has_place(Forecast(roster), schedule, load.day)
+      prove roster.heads(load.room, load.day) < roster.rooms[load.room].capacity
+    }
+  }
+}
