@@ -3,15 +3,34 @@ import extra/data_table
 import widgets/dialog
 import widgets/toasts
 import widgets/tooltips
+import ./actions
+import ./add_dialog
 import ./child_bar { ChildBar }
 import ./commands { OpenPanel }
 import ./date_bar { DateBar }
 import ./icon_button { IconButton }
+import ./rooms_dialog
 import ./roster_menu { RosterMenu }
 import ./roster_table { RosterTable }
 import ./sheet
 import ./store
 import ./year_map { YearMap }
+
+// Only these edits can save anything, so no other handler or task can do so by itself.
+claim never uses Storage.set except [
+  actions.edit_rows,
+  actions.toggle_weekday,
+  actions.hold_back,
+  actions.enroll,
+  actions.return_to_waiting,
+  actions.set_last_day,
+  actions.remove,
+  add_dialog.AddDialog,
+  rooms_dialog.RoomsDialog,
+  roster_menu.replace_with,
+  store.undo,
+  store.redo,
+]
 
 view Page() {
   <div class="app" on.keydown={commands.press(event)}>

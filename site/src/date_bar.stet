@@ -10,6 +10,8 @@ import ./store
 import ./words
 
 pub view DateBar() {
+  claim never uses Storage.set
+
   live is_today = outlook.day == clock.today
 
   <div class="date-bar" class.is-ahead={not @is_today}>

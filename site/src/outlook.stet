@@ -28,14 +28,29 @@ pub fn go_to(target: Day) {
 }
 
 // A step lands on a Monday, or on the first of a month.
-pub fn next_week() { go_to(calendar.monday_of(@day) + 7) }
-pub fn previous_week() { go_to(calendar.monday_of(@day - 1)) }
+pub fn next_week() {
+  claim never uses Storage.set
+
+  go_to(calendar.monday_of(@day) + 7)
+}
+
+pub fn previous_week() {
+  claim never uses Storage.set
+
+  go_to(calendar.monday_of(@day - 1))
+}
 
 pub fn next_month() {
+  claim never uses Storage.set
+
   go_to(calendar.plus_months(calendar.first_of_month(@day), 1))
 }
 
-pub fn previous_month() { go_to(calendar.first_of_month(@day - 1)) }
+pub fn previous_month() {
+  claim never uses Storage.set
+
+  go_to(calendar.first_of_month(@day - 1))
+}
 
 fn selected_opening() -> Opening? {
   selected = try @selection
@@ -48,6 +63,8 @@ pub fn selected_weekdays(room: Size) -> List<Weekday> {
 }
 
 pub fn toggle_opening(room: Size, weekday: Weekday) {
+  claim never uses Storage.set
+
   weekdays = calendar.toggled(selected_weekdays(room), weekday)
   @selection = if weekdays.is_empty() {
     none
@@ -56,4 +73,8 @@ pub fn toggle_opening(room: Size, weekday: Weekday) {
   }
 }
 
-pub fn clear_opening() { @selection = none }
+pub fn clear_opening() {
+  claim never uses Storage.set
+
+  @selection = none
+}

@@ -16,6 +16,9 @@ fn go_to_week(week: Int) {
 }
 
 pub view YearMap() {
+  // Week has no handlers. It's listed because check can't tell its parameter from code that saves.
+  claim never uses Storage.set except [Week]
+
   <aside class="year">
     <h2>"The year ahead"</h2>
     <p class="legend">
