@@ -1,0 +1,166 @@
+// The proofs stop at the rules, and allow a refusal. So these tests compare the page itself with a
+// plain model, which shares none of the rules' code.
+import json
+import test_tabs { css }
+import time { Date }
+import ./calendar { Weekday }
+import ./fixtures
+import ./page_steps { cell, figures, go_to, open_school }
+import ./room { Room }
+
+const today = fixtures.day("2027-03-01")
+
+type Age = Int where 0 <= it <= 1900
+type Ahead = Int where 0 <= it <= 500
+
+data Drawn {
+  age: Age,
+  days_off: [Bool; 5],
+  is_waiting: Bool,
+  starts_in: Ahead,
+  stays_for: Age?,
+  moves_in: [Ahead?; 3],
+}
+
+// Every room has one place, so that most changes overflow one.
+fn crowded_school(children: [Drawn]) -> Roster {
+  var roster = Roster(3, fixtures.rooms.map(room => Room { ..room, capacity: 1 }))
+  for i, drawn in children {
+    start = today + drawn.starts_in
+    var child = Child {
+      name: "Child {i}",
+      birthday: today - drawn.age,
+      weekdays: Weekday.all.filter(weekday => not drawn.days_off[Int(weekday)]),
+      is_enrolled: not drawn.is_waiting,
+      start,
+    }
+
+    if drawn.stays_for is some(days) { child.last_day = start + days }
+    for room, move in drawn.moves_in {
+      if move is some(days) { child.chosen_moves[roster.rooms[room].id] = today + days }
+    }
+
+    roster.add(child)
+  }
+
+  roster
+}
+
+fn months_after(day: Day, months: Int) -> Day {
+  (Date.from_day_number(day).plus_months(months) else panic("too far ahead")).day_number()
+}
+
+fn weekday_number(day: Day) -> Int { Date.from_day_number(day).weekday() }
+
+fn in_words(date: Date) -> Text {
+  weekday = "Mon Tue Wed Thu Fri".words().list()[date.weekday() - 1]
+  month = "Jan Feb Mar Apr May Jun Jul Aug Sep Oct Nov Dec".words().list()[date.month - 1]
+  "{weekday}, {month} {date.day}, {date.year}"
+}
+
+fn plain_room(child: Child, day: Day) -> Size? {
+  if day < child.start or day > (child.last_day else day) { return none }
+  for position, room in fixtures.rooms {
+    var usual = months_after(child.birthday, room.until_months)
+    while weekday_number(usual) != 1 { usual += 1 }
+    if day < (child.chosen_moves.get(room.id) else usual) { return position }
+  }
+
+  if child.last_day is none { none } else { 2 }
+}
+
+fn plain_heads(roster: Roster, room: Size, day: Day) -> Int {
+  roster.children.count(
+    child => child.is_enrolled
+      and child.weekdays.any(weekday => Int(weekday) + 1 == weekday_number(day))
+      and plain_room(child, day) == room
+  )
+}
+
+fn plain_warning(before: Roster, after: Roster) -> Text? {
+  for day in today..today + 2500 {
+    for position, room in before.rooms {
+      if plain_heads(after, position, day) > max(1, plain_heads(before, position, day)) {
+        return "{room.name} on {in_words(Date.from_day_number(day))}"
+      }
+    }
+  }
+
+  none
+}
+
+// The child as held back or enrolled, or none if that has to be refused.
+fn plain_next_step(take child: Child, day: Day) -> Child? {
+  var date = max(day, child.start)
+  if not child.is_enrolled {
+    while date < months_after(child.birthday, 3) or weekday_number(date) > 5 { date += 1 }
+    _ = try plain_room(child, date)
+    return Child { ..child, is_enrolled: true, start: date }
+  }
+
+  room = try plain_room(child, date)
+  while plain_room(child, date) == room { date += 1 }
+  if child.last_day == date - 1 { return none }
+  child.chosen_moves[fixtures.rooms[room].id] = months_after(date, 1)
+  child
+}
+
+test "what the bar promises, saves and then counts agrees with a plain model" (
+  children: [Drawn; 5],
+  ahead: Ahead,
+) with test_tabs {
+  set_time_limit(120s)
+  (before, day) = (crowded_school(children), today + ahead)
+  tab = open_school(before)
+  go_to(tab, "{Date.from_day_number(day)}")
+  tab.click(cell("Child 0", "name"))
+  next_step = css(".child-bar button.primary.small")
+  changed = plain_next_step(before.children[0], day) else {
+    expect tab.count(next_step) == 0
+    return
+  }
+
+  advice = tab.texts(css(".advice"))[0]
+  tab.click(next_step)
+  after = json.decode<Roster>(tab.stored(:local, "roster") else "")
+  expect after.children == [changed] + before.children[1..]
+  if plain_warning(before, after) is some(place) {
+    expect advice == "That would overflow {place}."
+    expect tab.has_text(css(".toast"), "That overflows {place}.")
+  } else {
+    expect advice.starts_with("There's a place")
+    expect tab.has_text(css(".toast"), "There's room for that.")
+  }
+
+  week = List.filled_by(7, i => day + i).sorted_by(weekday_number)
+  for room in 0..3 {
+    expect figures(tab, room, "heads")
+      == week[..5].map(date => "{plain_heads(after, room, date)}").join(", ")
+  }
+}
+
+test "a child who's offered an opening is never refused" (
+  children: [Drawn; 3],
+  ahead: Ahead,
+  weekday: Weekday,
+) {
+  (roster, day) = (crowded_school(children), today + ahead)
+  forecast = Forecast(roster)
+  for room in 0..3 {
+    for child in roster.children {
+      if not Opening { room, weekdays: [weekday] }.fits(child, roster, forecast, day) { continue }
+      enrolled = try_enrolling(roster, child.id, day).child
+      expect plain_room(enrolled, enrolled.start) == room
+    }
+  }
+}
+
+test "the last days of the century are answered or refused, and never panic" {
+  last = fixtures.day("2099-12-31")
+  baby = Child { ..fixtures.waiting("Zed", "2099-09-30"), start: last }
+  enrolled = try_enrolling(fixtures.school([baby]), 1, last)
+  expect enrolled.clash is none
+  expect try_holding_back(enrolled.after, 1, last) fails Refusal.out_of_range
+  newborn = Child { ..baby, birthday: last }
+  expect try_enrolling(fixtures.school([newborn]), 1, last) fails Refusal.out_of_range
+}
