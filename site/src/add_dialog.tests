@@ -1,5 +1,5 @@
 import test_tabs { css, open_tab }
-import ./page_steps { cell, open_small_school, row, sections }
+import ./page_steps { cell, go_to, open_small_school, row, sections }
 
 with test_tabs
 
@@ -21,6 +21,19 @@ test "a parent's request is answered as it's typed, and adding the child takes n
   expect sections(tab)[3] == "Waiting list: Flo Gil Hal Ivy Jo"
   expect row(tab, "Jo") == "Jo | Oct 1, 2026 | 5m | Mar 16, 2027 | Infants | Apr 3, 2028"
   expect tab.texts(css(".figures")) == figures and tab.is_visible("Enroll from Mar 16, 2027")
+}
+
+test "a parent is answered for the date that they ask about, even if the table is further ahead" {
+  tab = open_small_school()
+  go_to(tab, "2027-04-05")
+  tab.click("Add a child")
+  tab.type("Birthday or due date", "2026-10-01")
+  tab.click("Tue")
+  expect tab.is_visible("There's a place in Infants from Apr 5, 2027, and in every room after it.")
+  tab.type("Wants to start", "2027-03-08")
+  expect tab.is_visible(
+    "That would overflow Infants on Tue, Mar 9, 2027. There's a lasting place from Mar 15, 2027."
+  )
 }
 
 test "a half-filled form says what's missing, and a new child is scrolled into view" {

@@ -15,6 +15,7 @@ test "holding a child back warns first, then shows the first day that a room ove
 
   // Ada arrives on Monday the 15th, but Wednesday is the first day that all four come.
   expect tab.is_visible("That would overflow Toddlers on Wed, Mar 17, 2027.")
+  expect not tab.has_text(css(".child-bar"), "Fits from")
   expect tab.is_visible("No room overflows from today on")
   tab.click("Hold back a month")
   expect tab.texts(cell("Di", "move")) == ["Apr 8, 2027"]
@@ -129,6 +130,15 @@ test "a date for leaving the oldest room can't contradict a last day" {
   set_cell(tab, "Di", "move", "2029-06-04")
   expect tab.is_visible("This child's last day is Aug 24, 2029. Change that instead.")
   expect tab.texts(cell("Di", "move")) == ["Aug 25, 2029 leaves"]
+}
+
+test "a child who's put back on the waiting list keeps their dates" {
+  tab = open_small_school()
+  set_cell(tab, "Ada", "move", "2027-05-03")
+  set_last_day(tab, "Ada", "2028-06-02")
+  tab.click("Put back on the waiting list")
+  expect sections(tab)[3] == "Waiting list: Ada Flo Gil Hal Ivy"
+  expect tab.texts(css(".path li")) == ["Infants until May 3, 2027", "Toddlers until Jun 3, 2028"]
 }
 
 test "removing a child asks first" {

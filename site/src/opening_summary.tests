@@ -32,7 +32,10 @@ test "days that are full say when they open up, and the list follows the date" {
   expect tab.is_visible("Infants on Tue: full on Mar 2")
   tab.click("Opens up Mar 15, 2027")
   expect tab.is_visible("Infants on Tue: stays free")
-  expect sections(tab)[1] == "Waiting list: Flo"
+  expect sections(tab)[1] == "Waiting list: Flo" and not tab.has_text(css(".roster"), "Opens up")
+  expect tab.is_visible("4 waiting · 1 the right age · 1 whose days fit")
+  go_to(tab, "2027-11-01")
+  expect tab.is_visible("4 waiting · 0 the right age · 0 whose days fit")
 }
 
 test "an opening is called full only if the full day is in the table's week" {

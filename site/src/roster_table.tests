@@ -1,5 +1,8 @@
+import json
 import test_tabs { css, in_row, open_tab }
-import ./page_steps { cell, figures, go_to, open_small_school, row, sections, set_cell }
+import ./page_steps {
+  cell, figures, go_to, open_small_school, row, sections, set_cell, small_school,
+}
 
 with test_tabs
 
@@ -103,6 +106,16 @@ test "two tabs that edit one child at once keep each other's changes" {
     expect sections(tab)[..2] == ["Infants: Ada Bob", "Toddlers: Cy Di Eddie"]
     expect figures(tab, 1, "heads") == "3, 3, 3, 2, 2"
   }
+}
+
+test "an edit keeps a change that this tab hasn't yet heard of" {
+  tab = open_small_school()
+  var newer = small_school
+  newer.remove(3)
+  tab.store(:local, "roster", json.encode(newer), is_heard: false)
+  set_cell(tab, "Bo", "name", "Bob")
+  tab.reload()
+  expect sections(tab)[..2] == ["Infants: Ada Bob", "Toddlers: Di Ed"]
 }
 
 test "an unreadable edit doesn't outlast a change of date" {

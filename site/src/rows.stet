@@ -79,6 +79,12 @@ pub fn listed(roster: Roster, forecast: Forecast, day: Day, opening: Opening?) -
 }
 
 pub fn row_for(child: Child, rooms: [Room], day: Day, opening: Opening?) -> Row {
+  claim every position, room in rooms {
+    if child.belongs_to(rooms, position, max(day, child.start)) {
+      result.room == room.name and result.moves_up == date_of(child.leaves(rooms, position))
+    }
+  }
+
   stay = child.schedule(rooms).stay_at(day)
   Row {
     id: child.id,
