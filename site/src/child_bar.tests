@@ -1,6 +1,6 @@
 import json
 import test_tabs { css }
-import ./fixtures { enrolled }
+import ./fixtures { enrolled, school }
 import ./page_steps {
   cell, figures, go_to, open_school, open_small_school, opening, row, sections, set_cell,
   set_last_day, small_school,
@@ -15,7 +15,6 @@ test "holding a child back warns first, then shows the first day that a room ove
 
   // Ada arrives on Monday the 15th, but Wednesday is the first day that all four come.
   expect tab.is_visible("That would overflow Toddlers on Wed, Mar 17, 2027.")
-  expect not tab.has_text(css(".child-bar"), "Fits from")
   expect tab.is_visible("No room overflows from today on")
   tab.click("Hold back a month")
   expect tab.texts(cell("Di", "move")) == ["Apr 8, 2027"]
@@ -99,6 +98,15 @@ test "a child who doesn't fit yet is offered the first date that works" {
   expect row(tab, "Flo") == "Flo | May 1, 2026 | 20m | Jan 10, 2028 | Toddlers | May 7, 2029"
   tab.click("Put back on the waiting list")
   expect figures(tab, 1, "heads") == "1, 2, 2, 2, 1"
+}
+
+test "a hold that would overflow isn't offered a later start" {
+  tab = open_school(school([
+    enrolled("Ada", "2025-09-10"), enrolled("Bo", "2026-06-10"), enrolled("Jo", "2026-08-01"),
+  ]))
+  tab.click(cell("Ada", "name"))
+  expect tab.is_visible("That would overflow Infants on Mon, Mar 15, 2027.")
+  expect not tab.has_text(css(".child-bar"), "Fits from")
 }
 
 test "a child's places are free after their last day" {

@@ -1,6 +1,7 @@
 // The proofs stop at the rules, and allow a refusal. So these tests compare the page itself with a
 // plain model, which shares none of the rules' code.
 import json
+import random
 import test_tabs { css }
 import time { Date }
 import ./calendar { Weekday }
@@ -15,7 +16,7 @@ type Ahead = Int where 0 <= it <= 500
 
 data Drawn {
   age: Age,
-  days_off: [Bool; 5],
+  days_off: List<Weekday>,
   is_waiting: Bool,
   starts_in: Ahead,
   stays_for: Age?,
@@ -30,7 +31,7 @@ fn crowded_school(children: [Drawn]) -> Roster {
     var child = Child {
       name: "Child {i}",
       birthday: today - drawn.age,
-      weekdays: Weekday.all.filter(weekday => not drawn.days_off[Int(weekday)]),
+      weekdays: Weekday.all.filter(weekday => not drawn.days_off.has(weekday)),
       is_enrolled: not drawn.is_waiting,
       start,
     }
@@ -105,12 +106,40 @@ fn plain_next_step(take child: Child, day: Day) -> Child? {
   child
 }
 
-test "what the bar promises, saves and then counts agrees with a plain model" (
-  children: [Drawn; 5],
+test "a hold or an enrollment is refused only if the model refuses it" (
+  drawn: Drawn,
   ahead: Ahead,
-) with test_tabs {
+) {
+  (roster, day) = (crowded_school([drawn]), today + ahead)
+  changed = {
+    trial = if drawn.is_waiting {
+      try_enrolling(roster, 1, day)
+    } else {
+      try_holding_back(roster, 1, day)
+    }
+
+    some(trial.child)
+  } catch _ {
+    none
+  }
+
+  expect changed == plain_next_step(roster.children[0], day)
+}
+
+// A page is slow to open, so this has forty fixed schools in place of hundreds of generated ones.
+test "what the bar promises, saves and then counts agrees with a plain model" with test_tabs {
   set_time_limit(120s)
-  (before, day) = (crowded_school(children), today + ahead)
+  var chance = random.new(each(0..40))
+  before = crowded_school(List.filled_by(5, _ => Drawn {
+    age: chance.below(1900),
+    days_off: List.filled_by(3, _ => Weekday.all[chance.below(5)]),
+    is_waiting: chance.below(3) == 0,
+    starts_in: chance.below(200),
+    stays_for: if chance.below(3) == 0 { chance.below(1900) } else { none },
+    moves_in: [none, if chance.below(3) == 0 { chance.below(500) } else { none }, none],
+  }))
+
+  day = today + chance.below(500)
   tab = open_school(before)
   go_to(tab, "{Date.from_day_number(day)}")
   tab.click(cell("Child 0", "name"))
