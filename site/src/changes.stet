@@ -91,6 +91,13 @@ pub fn with_move(take child: Child, rooms: [Room], day: Day, move: Day?) -> Chil
     }
   }
 
+  claim if succeeds and roster.are_in_order(rooms) {
+    every position, other in rooms {
+      position == current_stay(old child, rooms, day).room
+        or result.move_from(other) == (old child).move_from(other)
+    }
+  }
+
   // The child's room changes only on the days between the old date and the new one.
   claim if succeeds and roster.are_in_order(rooms) {
     moved = rooms[current_stay(old child, rooms, day).room]

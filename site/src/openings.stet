@@ -106,11 +106,9 @@ pub fn Opening.next_full_day(self, forecast: Forecast, from: Day) -> Day? {
     if @weekdays.has(weekday) and forecast.load(@room, day).spare <= 0 { return day }
   }
 
+  // The empty room wasn't full in that last week, so it has places.
   prove every weekday in @weekdays { not @is_full_on(forecast, weekday.on_or_after(end)) }
   prove @weekdays.is_empty() or forecast.rooms[@room].capacity > 0
-  prove every day: Day {
-    if day >= end { forecast.heads(@room, day) == 0 }
-  }
 
   none
 }

@@ -89,7 +89,6 @@ pub proof fn a_younger_room_is_taken_back(
   }
 
   if in_room(child, rooms, day, younger) returns moved {
-    prove current_stay(moved, rooms, day).room == younger
     prove every i in 0..rooms.size {
       i == younger or moved.chosen_moves.get(rooms[i].id) == child.chosen_moves.get(rooms[i].id)
     }

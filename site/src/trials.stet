@@ -124,7 +124,6 @@ pub proof fn an_offer_is_good(opening: Opening, roster: Roster, child: Child, da
     prove child.weekdays.has(opening.weekdays[0])
     prove openings.is_right_age(child, roster, opening.room, day)
     prove openings.is_up_to_first_visit(child, day, first)
-    prove child.is_due_in(roster.rooms, opening.room, first)
     prove trial.child.belongs_to(roster.rooms, opening.room, first)
     prove trial.stay.room == opening.room
     if trial.clash is some(load) {
@@ -156,11 +155,9 @@ pub proof fn a_later_start_is_good(roster: Roster, id: Int, day: Day) {
     schedule = now.child.schedule(roster.rooms)
     prove start >= now.child.start and calendar.weekday_of(start) is not none
     prove later.child.start == start
-    prove identical(later.child, Child { ..now.child, start: later.child.start })
     if later.clash is some(load) {
       prove later.child.takes_a_place(roster.rooms, load.room, load.day)
       prove now.child.takes_a_place(roster.rooms, load.room, load.day)
-      prove schedule.belongs_to(load.room, load.day) and start <= load.day < schedule.end()
       prove openings.has_place(Forecast(roster), schedule, load.day)
       prove roster.heads(load.room, load.day) < roster.rooms[load.room].capacity
     }
