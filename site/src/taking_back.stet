@@ -26,6 +26,12 @@ pub proof fn a_move_is_taken_back(child: Child, rooms: [Room], day: Day, move: D
     former = child.chosen_moves.get(rooms[current_stay(child, rooms, day).room].id)
     with_move(changed, rooms, day, former) == child
   }
+
+  // The child is still in the same room on the table's date.
+  if with_move(child, rooms, day, move) returns changed {
+    prove current_stay(changed, rooms, day).room == current_stay(child, rooms, day).room
+    prove current_stay(changed, rooms, day).from <= max(day, child.start)
+  }
 }
 
 pub proof fn a_hold_is_taken_back(child: Child, rooms: [Room], day: Day) {
