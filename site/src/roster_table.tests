@@ -1,5 +1,7 @@
 import json
 import test_tabs { css, in_row, open_tab }
+import ./child { Child }
+import ./fixtures
 import ./page_steps {
   cell, figures, go_to, open_small_school, row, sections, set_cell, small_school,
 }
@@ -150,4 +152,23 @@ test "one child's weekdays can be copied to another" {
   expect figures(tab, 0, "heads") == "0, 2, 2, 2, 0"
   tab.paste("Roster", "Yes\tNo\tNo\tYes\tNo")
   expect figures(tab, 0, "heads") == "1, 1, 1, 2, 0"
+}
+
+test "a pasted room and move-up date hold, even if the birthday beside them says otherwise" {
+  tab = open_small_school()
+  tab.click(cell("Ed", "birthday"))
+  tab.paste("Roster", "2024-01-10\t37\t2027-01-04\tToddlers\t2027-06-07")
+  expect row(tab, "Ed") == "Ed | Jan 10, 2024 | 3y 1m | Jan 4, 2027 | Toddlers | Jun 7, 2027"
+}
+
+test "a move-up date is refused if another tab has moved the child while it was typed" {
+  tab = open_small_school()
+  tab.double_click(cell("Ed", "move"))
+  tab.type(css(".roster input"), "2027-06-07")
+  var newer = small_school
+  newer.update(Child { ..newer.children[4], birthday: fixtures.day("2023-08-20") })
+  tab.store(:local, "roster", json.encode(newer), is_heard: each(true, false))
+  tab.press_in(css(".roster input"), "enter")
+  expect tab.texts(cell("Ed", "move")) == ["Aug 21, 2028 leaves"]
+  expect tab.is_visible("That date was for a room that this child is no longer in.")
 }
