@@ -172,3 +172,24 @@ test "a move-up date is refused if another tab has moved the child while it was 
   expect tab.texts(cell("Ed", "move")) == ["Aug 21, 2028 leaves"]
   expect tab.is_visible("That date was for a room that this child is no longer in.")
 }
+
+// The grid doesn't report a pasted cell that reads as it did. So these rows have some cells alike,
+// and each of those would change with the birthday unless it's applied too.
+test "any run of dates and rooms that's copied from one child to another reads the same there" {
+  var held = fixtures.enrolled("Di", "2024-01-10"), early = fixtures.enrolled("Ada", "2025-09-10")
+  held.chosen_moves[2] = fixtures.day("2027-08-23")
+  early.chosen_moves[1] = fixtures.day("2027-02-01")
+  children = [held, early, small_school.children[1], small_school.children[4]]
+  tab = page_steps.open_school(fixtures.school(children))
+  (source, last_column) = (children[each(0..4)].name, each(4, 5))
+  tab.click(cell(source, "birthday"))
+  for _ in 1..last_column { tab.press("shift+right") }
+  tab.press("control+c")
+  copied = tab.texts(in_row(source, css(".birthday, .age, .start, .room-name, .move")))
+  for target in children.filter(child => child.name != source) {
+    tab.click(cell(target.name, "birthday"))
+    tab.paste("Roster", tab.copied() else "")
+    pasted = tab.texts(in_row(target.name, css(".birthday, .age, .start, .room-name, .move")))
+    expect pasted[..last_column] == copied[..last_column]
+  }
+}

@@ -126,6 +126,15 @@ pub fn edited(take child: Child, rooms: [Room], day: Day, before: Row, after: Ro
         or result.chosen_moves == was.chosen_moves)
   }
 
+  // A move-up date is for the room that's beside it, and never ends the child's stay in another.
+  claim if succeeds and roster.are_in_order(rooms) and after.moves_up != before.moves_up {
+    every room in rooms {
+      room.name == after.room
+        or result.chosen_moves.get(room.id) == was.chosen_moves.get(room.id)
+        or after.room != before.room
+    }
+  }
+
   if after.name != before.name { child.name = after.name.trim() }
   child.weekdays = Weekday.all.filter(weekday => {
     comes = after.comes_on(weekday)
