@@ -14,11 +14,11 @@ import ./words
 
 fn explain(reason: Refusal) { toasts.show(words.refusal(reason), kind: :error) }
 
-pub fn edit_rows(edits: [grid.Edit<Row>]) {
+pub fn edit_rows(edits: [grid.Edit<Row>], pasted: [Text]) {
   store.change(
     roster => for change in edits {
       child = roster.child(change.before.id) else continue
-      roster.update(rows.edited(child, roster.rooms, outlook.day, change.before, change.after))
+      roster.update(rows.edited(child, roster.rooms, outlook.day, change.before, change.after, pasted))
     }
   ) catch reason {
     explain(reason)

@@ -12,6 +12,7 @@ pub type Refusal =
   | starts_before_birth
   | ends_before_start
   | has_left
+  | in_another_room
   | not_enrolled
   | not_waiting
   | before_arrival(arrival: Day)

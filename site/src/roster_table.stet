@@ -23,7 +23,7 @@ pub view RosterTable() {
       aria-activedescendant={sheet.cursor.cell.map(cell => sheet.cursor.id_of(cell))}
       tabindex="0"
       on.keydown={if event.target_is_self and not commands.press(event) { sheet.press(event) }}
-      on.paste={sheet.cursor.paste(event)}
+      on.paste={sheet.paste(event)}
       on.pointerup={sheet.cursor.end_drag()}
     >
       <ColumnHeaders/>

@@ -1,5 +1,5 @@
 import json
-import test_tabs { css, in_row, open_tab }
+import test_tabs { BrowserTab, css, in_row, open_tab }
 import ./child { Child }
 import ./fixtures
 import ./page_steps {
@@ -154,11 +154,16 @@ test "one child's weekdays can be copied to another" {
   expect figures(tab, 0, "heads") == "1, 1, 1, 2, 0"
 }
 
+fn dates_and_room(tab: BrowserTab, name: Str) -> List<Text> {
+  tab.texts(in_row(name, css(".birthday, .age, .start, .room-name, .move")))
+}
+
 test "a pasted room and move-up date hold, even if the birthday beside them says otherwise" {
   tab = open_small_school()
   tab.click(cell("Ed", "birthday"))
   tab.paste("Roster", "2024-01-10\t37\t2027-01-04\tToddlers\t2027-06-07")
-  expect row(tab, "Ed") == "Ed | Jan 10, 2024 | 3y 1m | Jan 4, 2027 | Toddlers | Jun 7, 2027"
+  expect dates_and_room(tab, "Ed")
+    == ["Jan 10, 2024", "3y 1m", "Jan 4, 2027", "Toddlers", "Jun 7, 2027"]
 }
 
 test "a move-up date is refused if another tab has moved the child while it was typed" {
@@ -185,11 +190,10 @@ test "any run of dates and rooms that's copied from one child to another reads t
   tab.click(cell(source, "birthday"))
   for _ in 1..last_column { tab.press("shift+right") }
   tab.press("control+c")
-  copied = tab.texts(in_row(source, css(".birthday, .age, .start, .room-name, .move")))
+  copied = dates_and_room(tab, source)
   for target in children.filter(child => child.name != source) {
     tab.click(cell(target.name, "birthday"))
     tab.paste("Roster", tab.copied() else "")
-    pasted = tab.texts(in_row(target.name, css(".birthday, .age, .start, .room-name, .move")))
-    expect pasted[..last_column] == copied[..last_column]
+    expect dates_and_room(tab, target.name)[..last_column] == copied[..last_column]
   }
 }

@@ -2,7 +2,7 @@
 import fields
 import time { Date }
 import ./calendar { Day, EnteredDay, Weekday, date_of }
-import ./changes
+import ./changes { Refusal }
 import ./child { Child }
 import ./forecast { Forecast }
 import ./openings { Opening }
@@ -112,8 +112,16 @@ fn Row.comes_on(self, weekday: Weekday) -> Bool {
 }
 
 // Applies what was typed or pasted into a child's row. Only the cells that differ are applied,
-// since another tab may have changed the rest, and a room otherwise follows from the birthday.
-pub fn edited(take child: Child, rooms: [Room], day: Day, before: Row, after: Row) -> Child {
+// since another tab may have changed the rest. But the room and the move-up date would follow a new
+// birthday, so they're also applied if they're among the `pasted` fields.
+pub fn edited(
+  take child: Child,
+  rooms: [Room],
+  day: Day,
+  before: Row,
+  after: Row,
+  pasted: [Text],
+) -> Child {
   spec was = old child
 
   // No edit of a row enrolls a child, or changes a cell that wasn't edited.
@@ -122,16 +130,15 @@ pub fn edited(take child: Child, rooms: [Room], day: Day, before: Row, after: Ro
       and (after.name != before.name or result.name == was.name)
       and (after.birthday != before.birthday or result.birthday == was.birthday)
       and (after.start != before.start or result.start == was.start)
-      and ((after.room, after.moves_up) != (before.room, before.moves_up)
+      and (sets_room(before, after, pasted)
+        or sets_move(before, after, pasted)
         or result.chosen_moves == was.chosen_moves)
   }
 
   // A move-up date is for the room that's beside it, and never ends the child's stay in another.
-  claim if succeeds and roster.are_in_order(rooms) and after.moves_up != before.moves_up {
+  claim if succeeds and roster.are_in_order(rooms) and not sets_room(before, after, pasted) {
     every room in rooms {
-      room.name == after.room
-        or result.chosen_moves.get(room.id) == was.chosen_moves.get(room.id)
-        or after.room != before.room
+      room.name == after.room or result.chosen_moves.get(room.id) == was.chosen_moves.get(room.id)
     }
   }
 
@@ -145,13 +152,24 @@ pub fn edited(take child: Child, rooms: [Room], day: Day, before: Row, after: Ro
   start = edited_day(child.start, before.start, after.start)
   child = changes.with_dates(child, birthday, start, child.last_day)
 
-  if after.room != before.room {
-    room = rooms.find_where(it => it.name == after.room) else fail changes.Refusal.no_such_room
+  if sets_room(before, after, pasted) {
+    room = rooms.find_where(it => it.name == after.room) else fail Refusal.no_such_room
     child = changes.in_room(child, rooms, day, room)
   }
 
-  if after.moves_up == before.moves_up { return child }
-  changes.with_move(child, rooms, day, after.moves_up?.day_number())
+  if not sets_move(before, after, pasted) { return child }
+  (stay, move) = (changes.current_stay(child, rooms, day), after.moves_up?.day_number())
+  if rooms[stay.room].name != after.room { fail Refusal.in_another_room }
+  if move == stay.until { child } else { changes.with_move(child, rooms, day, move) }
+}
+
+// The blank cells of a child who has left say nothing when they're pasted over other blanks.
+fn sets_room(before: Row, after: Row, pasted: [Text]) -> Bool {
+  after.room != before.room or (pasted.has("room") and after.room != "")
+}
+
+fn sets_move(before: Row, after: Row, pasted: [Text]) -> Bool {
+  after.moves_up != before.moves_up or (pasted.has("moves_up") and after.moves_up is not none)
 }
 
 fn edited_day(current: EnteredDay, before: Date, after: Date) -> EnteredDay {

@@ -1,6 +1,7 @@
 // The table's columns, cursor and keys, on top of those of extra/data_table.
 import extra/data_table { Column, FilterOption, Group, column }
 import extra/data_table/cells { Cell }
+import extra/data_table/clipboard_text
 import extra/data_table/grid
 import ./actions
 import ./calendar { Weekday }
@@ -39,8 +40,20 @@ pub live cursor = grid.cursor(
   @table,
   can_edit: (_, field) => field != "age_months",
   group_by: "section",
-  on.edit: actions.edit_rows(value),
+  on.edit: actions.edit_rows(value, @fields_being_pasted),
 )
+
+// The grid reports only the cells that a paste changes, and not all those that it covers.
+var fields_being_pasted: List<Text> = []
+
+pub fn paste(event: TextEvent) {
+  block = @cursor.block else return
+  width = clipboard_text.read(event.text).map(texts => texts.size).min() else 0
+  covered = @table.visible_columns[block.left..min(block.left + width, @table.visible_columns.size)]
+  @fields_being_pasted = covered.map(it => it.field)
+  @cursor.paste(event)
+  @fields_being_pasted = []
+}
 
 // The row that the cursor is on, unless it's on a heading.
 pub live current_row: Row? = row_at_cursor()

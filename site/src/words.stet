@@ -53,6 +53,7 @@ pub fn refusal(reason: Refusal) -> Text {
     :starts_before_birth => "A child can't start before they're born."
     :ends_before_start => "A child's last day can't be before their first."
     :has_left => "This child has left or outgrown the school by then."
+    :in_another_room => "That date was for a room that this child is no longer in."
     :not_enrolled => "This child is no longer enrolled."
     :not_waiting => "This child is no longer on the waiting list."
     :before_arrival(day) => "The move has to come after the first day in that room, {date(day)}."
