@@ -18,7 +18,9 @@ pub fn edit_rows(edits: [grid.Edit<Row>], pasted: [Text]) {
   store.change(
     roster => for change in edits {
       child = roster.child(change.before.id) else continue
-      roster.update(rows.edited(child, roster.rooms, outlook.day, change.before, change.after, pasted))
+      roster.update(
+        rows.edited(child, roster.rooms, outlook.day, change.before, change.after, pasted)
+      )
     }
   ) catch reason {
     explain(reason)

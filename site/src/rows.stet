@@ -85,6 +85,8 @@ pub fn row_for(child: Child, rooms: [Room], day: Day, opening: Opening?) -> Row 
     }
   }
 
+  claim every weekday: Weekday { result.comes_on(weekday) == child.weekdays.has(weekday) }
+
   stay = child.schedule(rooms).stay_at(day)
   Row {
     id: child.id,
@@ -133,6 +135,36 @@ pub fn edited(
       and (sets_room(before, after, pasted)
         or sets_move(before, after, pasted)
         or result.chosen_moves == was.chosen_moves)
+  }
+
+  // Each cell that was edited gets what was typed.
+  claim if succeeds {
+    (after.name == before.name or result.name == after.name.trim())
+      and (after.birthday == before.birthday or result.birthday == after.birthday.day_number())
+      and (after.start == before.start or result.start == after.start.day_number())
+  }
+
+  claim if succeeds {
+    every weekday: Weekday {
+      comes = after.comes_on(weekday)
+      result.weekdays.has(weekday)
+        == if comes == before.comes_on(weekday) { was.weekdays.has(weekday) } else { comes }
+    }
+  }
+
+  claim if succeeds and roster.are_in_order(rooms) {
+    every position, room in rooms {
+      if room.name != after.room {
+        true
+      } else if not sets_move(before, after, pasted) {
+        not sets_room(before, after, pasted)
+          or result.belongs_to(rooms, position, max(day, result.start))
+      } else if after.moves_up?.day_number() is some(move) {
+        result.leaves(rooms, position) == min(move, (result.last_day else move) + 1)
+      } else {
+        not result.chosen_moves.has(room.id)
+      }
+    }
   }
 
   // A move-up date is for the room that's beside it, and never ends the child's stay in another.
