@@ -1,5 +1,6 @@
 import test_tabs { css, open_tab, wait }
-import ./page_steps { cell, go_to, opening, open_small_school, sections, set_cell }
+import ./fixtures { school, waiting }
+import ./page_steps { cell, go_to, opening, open_school, open_small_school, sections, set_cell }
 
 with test_tabs
 
@@ -83,4 +84,21 @@ test "the children who fit come into view, wherever the room's heading was" {
   answer = tab.bounding_box(css(".no-rows"))
   expect heading.y + 2.0 * heading.height <= answer.y + 1.0
   expect answer.y + answer.height <= box.y + box.height + 1.0
+}
+
+test "a child is offered the room whose age they are on the selected day" {
+  (birthday, date, offered) = each(
+    // The table is on a Saturday, and Jo moves to Toddlers on the Monday.
+    ("2025-11-01", "2027-05-01", "Toddlers"),
+    // Jo would come to Infants on Thursday, and has moved by Tuesday's column.
+    ("2025-11-01", "2027-04-29", "Toddlers"),
+    // The table is on a Monday, and Jo is three months old on the Tuesday.
+    ("2026-12-02", "2027-03-01", "Infants"),
+  )
+  tab = open_school(school([waiting("Jo", birthday, "-T-T-")]))
+  go_to(tab, date)
+  for room in ["Infants", "Toddlers"] {
+    tab.click(opening(room, "Tuesday"))
+    expect tab.is_visible("Enroll Jo") == (room == offered)
+  }
 }
