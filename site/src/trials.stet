@@ -113,6 +113,7 @@ pub proof fn an_offer_is_good(opening: Opening, roster: Roster, child: Child, da
   claim if try_enrolling(roster, child.id, day) returns trial
       and opening.fits(child, roster, Forecast(roster), day) returns true {
     trial.stay.room == opening.room
+      and takes_the_opening(trial, opening, trial.child.start)
       and if trial.clash is some(load) { load.day >= trial.child.start + 7 }
   }
 
@@ -132,6 +133,26 @@ pub proof fn an_offer_is_good(opening: Opening, roster: Roster, child: Child, da
       prove roster.heads(load.room, load.day) >= roster.rooms[load.room].capacity
       prove not openings.has_place(Forecast(roster), child.schedule(roster.rooms), load.day)
     }
+  }
+}
+
+// Nobody is passed over. If enrolling a child would have them in that room on each selected day of
+// the table's week, and overflow nothing in their first week, they're offered the opening.
+pub proof fn nobody_is_passed_over(opening: Opening, roster: Roster, child: Child, day: Day) {
+  require opening.room < roster.rooms.size and not opening.weekdays.is_empty()
+  require roster.child(child.id) is some(saved) and identical(saved, child)
+  claim if try_enrolling(roster, child.id, day) returns trial
+      and takes_the_opening(trial, opening, day)
+      and (if trial.clash is some(load) { load.day >= trial.child.start + 7 })
+      and opening.fits(child, roster, Forecast(roster), day) returns is_offered {
+    is_offered
+  }
+}
+
+// The child is counted in that room on each selected weekday of the week that begins on `from`.
+spec fn takes_the_opening(trial: Trial, opening: Opening, from: Day) -> Bool {
+  every weekday in opening.weekdays {
+    trial.child.takes_a_place(trial.after.rooms, opening.room, weekday.on_or_after(from))
   }
 }
 
