@@ -7,8 +7,7 @@ import ./words
 pub view OpeningSummary(opening: Opening) {
   live waiting = store.roster.children.filter(child => not child.is_enrolled)
   live fitting = outlook.listed.count(child => not child.is_enrolled)
-  live right_age =
-    @waiting.count(child => openings.is_right_age(child, store.roster, opening.room, outlook.day))
+  live right_age = @waiting.count(child => opening.is_right_age(child, store.roster, outlook.day))
 
   <span class="about opening" role="status">
     <b>

@@ -12,57 +12,48 @@ const shortest_opening_days = 28
 // The spare places that the director has selected in one room's heading.
 pub data Opening { room: Size, weekdays: List<Weekday> }
 
-// `date` is between `day` and the first day that the child would really come, or is one of those.
-pub spec fn is_up_to_first_visit(child: Child, day: Day, date: Day) -> Bool {
-  start = max(day, child.start)
-  if child.weekdays.is_empty() { return day <= date <= start }
-  day <= date and every earlier in start..date { not child.wants(earlier) }
-}
-
-// The child mustn't have outgrown the room by the first day that they'd really come, either.
-pub fn is_right_age(child: Child, roster: Roster, room: Size, day: Day) -> Bool {
-  claim result
-    == (day >= calendar.plus_months(child.birthday, roster.youngest_months) and every date: Day {
-      if is_up_to_first_visit(child, day, date) { child.is_due_in(roster.rooms, room, date) }
-    })
-
-  schedule = child.schedule(roster.rooms)
-  start = max(day, child.start)
-  first_visit = schedule.first_visit(start) else start
-  prove if child.weekdays.first() is some(weekday) { schedule.comes_on(weekday.on_or_after(start)) }
-  prove child.weekdays.is_empty() or child.wants(first_visit)
-  prove every date: Day {
-    is_up_to_first_visit(child, day, date) == (day <= date <= first_visit)
+// Whether a child is the room's age on each of the selected days, both in the week from `day` and
+// in the week that they'd start.
+pub fn Opening.is_right_age(self, child: Child, roster: Roster, day: Day) -> Bool {
+  claim result == every weekday in @weekdays {
+    weekday.on_or_after(day) >= calendar.plus_months(child.birthday, roster.youngest_months)
+      and child.is_due_in(roster.rooms, @room, weekday.on_or_after(day))
+      and child.belongs_to(
+        roster.rooms,
+        @room,
+        weekday.on_or_after(changes.first_day(child, roster, day)),
+      )
   }
 
-  prove is_up_to_first_visit(child, day, day) and is_up_to_first_visit(child, day, first_visit)
-  day >= changes.old_enough_from(child, roster)
-    and Schedule { ..schedule, start: day }.room_on(day) == room
-    and schedule.room_on(first_visit) == room
+  schedule = child.schedule(roster.rooms)
+  by_age = Schedule { ..schedule, start: changes.old_enough_from(child, roster) }
+  first = changes.first_day(child, roster, day)
+  @weekdays.all(
+    weekday => by_age.room_on(weekday.on_or_after(day)) == @room
+      and schedule.room_on(weekday.on_or_after(first)) == @room
+  )
 }
 
-// Whether a waiting child is the room's age on `day`, wants each of the selected weekdays, and
-// wants none that's full, either in the week from `day` or in the week that they'd start.
+// Whether the selected days are free, and a waiting child of the right age wants them all, and has
+// a place on every day that they want in the week that they'd start.
 pub fn Opening.fits(self, child: Child, roster: Roster, forecast: Forecast, day: Day) -> Bool {
   require @room < forecast.rooms.size
   spec first = changes.first_day(child, roster, day)
   claim result
     == (not child.is_enrolled
-      and is_right_age(child, roster, @room, day)
-      and (every weekday in @weekdays { child.weekdays.has(weekday) })
-      and (every date: Day {
-        if day <= date < day + 7 and child.wants(date) {
-          forecast.heads(@room, date) < forecast.rooms[@room].capacity
-        }
+      and @is_right_age(child, roster, day)
+      and (every weekday in @weekdays {
+        child.weekdays.has(weekday)
+          and forecast.heads(@room, weekday.on_or_after(day)) < forecast.rooms[@room].capacity
       })
       and every date: Day {
         if first <= date < first + 7 { has_place(forecast, child.schedule(roster.rooms), date) }
       })
 
   not child.is_enrolled
-    and is_right_age(child, roster, @room, day)
+    and @is_right_age(child, roster, day)
     and @weekdays.all(weekday => child.weekdays.has(weekday))
-    and child.weekdays.all(weekday => forecast.load(@room, weekday.on_or_after(day)).spare > 0)
+    and @weekdays.all(weekday => forecast.load(@room, weekday.on_or_after(day)).spare > 0)
     and has_places_for_a_week(
       forecast,
       child.schedule(roster.rooms),

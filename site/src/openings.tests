@@ -83,3 +83,9 @@ test "a room with no places never opens up" {
   closed = Forecast(Roster(3, [Room { ..rooms[0], capacity: 0 }]))
   expect Opening { room: 0, weekdays: [:tuesday] }.first_free(closed, day("2027-03-01")) is none
 }
+
+test "a day that's only full before a child would start doesn't count against them" {
+  cy = waiting("Cy", "2026-05-01", "-T-T-")
+  expect not fits(Child { ..cy, start: day("2027-03-09") }, "---T-", "2027-03-08")
+  expect fits(Child { ..cy, start: day("2027-03-10") }, "---T-", "2027-03-08")
+}

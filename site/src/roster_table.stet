@@ -98,7 +98,7 @@ fn why_no_rows(section: Section) -> Str {
   if not sheet.table.shown_query.search.is_blank() { return "Nobody here matches the search." }
   if section is not :waiting { return "Nobody is in this room on this date." }
   if outlook.opening is none { return "Nobody is waiting." }
-  "Nobody fits. A child has to want the selected days, and every day they want has to be free, both this week and when they'd start."
+  "Nobody fits. The selected days have to be free, and a child has to want them all and have a place on each day of their first week."
 }
 
 // A click mustn't leave the focus on a button in the table, where the arrows would do nothing.

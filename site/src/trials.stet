@@ -85,6 +85,17 @@ fn try_replacing(roster: Roster, child: Child, changed: Child, day: Day) -> Tria
       and roster.heads(load.room, load.day) >= roster.rooms[load.room].capacity
   }
 
+  claim if succeeds and not child.is_enrolled {
+    every room in 0..roster.rooms.size {
+      every date: Day {
+        if changed.takes_a_place(roster.rooms, room, date)
+            and roster.heads(room, date) >= roster.rooms[room].capacity {
+          result.clash is some(load) and load.day <= date
+        }
+      }
+    }
+  }
+
   counted = if child.is_enrolled { some(child.schedule(roster.rooms)) } else { none }
   (forecast, schedule) = (Forecast(roster), changed.schedule(roster.rooms))
   clash = openings.first_clash(forecast, schedule, counted: counted)
@@ -106,14 +117,14 @@ fn try_replacing(roster: Roster, child: Child, changed: Child, day: Day) -> Tria
   }
 }
 
-// A child who's offered an opening starts in that room, and overflows none in their first week.
+// In their first week, a child who's offered an opening is in that room on the selected days, and
+// overflows no room.
 pub proof fn an_offer_is_good(opening: Opening, roster: Roster, child: Child, day: Day) {
   require opening.room < roster.rooms.size and not opening.weekdays.is_empty()
   require roster.child(child.id) is some(saved) and identical(saved, child)
   claim if try_enrolling(roster, child.id, day) returns trial
       and opening.fits(child, roster, Forecast(roster), day) returns true {
-    trial.stay.room == opening.room
-      and takes_the_opening(trial, opening, trial.child.start)
+    takes_the_opening(trial, opening, trial.child.start)
       and if trial.clash is some(load) { load.day >= trial.child.start + 7 }
   }
 
@@ -122,11 +133,13 @@ pub proof fn an_offer_is_good(opening: Opening, roster: Roster, child: Child, da
     first = changes.first_day(child, roster, day)
     prove identical(trial.child, Child { ..child, is_enrolled: true, start: trial.child.start })
       and trial.child.start == first
-    prove child.weekdays.has(opening.weekdays[0])
-    prove openings.is_right_age(child, roster, opening.room, day)
-    prove openings.is_up_to_first_visit(child, day, first)
-    prove trial.child.belongs_to(roster.rooms, opening.room, first)
-    prove trial.stay.room == opening.room
+    prove opening.is_right_age(child, roster, day)
+    prove every weekday in opening.weekdays {
+      child.belongs_to(roster.rooms, opening.room, weekday.on_or_after(first))
+        and child.wants(weekday.on_or_after(first))
+    }
+
+    prove takes_the_opening(trial, opening, first)
     if trial.clash is some(load) {
       prove trial.child.takes_a_place(roster.rooms, load.room, load.day)
       prove child.belongs_to(roster.rooms, load.room, load.day) and child.wants(load.day)
@@ -146,6 +159,40 @@ pub proof fn nobody_is_passed_over(opening: Opening, roster: Roster, child: Chil
       and (if trial.clash is some(load) { load.day >= trial.child.start + 7 })
       and opening.fits(child, roster, Forecast(roster), day) returns is_offered {
     is_offered
+  }
+
+  if try_enrolling(roster, child.id, day) returns trial
+      and takes_the_opening(trial, opening, day)
+      and (if trial.clash is some(load) { load.day >= trial.child.start + 7 } else { true }) {
+    first = changes.first_day(child, roster, day)
+    prove identical(trial.child, Child { ..child, is_enrolled: true, start: trial.child.start })
+      and trial.child.start == first
+    prove every weekday in opening.weekdays {
+      first <= weekday.on_or_after(day)
+        and child.belongs_to(roster.rooms, opening.room, weekday.on_or_after(day))
+        and child.weekdays.has(weekday)
+    }
+
+    prove every weekday in opening.weekdays {
+      weekday.on_or_after(first) == weekday.on_or_after(day)
+    }
+
+    prove opening.is_right_age(child, roster, day)
+    prove every room in 0..roster.rooms.size {
+      every date in first..first + 7 {
+        if child.belongs_to(roster.rooms, room, date) and child.wants(date) {
+          roster.heads(room, date) < roster.rooms[room].capacity
+        }
+      }
+    } by {
+      if child.belongs_to(roster.rooms, room, date) and child.wants(date) {
+        prove trial.child.takes_a_place(roster.rooms, room, date)
+      }
+    }
+
+    prove every date in first..first + 7 {
+      openings.has_place(Forecast(roster), child.schedule(roster.rooms), date)
+    }
   }
 }
 

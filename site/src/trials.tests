@@ -179,7 +179,9 @@ test "a child who's offered an opening is never refused" (
     for child in roster.children {
       if not Opening { room, weekdays: [weekday] }.fits(child, roster, forecast, day) { continue }
       enrolled = try_enrolling(roster, child.id, day).child
-      expect plain_room(enrolled, enrolled.start) == room
+      var visit: Day = enrolled.start
+      while weekday_number(visit) != Int(weekday) + 1 { visit += 1 }
+      expect plain_room(enrolled, visit) == room
     }
   }
 }
