@@ -1,5 +1,6 @@
 import test_tabs { css, open_tab }
-import ./page_steps { cell, go_to, open_small_school, row, sections }
+import ./fixtures { enrolled, school }
+import ./page_steps { cell, go_to, open_school, open_small_school, row, sections }
 
 with test_tabs
 
@@ -49,4 +50,18 @@ test "a half-filled form says what's missing, and a new child is scrolled into v
   tab.type("Wants to start", "2028-01-03")
   tab.click("Add to the waiting list")
   expect tab.bounding_box(cell("Zed", "name")).overlaps(tab.bounding_box(css(".roster")))
+}
+
+test "a parent isn't promised a room that the child will have left by their first visit" {
+  // Infants is full. Each child outgrows a room on March 8, and would first come on the 9th.
+  (birthday, reply) = each(
+    ("2025-09-05", "There's a place in Toddlers from Mar 8, 2027, and in every room after it."),
+    ("2022-03-05", "This child has left or outgrown the school by then."),
+  )
+  tab = open_school(school([enrolled("Bo", "2026-06-10"), enrolled("Jo", "2026-06-10")]))
+  tab.click("Add a child")
+  tab.type("Birthday or due date", birthday)
+  tab.type("Wants to start", "2027-03-03")
+  tab.click("Tue")
+  expect tab.texts(css(".answer")) == [reply]
 }
