@@ -59,6 +59,13 @@ pub fn try_enrolling(roster: Roster, id: Int, day: Day) -> Trial {
       and changes_only(roster, result.after, result.child)
   }
 
+  // The room that the family is told of is one that the child really comes to, and the first.
+  claim if succeeds {
+    (any date in result.stay.from..result.stay.until {
+      result.child.takes_a_place(roster.rooms, result.stay.room, date)
+    }) and every date in result.child.start..result.stay.from { not result.child.wants(date) }
+  }
+
   child = roster.child(id) else fail Refusal.not_waiting
   if child.is_enrolled { fail Refusal.not_waiting }
   try_replacing(roster, child, changes.enrolled_from(child, roster, day), day)
