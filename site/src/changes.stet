@@ -15,6 +15,7 @@ pub type Refusal =
   | in_another_room
   | not_enrolled
   | not_waiting
+  | no_weekdays
   | before_arrival(arrival: Day)
   | after_last_day(last_day: Day)
   | set_by_last_day(last_day: Day)

@@ -69,7 +69,7 @@ view NextStep(child: Child) {
         if child.is_enrolled {
           "Hold back a month"
         } else {
-          "Enroll from {words.date(trial.stay.from)}"
+          "Enroll from {words.date(trial.child.start)}"
         }
       </button>
       if trial.clash is some(load) {

@@ -1,6 +1,6 @@
 import json
 import test_tabs { css }
-import ./fixtures { enrolled, school }
+import ./fixtures { enrolled, school, waiting }
 import ./page_steps {
   cell, figures, go_to, open_school, open_small_school, opening, row, sections, set_cell,
   set_last_day, small_school,
@@ -158,4 +158,19 @@ test "removing a child asks first" {
   tab.click("Remove from the roster")
   tab.click("Remove")
   expect sections(tab)[1] == "Toddlers: Di Ed"
+}
+
+test "a child who moves up before their first visit is enrolled from the table's date" {
+  tab = open_school(school([waiting("Jo", "2025-09-05", "-T---")]))
+  go_to(tab, "2027-03-03")
+  tab.click(cell("Jo", "name"))
+  tab.click("Enroll from Mar 3, 2027")
+  expect tab.is_visible("Jo starts in Toddlers on Mar 8, 2027. There's room for that.")
+}
+
+test "a child with no weekdays isn't said to have a place" {
+  tab = open_school(school([waiting("Jo", "2025-09-05", "-----")]))
+  tab.click(cell("Jo", "name"))
+  expect tab.texts(css(".advice"))
+    == ["Choose this child's weekdays to see whether there's a place."]
 }

@@ -68,7 +68,9 @@ pub fn try_enrolling(roster: Roster, id: Int, day: Day) -> Trial {
 
   child = roster.child(id) else fail Refusal.not_waiting
   if child.is_enrolled { fail Refusal.not_waiting }
-  try_replacing(roster, child, changes.enrolled_from(child, roster, day), day)
+  enrolled = changes.enrolled_from(child, roster, day)
+  visit = enrolled.schedule(roster.rooms).first_visit(enrolled.start) else fail Refusal.no_weekdays
+  try_replacing(roster, child, enrolled, visit)
 }
 
 spec fn changes_only(before: Roster, after: Roster, changed: Child) -> Bool {
@@ -85,6 +87,7 @@ fn try_replacing(roster: Roster, child: Child, changed: Child, day: Day) -> Tria
   claim if succeeds { changes_only(roster, result.after, changed) }
   claim if succeeds {
     changed.belongs_to(roster.rooms, result.stay.room, max(day, changed.start))
+      and result.stay.from <= max(day, changed.start) < result.stay.until
   }
 
   claim if succeeds and result.clash is some(load) {

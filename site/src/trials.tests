@@ -70,11 +70,13 @@ fn plain_room(child: Child, day: Day) -> Size? {
   if child.last_day is none { none } else { 2 }
 }
 
+fn plainly_comes(child: Child, day: Day) -> Bool {
+  child.weekdays.any(weekday => Int(weekday) + 1 == weekday_number(day))
+}
+
 fn plain_heads(roster: Roster, room: Size, day: Day) -> Int {
   roster.children.count(
-    child => child.is_enrolled
-      and child.weekdays.any(weekday => Int(weekday) + 1 == weekday_number(day))
-      and plain_room(child, day) == room
+    child => child.is_enrolled and plainly_comes(child, day) and plain_room(child, day) == room
   )
 }
 
@@ -95,7 +97,8 @@ fn plain_next_step(take child: Child, day: Day) -> Child? {
   var date = max(day, child.start)
   if not child.is_enrolled {
     while date < months_after(child.birthday, 3) or weekday_number(date) > 5 { date += 1 }
-    _ = try plain_room(child, date)
+    week = List.filled_by(7, i => date + i)
+    _ = try plain_room(child, try week.first_where(visit => plainly_comes(child, visit)))
     return Child { ..child, is_enrolled: true, start: date }
   }
 
