@@ -53,6 +53,12 @@ test "moving a child back after a jump of two rooms gives back the room that the
   expect moves(in_room(jumped, rooms, march + each(0, 1), 0)) == ["2027-03-15", "2028-09-11"]
 }
 
+test "a skipped room is given back to a child who has outgrown the one that they return to" {
+  (child, later) = (each(ada, held_back(ada, rooms, march)), day("2027-03-22"))
+  jumped = in_room(child, rooms, later, 2)
+  expect moves(in_room(jumped, rooms, later, 0)) == ["2027-04-22", "2028-09-11"]
+}
+
 test "moving a child up and back keeps a later move that was set by hand" {
   held = held_back(ada, rooms, day("2028-01-03"))
   expect in_room(in_room(held, rooms, march, 1), rooms, march, 0) == held
