@@ -192,6 +192,15 @@ pub fn in_room(take child: Child, rooms: [Room], day: Day, room: Size) -> Child 
     }
   }
 
+  // A child who's moved down still has every older room ahead of them that they haven't outgrown.
+  claim if succeeds and roster.are_in_order(rooms) and before.leaves(rooms, room) <= first {
+    every position, older in rooms {
+      if position > room and first < older.usual_move(before.birthday) {
+        first < result.move_from(older)
+      }
+    }
+  }
+
   // A date only changes if it's in the way. So a past move out of a younger room is kept, and so is
   // a move that's still to come out of this room or an older one.
   claim if succeeds and roster.are_in_order(rooms) {
