@@ -167,8 +167,8 @@ spec fn date_after_choosing(
   if position < room and not has_left { return day }
   if position >= room and child.leaves(rooms, room) <= day {
     has_outgrown = rooms[room].usual_move(child.birthday) <= day
-    if has_left and not has_outgrown { return none }
-    if position == room { return calendar.plus_months(day, 1) }
+    if position == room and has_outgrown { return calendar.plus_months(day, 1) }
+    if has_left { return none }
   }
 
   child.chosen_moves.get(rooms[position].id)
@@ -249,26 +249,26 @@ pub fn in_room(take child: Child, rooms: [Room], day: Day, room: Size) -> Child 
   }
 
   if child.leaves(rooms, room) > from { return child }
-  target = rooms[room]
-  if target.usual_move(child.birthday) > from {
-    // The child was moved up early, and may have jumped the older rooms too.
-    spec raised = child
-    for at, skipped in rooms[room..] {
-      invariant only_moves_differ(before, child)
-      invariant if roster.are_in_order(rooms) {
-        every i, other in rooms {
-          if room <= i < room + at and raised.move_from(other) <= from {
-            child.chosen_moves.get(other.id) is none
-          } else {
-            child.chosen_moves.get(other.id) == raised.chosen_moves.get(other.id)
-          }
+
+  // The child has gone past this room, and may have jumped the older ones too.
+  spec raised = child
+  for at, skipped in rooms[room..] {
+    invariant only_moves_differ(before, child)
+    invariant if roster.are_in_order(rooms) {
+      every i, other in rooms {
+        if room <= i < room + at and raised.move_from(other) <= from {
+          child.chosen_moves.get(other.id) is none
+        } else {
+          child.chosen_moves.get(other.id) == raised.chosen_moves.get(other.id)
         }
       }
-
-      if child.move_from(skipped) <= from { _ = child.chosen_moves.swap_remove(skipped.id) }
     }
-  } else {
-    child.chosen_moves[target.id] = entered(calendar.plus_months(from, 1))
+
+    if child.move_from(skipped) <= from { _ = child.chosen_moves.swap_remove(skipped.id) }
+  }
+
+  if rooms[room].usual_move(child.birthday) <= from {
+    child.chosen_moves[rooms[room].id] = entered(calendar.plus_months(from, 1))
   }
 
   child

@@ -79,7 +79,8 @@ pub proof fn an_older_room_is_taken_back(
   }
 }
 
-// Delete is pressed on the month that the child was given in the younger room.
+// Delete is pressed on the month that the child was given in the younger room. That choice drops
+// the past moves that were set by hand from that room on, so this supposes that there were none.
 pub proof fn a_younger_room_is_taken_back(
   child: Child,
   rooms: [Room],
@@ -89,7 +90,10 @@ pub proof fn a_younger_room_is_taken_back(
 ) {
   require are_in_order(rooms) and younger < former < rooms.size
   require child.belongs_to(rooms, former, max(day, child.start))
-  require not child.chosen_moves.has(rooms[younger].id)
+  require every room in rooms[younger..] {
+    child.move_from(room) > max(day, child.start) or not child.chosen_moves.has(room.id)
+  }
+
   claim if in_room(child, rooms, day, younger) returns moved {
     with_move(moved, rooms, day, none) == child
   }
