@@ -1,4 +1,4 @@
-import test_tabs { BrowserTab, css, role }
+import test_tabs { BrowserTab, css, open_tab, role }
 import ./page_steps { cell, figures, open_small_school, opening, sections }
 
 with test_tabs
@@ -64,4 +64,14 @@ test "a baby can't be enrolled before the youngest age that the school takes" {
   tab.click("Save")
   tab.click(cell("Flo", "name"))
   expect tab.is_visible("Enroll from Jun 1, 2027")
+}
+
+test "a form that was left open doesn't put back the limits that another tab has changed" {
+  (first, second) = (open_small_school(), open_tab("/"))
+  for tab in [first, second] { tab.click("Rooms and limits") }
+  fill(first, 1, ["Babies"])
+  fill(second, 2, ["Toddlers", "36", "2"])
+  for tab in [second, first] { tab.click("Save") }
+  expect figures(second, 1, "spare") == "1 over, full, 1 over, full, full"
+  expect first.has_text(css("dialog .alert"), "Another tab has changed the rooms.")
 }
