@@ -15,6 +15,7 @@ pub table Problem | message: Str {
   incomplete      | "Fill in every field, or remove that room."
   same_name       | "Give each room its own name."
   ages            | "Each room has to end at a different age, above the youngest that you take."
+  out_of_date     | "Another tab has changed the rooms. Cancel, and open this again to see how."
 }
 
 pub fn draft_of(room: Room) -> Draft {

@@ -7,6 +7,7 @@ import ./room_drafts { Draft, Problem }
 import ./store
 
 pub view RoomsDialog(on.close) {
+  var at_first = (store.roster.youngest_months, store.rooms)
   var drafts = store.rooms.map(room_drafts.draft_of)
   var youngest: Months? = store.roster.youngest_months
   var next_id = (store.rooms.map(room => room.id).max() else 0) + 1
@@ -20,7 +21,11 @@ pub view RoomsDialog(on.close) {
   fn save() {
     youngest_months = @youngest else fail Problem.incomplete
     rooms = room_drafts.finish(@drafts, youngest_months)
-    store.change(roster => roster.set_rooms(youngest_months, rooms))
+    store.change(roster => {
+      if (roster.youngest_months, roster.rooms) != @at_first { fail Problem.out_of_date }
+      roster.set_rooms(youngest_months, rooms)
+    })
+
     on.close()
   }
 

@@ -24,12 +24,12 @@ pub view RosterMenu() {
     view label() { <Icon name={icons.ellipsis}/> }
     <menus.MenuItem on.click={download()}>"Download a backup"</menus.MenuItem>
     <menus.MenuItem on.click={@is_opening = true}>"Open a backup…"</menus.MenuItem>
-    <menus.MenuItem
-      on.click={replace_with(Roster(store.roster.youngest_months, store.rooms), "an empty one")}
-    >
+    <menus.MenuItem on.click={replace_with(:no_children, "an empty one")}>
       "Start with no children…"
     </menus.MenuItem>
-    <menus.MenuItem on.click={replace_with(sample.school(clock.today), "the sample school")}>
+    <menus.MenuItem
+      on.click={replace_with(:whole(sample.school(clock.today)), "the sample school")}
+    >
       "Load the sample school…"
     </menus.MenuItem>
   </menus.Menu>
@@ -60,10 +60,13 @@ action open(file: File) {
   backup = json.try_decode<Roster>(text else "")
     else return toasts.show("That file isn't a backup of a roster.", kind: :error)
 
-  replace_with(backup, "this backup of {backup.children.size.with_noun("child", "children")}")
+  children = backup.children.size.with_noun("child", "children")
+  replace_with(:whole(backup), "this backup of {children}")
 }
 
-action replace_with(next: Roster, what: Text) {
+type Replacement = no_children | whole(Roster)
+
+action replace_with(next: Replacement, what: Text) {
   skip if running
 
   detail = "You can undo this until you close or reload the page."
@@ -73,6 +76,9 @@ action replace_with(next: Roster, what: Text) {
     accept: "Replace",
     is_destructive: true,
   ) {
-    store.change(current => current = next)
+    store.change(current => current = match next {
+      :no_children => Roster(current.youngest_months, current.rooms)
+      :whole(other) => other
+    })
   }
 }
