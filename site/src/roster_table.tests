@@ -1,5 +1,5 @@
 import json
-import test_tabs { BrowserTab, css, in_row, open_tab }
+import test_tabs { BrowserTab, css, in_row, open_tab, wait }
 import ./child { Child }
 import ./fixtures
 import ./page_steps {
@@ -125,6 +125,15 @@ test "an unreadable edit doesn't outlast a change of date" {
   set_cell(tab, "Di", "move", "soon")
   tab.click("Next month")
   expect tab.count(css(".roster input")) == 0 and tab.is_disabled("Undo")
+}
+
+test "an edit that's left open overnight is still there in the morning" {
+  tab = open_small_school()
+  tab.double_click(cell("Bo", "name"))
+  tab.type(css(".roster input"), "Bobby")
+  wait(16h)
+  tab.press("enter")
+  expect sections(tab)[0] == "Infants: Ada Bobby"
 }
 
 test "a room folds without changing its figures, and the arrows go on from there" {
