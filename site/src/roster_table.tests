@@ -136,6 +136,27 @@ test "an edit that's left open overnight is still there in the morning" {
   expect sections(tab)[0] == "Infants: Ada Bobby"
 }
 
+test "an edit in any cell outlasts midnight, even if the child moves up then" {
+  (class, typed, shown) = each(
+    ("birthday", "2024-08-21", "Aug 21, 2024"),
+    ("start", "2027-01-05", "Jan 5, 2027"),
+    ("move", "2027-06-07", "Jun 7, 2027"),
+  )
+  moves_overnight = each(false, true)
+  tab = open_small_school()
+  if moves_overnight { set_cell(tab, "Ed", "move", "2027-03-02") }
+  tab.double_click(cell("Ed", class))
+  tab.type(css(".roster input"), typed)
+  wait(16h)
+  expect tab.value(css(".roster input")) == typed
+  tab.press("enter")
+  if moves_overnight and class == "move" {
+    expect tab.is_visible("That date was for a room that this child is no longer in.")
+  } else {
+    expect tab.texts(cell("Ed", class)) == [shown]
+  }
+}
+
 test "a room folds without changing its figures, and the arrows go on from there" {
   tab = open_small_school()
   tab.click(css(".room-0 .fold"))
