@@ -145,9 +145,13 @@ pub action show_child(id: Int) {
   Window.focus(@cursor.id)
 }
 
-// A half-typed move-up date is for the room that the child was in when the edit began.
-task drop_a_stale_edit {
+// An edit can still be open when the date changes, as at midnight. It's dropped only if it can't be
+// read. Its row may have moved to another room, where the field needs the focus again.
+task carry_an_edit_over {
   restart on outlook.day
 
-  if @cursor.editing is not none { @cursor.cancel() }
+  editing = @cursor.editing else return
+  if editing.problem is not none { return @cursor.cancel() }
+  await next_draw()
+  Window.focus(@cursor.editor_id)
 }
