@@ -44,3 +44,9 @@ test "Escape gives up an edit first, and then the opening" {
   tab.press("escape")
   expect sections(tab)[3] == "Waiting list: Flo Gil Hal Ivy"
 }
+
+test "the keys' sheet says what Delete does, since the pin's tip needs a pointer" {
+  tab = open_small_school()
+  tab.press("?")
+  expect tab.has_text(role(:dialog, "Keys"), "Delete brings back the usual date.")
+}
