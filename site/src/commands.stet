@@ -74,7 +74,8 @@ view KeysDialog(on.close) {
       <h2>"Keys"</h2>
       <p>
         "The table works like a spreadsheet. The arrows move, Enter or typing edits, Escape gives up an edit, and you can copy and paste. "
-        "Space turns a child's weekday on or off, or selects an opening in a room's heading."
+        "Space turns a child's weekday on or off, or selects an opening in a room's heading. "
+        "A move-up date with a pin was set by hand, and Delete brings back the usual date."
       </p>
       <shortcuts.Sheet commands={commands}/>
       <button on.click={on.close()}>"Close"</button>
