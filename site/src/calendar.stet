@@ -24,6 +24,9 @@ fn days_since_monday(day: Day) -> Int { (day.floor_mod(7) + 3) % 7 }
 
 // Returns none for a Saturday or a Sunday.
 pub fn weekday_of(day: Day) -> Weekday? {
+  // Every claim about a weekday rests on this. Day 4 was Monday, January 5, 1970.
+  claim every weekday: Weekday { (result == weekday) == ((day - 4).floor_mod(7) == Int(weekday)) }
+
   match days_since_monday(day) {
     0 => :monday
     1 => :tuesday
@@ -73,5 +76,8 @@ pub fn september_first_on_or_after(day: Day) -> Day {
 
 // Adds the weekday or takes it out, and returns them in the week's order.
 pub fn toggled(weekdays: [Weekday], weekday: Weekday) -> List<Weekday> {
+  claim result.has(weekday) != weekdays.has(weekday)
+  claim every other: Weekday { other == weekday or result.has(other) == weekdays.has(other) }
+
   Weekday.all.filter(other => weekdays.has(other) != (other == weekday))
 }

@@ -75,6 +75,7 @@ pub fn try_enrolling(roster: Roster, id: Int, day: Day) -> Trial {
 
 spec fn changes_only(before: Roster, after: Roster, changed: Child) -> Bool {
   after.rooms == before.rooms
+    and after.youngest_months == before.youngest_months
     and after.children.size == before.children.size
     and every i, child in before.children {
       after.children[i] == if child.id == changed.id { changed } else { child }
