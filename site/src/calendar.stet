@@ -25,7 +25,9 @@ fn days_since_monday(day: Day) -> Int { (day.floor_mod(7) + 3) % 7 }
 // Returns none for a Saturday or a Sunday.
 pub fn weekday_of(day: Day) -> Weekday? {
   // Every claim about a weekday rests on this. Day 4 was Monday, January 5, 1970.
-  claim every weekday: Weekday { (result == weekday) == ((day - 4).floor_mod(7) == Int(weekday)) }
+  claim every weekday: Weekday {
+    (result == weekday) == ((day - 4).floor_mod(7) == Int(weekday))
+  }
 
   match days_since_monday(day) {
     0 => :monday

@@ -60,7 +60,7 @@ pub fn are_in_order(rooms: [Room]) -> Bool {
   }
 }
 
-pub fn Roster.new(youngest_months: Months, rooms: List<Room>) -> Roster {
+pub fn Roster.new(youngest_months: Months, take rooms: List<Room>) -> Roster {
   require are_in_order(rooms)
 
   Roster { youngest_months, rooms, children: [], next_id: 1 }
