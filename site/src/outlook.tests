@@ -32,3 +32,9 @@ test "no way of looking ahead saves anything" {
   expect tab.value("Show the roster on") == "2028-02-14"
   expect tab.stored(:local, "roster") is none and tab.is_disabled("Undo")
 }
+
+test "a click on one of the map's weeks saves nothing" {
+  tab = open_tab("/")
+  tab.click(css(".week:nth-child(11) > span:first-of-type > i:first-child"))
+  expect tab.value("Show the roster on") == "2027-05-10" and tab.stored(:local, "roster") is none
+}

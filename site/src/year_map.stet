@@ -16,7 +16,7 @@ fn go_to_week(week: Int) {
 }
 
 pub view YearMap() {
-  // Week has no handlers. It's listed because check can't tell its parameter from code that saves.
+  // Week has no handlers. Check refuses the claim without this exception, so a test covers it.
   claim never uses Storage.set except [Week]
 
   <aside class="year">
