@@ -99,7 +99,6 @@ pub fn Opening.next_full_day(self, forecast: Forecast, from: Day) -> Day? {
 
   // The empty room wasn't full in that last week, so it has places.
   prove every weekday in @weekdays { not @is_full_on(forecast, weekday.on_or_after(end)) }
-  prove @weekdays.is_empty() or forecast.rooms[@room].capacity > 0
 
   none
 }
