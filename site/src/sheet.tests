@@ -1,5 +1,5 @@
-import test_tabs { css, open_tab, wait }
-import ./page_steps { cell }
+import test_tabs { BrowserTab, css, open_tab, wait }
+import ./page_steps { cell, go_to }
 
 with test_tabs
 
@@ -10,4 +10,37 @@ test "going to the first heading by the keys scrolls back to its room" {
   tab.press("control+home")
   wait(1s)
   expect tab.bounding_box(cell("Arjun Mehta", "name")).overlaps(tab.bounding_box(css(".roster")))
+}
+
+// A heading that's been scrolled past stays at the top, under the later ones.
+fn is_uncovered(tab: BrowserTab, inner: Str) -> Bool {
+  wait(1s)
+  own = tab.bounding_box(css(".heading:has({inner})"))
+  later = tab.bounding_boxes(css("tbody:has({inner}) ~ tbody .heading"))
+  later.all(other => other.y + 1.0 >= own.y + own.height)
+}
+
+test "no key leaves the cursor on a heading that's under another" {
+  set_time_limit(120s)
+  tab = open_tab("/")
+  tab.resize(1400, each(500, 800))
+  if each(false, true) { tab.click(css(".room-0 .fold")) }
+  for (key, presses) in [("control+home", 1), ("control+up", 1), ("pageup", 12)] {
+    tab.press_in("Roster", "control+end")
+    for _ in 0..presses {
+      tab.press(key)
+      expect tab.count(css(".has-cursor")) == 0 or is_uncovered(tab, ".has-cursor")
+    }
+
+    expect tab.count(css(".room-0 .has-cursor")) == 1
+  }
+}
+
+test "Tab uncovers the heading of a room that has no rows" {
+  tab = open_tab("/")
+  tab.resize(1400, 800)
+  go_to(tab, "2028-06-05")
+  tab.press_in("Roster", "control+end")
+  tab.press_in("Moves up", "tab")
+  expect tab.is_focused(page_steps.opening("Infants", "Monday")) and is_uncovered(tab, ":focus")
 }
