@@ -25,7 +25,7 @@ pub view Heading(section: Section, group: Group?, line: Size?) {
     if line is some(at) { sheet.cursor.go_to(Cell { line: at, column }) }
   }
 
-  <tr class="heading">
+  <tr class="heading" on.keyup={if event.key == "Tab" { sheet.scroll_to(section) }}>
     <th
       scope="rowgroup"
       colspan={@span}

@@ -66,7 +66,7 @@ view SectionRows(section: Section) {
 
   // allow(a11y): The handler only gives the focus back to the table after a click.
   <tbody
-    id={if section is :waiting { some(sheet.waiting_list_id) } else { none }}
+    id={sheet.id_of(section)}
     class="room-{if section is :room(room) { room % 6 } else { -1 }}"
     on.click={if event.click_count > 0 { keep_the_keys() }}
   >

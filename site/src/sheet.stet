@@ -10,7 +10,6 @@ import ./rows { Row, Section }
 import ./store
 
 pub const monday_column = 6
-pub const waiting_list_id: Literal = "waiting-list"
 
 pub live sections = rows.sections(store.rooms, outlook.opening)
 live room_options = store.rooms.map(room => FilterOption { value: room.name, label: room.name })
@@ -68,12 +67,22 @@ fn weekday_at_cursor() -> Weekday? {
   Weekday.from_name(@table.visible_columns[cell.column].field)
 }
 
-fn room_heading_at_cursor() -> Size? {
+fn heading_at_cursor() -> Section? {
   cell = try @cursor.cell
   :heading(group) = @cursor.lines[cell.line] else return none
-  :room(room) = (try @sections.first_where(section => group_of(section) == group)) else return none
+  @sections.first_where(section => group_of(section) == group)
+}
+
+fn room_heading_at_cursor() -> Size? {
+  :room(room) = (try heading_at_cursor()) else return none
   room
 }
+
+pub fn id_of(section: Section) -> HtmlName { "section-{section.rank(store.rooms, none)}" }
+
+// A heading that's been scrolled past is stuck under the later ones, where the browser takes it to
+// be in view. Scrolling to its whole section uncovers it.
+pub fn scroll_to(section: Section) { Window.scroll_into_view(id_of(section)) }
 
 // The section's position among the cursor's groups, if it has any rows.
 pub fn group_of(section: Section) -> Size? {
@@ -89,7 +98,11 @@ pub fn press(event: KeyEvent) {
     else => false
   }
 
-  if is_ours { event.prevent_default() } else { _ = @cursor.press(event) }
+  if is_ours { return event.prevent_default() }
+  line = @cursor.cell?.line else 0
+  _ = @cursor.press(event)
+  has_gone_up = (@cursor.cell?.line else line) < line
+  if has_gone_up and heading_at_cursor() is some(section) { scroll_to(section) }
 }
 
 // To the grid a heading is one cell, but a room's has its title and then a stop for each weekday.
@@ -125,7 +138,7 @@ task make_way_for_the_waiting_list {
   @folded_for_opening = group_of(:room(room)).map(at => @cursor.groups[at])
   if @folded_for_opening is some(group) { @cursor.set_folded(group, true) }
   await next_draw()
-  Window.scroll_into_view(waiting_list_id)
+  scroll_to(:waiting)
 }
 
 // Puts the cursor on a child's name, and undoes whatever was hiding their row.

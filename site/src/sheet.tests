@@ -16,8 +16,9 @@ test "going to the first heading by the keys scrolls back to its room" {
 fn is_uncovered(tab: BrowserTab, inner: Str) -> Bool {
   wait(1s)
   own = tab.bounding_box(css(".heading:has({inner})"))
-  later = tab.bounding_boxes(css("tbody:has({inner}) ~ tbody .heading"))
-  later.all(other => other.y + 1.0 >= own.y + own.height)
+  later = css("tbody:has({inner}) ~ tbody .heading")
+  tab.count(later) == 0
+    or tab.bounding_boxes(later).all(other => other.y + 1.0 >= own.y + own.height)
 }
 
 test "no key leaves the cursor on a heading that's under another" {
