@@ -47,6 +47,25 @@ test "the page says when it couldn't read or save the roster" {
   expect tab.is_visible("Your saved roster couldn't be read, so this is the sample.")
 }
 
+const warning = "Your saved roster couldn't be read, so this is the sample."
+
+test "an unreadable roster is kept, and can be downloaded, until a backup is opened" {
+  tab = open_small_school()
+  tab.store(:local, "roster", "damaged")
+  tab.reload()
+  set_cell(tab, "Theo Marsh", "name", "Theo")
+  tab.reload()
+  expect tab.stored(:local, "roster") == "damaged" and tab.is_visible(warning)
+  tab.click("Download the unreadable text")
+  expect tab.downloads()[0].text() == "damaged"
+
+  open_backup(tab, json.encode(page_steps.small_school))
+  tab.click("Replace")
+  expect not tab.is_visible(warning)
+  tab.reload()
+  expect tab.count(css("tr.child")) == 9 and not tab.is_visible(warning)
+}
+
 // Both children's last day is August 24, 2029. Di's move is a copy of that, and Jo's was typed.
 const first_version = `{"youngest_months":3,"next_id":3,`
   + `"rooms":[{"id":3,"name":"Pre-K","until_months":60,"capacity":4,"children_per_teacher":3}],`
