@@ -64,3 +64,51 @@ test "no form takes back what another tab saved while it was open" {
   // Only two changes to the rooms are in conflict, so every other form is saved.
   expect (kept == newer) == (form is :rooms and meanwhile is not :another_child)
 }
+
+// The page hasn't yet heard of the damage, so each edit has to find it out before it saves.
+test "no edit replaces a roster that can't be read" {
+  set_time_limit(120s)
+  tab = open_small_school()
+  for form in Form.all {
+    if form is :no_children { continue }
+    start_again(tab)
+    form.fill_in(tab)
+    expect_refused(tab, () => tab.click(form.button))
+  }
+
+  for (name, button) in [
+    ("Cy", "Hold back a month"),
+    ("Cy", "Put back on the waiting list"),
+    ("Gil", "Enroll from Mar 1, 2027"),
+  ] {
+    start_again(tab)
+    tab.click(cell(name, "name"))
+    expect_refused(tab, () => tab.click(button))
+  }
+
+  start_again(tab)
+  tab.click(cell("Cy", "name"))
+  expect_refused(tab, () => tab.paste("Roster", "Cyrus"))
+
+  // Undo and Redo each have a step to take, and the cursor is on a weekday.
+  for key in ["space", "control+z", "control+shift+z"] {
+    start_again(tab)
+    tab.click(cell("Cy", "name"))
+    for earlier in ["end", "space", "space", "control+z"] { tab.press(earlier) }
+    tab.store(:local, "roster", "damaged", is_heard: false)
+    tab.press(key)
+    expect tab.stored(:local, "roster") == "damaged"
+  }
+}
+
+fn start_again(tab: BrowserTab) {
+  tab.store(:local, "roster", json.encode(small_school))
+  tab.reload()
+}
+
+fn expect_refused(tab: BrowserTab, try_editing: fn()) {
+  tab.store(:local, "roster", "damaged", is_heard: false)
+  try_editing()
+  expect tab.stored(:local, "roster") == "damaged"
+  expect tab.is_visible("That wasn't saved. Open a backup or start over first.")
+}
