@@ -31,7 +31,9 @@ pub fn toggle_weekday(id: Int, weekday: Weekday) {
   store.change_child(id, child => Child {
     ..child,
     weekdays: calendar.toggled(child.weekdays, weekday),
-  })
+  }) catch reason {
+    explain(reason)
+  }
 }
 
 pub fn hold_back(id: Int) {
@@ -73,7 +75,9 @@ action report(done: Text, clash: Load?) {
 }
 
 pub fn return_to_waiting(id: Int) {
-  store.change_child(id, child => Child { ..child, is_enrolled: false })
+  store.change_child(id, child => Child { ..child, is_enrolled: false }) catch reason {
+    explain(reason)
+  }
 }
 
 pub fn set_last_day(id: Int, last_day: Day?) {
@@ -92,6 +96,6 @@ pub action remove(child: Child) {
     accept: "Remove",
     is_destructive: true,
   ) {
-    store.change(roster => roster.remove(child.id))
+    store.change(roster => roster.remove(child.id)) catch reason { explain(reason) }
   }
 }

@@ -10,7 +10,7 @@ import ./commands { OpenPanel }
 import ./date_bar { DateBar }
 import ./icon_button { IconButton }
 import ./rooms_dialog
-import ./roster_menu { RosterMenu }
+import ./roster_menu { RosterMenu, UnreadableWarning }
 import ./roster_table { RosterTable }
 import ./sheet
 import ./store
@@ -32,10 +32,14 @@ claim never uses Storage.set except [
   store.redo,
 ]
 
+// The whole roster is only replaced once she has said yes.
+claim before store.replace(_) { dialog.confirm returned true }
+
 view Page() {
   <div class="app" on.keydown={commands.press(event)}>
     <Toolbar/>
     <main>
+      if store.is_unreadable { <UnreadableWarning/> }
       <DateBar/>
       <RosterTable/>
       <ChildBar/>
@@ -84,10 +88,7 @@ view Toolbar() {
 }
 
 fn saving_note() -> Str {
-  if store.is_unreadable {
-    return "Your saved roster couldn't be read, so this is the sample."
-  }
-
+  if store.is_unreadable { return "Nothing is being saved" }
   if store.has_save_failed { return "Not saved. Download a backup." }
   if store.is_sample { "An invented school to try it on" } else { "Saved in this browser" }
 }

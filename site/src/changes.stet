@@ -16,6 +16,7 @@ pub type Refusal =
   | not_enrolled
   | not_waiting
   | no_weekdays
+  | unreadable_roster
   | before_arrival(arrival: Day)
   | after_last_day(last_day: Day)
   | set_by_last_day(last_day: Day)

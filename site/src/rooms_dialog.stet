@@ -1,17 +1,19 @@
 // The form for the rooms and their limits. Nothing changes until it's saved.
 import icons { Icon }
 import widgets/dialog
+import ./changes { Refusal }
 import ./icon_button { IconButton }
 import ./room { Months }
 import ./room_drafts { Draft, Problem }
 import ./store
+import ./words
 
 pub view RoomsDialog(on.close) {
   var at_first = (store.roster.youngest_months, store.rooms)
   var drafts = store.rooms.map(room_drafts.draft_of)
   var youngest: Months? = store.roster.youngest_months
   var next_id = (store.rooms.map(room => room.id).max() else 0) + 1
-  var problem: Problem? = none
+  var problem: Text? = none
 
   fn add_room() {
     @drafts.push(Draft { id: @next_id })
@@ -29,8 +31,17 @@ pub view RoomsDialog(on.close) {
     on.close()
   }
 
+  fn submit() {
+    save() catch found {
+      @problem = match found {
+        Problem(it) => it.message
+        Refusal(reason) => words.refusal(reason)
+      }
+    }
+  }
+
   <dialog.Dialog class="rooms" aria-label="Rooms and their limits" on.close={on.close()}>
-    <form on.submit={save() catch found { @problem = found }}>
+    <form on.submit={submit()}>
       <h2>"Rooms and limits"</h2>
       <p class="muted">
         "A child moves up on the Monday on or after reaching a room's age limit, or on the next September 1 if the room waits for that. Dates that you've set by hand stay as they are."
@@ -49,7 +60,7 @@ pub view RoomsDialog(on.close) {
           "Youngest age taken, in months" <input inputmode="numeric" value={edit @youngest}/>
         </label>
       </div>
-      if @problem is some(problem) { <p class="alert danger" role="alert">{problem.message}</p> }
+      if @problem is some(problem) { <p class="alert danger" role="alert">{problem}</p> }
       <footer>
         <button type="button" on.click={on.close()}>"Cancel"</button>
         <button class="primary">"Save"</button>

@@ -1,4 +1,4 @@
-// Backups, and starting over. Each of these replaces the roster as one step, which Undo takes back.
+// Backups, and starting over. Each of these asks first, and replaces the roster as one step.
 import browser
 import icons { Icon }
 import json
@@ -12,9 +12,9 @@ import ./roster { Roster }
 import ./sample
 import ./store
 
-pub view RosterMenu() {
-  var is_opening = false
+var is_opening = false
 
+pub view RosterMenu() {
   fn choose(files: [File]) {
     if files.first() is some(file) { open(file) }
     @is_opening = false
@@ -49,6 +49,25 @@ pub view RosterMenu() {
   }
 }
 
+pub view UnreadableWarning() {
+  <div class="alert danger unreadable" role="alert">
+    <p>
+      <b>"Your saved roster couldn't be read, so this is the sample."</b>
+      " Nothing can be changed until you open a backup or start over."
+    </p>
+    <button class="small" on.click={download_unreadable()}>"Download the unreadable text"</button>
+    <button class="small" on.click={@is_opening = true}>"Use a backup…"</button>
+    <button class="small" on.click={replace_with(:no_children, "an empty one")}>
+      "Start over…"
+    </button>
+  </div>
+}
+
+fn download_unreadable() {
+  text = store.saved_text() else return
+  Files.download(File([text], "unreadable-roster-{calendar.date_of(clock.today)}.txt"))
+}
+
 fn download() {
   Files.download(File([json.encode(store.roster)], "roster-{calendar.date_of(clock.today)}.json"))
 }
@@ -69,14 +88,19 @@ type Replacement = no_children | whole(Roster)
 action replace_with(next: Replacement, what: Text) {
   skip if running
 
-  detail = "You can undo this until you close or reload the page."
+  detail = if store.is_unreadable {
+    "You can't undo this, so download the unreadable text first if you may need it."
+  } else {
+    "You can undo this until you close or reload the page."
+  }
+
   if await dialog.confirm(
     "Replace your roster with {what}?",
     detail: detail,
     accept: "Replace",
     is_destructive: true,
   ) {
-    store.change(current => current = match next {
+    store.replace(current => match next {
       :no_children => Roster(current.youngest_months, current.rooms)
       :whole(other) => other
     })

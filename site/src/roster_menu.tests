@@ -66,6 +66,32 @@ test "an unreadable roster is kept, and can be downloaded, until a backup is ope
   expect tab.count(css("tr.child")) == 9 and not tab.is_visible(warning)
 }
 
+test "starting over replaces an unreadable roster only once it's confirmed" {
+  tab = open_small_school()
+  tab.store(:local, "roster", each("damaged", "", `{"stet_version":99}`))
+  (steps, rows) = each((["Start over…"][..], 0), (["More", "Load the sample school…"][..], 62))
+  saved = tab.stored(:local, "roster")
+  for step in steps { tab.click(step) }
+  expect tab.has_text(css("dialog"), "You can't undo this")
+  tab.click("Cancel")
+  expect tab.stored(:local, "roster") == saved and tab.is_visible(warning)
+  for step in steps { tab.click(step) }
+  tab.click("Replace")
+  expect tab.is_visible("Saved in this browser") and tab.is_disabled("Undo")
+  tab.reload()
+  expect tab.count(css("tr.child")) == rows and not tab.is_visible(warning)
+}
+
+test "an unreadable roster is still there if its replacement can't be saved" {
+  tab = open_small_school()
+  tab.store(:local, "roster", "damaged")
+  tab.set_storage_full(true)
+  for step in ["Start over…", "Replace"] { tab.click(step) }
+  expect tab.stored(:local, "roster") == "damaged"
+  expect tab.has_text(css("body"), "Your changes couldn't be saved on this device.")
+  expect tab.is_visible(warning) and tab.count(css("tr.child")) == 62
+}
+
 // Both children's last day is August 24, 2029. Di's move is a copy of that, and Jo's was typed.
 const first_version = `{"youngest_months":3,"next_id":3,`
   + `"rooms":[{"id":3,"name":"Pre-K","until_months":60,"capacity":4,"children_per_teacher":3}],`

@@ -1,18 +1,23 @@
 // The roster, which is saved in the browser. Every change to it goes through this file.
 import storage
 import extra/undo { History }
+import ./changes { Refusal }
 import ./child { Child }
 import ./clock
 import ./roster { Roster }
 import ./sample
 import ./trials { Trial }
 
+const saved_key = "roster"
+
 var history = History<Roster>.new(max_steps: 200)
 
 // Undo would erase another tab's work, so that tab's changes end it.
-live saved = storage.slot("roster", sample.school(clock.today), on.outside_change: @history.clear())
+live saved =
+  storage.slot(saved_key, sample.school(clock.today), on.outside_change: @history.clear())
 
-pub live roster = @saved.value
+// The slot shows a replacement even if it couldn't be saved, but the warning says it's the sample.
+pub live roster = if @is_unreadable { sample.school(clock.today) } else { @saved.value }
 pub live rooms = @roster.rooms
 pub live is_sample = @saved.found is none
 pub live is_unreadable = @saved.is_unreadable
@@ -20,21 +25,27 @@ pub live has_save_failed = @saved.has_failed
 pub live can_undo = @history.can_undo()
 pub live can_redo = @history.can_redo()
 
-// Makes a change as one step for Undo. If it fails, none of it is kept.
-pub fn change<E>(make_change: fn(edit Roster) fails E) fails E {
+// Only `replace` may save over a roster that can't be read, so every other change begins here.
+fn read_newest() {
   @saved.read_again()
+  if @is_unreadable { fail Refusal.unreadable_roster }
+}
+
+// Makes a change as one step for Undo. If it fails, none of it is kept.
+pub fn change<E>(make_change: fn(edit Roster) fails E | Refusal) fails E | Refusal {
+  read_newest()
   var changed = copy @roster
   make_change(edit changed)
   save(@roster, changed)
 }
 
 // The trial is made on the newest roster, so its warning is about the one that's saved.
-pub fn carry_out<E>(try_change: fn(Roster) -> Trial fails E) -> Trial fails E {
+pub fn carry_out<E>(try_change: fn(Roster) -> Trial fails E | Refusal) -> Trial fails E | Refusal {
   claim if succeeds {
     any save(was, now) returned _ { trials.is_true_warning(was, now, result.clash) }
   }
 
-  @saved.read_again()
+  read_newest()
   trial = try_change(@roster)
   save(trial.before, trial.after)
   trial
@@ -46,18 +57,27 @@ fn save(before: Roster, after: Roster) {
   @saved.set(after)
 }
 
-pub fn change_child<E>(id: Int, changed: fn(Child) -> Child fails E) fails E {
+pub fn change_child<E>(id: Int, changed: fn(Child) -> Child fails E | Refusal) fails E | Refusal {
   change(it => if it.child(id) is some(child) { it.update(changed(child)) })
 }
 
-pub fn undo() {
+// The sample only stood in for an unreadable roster, so Undo has nothing to go back to.
+pub fn replace(replacement: fn(Roster) -> Roster) {
   @saved.read_again()
+  next = replacement(@roster)
+  if @is_unreadable { @saved.set(next) } else { save(@roster, next) }
+}
+
+pub fn saved_text() -> Text? { Storage.get(:local, saved_key) }
+
+pub fn undo() {
+  read_newest() catch :unreadable_roster { return }
   var earlier = copy @roster
   if @history.undo(edit earlier) { @saved.set(earlier) }
 }
 
 pub fn redo() {
-  @saved.read_again()
+  read_newest() catch :unreadable_roster { return }
   var later = copy @roster
   if @history.redo(edit later) { @saved.set(later) }
 }

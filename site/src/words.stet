@@ -57,6 +57,7 @@ pub fn refusal(reason: Refusal) -> Text {
     :not_enrolled => "This child is no longer enrolled."
     :not_waiting => "This child is no longer on the waiting list."
     :no_weekdays => "Choose this child's weekdays to see whether there's a place."
+    :unreadable_roster => "That wasn't saved. Open a backup or start over first."
     :before_arrival(day) => "The move has to come after the first day in that room, {date(day)}."
     :after_last_day(day) => "This child's last day is {date(day)}."
     :set_by_last_day(day) => "This child's last day is {date(day)}. Change that instead."

@@ -26,6 +26,15 @@ main {
   background: var(--paper);
 }
 
+.unreadable {
+  display: flex;
+  flex-flow: row wrap;
+  align-items: center;
+  gap: 6px 8px;
+  border-radius: 0;
+}
+.unreadable p { flex: 1 1 320px; margin: 0; }
+
 .find { width: 190px; }
 .find > *, .find input { width: 100%; min-width: 0; }
 
