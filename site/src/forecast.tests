@@ -58,3 +58,16 @@ test "whatever the moves, the rooms' heads add up to the enrolled children who c
   expect [0, 1, 2].sum(room => forecast.heads(room, today))
     == drawn.count(it => it.is_enrolled and it.weekdays.has(weekday))
 }
+
+// Counting each day to 2099 would take minutes here, and so fail by the limit on a test's time.
+test "a last day in 2099 doesn't slow the search that follows every edit" {
+  var roster = Roster(3, rooms.map(room => Room { ..room, capacity: 999 }))
+  for _ in 0..300 {
+    roster.add(Child { ..enrolled("Zed", "2026-06-01"), last_day: day("2099-12-31") })
+  }
+
+  forecast = Forecast(roster)
+  for ahead in 0..500 {
+    expect forecast.first_overflow(day("2027-03-01") + ahead) is none
+  }
+}
