@@ -1,6 +1,7 @@
 import ./calendar { Weekday }
 import ./child { Child }
 import ./fixtures { day, enrolled, rooms, school, waiting }
+import ./openings { Opening }
 
 test "heads, spare places and teachers follow the children from room to room" {
   forecast = Forecast(school([
@@ -59,15 +60,23 @@ test "whatever the moves, the rooms' heads add up to the enrolled children who c
     == drawn.count(it => it.is_enrolled and it.weekdays.has(weekday))
 }
 
-// Counting each day to 2099 would take minutes here, and so fail by the limit on a test's time.
-test "a last day in 2099 doesn't slow the search that follows every edit" {
+// Counting each day to 2099 would take more steps than a test is allowed.
+test "no date in 2099 slows the searches that follow every edit" {
+  (zed, far) = (enrolled("Zed", "2026-06-01"), day("2099-12-31"))
+  child = each(
+    Child { ..zed, last_day: far },
+    Child { ..zed, birthday: far, start: far },
+    Child { ..zed, chosen_moves: Map.of([1], id => (id, far)) },
+  )
   var roster = Roster(3, rooms.map(room => Room { ..room, capacity: 999 }))
-  for _ in 0..300 {
-    roster.add(Child { ..enrolled("Zed", "2026-06-01"), last_day: day("2099-12-31") })
-  }
-
-  forecast = Forecast(roster)
-  for ahead in 0..500 {
-    expect forecast.first_overflow(day("2027-03-01") + ahead) is none
+  for _ in 0..300 { roster.add(child) }
+  (forecast, opening) = (Forecast(roster), Opening { room: 2, weekdays: Weekday.all })
+  is_opening = each(true, false)
+  for from in day("2027-03-01")..day("2029-03-01") {
+    if is_opening {
+      expect opening.next_full_day(forecast, from) is none
+    } else {
+      expect forecast.first_overflow(from) is none
+    }
   }
 }
