@@ -82,18 +82,6 @@ fn Forecast.overflow_on(self, day: Day) -> Load? {
   none
 }
 
-// A day by which every child has left, and which is no earlier than `from`.
-pub fn Forecast.end(self, from: Day) -> Day {
-  claim result >= from
-  claim every schedule in @enrolled {
-    every move in schedule.moves { move <= result }
-  }
-
-  var end = from
-  for schedule in @enrolled { end = max(end, schedule.end()) }
-  end
-}
-
 // The first day from `from` on, however far ahead, that any room has more children than places.
 pub fn Forecast.first_overflow(self, from: Day) -> Load? {
   claim if result is some(load) { load.day >= from and @overflows(load.room, load.day) }
@@ -101,7 +89,7 @@ pub fn Forecast.first_overflow(self, from: Day) -> Load? {
     if from <= day and day < (result?.day else day + 1) { @is_within_limits(day) }
   }
 
-  for day in from..@end(from) {
+  for day in schedule.days_to_search(@enrolled, from) {
     if @overflow_on(day) is some(load) { return load }
   }
 

@@ -90,15 +90,10 @@ pub fn Opening.next_full_day(self, forecast: Forecast, from: Day) -> Day? {
     if from <= day < (result else day + 1) { not @is_full_on(forecast, day) }
   }
 
-  // Once every child has left, each week is like the last.
-  end = forecast.end(from)
-  for day in from..end + 7 {
+  for day in schedule.days_to_search(forecast.enrolled, from) {
     weekday = calendar.weekday_of(day) else continue
     if @weekdays.has(weekday) and forecast.load(@room, day).spare <= 0 { return day }
   }
-
-  // The empty room wasn't full in that last week, so it has places.
-  prove every weekday in @weekdays { not @is_full_on(forecast, weekday.on_or_after(end)) }
 
   none
 }

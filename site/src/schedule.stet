@@ -80,3 +80,70 @@ pub fn Schedule.stays_from(self, day: Day) -> List<Stay> {
 
   stays
 }
+
+// The two days are the same day of the week, and nobody's room differs between them.
+pub spec fn are_alike(schedules: [Schedule], day: Day, other: Day) -> Bool {
+  calendar.weekday_of(day) == calendar.weekday_of(other)
+    and every it in schedules { it.room_on(day) == it.room_on(other) }
+}
+
+// The first day after `day` that anyone starts, moves or leaves.
+fn next_change(schedules: [Schedule], day: Day) -> Day? {
+  claim if result is some(next) { day < next }
+  claim every later: Day {
+    if day <= later < (result else later + 1) {
+      every it in schedules { it.room_on(day) == it.room_on(later) }
+    }
+  }
+
+  schedules.filter_map(it => it.next_change(day)).min()
+}
+
+fn Schedule.next_change(self, day: Day) -> Day? {
+  claim if result is some(next) { day < next }
+  claim every later: Day {
+    if day <= later < (result else later + 1) { @room_on(day) == @room_on(later) }
+  }
+
+  if day < @start { @start } else { @moves[try @room_on(day)] }
+}
+
+// Each week is like the last until someone starts, moves or leaves. So a search from `from` on only
+// needs the week after each of those, however many years lie between them.
+pub fn days_to_search(schedules: [Schedule], from: Day) -> List<Day> {
+  claim every day in result { from <= day }
+  claim every later in 0..result.size {
+    every earlier in 0..later { result[earlier] < result[later] }
+  }
+
+  claim every day: Day {
+    if from <= day { stand_for(result, schedules, day) }
+  }
+
+  var days = List<Day>(), start = from
+  loop {
+    invariant every day: Day {
+      if from <= day < start { stand_for(days, schedules, day) }
+    }
+
+    next = next_change(schedules, start)
+    spec earlier = days
+    days += List.filled_by(min(7, (next else start + 7) - start), offset => start + offset)
+    prove every day: Day {
+      if from <= day < (next else day + 1) { stand_for(days, schedules, day) }
+    } by {
+      if start <= day < (next else day + 1) {
+        prove days[earlier.size + (day - start) % 7] == start + (day - start) % 7
+        prove are_alike(schedules, days[earlier.size + (day - start) % 7], day)
+      } else if from <= day < start {
+        prove stand_for(earlier, schedules, day)
+      }
+    }
+
+    start = next else return days
+  }
+}
+
+spec fn stand_for(days: [Day], schedules: [Schedule], day: Day) -> Bool {
+  any searched in days { searched <= day and are_alike(schedules, searched, day) }
+}
