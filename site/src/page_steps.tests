@@ -1,6 +1,6 @@
 // What the page tests share. Their clock starts on Monday, March 1, 2027.
 import json
-import test_tabs { BrowserTab, css, in_row, open_blank_tab }
+import test_tabs { BrowserTab, css, in_row, open_blank_tab, wait }
 import ./fixtures { enrolled, school, waiting }
 import ./roster { Roster }
 
@@ -64,3 +64,10 @@ pub fn set_last_day(tab: BrowserTab, name: Str, date: Str) {
 
 // The figures for one weekday in a room's heading.
 pub fn opening(room: Str, weekday: Str) -> Text { css("[aria-label^='{room} on {weekday}:']") }
+
+// The messages that are showing, which this then waits out.
+pub fn messages(tab: BrowserTab) -> List<Text> {
+  shown = tab.texts(css(".toast span"))
+  wait(11s)
+  shown
+}

@@ -1,0 +1,22 @@
+import test_tabs { css, in_row }
+import ./page_steps { cell, messages, open_small_school, set_cell }
+
+with test_tabs
+
+test "an edit names its own overflow, while the top names an earlier one" {
+  tab = open_small_school()
+  top = "First overflow: Toddlers on Wed, Mar 17, 2027"
+  tab.click(cell("Di", "name"))
+  tab.click("Hold back a month")
+  expect messages(tab).size == 1 and tab.is_visible(top)
+
+  set_cell(tab, "Bo", "move", "Jun 7, 2027")
+  expect messages(tab) == ["That overflows Toddlers on Wed, Jun 9, 2027."] and tab.is_visible(top)
+  tab.click(in_row("Ed", css("[aria-label='No Thursdays']")))
+  expect tab.is_visible("That overflows Toddlers on Thu, Mar 18, 2027.") and tab.is_visible(top)
+  tab.click("Show that day")
+  expect tab.value("Show the roster on") == "2027-03-18"
+  tab.click(in_row("Di", css("[aria-label='No Fridays']")))
+  expect messages(tab).is_empty() and tab.is_visible(top)
+  expect page_steps.figures(tab, 1, "heads") == "3, 3, 4, 4, 3"
+}
