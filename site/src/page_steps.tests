@@ -55,6 +55,19 @@ pub fn set_cell(tab: BrowserTab, name: Str, class: Str, text: Str) {
   tab.press("enter")
 }
 
+pub fn set_room(tab: BrowserTab, name: Str, room: Str) {
+  tab.double_click(cell(name, "room-name"))
+  tab.type(css(".roster select"), room)
+  tab.press("tab")
+}
+
+// Types in a room's fields in "Rooms and limits", from the first.
+pub fn fill_room(tab: BrowserTab, room: Int, texts: [Str]) {
+  for i, text in texts {
+    tab.type(css("[aria-label='Room {room}'] label:nth-child({i + 1}) input"), text)
+  }
+}
+
 pub fn set_last_day(tab: BrowserTab, name: Str, date: Str) {
   tab.click(cell(name, "name"))
   tab.click(css("button.other-changes"))

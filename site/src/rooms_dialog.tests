@@ -1,18 +1,12 @@
 import test_tabs { BrowserTab, css, open_tab, role }
-import ./page_steps { cell, figures, open_small_school, opening, sections }
+import ./page_steps { cell, figures, fill_room, open_small_school, opening, sections }
 
 with test_tabs
-
-fn fill(tab: BrowserTab, room: Int, texts: [Str]) {
-  for i, text in texts {
-    tab.type(css("[aria-label='Room {room}'] label:nth-child({i + 1}) input"), text)
-  }
-}
 
 test "new limits change the spare places, the teachers and the move-up dates" {
   tab = open_small_school()
   tab.click("Rooms and limits")
-  fill(tab, 2, ["Bunnies", "36", "2", "3"])
+  fill_room(tab, 2, ["Bunnies", "36", "2", "3"])
   tab.click(css("[aria-label='Room 2'] [type=checkbox]"))
   tab.click("Save")
   expect figures(tab, 1, "spare") == "1 over, full, 1 over, full, full"
@@ -25,7 +19,7 @@ test "a new room takes its place by age" {
   tab = open_small_school()
   tab.click("Rooms and limits")
   tab.click("Add a room")
-  fill(tab, 4, ["Waddlers", "27", "5", "4"])
+  fill_room(tab, 4, ["Waddlers", "27", "5", "4"])
   tab.click("Save")
   expect sections(tab)[..3] == ["Infants: Ada Bo", "Waddlers: Cy", "Toddlers: Di Ed"]
 }
@@ -48,7 +42,7 @@ test "rooms that are half filled in, in conflict or canceled aren't saved" {
     (["Toddlers", "18", "3", "2"], Problem.ages),
     (["Toddlers", "3", "3", "2"], Problem.ages),
   ] {
-    fill(tab, 2, texts)
+    fill_room(tab, 2, texts)
     tab.click("Save")
     expect tab.texts(css("dialog .alert")) == [problem.message]
   }
@@ -69,8 +63,8 @@ test "a baby can't be enrolled before the youngest age that the school takes" {
 test "a form that was left open doesn't put back the limits that another tab has changed" {
   (first, second) = (open_small_school(), open_tab("/"))
   for tab in [first, second] { tab.click("Rooms and limits") }
-  fill(first, 1, ["Babies"])
-  fill(second, 2, ["Toddlers", "36", "2"])
+  fill_room(first, 1, ["Babies"])
+  fill_room(second, 2, ["Toddlers", "36", "2"])
   for tab in [second, first] { tab.click("Save") }
   expect figures(second, 1, "spare") == "1 over, full, 1 over, full, full"
   expect first.has_text(css("dialog .alert"), "Another tab has changed the rooms.")

@@ -2,11 +2,13 @@
 // plain model, which shares none of the rules' code.
 import json
 import random
-import test_tabs { css }
+import test_tabs { BrowserTab, css, in_row }
 import time { Date }
 import ./calendar { Weekday }
 import ./fixtures
-import ./page_steps { cell, figures, go_to, open_school }
+import ./page_steps {
+  cell, figures, fill_room, go_to, messages, open_school, set_cell, set_last_day, set_room,
+}
 import ./room { Room }
 
 const today = fixtures.day("2027-03-01")
@@ -59,15 +61,15 @@ fn in_words(date: Date) -> Text {
   "{weekday}, {month} {date.day}, {date.year}"
 }
 
-fn plain_room(child: Child, day: Day) -> Size? {
+fn plain_room(child: Child, day: Day, rooms: [Room] = fixtures.rooms) -> Size? {
   if day < child.start or day > (child.last_day else day) { return none }
-  for position, room in fixtures.rooms {
+  for position, room in rooms {
     var usual = months_after(child.birthday, room.until_months)
     while weekday_number(usual) != 1 { usual += 1 }
     if day < (child.chosen_moves.get(room.id) else usual) { return position }
   }
 
-  if child.last_day is none { none } else { 2 }
+  if child.last_day is none { none } else { rooms.size - 1 }
 }
 
 fn plainly_comes(child: Child, day: Day) -> Bool {
@@ -76,14 +78,21 @@ fn plainly_comes(child: Child, day: Day) -> Bool {
 
 fn plain_heads(roster: Roster, room: Size, day: Day) -> Int {
   roster.children.count(
-    child => child.is_enrolled and plainly_comes(child, day) and plain_room(child, day) == room
+    child => child.is_enrolled
+      and plainly_comes(child, day)
+      and plain_room(child, day, roster.rooms) == room
   )
+}
+
+fn plain_excess(roster: Roster, id: Int, day: Day) -> Int {
+  room = roster.rooms.find_where(it => it.id == id) else return 0
+  max(0, plain_heads(roster, room, day) - roster.rooms[room].capacity)
 }
 
 fn plain_warning(before: Roster, after: Roster) -> Text? {
   for day in today..today + 2500 {
-    for position, room in before.rooms {
-      if plain_heads(after, position, day) > max(1, plain_heads(before, position, day)) {
+    for room in after.rooms {
+      if plain_excess(after, room.id, day) > plain_excess(before, room.id, day) {
         return "{room.name} on {in_words(Date.from_day_number(day))}"
       }
     }
@@ -129,11 +138,8 @@ test "a hold or an enrollment is refused only if the model refuses it" (
   expect changed == plain_next_step(roster.children[0], day)
 }
 
-// A page is slow to open, so this has forty fixed schools in place of hundreds of generated ones.
-test "what the bar promises, saves and then counts agrees with a plain model" with test_tabs {
-  set_time_limit(120s)
-  var chance = random.new(each(0..40))
-  before = crowded_school(List.filled_by(5, _ => Drawn {
+fn draw_school(edit chance: random.Rng) -> Roster {
+  crowded_school(List.filled_by(5, _ => Drawn {
     age: chance.below(1900),
     days_off: List.filled_by(3, _ => Weekday.all[chance.below(5)]),
     is_waiting: chance.below(3) == 0,
@@ -141,7 +147,17 @@ test "what the bar promises, saves and then counts agrees with a plain model" wi
     stays_for: if chance.below(3) == 0 { chance.below(1900) } else { none },
     moves_in: [none, if chance.below(3) == 0 { chance.below(500) } else { none }, none],
   }))
+}
 
+fn saved_roster(tab: BrowserTab) -> Roster {
+  json.decode<Roster>(tab.stored(:local, "roster") else "")
+}
+
+// A page is slow to open, so this has forty fixed schools in place of hundreds of generated ones.
+test "what the bar promises, saves and then counts agrees with a plain model" with test_tabs {
+  set_time_limit(120s)
+  var chance = random.new(each(0..40))
+  before = draw_school(edit chance)
   day = today + chance.below(500)
   tab = open_school(before)
   go_to(tab, "{Date.from_day_number(day)}")
@@ -154,7 +170,7 @@ test "what the bar promises, saves and then counts agrees with a plain model" wi
 
   advice = tab.texts(css(".advice"))[0]
   tab.click(next_step)
-  after = json.decode<Roster>(tab.stored(:local, "roster") else "")
+  after = saved_roster(tab)
   expect after.children == [changed] + before.children[1..]
   if plain_warning(before, after) is some(place) {
     expect advice == "That would overflow {place}."
@@ -168,6 +184,73 @@ test "what the bar promises, saves and then counts agrees with a plain model" wi
   for room in 0..3 {
     expect figures(tab, room, "heads")
       == week[..5].map(date => "{plain_heads(after, room, date)}").join(", ")
+  }
+}
+
+type Edit =
+  | birthday
+  | start
+  | room
+  | move
+  | usual_move
+  | weekday
+  | paste
+  | last_day
+  | limits
+  | new_room
+  | fewer_rooms
+
+fn Edit.make(self, tab: BrowserTab, edit chance: random.Rng) {
+  name = "Child {chance.below(5)}"
+  past = "{Date.from_day_number(today - chance.below(1500))}"
+  future = "{Date.from_day_number(today + chance.below(900))}"
+  has_left = tab.count(cell(name, "move")) == 0
+  match self {
+    :room | :move | :usual_move if has_left => {}
+    :birthday => set_cell(tab, name, "birthday", past)
+    :start => set_cell(tab, name, "start", past)
+    :room => set_room(tab, name, fixtures.rooms[chance.below(3)].name)
+    :move => set_cell(tab, name, "move", future)
+    :usual_move => {
+      tab.click(cell(name, "move"))
+      tab.press("delete")
+    }
+    :weekday => tab.click(in_row(name, css("td:nth-child({7 + chance.below(5)}) .toggle")))
+    :paste => {
+      tab.click(cell(name, "birthday"))
+      tab.paste("Roster", "{past}\n{past}")
+    }
+    :last_day => set_last_day(tab, name, if chance.below(2) == 0 { "2033-06-03" } else { "" })
+    :limits => change_rooms(tab, () => fill_room(tab, 2, [
+      "Twos",
+      "{10 + chance.below(7) * 9}",
+      "{chance.below(3)}",
+    ]))
+    :new_room => change_rooms(tab, () => {
+      tab.click("Add a room")
+      fill_room(tab, 4, ["New", "{20 + chance.below(4) * 9}", "{chance.below(2)}", "1"])
+    })
+    :fewer_rooms =>
+      change_rooms(tab, () => tab.click(css("[aria-label='Room {1 + chance.below(3)}'] button")))
+  }
+}
+
+fn change_rooms(tab: BrowserTab, fill_in: fn()) {
+  tab.click("Rooms and limits")
+  fill_in()
+  tab.click("Save")
+}
+
+test "every kind of edit reports the overflow that a plain model finds, and no other"
+    with test_tabs {
+  set_time_limit(120s)
+  var chance = random.new(each(0..12))
+  tab = open_school(draw_school(edit chance))
+  for kind in Edit.all {
+    before = saved_roster(tab)
+    kind.make(tab, edit chance)
+    expect messages(tab).first_where(it => it.starts_with("That overflows"))
+      == plain_warning(before, saved_roster(tab)).map(place => "That overflows {place}.")
   }
 }
 
