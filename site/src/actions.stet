@@ -5,8 +5,10 @@ import widgets/toasts
 import ./calendar { Day, Weekday }
 import ./changes { Refusal }
 import ./child { Child }
+import ./clock
 import ./forecast { Load }
 import ./outlook
+import ./roster { Roster }
 import ./rows { Row }
 import ./store
 import ./trials
@@ -14,8 +16,18 @@ import ./words
 
 fn explain(reason: Refusal) { toasts.show(words.refusal(reason), kind: :error) }
 
+pub fn save<E>(make_change: fn(edit Roster) fails E | Refusal) fails E | Refusal {
+  if store.change(clock.today, make_change) is some(load) { warn("", load) }
+}
+
+fn save_child(id: Int, changed: fn(Child) -> Child fails Refusal) {
+  save(it => if it.child(id) is some(child) { it.update(changed(child)) }) catch reason {
+    explain(reason)
+  }
+}
+
 pub fn edit_rows(edits: [grid.Edit<Row>], pasted: [Text]) {
-  store.change(
+  save(
     roster => for change in edits {
       child = roster.child(change.before.id) else continue
       roster.update(
@@ -28,12 +40,7 @@ pub fn edit_rows(edits: [grid.Edit<Row>], pasted: [Text]) {
 }
 
 pub fn toggle_weekday(id: Int, weekday: Weekday) {
-  store.change_child(id, child => Child {
-    ..child,
-    weekdays: calendar.toggled(child.weekdays, weekday),
-  }) catch reason {
-    explain(reason)
-  }
+  save_child(id, child => Child { ..child, weekdays: calendar.toggled(child.weekdays, weekday) })
 }
 
 pub fn hold_back(id: Int) {
@@ -63,27 +70,27 @@ pub fn take_next_step(child: Child, click: PointerEvent) {
   if child.is_enrolled { hold_back(child.id) } else { enroll(child.id) }
 }
 
+fn report(done: Str, clash: Load?) {
+  load = clash else return toasts.show("{done} There's room for that.", kind: :success)
+  warn("{done} ", load)
+}
+
 // An overflow is the director's to allow, so it's reported and not refused.
-action report(done: Text, clash: Load?) {
+action warn(preface: Text, load: Load) {
   overlap if running
 
-  load = clash else return toasts.show("{done} There's room for that.", kind: :success)
-  warning = "{done} That overflows {words.room_on_day(store.rooms, load)}."
+  warning = "{preface}That overflows {words.room_on_day(store.rooms, load)}."
   if await toasts.show_with_button(warning, "Show that day", kind: :warning) {
     outlook.go_to(load.day)
   }
 }
 
 pub fn return_to_waiting(id: Int) {
-  store.change_child(id, child => Child { ..child, is_enrolled: false }) catch reason {
-    explain(reason)
-  }
+  save_child(id, child => Child { ..child, is_enrolled: false })
 }
 
 pub fn set_last_day(id: Int, last_day: Day?) {
-  store.change_child(id, child => changes.with_last_day(child, last_day)) catch reason {
-    explain(reason)
-  }
+  save_child(id, child => changes.with_last_day(child, last_day))
 }
 
 pub action remove(child: Child) {
@@ -96,6 +103,6 @@ pub action remove(child: Child) {
     accept: "Remove",
     is_destructive: true,
   ) {
-    store.change(roster => roster.remove(child.id)) catch reason { explain(reason) }
+    save(roster => roster.remove(child.id)) catch reason { explain(reason) }
   }
 }

@@ -1,6 +1,7 @@
 // The form for a new child. It answers the parent's question while it's being filled in.
 import time { Date }
 import widgets/dialog
+import ./actions
 import ./calendar { Weekday }
 import ./changes { Refusal }
 import ./child { Child }
@@ -27,7 +28,7 @@ pub view AddDialog(on.close, on.add: Int) {
 
     child = new_child(@name.trim(), born, starts, @weekdays)
     var id = 0
-    store.change(roster => id = roster.add(child))
+    actions.save(roster => id = roster.add(child))
     on.add(id)
   }
 

@@ -32,6 +32,9 @@ claim never uses Storage.set except [
   store.redo,
 ]
 
+// No edit can go round the function that reports its overflow.
+claim never uses store.change except [actions.save]
+
 // The whole roster is only replaced once she has said yes.
 claim before store.replace(_) { dialog.confirm returned true }
 

@@ -1,6 +1,7 @@
 // The form for the rooms and their limits. Nothing changes until it's saved.
 import icons { Icon }
 import widgets/dialog
+import ./actions
 import ./changes { Refusal }
 import ./icon_button { IconButton }
 import ./room { Months }
@@ -23,7 +24,7 @@ pub view RoomsDialog(on.close) {
   fn save() {
     youngest_months = @youngest else fail Problem.incomplete
     rooms = room_drafts.finish(@drafts, youngest_months)
-    store.change(roster => {
+    actions.save(roster => {
       if (roster.youngest_months, roster.rooms) != @at_first { fail Problem.out_of_date }
       roster.set_rooms(youngest_months, rooms)
     })

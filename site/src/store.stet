@@ -1,9 +1,11 @@
 // The roster, which is saved in the browser. Every change to it goes through this file.
 import storage
 import extra/undo { History }
+import ./calendar { Day }
 import ./changes { Refusal }
-import ./child { Child }
 import ./clock
+import ./effects
+import ./forecast { Load }
 import ./roster { Roster }
 import ./sample
 import ./trials { Trial }
@@ -31,12 +33,20 @@ fn read_newest() {
   if @is_unreadable { fail Refusal.unreadable_roster }
 }
 
-// Makes a change as one step for Undo. If it fails, none of it is kept.
-pub fn change<E>(make_change: fn(edit Roster) fails E | Refusal) fails E | Refusal {
+// Makes a change as one step for Undo. If it fails, none of it is kept. Returns the first overflow
+// that it adds.
+pub fn change<E>(today: Day, make_change: fn(edit Roster) fails E | Refusal) -> Load?
+    fails E | Refusal {
+  claim if succeeds {
+    any save(was, now) returned _ { effects.is_first_overflow(was, now, today, result) }
+  }
+
   read_newest()
-  var changed = copy @roster
+  before = @roster
+  var changed = copy before
   make_change(edit changed)
-  save(@roster, changed)
+  save(before, changed)
+  effects.new_overflow(before, changed, today)
 }
 
 // The trial is made on the newest roster, so its warning is about the one that's saved.
@@ -55,10 +65,6 @@ fn save(before: Roster, after: Roster) {
   if after == before { return }
   @history.record(before)
   @saved.set(after)
-}
-
-pub fn change_child<E>(id: Int, changed: fn(Child) -> Child fails E | Refusal) fails E | Refusal {
-  change(it => if it.child(id) is some(child) { it.update(changed(child)) })
 }
 
 // The sample only stood in for an unreadable roster, so Undo has nothing to go back to.

@@ -19,7 +19,7 @@ pub type Trial {
   claim is_true_warning(@before, @after, @clash)
 
 // How many of a room's children have no place.
-spec fn excess(roster: Roster, room: Size, day: Day) -> Int {
+pub spec fn excess(roster: Roster, room: Size, day: Day) -> Int {
   max(0, roster.heads(room, day) - (roster.rooms.get(room)?.capacity else 0))
 }
 

@@ -1,0 +1,82 @@
+// What an edit does that the director has to be told of, from the roster before it and after it.
+import ./calendar { Day }
+import ./forecast { Forecast, Load }
+import ./roster { Roster }
+import ./schedule
+import ./trials { excess }
+
+// A room is the same one if it has the same id, wherever it now stands. A new one had no excess.
+spec fn has_got_worse(before: Roster, after: Roster, room: Size, day: Day) -> Bool {
+  id = after.rooms.get(room)?.id else return false
+  was = before.rooms.find_where(it => it.id == id) else return excess(after, room, day) > 0
+  excess(after, room, day) > excess(before, was, day)
+}
+
+// With no warning, no room is further over its places from `today` on. A warning names the first
+// day that one is, and the youngest such room.
+pub spec fn is_first_overflow(before: Roster, after: Roster, today: Day, warning: Load?) -> Bool {
+  (warning is not some(named)
+      or (today <= named.day and has_got_worse(before, after, named.room, named.day)))
+    and every room: Size {
+      every day: Day {
+        if today <= day and has_got_worse(before, after, room, day) {
+          warning is some(load) and (load.day < day or (load.day == day and load.room <= room))
+        }
+      }
+    }
+}
+
+pub fn new_overflow(before: Roster, after: Roster, today: Day) -> Load? {
+  claim is_first_overflow(before, after, today, result)
+
+  (was, now) = (Forecast(before), Forecast(after))
+  days = days_to_compare(was, now, today)
+  prove every room: Size {
+    every day: Day {
+      if today <= day and has_got_worse(before, after, room, day) {
+        any searched in days {
+          searched <= day and has_got_worse(before, after, room, searched)
+        }
+      }
+    }
+  }
+
+  for at, day in days {
+    invariant every earlier in days[..at] {
+      every room: Size { not has_got_worse(before, after, room, earlier) }
+    }
+
+    for position, room in now.rooms {
+      invariant every younger in 0..position { not has_got_worse(before, after, younger, day) }
+
+      load = now.load(position, day)
+      if load.spare >= 0 { continue }
+      former = was.rooms.find_where(it => it.id == room.id) else return load
+      if load.spare < was.load(former, day).spare { return load }
+    }
+  }
+
+  none
+}
+
+spec fn count_alike(forecast: Forecast, day: Day, other: Day) -> Bool {
+  every room: Size { forecast.heads(room, day) == forecast.heads(room, other) }
+}
+
+// Any other day from `from` on has the same counts as an earlier one of these.
+fn days_to_compare(was: Forecast, now: Forecast, from: Day) -> List<Day> {
+  claim every day in result { from <= day }
+  claim every later in 0..result.size {
+    every earlier in 0..later { result[earlier] < result[later] }
+  }
+
+  claim every day: Day {
+    if from <= day {
+      any searched in result {
+        searched <= day and count_alike(was, searched, day) and count_alike(now, searched, day)
+      }
+    }
+  }
+
+  schedule.days_to_search(was.enrolled + now.enrolled, from)
+}
