@@ -1,5 +1,5 @@
 import test_tabs { css, in_row }
-import ./page_steps { cell, messages, open_small_school, set_cell }
+import ./page_steps { cell, figures, go_to, messages, open_small_school, set_cell }
 
 with test_tabs
 
@@ -18,5 +18,20 @@ test "an edit names its own overflow, while the top names an earlier one" {
   expect tab.value("Show the roster on") == "2027-03-18"
   tab.click(in_row("Di", css("[aria-label='No Fridays']")))
   expect messages(tab).is_empty() and tab.is_visible(top)
-  expect page_steps.figures(tab, 1, "heads") == "3, 3, 4, 4, 3"
+  expect figures(tab, 1, "heads") == "3, 3, 4, 4, 3"
+}
+
+test "putting a child back on the waiting list asks first if it reaches back" {
+  tab = open_small_school()
+  for (answer, heads) in [("Cancel", "3, 2, 3, 2, 2"), ("Go ahead", "2, 1, 2, 1, 1")] {
+    go_to(tab, "2027-06-07")
+    tab.click(cell("Cy", "name"))
+    tab.click("Put back on the waiting list")
+    expect tab.is_visible(
+      "That also changes headcounts before the table's date, starting on Mon, Mar 1, 2027."
+    )
+    tab.click(answer)
+    tab.click("Back to today")
+    expect figures(tab, 1, "heads") == heads and tab.is_disabled("Undo") == (answer == "Cancel")
+  }
 }

@@ -69,3 +69,15 @@ test "a form that was left open doesn't put back the limits that another tab has
   expect figures(second, 1, "spare") == "1 over, full, 1 over, full, full"
   expect first.has_text(css("dialog .alert"), "Another tab has changed the rooms.")
 }
+
+test "the form names the children that it would move today, and then the overflow" {
+  tab = open_small_school()
+  page_steps.go_to(tab, each("2027-03-01", "2027-06-07"))
+  tab.click("Rooms and limits")
+  fill_room(tab, 1, ["Babies"])
+  expect tab.count(css(".regrouped li")) == 0
+  fill_room(tab, 1, ["Infants", "27"])
+  expect tab.texts(css(".regrouped li")) == ["Cy, from Toddlers to Infants"]
+  tab.click("Save")
+  expect page_steps.messages(tab) == ["That overflows Infants on Tue, Mar 2, 2027."]
+}
