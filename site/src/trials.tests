@@ -200,11 +200,13 @@ type Edit =
   | new_room
   | fewer_rooms
 
+// This leaves the rooms' form open and unsaved.
 fn Edit.make(self, tab: BrowserTab, edit chance: random.Rng) {
   name = "Child {chance.below(5)}"
   past = "{Date.from_day_number(today - chance.below(1500))}"
   future = "{Date.from_day_number(today + chance.below(900))}"
   has_left = tab.count(cell(name, "move")) == 0
+  if self is :limits | :new_room | :fewer_rooms { tab.click("Rooms and limits") }
   match self {
     :room | :move | :usual_move if has_left => {}
     :birthday => set_cell(tab, name, "birthday", past)
@@ -221,24 +223,13 @@ fn Edit.make(self, tab: BrowserTab, edit chance: random.Rng) {
       tab.paste("Roster", "{past}\n{past}")
     }
     :last_day => set_last_day(tab, name, if chance.below(2) == 0 { "2033-06-03" } else { "" })
-    :limits => change_rooms(tab, () => fill_room(tab, 2, [
-      "Twos",
-      "{10 + chance.below(7) * 9}",
-      "{chance.below(3)}",
-    ]))
-    :new_room => change_rooms(tab, () => {
+    :limits => fill_room(tab, 2, ["Twos", "{10 + chance.below(7) * 9}", "{chance.below(3)}"])
+    :new_room => {
       tab.click("Add a room")
       fill_room(tab, 4, ["New", "{20 + chance.below(4) * 9}", "{chance.below(2)}", "1"])
-    })
-    :fewer_rooms =>
-      change_rooms(tab, () => tab.click(css("[aria-label='Room {1 + chance.below(3)}'] button")))
+    }
+    :fewer_rooms => tab.click(css("[aria-label='Room {1 + chance.below(4)}'] button"))
   }
-}
-
-fn change_rooms(tab: BrowserTab, fill_in: fn()) {
-  tab.click("Rooms and limits")
-  fill_in()
-  tab.click("Save")
 }
 
 test "every kind of edit reports the overflow that a plain model finds, and no other"
@@ -249,8 +240,72 @@ test "every kind of edit reports the overflow that a plain model finds, and no o
   for kind in Edit.all {
     before = saved_roster(tab)
     kind.make(tab, edit chance)
+    if tab.count(css("dialog")) > 0 { tab.click("Save") }
     expect messages(tab).first_where(it => it.starts_with("That overflows"))
       == plain_warning(before, saved_roster(tab)).map(place => "That overflows {place}.")
+  }
+}
+
+fn plain_first_change(before: Roster, after: Roster, until: Day) -> Text? {
+  for day in today..until {
+    if [0, 1, 2].any(room => plain_heads(before, room, day) != plain_heads(after, room, day)) {
+      return in_words(Date.from_day_number(day))
+    }
+  }
+
+  none
+}
+
+test "a chosen room or the waiting list asks first just when an earlier count would change"
+    with test_tabs {
+  set_time_limit(120s)
+  var chance = random.new(each(0..8))
+  tab = open_school(draw_school(edit chance))
+  for turn in 0..10 {
+    (name, day) = ("Child {turn % 5}", today + chance.below(400))
+    (before, room) = (saved_roster(tab), fixtures.rooms[chance.below(3)].name)
+    go_to(tab, "{Date.from_day_number(day)}")
+    tab.click(in_row(name, css("td:nth-child(5)")))
+    if turn > 6 and before.children[turn % 5].is_enrolled {
+      tab.click("Put back on the waiting list")
+    } else if turn % 2 == 0 and tab.count(cell(name, "room-name")) > 0 {
+      set_room(tab, name, room)
+    } else {
+      tab.paste("Roster", room)
+    }
+
+    question = tab.texts(css("dialog p")).last()
+    if question is not none {
+      expect saved_roster(tab) == before
+      tab.click("Go ahead")
+    }
+
+    expect question == plain_first_change(before, saved_roster(tab), day)
+      .map(first => "That also changes headcounts before the table's date, starting on {first}.")
+  }
+}
+
+test "the rooms' form names just the children that a plain model regroups" with test_tabs {
+  set_time_limit(120s)
+  var chance = random.new(each(0..6))
+  drawn = draw_school(edit chance)
+  var started = copy drawn
+  for child in drawn.children[1..] { started.update(Child { ..child, start: today }) }
+  tab = open_school(started)
+  for kind in [Edit.limits, :new_room, :fewer_rooms] {
+    before = saved_roster(tab)
+    kind.make(tab, edit chance)
+    named = tab.texts(css(".regrouped b"))
+    tab.click("Save")
+    after = saved_roster(tab)
+    expect named
+      == before.children
+        .filter(
+          child => child.is_enrolled
+            and plain_room(child, today, before.rooms).map(room => before.rooms[room].id)
+              != plain_room(child, today, after.rooms).map(room => after.rooms[room].id)
+        )
+        .map(child => child.name)
   }
 }
 
