@@ -1,4 +1,5 @@
 // What the director can do to a child. A change that's refused says why, and changes nothing.
+import locale
 import extra/data_table/grid
 import widgets/dialog
 import widgets/toasts
@@ -6,6 +7,7 @@ import ./calendar { Day, Weekday }
 import ./changes { Refusal }
 import ./child { Child }
 import ./clock
+import ./effects
 import ./forecast { Load }
 import ./outlook
 import ./roster { Roster }
@@ -26,15 +28,49 @@ fn save_child(id: Int, changed: fn(Child) -> Child fails Refusal) {
   }
 }
 
-pub fn edit_rows(edits: [grid.Edit<Row>], pasted: [Text]) {
-  save(
-    roster => for change in edits {
-      child = roster.child(change.before.id) else continue
-      roster.update(
-        rows.edited(child, roster.rooms, outlook.day, change.before, change.after, pasted)
-      )
+data MustAsk { question: Text, first_change: Day }
+
+// `make_change` returns the question to ask if it would change a headcount before `table_day`.
+// After a yes it's made again, on the newest roster, and she's asked again if that gives another
+// day.
+fn save_or_ask(table_day: Day, make_change: fn(edit Roster) -> Text? fails Refusal) {
+  var agreed: Day? = none
+  loop {
+    return save(roster => {
+      before = copy roster
+      if make_change(edit roster) is some(question)
+          and effects.first_changed_count(before, roster, clock.today, table_day)
+            is some(first_change)
+          and first_change != agreed {
+        fail MustAsk { question, first_change }
+      }
+    }) catch MustAsk(it) {
+      first = words.weekday_and_date(it.first_change)
+      detail = "That also changes headcounts before the table's date, starting on {first}."
+      if not await dialog.confirm(it.question, detail: detail, accept: "Go ahead") { return }
+      agreed = it.first_change
+      continue
     }
-  ) catch reason {
+  }
+}
+
+pub action edit_rows(edits: List<grid.Edit<Row>>, pasted: List<Text>) {
+  overlap if running
+
+  day = outlook.day
+  await save_or_ask(day, roster => {
+    var moved_down = List<Text>()
+    for change in edits {
+      child = roster.child(change.before.id) else continue
+      if rows.moves_down(child, roster.rooms, day, change.before, change.after, pasted) {
+        moved_down.push(child.name)
+      }
+
+      roster.update(rows.edited(child, roster.rooms, day, change.before, change.after, pasted))
+    }
+
+    if moved_down.is_empty() { none } else { "Move {locale.list(moved_down)} back to that room?" }
+  }) catch reason {
     explain(reason)
   }
 }
@@ -85,8 +121,16 @@ action warn(preface: Text, load: Load) {
   }
 }
 
-pub fn return_to_waiting(id: Int) {
-  save_child(id, child => Child { ..child, is_enrolled: false })
+pub action return_to_waiting(id: Int) {
+  skip if running
+
+  await save_or_ask(outlook.day, roster => {
+    child = try roster.child(id)
+    roster.update(Child { ..child, is_enrolled: false })
+    "Put {child.name} back on the waiting list?"
+  }) catch reason {
+    explain(reason)
+  }
 }
 
 pub fn set_last_day(id: Int, last_day: Day?) {

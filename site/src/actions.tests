@@ -1,5 +1,5 @@
-import test_tabs { css, in_row }
-import ./page_steps { cell, figures, go_to, messages, open_small_school, set_cell }
+import test_tabs { css, in_row, open_tab }
+import ./page_steps { cell, figures, go_to, messages, open_small_school, set_cell, set_room }
 
 with test_tabs
 
@@ -34,4 +34,30 @@ test "putting a child back on the waiting list asks first if it reaches back" {
     tab.click("Back to today")
     expect figures(tab, 1, "heads") == heads and tab.is_disabled("Undo") == (answer == "Cancel")
   }
+}
+
+test "a younger room asks first, and the keys carry on in the table afterward" {
+  (answer, room) = each(("Cancel", "Toddlers"), ("Go ahead", "Infants"))
+  tab = open_small_school()
+  go_to(tab, "2027-06-07")
+  set_room(tab, "Ada", "Infants")
+
+  // She moved up on Monday the 15th, and doesn't come on Mondays.
+  expect tab.has_text(css("dialog"), "starting on Tue, Mar 16, 2027.")
+  tab.click(answer)
+  expect tab.texts(cell("Ada", "room-name")) == [room] and tab.is_focused("Roster")
+}
+
+test "a yes isn't taken for a different first day, if another tab has changed the child" {
+  tab = open_small_school()
+  go_to(tab, "2027-06-07")
+  tab.click(cell("Ada", "name"))
+  tab.click("Put back on the waiting list")
+  expect tab.has_text(css("dialog"), "starting on Tue, Mar 2, 2027.")
+  other = open_tab("/")
+  other.click(in_row("Ada", css("[aria-label='No Mondays']")))
+  tab.click("Go ahead")
+  expect tab.has_text(css("dialog"), "starting on Mon, Mar 1, 2027.")
+  tab.click("Go ahead")
+  expect other.count(in_row("Ada", css("[aria-label$='not counted']"))) == 4
 }

@@ -40,6 +40,11 @@ pub fn Child.schedule(self, rooms: [Room]) -> Schedule {
   Schedule { weekdays: @weekdays, start: @start, moves }
 }
 
+// Returns none before the child starts, and once the child has left the school.
+pub fn Child.room_on(self, rooms: [Room], day: Day) -> Room? {
+  rooms[try @schedule(rooms).room_on(day)]
+}
+
 // The first day that the child is no longer in this room. A last day overrides the move-up dates
 // here, and isn't written into them, so that they come back when it's taken away.
 pub fn Child.leaves(self, rooms: [Room], room: Size) -> Day {

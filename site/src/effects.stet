@@ -1,6 +1,8 @@
 // What an edit does that the director has to be told of, from the roster before it and after it.
 import ./calendar { Day }
+import ./child { Child }
 import ./forecast { Forecast, Load }
+import ./room { Room }
 import ./roster { Roster }
 import ./schedule
 import ./trials { excess }
@@ -57,6 +59,49 @@ pub fn new_overflow(before: Roster, after: Roster, today: Day) -> Load? {
   }
 
   none
+}
+
+// The first day from `from` up to but not including `until` that any room's headcount differs.
+pub fn first_changed_count(before: Roster, after: Roster, from: Day, until: Day) -> Day? {
+  require before.rooms == after.rooms
+  claim if result is some(day) {
+    from <= day < until and not has_same_counts(before, after, day)
+  }
+
+  claim every day in from..(result else until) { has_same_counts(before, after, day) }
+
+  (was, now) = (Forecast(before), Forecast(after))
+  days = days_to_compare(was, now, from)
+  prove every day: Day {
+    if from <= day and not has_same_counts(before, after, day) {
+      any searched in days {
+        searched <= day and not has_same_counts(before, after, searched)
+      }
+    }
+  }
+
+  for at, day in days {
+    invariant every earlier in days[..at] { has_same_counts(before, after, earlier) }
+
+    if day >= until { break }
+    for room in 0..now.rooms.size {
+      if was.heads(room, day) != now.heads(room, day) { return day }
+    }
+  }
+
+  none
+}
+
+spec fn has_same_counts(before: Roster, after: Roster, day: Day) -> Bool {
+  every room in 0..after.rooms.size { before.heads(room, day) == after.heads(room, day) }
+}
+
+// The enrolled children whose room on `day` would change if the school had these rooms.
+pub fn regrouped(roster: Roster, rooms: [Room], day: Day) -> List<Child> {
+  roster.children.filter(
+    child => child.is_enrolled
+      and child.room_on(roster.rooms, day)?.id != child.room_on(rooms, day)?.id
+  )
 }
 
 spec fn count_alike(forecast: Forecast, day: Day, other: Day) -> Bool {

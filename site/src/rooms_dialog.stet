@@ -3,8 +3,11 @@ import icons { Icon }
 import widgets/dialog
 import ./actions
 import ./changes { Refusal }
+import ./child { Child }
+import ./clock
+import ./effects
 import ./icon_button { IconButton }
-import ./room { Months }
+import ./room { Months, Room }
 import ./room_drafts { Draft, Problem }
 import ./store
 import ./words
@@ -21,9 +24,16 @@ pub view RoomsDialog(on.close) {
     @next_id += 1
   }
 
-  fn save() {
+  fn finish() -> (Months, List<Room>) {
     youngest_months = @youngest else fail Problem.incomplete
-    rooms = room_drafts.finish(@drafts, youngest_months)
+    (youngest_months, room_drafts.finish(@drafts, youngest_months))
+  }
+
+  // A form that can't be saved moves nobody.
+  live new_rooms = finish().1 catch _ { store.rooms }
+
+  fn save() {
+    (youngest_months, rooms) = finish()
     actions.save(roster => {
       if (roster.youngest_months, roster.rooms) != @at_first { fail Problem.out_of_date }
       roster.set_rooms(youngest_months, rooms)
@@ -61,6 +71,7 @@ pub view RoomsDialog(on.close) {
           "Youngest age taken, in months" <input inputmode="numeric" value={edit @youngest}/>
         </label>
       </div>
+      <div class="regrouped" role="status"><Regrouped rooms={@new_rooms}/></div>
       if @problem is some(problem) { <p class="alert danger" role="alert">{problem}</p> }
       <footer>
         <button type="button" on.click={on.close()}>"Cancel"</button>
@@ -68,6 +79,27 @@ pub view RoomsDialog(on.close) {
       </footer>
     </form>
   </dialog.Dialog>
+}
+
+view Regrouped(rooms: [Room]) {
+  children = effects.regrouped(store.roster, rooms, clock.today)
+
+  if children.is_empty() { return }
+
+  <div class="alert warning">
+    <p>"Saving changes today's room for {children.size.with_noun("child", "children")}:"</p>
+    <ul>
+      for child in children {
+        <li>
+          <b>{child.name}</b>", from {room_today(child, store.rooms)} to {room_today(child, rooms)}"
+        </li>
+      }
+    </ul>
+  </div>
+}
+
+fn room_today(child: Child, rooms: [Room]) -> Text {
+  child.room_on(rooms, clock.today)?.name else "“Moved on”"
 }
 
 view RoomFields(edit draft: Draft, number: Int, can_remove: Bool, on.remove) {

@@ -195,6 +195,19 @@ pub fn edited(
   if move == stay.until { child } else { changes.with_move(child, rooms, day, move) }
 }
 
+// Whether this edit chooses a room that an enrolled child has left by `day`.
+pub fn moves_down(
+  child: Child,
+  rooms: [Room],
+  day: Day,
+  before: Row,
+  after: Row,
+  pasted: [Text],
+) -> Bool {
+  room = rooms.find_where(it => it.name == after.room) else return false
+  child.is_enrolled and sets_room(before, after, pasted) and child.leaves(rooms, room) <= day
+}
+
 // The blank cells of a child who has left say nothing when they're pasted over other blanks.
 fn sets_room(before: Row, after: Row, pasted: [Text]) -> Bool {
   after.room != before.room or (pasted.has("room") and after.room != "")

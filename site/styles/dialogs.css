@@ -15,6 +15,10 @@ dialog.rooms form { max-width: none; }
 .room-fields label:has([type="checkbox"]) { width: auto; margin-bottom: 6px; }
 .youngest { display: flex; align-items: center; gap: 10px; }
 .youngest input { width: 60px; }
+.regrouped .alert { display: block; }
+.regrouped p { margin: 0 0 4px; }
+.regrouped ul { columns: 280px; margin: 0; padding: 0; list-style: none; }
+.regrouped li { margin: 0; }
 
 .pair { display: grid; grid-template-columns: repeat(auto-fit, minmax(150px, 1fr)); gap: 12px; }
 .weekday-choices { display: flex; flex-wrap: wrap; gap: 6px; }
