@@ -174,3 +174,17 @@ test "a child with no weekdays isn't said to have a place" {
   expect tab.texts(css(".advice"))
     == ["Choose this child's weekdays to see whether there's a place."]
 }
+
+test "a child who's put back on the waiting list gets back the start that they asked for" {
+  tab = open_small_school()
+  set_cell(tab, "Gil", "start", "Mar 15, 2027")
+  go_to(tab, "2027-09-06")
+  tab.click(cell("Gil", "name"))
+  tab.click("Enroll from Sep 6, 2027")
+  tab.reload()
+  tab.click(cell("Gil", "name"))
+  tab.click("Put back on the waiting list")
+  expect tab.texts(cell("Gil", "start")) == ["Mar 15, 2027"]
+  go_to(tab, "2027-03-15")
+  expect tab.is_visible("Enroll from Mar 15, 2027")
+}
