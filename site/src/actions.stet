@@ -126,7 +126,7 @@ pub action return_to_waiting(id: Int) {
 
   await save_or_ask(outlook.day, roster => {
     child = try roster.child(id)
-    roster.update(Child { ..child, is_enrolled: false })
+    roster.update(changes.back_to_waiting(child))
     "Put {child.name} back on the waiting list?"
   }) catch reason {
     explain(reason)

@@ -306,3 +306,5 @@ pub fn enrolled_from(child: Child, roster: Roster, day: Day) -> Child {
   start = entered(first_day(child, roster, day))
   Child { ..with_dates(child, child.birthday, start, child.last_day), is_enrolled: true }
 }
+
+pub fn back_to_waiting(child: Child) -> Child { Child { ..child, is_enrolled: false } }

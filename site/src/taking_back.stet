@@ -3,12 +3,20 @@ import ./calendar { Day, EnteredDay }
 import ./changes { current_stay, held_back, in_room, with_last_day, with_move }
 import ./child { Child }
 import ./room { Room }
-import ./roster { are_in_order }
+import ./roster { Roster, are_in_order }
 
 // `==` ignores the order in which the dates were set, and so do the counts.
 pub proof fn equal_children_count_alike(child: Child, other: Child, rooms: [Room], day: Day) {
   require child == other
   claim changes.is_in_same_room(child, other, rooms, day)
+}
+
+// The child is put back on the waiting list.
+pub proof fn an_enrollment_is_taken_back(child: Child, roster: Roster, day: Day) {
+  require not child.is_enrolled and child.birthday <= child.start
+  claim if changes.enrolled_from(child, roster, day) returns enrolled {
+    changes.back_to_waiting(enrolled) == child
+  }
 }
 
 // The former last day is typed again, or the field is blanked if there was none.
