@@ -32,33 +32,42 @@ data MustAsk { question: Text, first_change: Day }
 
 // `make_change` returns the question to ask if it would change a headcount before `table_day`.
 // After a yes it's made again, on the newest roster, and she's asked again if that gives another
-// day.
-fn save_or_ask(table_day: Day, make_change: fn(edit Roster) -> Text? fails Refusal) {
+// day. Returns whether the change was saved.
+fn save_or_ask(table_day: Day, make_change: fn(edit Roster) -> Text? fails Refusal) -> Bool {
   var agreed: Day? = none
   loop {
-    return save(roster => {
+    save(roster => {
       before = copy roster
-      if make_change(edit roster) is some(question)
-          and effects.first_changed_count(before, roster, clock.today, table_day)
-            is some(first_change)
-          and first_change != agreed {
-        fail MustAsk { question, first_change }
+      question = make_change(edit roster) else return
+      first_change = effects.first_changed_count(before, roster, clock.today, table_day) else return
+      if first_change != agreed { fail MustAsk { question, first_change } }
+    }) catch failure {
+      match failure {
+        Refusal(reason) => explain(reason)
+        MustAsk(it) => if await it.ask() {
+          agreed = it.first_change
+          continue
+        }
       }
-    }) catch MustAsk(it) {
-      first = words.weekday_and_date(it.first_change)
-      detail = "That also changes headcounts before the table's date, starting on {first}."
-      if not await dialog.confirm(it.question, detail: detail, accept: "Go ahead") { return }
-      agreed = it.first_change
-      continue
+
+      return false
     }
+
+    return true
   }
+}
+
+fn MustAsk.ask(self) -> Bool {
+  first = words.weekday_and_date(@first_change)
+  detail = "That also changes headcounts before the table's date, starting on {first}."
+  await dialog.confirm(@question, detail: detail, accept: "Go ahead")
 }
 
 pub action edit_rows(edits: List<grid.Edit<Row>>, pasted: List<Text>) {
   overlap if running
 
   day = outlook.day
-  await save_or_ask(day, roster => {
+  _ = await save_or_ask(day, roster => {
     var moved_down = List<Text>()
     for change in edits {
       child = roster.child(change.before.id) else continue
@@ -70,9 +79,7 @@ pub action edit_rows(edits: List<grid.Edit<Row>>, pasted: List<Text>) {
     }
 
     if moved_down.is_empty() { none } else { "Move {locale.list(moved_down)} back to that room?" }
-  }) catch reason {
-    explain(reason)
-  }
+  })
 }
 
 pub fn toggle_weekday(id: Int, weekday: Weekday) {
@@ -124,13 +131,21 @@ action warn(preface: Text, load: Load) {
 pub action return_to_waiting(id: Int) {
   skip if running
 
-  await save_or_ask(outlook.day, roster => {
+  var notice: Text? = none
+  is_saved = await save_or_ask(outlook.day, roster => {
     child = try roster.child(id)
-    roster.update(changes.back_to_waiting(child))
+    waiting = changes.back_to_waiting(child)
+    roster.update(waiting)
+    notice = if child.asked_start is some(asked) and asked != waiting.start {
+      "{child.name} keeps this start, since {words.date(asked)} no longer fits their birthday or last day."
+    } else {
+      none
+    }
+
     "Put {child.name} back on the waiting list?"
-  }) catch reason {
-    explain(reason)
-  }
+  })
+
+  if is_saved and notice is some(text) { toasts.show(text, kind: :warning, duration: 10s) }
 }
 
 pub fn set_last_day(id: Int, last_day: Day?) {

@@ -299,12 +299,40 @@ pub fn enrolled_from(child: Child, roster: Roster, day: Day) -> Child {
   }
 
   claim if succeeds {
-    result.start == first_day(child, roster, day)
-      and identical(result, Child { ..child, is_enrolled: true, start: result.start })
+    result.start == first_day(child, roster, day) and identical(result, Child {
+      ..child,
+      is_enrolled: true,
+      start: result.start,
+      asked_start: child.start,
+    })
   }
 
   start = entered(first_day(child, roster, day))
-  Child { ..with_dates(child, child.birthday, start, child.last_day), is_enrolled: true }
+  Child {
+    ..with_dates(child, child.birthday, start, child.last_day),
+    is_enrolled: true,
+    asked_start: child.start,
+  }
 }
 
-pub fn back_to_waiting(child: Child) -> Child { Child { ..child, is_enrolled: false } }
+// The child gets back the start that they had while waiting, unless their birthday or last day has
+// since been moved past it.
+pub fn back_to_waiting(child: Child) -> Child {
+  claim identical(result, Child {
+    ..child,
+    is_enrolled: false,
+    start: result.start,
+    asked_start: none,
+  })
+
+  claim result.start == child.start or result.start == child.asked_start
+
+  // Every edit of a row is refused while its dates are out of order.
+  claim if child.birthday <= child.start <= (child.last_day else child.start) {
+    result.birthday <= result.start <= (result.last_day else result.start)
+  }
+
+  waiting = Child { ..child, is_enrolled: false, asked_start: none }
+  asked = child.asked_start else return waiting
+  with_dates(waiting, child.birthday, asked, child.last_day) catch _ { waiting }
+}

@@ -11,6 +11,8 @@ pub data Child {
   is_enrolled: Bool,
   // The first day, or for a child who's waiting, the day that the family asked for.
   start: EnteredDay,
+  // The start that an enrolled child had while they were waiting, if that's on record.
+  asked_start: EnteredDay? = none,
   // A child stays through this day, however old. Without it, they stay until they move out of the
   // oldest room.
   last_day: EnteredDay? = none,

@@ -188,3 +188,17 @@ test "a child who's put back on the waiting list gets back the start that they a
   go_to(tab, "2027-03-15")
   expect tab.is_visible("Enroll from Mar 15, 2027")
 }
+
+test "a start that was asked for isn't restored if the child turns out to be born after it" {
+  tab = open_small_school()
+  go_to(tab, "2027-09-06")
+  tab.click(cell("Flo", "name"))
+  tab.click("Enroll from Sep 6, 2027")
+  set_cell(tab, "Flo", "birthday", "2027-01-20")
+  tab.click(cell("Flo", "name"))
+  tab.click("Put back on the waiting list")
+  expect tab.texts(cell("Flo", "start")) == ["Sep 6, 2027"]
+  expect tab.is_visible(
+    "Flo keeps this start, since Jan 4, 2027 no longer fits their birthday or last day."
+  )
+}

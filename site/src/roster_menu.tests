@@ -123,3 +123,29 @@ test "a last day that the first version saved or backed up can be taken back too
   set_last_day(tab, "Jo", "")
   expect tab.texts(cell("Jo", "move")) == ["Apr 5, 2029 leaves"]
 }
+
+// The page made this before it kept the start that a family asked for.
+const without_asked_starts = `{"stet_version":2,"youngest_months":3,"next_id":3,`
+  + `"rooms":[{"id":3,"name":"Pre-K","until_months":60,"capacity":4,"children_per_teacher":3}],`
+  + `"children":[{"id":1,"name":"Di","birthday":19787,"weekdays":["monday"],"is_enrolled":true,`
+  + `"start":20829,"chosen_moves":[]},`
+  + `{"id":2,"name":"Jo","birthday":19787,"weekdays":["monday"],"is_enrolled":false,`
+  + `"start":20822,"chosen_moves":[]}]}`
+
+test "a backup keeps the start that was asked for, and a child with none keeps their own" {
+  tab = open_small_school()
+  tab.store(:local, "roster", without_asked_starts)
+  tab.click(cell("Jo", "name"))
+  tab.click("Enroll from Mar 1, 2027")
+  choose(tab, "Download a backup")
+  tab.store(:local, "roster", without_asked_starts)
+  open_backup(tab, tab.downloads()[0].body)
+  tab.click("Replace")
+  for name in ["Di", "Jo"] {
+    tab.click(cell(name, "name"))
+    tab.click("Put back on the waiting list")
+  }
+
+  expect sections(tab) == ["Pre-K: ", "Waiting list: Di Jo"]
+  expect tab.texts(css(".start")) == ["Jan 11, 2027", "Jan 4, 2027"]
+}

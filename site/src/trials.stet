@@ -142,8 +142,13 @@ pub proof fn an_offer_is_good(opening: Opening, roster: Roster, child: Child, da
   if try_enrolling(roster, child.id, day) returns trial
       and opening.fits(child, roster, Forecast(roster), day) returns true {
     first = changes.first_day(child, roster, day)
-    prove identical(trial.child, Child { ..child, is_enrolled: true, start: trial.child.start })
-      and trial.child.start == first
+    prove identical(trial.child, Child {
+      ..child,
+      is_enrolled: true,
+      start: trial.child.start,
+      asked_start: child.start,
+    }) and trial.child.start == first
+
     prove opening.is_right_age(child, roster, day)
     prove every weekday in opening.weekdays {
       child.belongs_to(roster.rooms, opening.room, weekday.on_or_after(first))
@@ -176,8 +181,13 @@ pub proof fn nobody_is_passed_over(opening: Opening, roster: Roster, child: Chil
       and takes_the_opening(trial, opening, day)
       and (if trial.clash is some(load) { load.day >= trial.child.start + 7 } else { true }) {
     first = changes.first_day(child, roster, day)
-    prove identical(trial.child, Child { ..child, is_enrolled: true, start: trial.child.start })
-      and trial.child.start == first
+    prove identical(trial.child, Child {
+      ..child,
+      is_enrolled: true,
+      start: trial.child.start,
+      asked_start: child.start,
+    }) and trial.child.start == first
+
     prove every weekday in opening.weekdays {
       first <= weekday.on_or_after(day)
         and child.belongs_to(roster.rooms, opening.room, weekday.on_or_after(day))

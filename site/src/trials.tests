@@ -108,7 +108,7 @@ fn plain_next_step(take child: Child, day: Day) -> Child? {
     while date < months_after(child.birthday, 3) or weekday_number(date) > 5 { date += 1 }
     week = List.filled_by(7, i => date + i)
     _ = try plain_room(child, try week.first_where(visit => plainly_comes(child, visit)))
-    return Child { ..child, is_enrolled: true, start: date }
+    return Child { ..child, is_enrolled: true, start: date, asked_start: child.start }
   }
 
   room = try plain_room(child, date)
