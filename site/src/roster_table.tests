@@ -35,6 +35,18 @@ test "a move-up date can be typed, and Delete brings back the usual one" {
   expect tab.texts(cell("Di", "move")) == ["Mar 8, 2027"]
 }
 
+test "Delete on a jump of two rooms gives back the room that it skipped" {
+  tab = open_small_school()
+  go_to(tab, "2027-03-08")
+  page_steps.set_room(tab, "Ada", "Pre-K")
+  tab.click("Back to today")
+  tab.click(cell("Ada", "move"))
+  tab.press("delete")
+  expect dates_and_room(tab, "Ada")[3..] == ["Infants", "Mar 15, 2027"]
+  go_to(tab, "2027-03-15")
+  expect dates_and_room(tab, "Ada")[3..] == ["Toddlers", "Sep 11, 2028"]
+}
+
 test "choosing a room moves the child from the table's date, and not before" {
   tab = open_small_school()
   go_to(tab, "2027-04-05")
