@@ -101,6 +101,14 @@ pub fn with_move(take child: Child, rooms: [Room], day: Day, move: Day?) -> Chil
     }
   }
 
+  // Restoring a move leaves no room on the way to the next one with a date that was set by hand.
+  claim if succeeds and move is none {
+    stay = current_stay(old child, rooms, day)
+    every position in stay.room..((old child).schedule(rooms).room_on(stay.until) else stay.room) {
+      not result.chosen_moves.has(rooms[position].id)
+    }
+  }
+
   // The child's room changes only on the days between the old date and the new one.
   claim if succeeds and roster.are_in_order(rooms) {
     moved = rooms[current_stay(old child, rooms, day).room]
