@@ -77,16 +77,54 @@ spec fn can_move(child: Child, rooms: [Room], day: Day, move: Day?) -> Bool {
     and min(stay.until, date) <= (child.last_day else date)
 }
 
-// Sets when the child leaves the room that they're in on `day`. None restores the usual date.
+// The move out of `room` takes the child straight past the room at `position`. A child who has a
+// last day never skips the oldest room.
+pub spec fn skips(child: Child, rooms: [Room], room: Size, position: Size) -> Bool {
+  room < position < rooms.size
+    and (position < rooms.size - 1 or child.last_day is none)
+    and every between in room + 1..=position {
+      child.move_from(rooms[between]) <= child.move_from(rooms[room])
+    }
+}
+
+// The child's next move skips a room whose date was set by hand, which Delete would also restore.
+pub spec fn skips_a_chosen_date(child: Child, rooms: [Room], day: Day) -> Bool {
+  stay = child.schedule(rooms).stay_at(day) else return false
+  any position, other in rooms {
+    skips(child, rooms, stay.room, position) and child.chosen_moves.has(other.id)
+  }
+}
+
+// The room that the child goes to from `room`, or the number of rooms if they leave the school.
+fn next_room(child: Child, rooms: [Room], room: Size) -> Size {
+  require room < rooms.size
+  claim room < result <= rooms.size
+  claim every position: Size {
+    skips(child, rooms, room, position) == (room < position < result)
+  }
+
+  for next in room + 1..rooms.size {
+    if child.move_from(rooms[next]) > child.move_from(rooms[room]) { return next }
+    if next == rooms.size - 1 and child.last_day is not none { return next }
+  }
+
+  rooms.size
+}
+
+// Sets when the child leaves the room that they're in on `day`. None restores the usual date, and
+// those of the rooms that this move skipped.
 pub fn with_move(take child: Child, rooms: [Room], day: Day, move: Day?) -> Child {
   claim succeeds == can_move(old child, rooms, day, move)
   claim if succeeds { only_moves_differ(old child, result) }
 
-  // That room gets the date, and every other room keeps its own.
+  // That room gets the date, and every other room keeps its own, unless it's restored too.
   claim if succeeds {
-    moved = rooms[current_stay(old child, rooms, day).room].id
+    moved = current_stay(old child, rooms, day).room
     every id: Int {
-      if id == moved {
+      if id == rooms[moved].id
+          or (move is none and any position, other in rooms {
+            other.id == id and skips(old child, rooms, moved, position)
+          }) {
         result.chosen_moves.get(id) == move
       } else {
         result.chosen_moves.get(id) == (old child).chosen_moves.get(id)
@@ -95,8 +133,10 @@ pub fn with_move(take child: Child, rooms: [Room], day: Day, move: Day?) -> Chil
   }
 
   claim if succeeds and roster.are_in_order(rooms) {
+    moved = current_stay(old child, rooms, day).room
     every position, other in rooms {
-      position == current_stay(old child, rooms, day).room
+      position == moved
+        or (move is none and skips(old child, rooms, moved, position))
         or result.move_from(other) == (old child).move_from(other)
     }
   }
@@ -109,8 +149,11 @@ pub fn with_move(take child: Child, rooms: [Room], day: Day, move: Day?) -> Chil
     }
   }
 
-  // The child's room changes only on the days between the old date and the new one.
-  claim if succeeds and roster.are_in_order(rooms) {
+  // Unless another room's date is restored, the child's room changes only on the days between the
+  // old date and the new one.
+  claim if succeeds
+      and roster.are_in_order(rooms)
+      and (move is not none or not skips_a_chosen_date(old child, rooms, day)) {
     moved = rooms[current_stay(old child, rooms, day).room]
     (was, now) = ((old child).move_from(moved), result.move_from(moved))
     every date: Day {
@@ -125,7 +168,8 @@ pub fn with_move(take child: Child, rooms: [Room], day: Day, move: Day?) -> Chil
 
   room = rooms[stay.room]
   chosen = move else {
-    _ = child.chosen_moves.swap_remove(room.id)
+    restored = rooms[stay.room..next_room(child, rooms, stay.room)]
+    child.chosen_moves.retain((id, _) => not restored.any(it => it.id == id))
     return child
   }
 

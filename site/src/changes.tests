@@ -53,6 +53,16 @@ test "moving a child back after a jump of two rooms gives back the room that the
   expect moves(in_room(jumped, rooms, march + each(0, 1), 0)) == ["2027-03-15", "2028-09-11"]
 }
 
+test "Delete restores the rooms that a move skips, and keeps the dates of the others" {
+  child = held_back(ada, rooms, day("2030-01-07"))
+  leaving = with_last_day(child, each(none, some(march + 2), some(march + 900)))
+  jumped = Child { ..in_room(child, rooms, march + each(7, 14), 2), last_day: leaving.last_day }
+  expect with_move(jumped, rooms, march, none) == leaving
+
+  later = held_back(ada, rooms, day("2028-01-03"))
+  expect with_move(held_back(later, rooms, march), rooms, march, none) == later
+}
+
 test "a skipped room is given back to a child who has outgrown the one that they return to" {
   (child, later) = (each(ada, held_back(ada, rooms, march)), day("2027-03-22"))
   jumped = in_room(child, rooms, later, 2)

@@ -168,9 +168,12 @@ pub fn edited(
   }
 
   // A move-up date is for the room that's beside it, and never ends the child's stay in another.
+  // Blanking one can also restore other rooms' usual dates.
   claim if succeeds and roster.are_in_order(rooms) and not sets_room(before, after, pasted) {
     every room in rooms {
-      room.name == after.room or result.chosen_moves.get(room.id) == was.chosen_moves.get(room.id)
+      room.name == after.room
+        or result.chosen_moves.get(room.id) == was.chosen_moves.get(room.id)
+        or (after.moves_up is none and not result.chosen_moves.has(room.id))
     }
   }
 

@@ -1,6 +1,6 @@
 // Taking a change back by hand gives the child as they were, and so the same counts.
 import ./calendar { Day, EnteredDay }
-import ./changes { current_stay, held_back, in_room, with_last_day, with_move }
+import ./changes { current_stay, held_back, in_room, skips_a_chosen_date, with_last_day, with_move }
 import ./child { Child }
 import ./room { Room }
 import ./roster { Roster, are_in_order }
@@ -27,26 +27,69 @@ pub proof fn a_last_day_is_taken_back(child: Child, last_day: Day?) {
   }
 }
 
-// The former date is typed again, or Delete is pressed if it was the usual one.
+// The date of the child's next move, if that was set by hand.
+spec fn chosen_date(child: Child, rooms: [Room], day: Day) -> EnteredDay? {
+  stay = try child.schedule(rooms).stay_at(day)
+  child.chosen_moves.get(rooms[stay.room].id)
+}
+
+// If just the next move's date was changed, setting that date again gives the child as they were.
+proof fn one_date_is_put_back(child: Child, changed: Child, rooms: [Room], day: Day, room: Size) {
+  require room < rooms.size and changed.schedule(rooms).stay_at(day)?.room == room
+  require identical(changed, Child { ..child, chosen_moves: changed.chosen_moves })
+  require every id: Int {
+    id == rooms[room].id or changed.chosen_moves.get(id) == child.chosen_moves.get(id)
+  }
+
+  spec former = child.chosen_moves.get(rooms[room].id)
+  claim if with_move(changed, rooms, day, former) returns back {
+    (former is none and skips_a_chosen_date(changed, rooms, day)) or back == child
+  }
+
+  if with_move(changed, rooms, day, former) returns back
+      and not (former is none and skips_a_chosen_date(changed, rooms, day)) {
+    prove every id: Int { back.chosen_moves.get(id) == child.chosen_moves.get(id) }
+  }
+}
+
+// The former date is typed again, or Delete is pressed if it was the usual one. The exception is
+// that Delete also clears a skipped room's date.
 pub proof fn a_move_is_taken_back(child: Child, rooms: [Room], day: Day, move: Day) {
   require are_in_order(rooms) and day < move
+
+  spec former = chosen_date(child, rooms, day)
   claim if with_move(child, rooms, day, move) returns changed {
-    former = child.chosen_moves.get(rooms[current_stay(child, rooms, day).room].id)
-    with_move(changed, rooms, day, former) == child
+    not (with_move(changed, rooms, day, former) fails)
+  }
+
+  claim if with_move(child, rooms, day, move) returns changed
+      and with_move(changed, rooms, day, former) returns back {
+    back == child or (former is none and skips_a_chosen_date(changed, rooms, day))
   }
 
   // The child is still in the same room on the table's date.
   if with_move(child, rooms, day, move) returns changed {
     prove current_stay(changed, rooms, day).room == current_stay(child, rooms, day).room
     prove current_stay(changed, rooms, day).from <= max(day, child.start)
+    one_date_is_put_back(child, changed, rooms, day, current_stay(child, rooms, day).room)
   }
 }
 
 pub proof fn a_hold_is_taken_back(child: Child, rooms: [Room], day: Day) {
   require are_in_order(rooms)
+
+  spec former = chosen_date(child, rooms, day)
   claim if held_back(child, rooms, day) returns held {
-    former = child.chosen_moves.get(rooms[current_stay(child, rooms, day).room].id)
-    with_move(held, rooms, day, former) == child
+    not (with_move(held, rooms, day, former) fails)
+  }
+
+  claim if held_back(child, rooms, day) returns held
+      and with_move(held, rooms, day, former) returns back {
+    back == child or (former is none and skips_a_chosen_date(held, rooms, day))
+  }
+
+  if current_stay(child, rooms, day) returns stay {
+    a_move_is_taken_back(child, rooms, day, calendar.plus_months(stay.until, 1))
   }
 }
 
@@ -103,7 +146,12 @@ pub proof fn a_younger_room_is_taken_back(
   }
 
   claim if in_room(child, rooms, day, younger) returns moved {
-    with_move(moved, rooms, day, none) == child
+    not (with_move(moved, rooms, day, none) fails)
+  }
+
+  claim if in_room(child, rooms, day, younger) returns moved
+      and with_move(moved, rooms, day, none) returns back {
+    back == child or skips_a_chosen_date(moved, rooms, day)
   }
 
   if in_room(child, rooms, day, younger) returns moved {
@@ -113,6 +161,11 @@ pub proof fn a_younger_room_is_taken_back(
 
     prove every id: Int {
       id == rooms[younger].id or moved.chosen_moves.get(id) == child.chosen_moves.get(id)
+    }
+
+    if current_stay(moved, rooms, day) returns stay {
+      prove stay.room == younger
+      one_date_is_put_back(child, moved, rooms, day, younger)
     }
   }
 }
