@@ -1,5 +1,5 @@
 import test_tabs { BrowserTab, css, open_tab, wait }
-import ./page_steps { cell, go_to }
+import ./page_steps { cell, figures, go_to, open_small_school, sections }
 
 with test_tabs
 
@@ -44,4 +44,18 @@ test "Tab uncovers the heading of a room that has no rows" {
   tab.press_in("Roster", "control+end")
   tab.press_in("Moves up", "tab")
   expect tab.is_focused(page_steps.opening("Infants", "Monday")) and is_uncovered(tab, ":focus")
+}
+
+fn search(tab: BrowserTab, text: Str) {
+  tab.type("Find a child", text)
+  wait(1s)
+}
+
+test "a search finds a child in a folded room, which folds again afterward" {
+  tab = open_small_school()
+  tab.click(css(".room-1 .fold"))
+  search(tab, "ed")
+  expect sections(tab)[1] == "Toddlers: Ed" and figures(tab, 1, "heads") == "3, 2, 3, 2, 2"
+  search(tab, "")
+  expect sections(tab)[..2] == ["Infants: Ada Bo", "Toddlers: "]
 }
