@@ -59,3 +59,31 @@ test "a search finds a child in a folded room, which folds again afterward" {
   search(tab, "")
   expect sections(tab)[..2] == ["Infants: Ada Bo", "Toddlers: "]
 }
+
+test "no fold hides a match as the search and the date change, and each comes back" {
+  tab = open_small_school()
+  go_to(tab, "2027-03-08")
+  (control, is_during, at_last) = each(
+    (css(".room-2 .fold"), false, "Ada Bo Cy Ed Flo Gil Hal Ivy"),
+    (css(".room-1 .fold"), false, "Ada Bo Di Flo Gil Hal Ivy"),
+    (css(".room--1 .fold"), false, "Ada Bo Cy Di Ed"),
+    (page_steps.opening("Toddlers", "Tuesday"), false, "Ada Bo Di Gil Hal Ivy"),
+    (page_steps.opening("Toddlers", "Tuesday"), true, "Ada Bo Di Gil Hal Ivy"),
+  )
+  if is_during { search(tab, "ed") }
+  tab.click(control)
+  if is_during { expect names(tab) == "Ed" }
+  for (text, found) in [("bo", "Bo"), ("nobody", ""), ("gil", "Gil"), ("di", "Di")] {
+    search(tab, text)
+    expect names(tab) == found
+  }
+
+  // Today, Di is still in Toddlers.
+  tab.click("Back to today")
+  expect names(tab) == "Di"
+  go_to(tab, "2027-03-08")
+  search(tab, "")
+  expect names(tab) == at_last
+}
+
+fn names(tab: BrowserTab) -> Text { tab.texts(css(".name")).sorted().join(" ") }
