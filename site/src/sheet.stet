@@ -126,6 +126,28 @@ fn toggle(weekday: Weekday) -> Bool {
   true
 }
 
+live search_text = @table.shown_query.search
+live group_names = @cursor.groups.map(group => group.name)
+var folded_after_search: List<Group> = []
+
+// The cursor only knows the groups that have a match, so each is unfolded as it appears.
+task show_every_match {
+  restart on @search_text, @group_names
+
+  if @search_text.is_blank() {
+    while @folded_after_search.pop() is some(group) { @cursor.set_folded(group, true) }
+  } else {
+    for group in @cursor.groups.filter(it => it.is_folded) { set_folded(group, true) }
+  }
+}
+
+// During a search, a fold is put off until that's cleared.
+fn set_folded(group: Group, is_folded: Bool) {
+  @folded_after_search.retain(it => it.name != group.name)
+  if is_folded and not @search_text.is_blank() { @folded_after_search.push(group) }
+  @cursor.set_folded(group, is_folded and @search_text.is_blank())
+}
+
 var folded_for_opening: Group? = none
 live opening_room = outlook.opening?.room
 
@@ -133,10 +155,10 @@ live opening_room = outlook.opening?.room
 task make_way_for_the_waiting_list {
   restart on @opening_room
 
-  if @folded_for_opening.take() is some(group) { @cursor.set_folded(group, false) }
+  if @folded_for_opening.take() is some(group) { set_folded(group, false) }
   room = @opening_room else return
   @folded_for_opening = group_of(:room(room)).map(at => @cursor.groups[at])
-  if @folded_for_opening is some(group) { @cursor.set_folded(group, true) }
+  if @folded_for_opening is some(group) { set_folded(group, true) }
   await next_draw()
   scroll_to(:waiting)
 }
@@ -151,7 +173,7 @@ pub action show_child(id: Int) {
 
   position = @table.records.find_where(row => row.id == id) else return
   if @cursor.groups.first_where(it => it.positions.has(position)) is some(group) {
-    @cursor.set_folded(group, false)
+    set_folded(group, false)
   }
 
   @cursor.go_to(Cell { line: @cursor.lines.find(:row(position)) else return, column: 0 })

@@ -87,3 +87,14 @@ test "no fold hides a match as the search and the date change, and each comes ba
 }
 
 fn names(tab: BrowserTab) -> Text { tab.texts(css(".name")).sorted().join(" ") }
+
+test "a new child is shown, though adding them ends a search that had unfolded the waiting list" {
+  tab = open_small_school()
+  tab.click(css(".room--1 .fold"))
+  search(tab, "gil")
+  tab.click("Add a child")
+  tab.type("Name", "Jo")
+  tab.type("Birthday or due date", "2026-10-01")
+  for control in ["Tue", "Add to the waiting list"] { tab.click(control) }
+  expect sections(tab)[3] == "Waiting list: Flo Gil Hal Ivy Jo"
+}
