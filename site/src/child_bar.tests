@@ -202,3 +202,20 @@ test "a start that was asked for isn't restored if the child turns out to be bor
     "Flo keeps this start, since Jan 4, 2027 no longer fits their birthday or last day."
   )
 }
+
+test "the bar names a child's last day, and not the day after" {
+  tab = open_small_school()
+  set_last_day(tab, "Cy", "2027-06-03")
+  expect tab.texts(css(".path li")) == ["Toddlers through Jun 3, 2027"]
+}
+
+test "just after a hold, the bar says that it's speaking of a further month" {
+  tab = open_small_school()
+  tab.click(cell("Di", "name"))
+  tab.click("Hold back a month")
+  expect tab.texts(css(".advice"))
+    == ["A further month would overflow Toddlers on Wed, Apr 14, 2027."]
+  expect tab.is_visible(
+    "Di stays in Toddlers through Apr 7, 2027. That overflows Toddlers on Wed, Mar 17, 2027."
+  )
+}
