@@ -219,3 +219,22 @@ test "just after a hold, the bar says that it's speaking of a further month" {
     "Di stays in Toddlers through Apr 7, 2027. That overflows Toddlers on Wed, Mar 17, 2027."
   )
 }
+
+test "each date that ends a stay is the last on which the table has the child in that room" {
+  tab = open_school(school([enrolled("Ada", "2025-09-10")]))
+  set_last_day(tab, "Ada", each("", "2028-06-01", "2031-08-21"))
+  tab.click("Hold back a month")
+  stays = tab.texts(css(".path li"))
+  expect tab.has_text(css(".toast"), "Ada stays in {stays[0]}.")
+  for stay in stays {
+    [room, _, month, date, year] = stay.words().list() else panic("that isn't a room and a date")
+    number = ("Jan Feb Mar Apr May Jun Jul Aug Sep Oct Nov Dec".words().list().find(month)
+        else panic("that isn't a month"))
+      + 1
+    named = fixtures.day("{year}-{number.zero_pad(2)}-{date.replace(",", "").pad_start(2, '0')}")
+    for day in named..=named + 1 {
+      go_to(tab, "{calendar.date_of(day)}")
+      expect sections(tab).has("{room}: Ada") == (day == named)
+    }
+  }
+}
