@@ -93,7 +93,7 @@ pub fn hold_back(id: Int) {
   }
 
   room = store.rooms[trial.stay.room].name
-  report("{trial.child.name} stays in {room} until {words.date(trial.stay.until)}.", trial.clash)
+  report("{trial.child.name} stays in {room} {words.through(trial.stay)}.", trial.clash)
 }
 
 pub fn enroll(id: Int) {

@@ -39,7 +39,7 @@ view Path(child: Child) {
   <strong>{child.name}</strong>
   <ol class="path">
     for stay in child.schedule(store.rooms).stays_from(outlook.day) {
-      <li><RoomName room={stay.room}/>" until {words.date(stay.until)}"</li>
+      <li><RoomName room={stay.room}/>" {words.through(stay)}"</li>
     }
   </ol>
 }
@@ -75,13 +75,14 @@ view NextStep(child: Child) {
       if trial.clash is some(load) {
         <span class="advice is-over">
           <Icon name={icons.triangle_alert}/>
-          "That would overflow {words.room_on_day(store.rooms, load)}."
+          if child.is_enrolled { "A further month" } else { "That" }
+          " would overflow {words.room_on_day(store.rooms, load)}."
         </span>
       } else {
         <span class="advice is-open">
           <Icon name={icons.circle_check}/>
           if child.is_enrolled {
-            "There's a place for the extra month."
+            "There's a place for a further month."
           } else {
             "There's a place in every room on the way."
           }

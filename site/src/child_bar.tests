@@ -11,10 +11,10 @@ with test_tabs
 test "holding a child back warns first, then shows the first day that a room overflows" {
   tab = open_small_school()
   tab.click(cell("Di", "name"))
-  expect tab.texts(css(".path li")) == ["Toddlers until Mar 8, 2027", "Pre-K until Mar 5, 2029"]
+  expect tab.texts(css(".path li")) == ["Toddlers through Mar 7, 2027", "Pre-K through Mar 4, 2029"]
 
   // Ada arrives on Monday the 15th, but Wednesday is the first day that all four come.
-  expect tab.is_visible("That would overflow Toddlers on Wed, Mar 17, 2027.")
+  expect tab.is_visible("A further month would overflow Toddlers on Wed, Mar 17, 2027.")
   expect tab.is_visible("No room overflows from today on")
   tab.click("Hold back a month")
   expect tab.texts(cell("Di", "move")) == ["Apr 8, 2027"]
@@ -28,10 +28,10 @@ test "holding a child back warns first, then shows the first day that a room ove
 test "a child isn't counted against their own place, and a double click holds back once" {
   tab = open_small_school()
   tab.click(cell("Ada", "name"))
-  expect tab.is_visible("There's a place for the extra month.")
+  expect tab.is_visible("There's a place for a further month.")
   tab.double_click("Hold back a month")
   expect tab.texts(cell("Ada", "move")) == ["Apr 15, 2027"]
-  expect tab.is_visible("Ada stays in Infants until Apr 15, 2027. There's room for that.")
+  expect tab.is_visible("Ada stays in Infants through Apr 14, 2027. There's room for that.")
 }
 
 test "holding back reports its own overflow, even if another comes first" {
@@ -105,7 +105,7 @@ test "a hold that would overflow isn't offered a later start" {
     enrolled("Ada", "2025-09-10"), enrolled("Bo", "2026-06-10"), enrolled("Jo", "2026-08-01"),
   ]))
   tab.click(cell("Ada", "name"))
-  expect tab.is_visible("That would overflow Infants on Mon, Mar 15, 2027.")
+  expect tab.is_visible("A further month would overflow Infants on Mon, Mar 15, 2027.")
   expect not tab.has_text(css(".child-bar"), "Fits from")
 }
 
@@ -121,13 +121,13 @@ test "blanking a late last day brings back the day that the child outgrows the s
   saved = tab.stored(:local, "roster")
   go_to(tab, "2029-08-20")
   set_last_day(tab, "Di", "2029-08-24")
-  expect tab.texts(css(".path li")) == ["Pre-K until Aug 25, 2029"]
+  expect tab.texts(css(".path li")) == ["Pre-K through Aug 24, 2029"]
   expect figures(tab, 2, "heads") == "3, 4, 4, 4, 2"
   set_last_day(tab, "Di", "")
   expect figures(tab, 2, "heads") == "2, 3, 3, 3, 2"
   tab.click("Back to today")
   tab.click(cell("Di", "name"))
-  expect tab.texts(css(".path li")) == ["Toddlers until Mar 8, 2027", "Pre-K until Mar 5, 2029"]
+  expect tab.texts(css(".path li")) == ["Toddlers through Mar 7, 2027", "Pre-K through Mar 4, 2029"]
   expect tab.stored(:local, "roster") == saved
 }
 
@@ -146,7 +146,8 @@ test "a child who's put back on the waiting list keeps their dates" {
   set_last_day(tab, "Ada", "2028-06-02")
   tab.click("Put back on the waiting list")
   expect sections(tab)[3] == "Waiting list: Ada Flo Gil Hal Ivy"
-  expect tab.texts(css(".path li")) == ["Infants until May 3, 2027", "Toddlers until Jun 3, 2028"]
+  expect tab.texts(css(".path li"))
+    == ["Infants through May 2, 2027", "Toddlers through Jun 2, 2028"]
 }
 
 test "removing a child asks first" {

@@ -28,6 +28,6 @@ fn how_long(opening: Opening) -> Text {
   if full < outlook.day + 7 {
     "full on {words.short_date(full)}"
   } else {
-    "free until {words.date(full)}"
+    "free before {words.date(full)}"
   }
 }

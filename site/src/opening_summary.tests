@@ -17,7 +17,7 @@ test "an opening filters the waiting list, and changes no figure and nothing tha
 
   // Bo joins Ada and Cy on December 13.
   expect tab.texts(css(".opening > *")) == [
-    "Toddlers on Tue and Thu: free until Dec 14, 2027",
+    "Toddlers on Tue and Thu: free before Dec 14, 2027",
     "4 waiting · 3 the right age · 1 whose days fit",
   ]
   expect tab.texts(css(".figures")) == figures and tab.stored(:local, "roster") == saved
@@ -43,7 +43,7 @@ test "an opening is called full only if the full day is in the table's week" {
   tab = open_small_school()
   tab.click(opening("Toddlers", "Thursday"))
   go_to(tab, "2027-12-09")
-  expect tab.is_visible("Toddlers on Thu: free until Dec 16, 2027")
+  expect tab.is_visible("Toddlers on Thu: free before Dec 16, 2027")
   go_to(tab, "2027-12-10")
   expect tab.is_visible("Toddlers on Thu: full on Dec 16")
     and tab.is_visible("Opens up Jan 10, 2028")
@@ -57,7 +57,7 @@ test "a child isn't offered an opening that's gone by the week that they'd start
   set_cell(tab, "Gil", "start", start)
   go_to(tab, "2027-03-15")
   tab.click(opening("Toddlers", "Thursday"))
-  expect tab.is_visible("Toddlers on Thu: free until Dec 16, 2027")
+  expect tab.is_visible("Toddlers on Thu: free before Dec 16, 2027")
   expect sections(tab)[2] == "Waiting list: {offered}"
 }
 

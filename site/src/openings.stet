@@ -84,7 +84,7 @@ spec fn Opening.is_full_on(self, forecast: Forecast, day: Day) -> Bool {
 pub fn Opening.next_full_day(self, forecast: Forecast, from: Day) -> Day? {
   require @room < forecast.rooms.size
 
-  // "Free until" names the first full day, and "stays free" means that there's never one.
+  // "Free before" names the first full day, and "stays free" means that there's never one.
   claim if result is some(full) { from <= full and @is_full_on(forecast, full) }
   claim every day: Day {
     if from <= day < (result else day + 1) { not @is_full_on(forecast, day) }

@@ -173,7 +173,8 @@ test "what the bar promises, saves and then counts agrees with a plain model" wi
   after = saved_roster(tab)
   expect after.children == [changed] + before.children[1..]
   if plain_warning(before, after) is some(place) {
-    expect advice == "That would overflow {place}."
+    step = if before.children[0].is_enrolled { "A further month" } else { "That" }
+    expect advice == "{step} would overflow {place}."
     expect tab.has_text(css(".toast"), "That overflows {place}.")
   } else {
     expect advice.starts_with("There's a place")

@@ -5,6 +5,7 @@ import ./changes { Refusal }
 import ./forecast { Load }
 import ./room { Room }
 import ./roster { Roster }
+import ./schedule { Stay }
 
 // As in "Mar 4, 2027".
 pub fn date(day: Day) -> Text { locale.date(date_of(day)) }
@@ -19,6 +20,9 @@ pub fn month(day: Day) -> Text { locale.date(date_of(day), :short_month) }
 pub fn weekday_and_date(day: Day) -> Text {
   "{locale.date(date_of(day), :short_weekday)}, {date(day)}"
 }
+
+// "Until" could be read as including the day of the move, so this names the day before.
+pub fn through(stay: Stay) -> Text { "through {date(stay.until - 1)}" }
 
 pub fn age(months: Int) -> Text {
   if months < 24 { return "{months}m" }
