@@ -1,5 +1,7 @@
 import test_tabs { css, in_row, open_tab }
-import ./page_steps { cell, figures, go_to, messages, open_small_school, set_cell, set_room }
+import ./page_steps {
+  cell, figures, go_to, messages, open_small_school, sections, set_cell, set_room,
+}
 
 with test_tabs
 
@@ -60,4 +62,13 @@ test "a yes isn't taken for a different first day, if another tab has changed th
   expect tab.has_text(css("dialog"), "starting on Mon, Mar 1, 2027.")
   tab.click("Go ahead")
   expect other.count(in_row("Ada", css("[aria-label$='not counted']"))) == 4
+}
+
+test "a birthday that sends a child to Moved on says so" {
+  tab = open_small_school()
+  set_cell(tab, "Cy", "birthday", "Jan 10, 2015")
+  expect sections(tab).last() == "Moved on: Cy"
+  expect messages(tab) == ["That birthday sends Cy to “Moved on”. Undo takes it back."]
+  tab.click("Undo")
+  expect sections(tab)[1] == "Toddlers: Cy Di Ed"
 }
