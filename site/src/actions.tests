@@ -2,6 +2,7 @@ import test_tabs { css, in_row, open_tab }
 import ./page_steps {
   cell, figures, go_to, messages, open_small_school, sections, set_cell, set_room,
 }
+import ./fixtures
 
 with test_tabs
 
@@ -71,4 +72,28 @@ test "a birthday that sends a child to Moved on says so" {
   expect messages(tab) == ["That birthday sends Cy to “Moved on”. Undo takes it back."]
   tab.click("Undo")
   expect sections(tab)[1] == "Toddlers: Cy Di Ed"
+}
+
+test "a birthday's message names just the enrolled children that it takes out of the school" {
+  (date, first, birthdays, named) = each(
+    ("2027-03-01", "Cy", "2015-01-10\n2023-03-05\n2014-08-20", "Those birthdays send Cy and Ed"),
+    // He'd be five today, or tomorrow.
+    ("2027-03-01", "Cy", "2022-03-01", "That birthday sends Cy"),
+    ("2027-03-01", "Cy", "2022-03-02", ""),
+    ("2027-06-07", "Cy", "2022-03-02", "That birthday sends Cy"),
+    // He had left by the table's date anyway, but not by today.
+    ("2030-06-03", "Cy", "2015-01-10", "That birthday sends Cy"),
+    ("2030-06-03", "Cy", "2025-01-09", ""),
+    ("2027-03-01", "Gil", "2015-01-10", ""),
+    ("2027-03-01", "Jo", "2015-01-10", "That birthday sends Jo"),
+  )
+  var roster = page_steps.small_school
+  roster.add(Child { ..fixtures.enrolled("Jo", "2023-01-10"), start: fixtures.day("2027-09-06") })
+  tab = page_steps.open_school(roster)
+  go_to(tab, date)
+  tab.click(cell(first, "birthday"))
+  tab.paste("Roster", birthdays)
+  expect not tab.is_disabled("Undo")
+  expect messages(tab).join("")
+    == if named == "" { "" } else { "{named} to “Moved on”. Undo takes it back." }
 }
