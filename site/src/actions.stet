@@ -18,6 +18,9 @@ import ./words
 
 fn explain(reason: Refusal) { toasts.show(words.refusal(reason), kind: :error) }
 
+fn caution(text: Str) { toasts.show(text, kind: :warning, duration: 10s) }
+
+// Saves an edit, and reports the first overflow that it adds.
 pub fn save<E>(make_change: fn(edit Roster) fails E | Refusal) fails E | Refusal {
   if store.change(clock.today, make_change) is some(load) { warn("", load) }
 }
@@ -67,7 +70,9 @@ pub action edit_rows(edits: List<grid.Edit<Row>>, pasted: List<Text>) {
   overlap if running
 
   day = outlook.day
-  _ = await save_or_ask(day, roster => {
+  var aged_out = List<Text>()
+  is_saved = await save_or_ask(day, roster => {
+    aged_out.clear()
     var moved_down = List<Text>()
     for change in edits {
       child = roster.child(change.before.id) else continue
@@ -75,11 +80,20 @@ pub action edit_rows(edits: List<grid.Edit<Row>>, pasted: List<Text>) {
         moved_down.push(child.name)
       }
 
-      roster.update(rows.edited(child, roster.rooms, day, change.before, change.after, pasted))
+      edited = rows.edited(child, roster.rooms, day, change.before, change.after, pasted)
+      if [clock.today, day].any(date => effects.ages_out(child, edited, roster.rooms, date)) {
+        aged_out.push(edited.name)
+      }
+
+      roster.update(edited)
     }
 
     if moved_down.is_empty() { none } else { "Move {locale.list(moved_down)} back to that room?" }
   })
+
+  if not is_saved or aged_out.is_empty() { return }
+  cause = if aged_out.size == 1 { "That birthday sends" } else { "Those birthdays send" }
+  caution("{cause} {locale.list(aged_out)} to “Moved on”. Undo takes it back.")
 }
 
 pub fn toggle_weekday(id: Int, weekday: Weekday) {
@@ -145,7 +159,7 @@ pub action return_to_waiting(id: Int) {
     "Put {child.name} back on the waiting list?"
   })
 
-  if is_saved and notice is some(text) { toasts.show(text, kind: :warning, duration: 10s) }
+  if is_saved and notice is some(text) { caution(text) }
 }
 
 pub fn set_last_day(id: Int, last_day: Day?) {

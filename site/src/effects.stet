@@ -104,6 +104,15 @@ pub fn regrouped(roster: Roster, rooms: [Room], day: Day) -> List<Child> {
   )
 }
 
+// Whether a new birthday takes away the room that an enrolled child had on `day`, or on their first
+// day if that's later.
+pub fn ages_out(before: Child, after: Child, rooms: [Room], day: Day) -> Bool {
+  after.is_enrolled
+    and after.birthday != before.birthday
+    and before.schedule(rooms).stay_at(day) is not none
+    and after.schedule(rooms).stay_at(day) is none
+}
+
 spec fn count_alike(forecast: Forecast, day: Day, other: Day) -> Bool {
   every room: Size { forecast.heads(room, day) == forecast.heads(room, other) }
 }
