@@ -1,3 +1,4 @@
+import json
 import test_tabs { css, open_tab }
 import ./fixtures { enrolled, school }
 import ./page_steps { cell, go_to, open_school, open_small_school, row, sections }
@@ -64,4 +65,20 @@ test "a parent isn't promised a room that the child will have left by their firs
   tab.type("Wants to start", "2027-03-03")
   tab.click("Tue")
   expect tab.texts(css(".answer")) == [reply]
+}
+
+test "a child can be added to a roster whose next id is the largest Int" {
+  tab = open_small_school()
+  saved = json.encode(page_steps.small_school)
+  expect saved.contains(`"next_id":10`)
+  tab.store(:local, "roster", saved.replace(`"next_id":10`, `"next_id":` + "{Int.max_value()}"))
+  for name in ["Jo", "Kit"] {
+    tab.click("Add a child")
+    tab.type("Name", name)
+    tab.type("Birthday or due date", "2026-10-01")
+    for control in ["Tue", "Add to the waiting list"] { tab.click(control) }
+    tab.reload()
+  }
+
+  expect sections(tab)[3] == "Waiting list: Flo Gil Hal Ivy Jo Kit"
 }
