@@ -1,5 +1,6 @@
 import test_tabs { BrowserTab, css, open_tab, role }
 import ./page_steps { cell, figures, fill_room, open_small_school, opening, sections }
+import ./fixtures
 
 with test_tabs
 
@@ -80,4 +81,16 @@ test "the form names the children that it would move today, and then the overflo
   expect tab.texts(css(".regrouped li")) == ["Cy, from Toddlers to Infants"]
   tab.click("Save")
   expect page_steps.messages(tab) == ["That overflows Infants on Tue, Mar 2, 2027."]
+}
+
+test "rooms can be added whatever ids the others have" {
+  var roster = page_steps.small_school, rooms = fixtures.rooms
+  rooms[2].id = Int.max_value() - each(0, 1)
+  roster.set_rooms(3, rooms)
+  tab = page_steps.open_school(roster)
+  for control in ["Rooms and limits", "Add a room", "Add a room"] { tab.click(control) }
+  fill_room(tab, 4, ["Waddlers", "27", "5", "4"])
+  fill_room(tab, 5, ["Twos", "33", "5", "4"])
+  tab.click("Save")
+  expect sections(tab)[1..4] == ["Waddlers: Cy", "Twos: Ed", "Toddlers: Di"]
 }

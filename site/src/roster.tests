@@ -25,3 +25,23 @@ test "a saved roster reads back, unless it breaks a rule" {
   expect json.try_decode<Roster>(saved.replace(`"id":2,"name":"Bo"`, `"id":1,"name":"Bo"`)) is none
   expect json.try_decode<Roster>(saved.replace(`"until_months":36`, `"until_months":18`)) is none
 }
+
+type Gap = Int where 0 <= it <= 2
+
+test "whatever ids a saved roster has, it takes more children and still reads back" (
+  low: Gap,
+  high: Gap,
+  spare: Gap,
+) {
+  next_id = Int.max_value() - spare
+  ids = [Int.min_value(), low - 1, 2, next_id - 1 - high]
+  children = ids.map(id => Child { ..enrolled("Ada", "2025-09-10"), id })
+  var roster = Roster { youngest_months: 3, rooms, children, next_id }
+  for name in ["Bo", "Cy", "Di", "Ed"] {
+    id = roster.add(enrolled(name, "2025-10-10"))
+    expect roster.child(id)?.name == name
+  }
+
+  expect roster.children.size == 8 and children.all(child => roster.child(child.id) == child)
+  expect json.try_decode<Roster>(json.encode(roster)) == roster
+}
