@@ -9,6 +9,7 @@ import ./effects
 import ./icon_button { IconButton }
 import ./room { Months, Room }
 import ./room_drafts { Draft, Problem }
+import ./roster { spare_id }
 import ./store
 import ./words
 
@@ -16,12 +17,13 @@ pub view RoomsDialog(on.close) {
   var at_first = (store.roster.youngest_months, store.rooms)
   var drafts = store.rooms.map(room_drafts.draft_of)
   var youngest: Months? = store.roster.youngest_months
-  var next_id = (store.rooms.map(room => room.id).max() else 0) + 1
+  var taken_ids = store.rooms.map(room => room.id)
   var problem: Text? = none
 
   fn add_room() {
-    @drafts.push(Draft { id: @next_id })
-    @next_id += 1
+    id = @taken_ids.max()?.checked_add(1) else spare_id(@taken_ids)
+    @taken_ids.push(id)
+    @drafts.push(Draft { id })
   }
 
   fn finish() -> (Months, List<Room>) {

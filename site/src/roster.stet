@@ -73,9 +73,32 @@ pub spec fn Roster.heads(self, room: Int, day: Day) -> Int {
   @children.count(child => child.takes_a_place(@rooms, room, day))
 }
 
+// For a roster that was edited by hand so that its ids have run out. The page counts up from 1, so
+// this counts down from 0.
+pub fn spare_id(taken: [Int]) -> Int {
+  claim result <= 0 and not taken.has(result)
+
+  var id = 0
+  while taken.has(id) { id -= 1 }
+  id
+}
+
 // Gives the child a new id, and returns it.
 pub fn Roster.add(edit self, child: Child) -> ignorable Int {
-  claim @children == old @children + [Child { ..child, id: result }]
+  claim if old @next_id < Int.max_value() {
+    @children == old @children + [Child { ..child, id: result }]
+  } else {
+    any at in 0..=old @children.size {
+      @children == (old @children)[..at] + [Child { ..child, id: result }] + (old @children)[at..]
+    }
+  }
+
+  if @next_id == Int.max_value() {
+    id = spare_id(@children.map(other => other.id))
+    position = @children.find_where(other => other.id > id) else @children.size
+    @children.insert(position, Child { ..child, id })
+    return id
+  }
 
   @children.push(Child { ..child, id: @next_id })
   @next_id += 1
