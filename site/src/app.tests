@@ -39,6 +39,14 @@ test "on a phone, the page fits and a room's weekdays are in view" {
   expect friday.x + friday.width <= 390.0
 }
 
+test "on a phone, Birthday isn't cut to a sliver" {
+  tab = open_small_school()
+  tab.resize(390, 800)
+  headers = tab.bounding_boxes(css(".roster thead th"))
+  (birthday, monday) = (headers[1], headers[6])
+  expect birthday.x + 2.0 >= monday.x or birthday.x + birthday.width <= monday.x + 2.0
+}
+
 test "random use never breaks the page" {
   set_time_limit(120s)
   tab = open_small_school()
