@@ -39,12 +39,21 @@ test "on a phone, the page fits and a room's weekdays are in view" {
   expect friday.x + friday.width <= 390.0
 }
 
-test "on a phone, Birthday isn't cut to a sliver" {
+test "on a phone of any width, the weekdays cut no column to a sliver" {
   tab = open_small_school()
+  for width in [320, 360, 375, 390, 430, 480, 540, 600, 667, 700] {
+    tab.resize(width, 800)
+    headers = tab.bounding_boxes(css(".roster thead th"))
+    edge = headers[6].x
+    expect headers[..6].all(it => it.x + 2.0 >= edge or it.x + it.width <= edge + 2.0)
+  }
+
+  // The columns that are under the weekdays can still be reached.
   tab.resize(390, 800)
-  headers = tab.bounding_boxes(css(".roster thead th"))
-  (birthday, monday) = (headers[1], headers[6])
-  expect birthday.x + 2.0 >= monday.x or birthday.x + birthday.width <= monday.x + 2.0
+  tab.click(page_steps.cell("Ada", "name"))
+  tab.press("right")
+  birthday = tab.bounding_box(page_steps.cell("Ada", "birthday"))
+  expect birthday.x + birthday.width <= tab.bounding_box(opening("Infants", "Monday")).x
 }
 
 test "random use never breaks the page" {
