@@ -48,8 +48,11 @@ test "on a phone of any width, the weekdays cut no column to a sliver" {
     expect headers[..6].all(it => it.x + 2.0 >= edge or it.x + it.width <= edge + 2.0)
   }
 
-  // The columns that are under the weekdays can still be reached.
+  // A tap on a weekday leaves the names in view, and the columns under it can still be reached.
   tab.resize(390, 800)
+  tab.click(in_row("Ada", css("[aria-label='No Fridays']")))
+  tab.click(opening("Toddlers", "Friday"))
+  expect tab.bounding_box(page_steps.cell("Ada", "name")).x > 0.0
   tab.click(page_steps.cell("Ada", "name"))
   tab.press("right")
   birthday = tab.bounding_box(page_steps.cell("Ada", "birthday"))

@@ -16,6 +16,11 @@
   .child-bar > div { flex-wrap: wrap; }
   .path { flex-basis: 100%; }
 
+  /* The names take up the slack, so that no column is left half under the weekdays. */
+  .roster { container-type: inline-size; }
+  .roster thead th:first-child { width: calc(100cqw - 200px - var(--beside-name, 0px)) !important; }
+  .roster .child > :nth-child(-n + 6) { scroll-margin-right: 200px; }
+
   .roster th.weekday { width: 40px; }
   .roster .child > :nth-child(n + 7) { background: var(--row-background); }
   .roster :is(th.weekday, .heading > td, .child > :nth-child(n + 7)) {
@@ -38,3 +43,8 @@
   .opening { width: 100%; }
   .no-rows span { display: block; width: calc(100vw - 40px); }
 }
+
+/* A wider phone also has room for Birthday, Age and Starts, whose widths are in sheet.stet. */
+@media (min-width: 468px) { .roster { --beside-name: 104px; } }
+@media (min-width: 534px) { .roster { --beside-name: 170px; } }
+@media (min-width: 638px) { .roster { --beside-name: 274px; } }
