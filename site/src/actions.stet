@@ -88,7 +88,7 @@ pub action edit_rows(edits: List<grid.Edit<Row>>, pasted: List<Text>) {
       roster.update(edited)
     }
 
-    if moved_down.is_empty() { none } else { "Move {locale.list(moved_down)} back to that room?" }
+    if moved_down.is_empty() { none } else { "Move {locale.list(moved_down)} to a younger room?" }
   })
 
   if not is_saved or aged_out.is_empty() { return }
