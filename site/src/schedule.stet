@@ -122,6 +122,7 @@ pub fn days_to_search(schedules: [Schedule], from: Day) -> List<Day> {
 
   var days = List<Day>(), start = from
   loop {
+    // Each day so far has one in the list that's like it.
     invariant every day: Day {
       if from <= day < start { stand_for(days, schedules, day) }
     }
@@ -134,9 +135,6 @@ pub fn days_to_search(schedules: [Schedule], from: Day) -> List<Day> {
     } by {
       if start <= day < (next else day + 1) {
         prove days[earlier.size + (day - start) % 7] == start + (day - start) % 7
-        prove are_alike(schedules, days[earlier.size + (day - start) % 7], day)
-      } else if from <= day < start {
-        prove stand_for(earlier, schedules, day)
       }
     }
 

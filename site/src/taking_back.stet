@@ -155,10 +155,6 @@ pub proof fn a_younger_room_is_taken_back(
   }
 
   if in_room(child, rooms, day, younger) returns moved {
-    prove every i in 0..rooms.size {
-      i == younger or moved.chosen_moves.get(rooms[i].id) == child.chosen_moves.get(rooms[i].id)
-    }
-
     prove every id: Int {
       id == rooms[younger].id or moved.chosen_moves.get(id) == child.chosen_moves.get(id)
     }
