@@ -137,7 +137,7 @@ test "a date for leaving the oldest room can't contradict a last day" {
   set_last_day(tab, "Di", "2029-08-24")
   set_cell(tab, "Di", "move", "2029-06-04")
   expect tab.is_visible("This child's last day is Aug 24, 2029. Change that instead.")
-  expect tab.texts(cell("Di", "move")) == ["Aug 25, 2029 leaves"]
+  expect tab.texts(cell("Di", "move")) == ["Aug 25, 2029 first day gone"]
 }
 
 test "a child who's put back on the waiting list keeps their dates" {
@@ -208,6 +208,7 @@ test "the bar names a child's last day, and not the day after" {
   tab = open_small_school()
   set_last_day(tab, "Cy", "2027-06-03")
   expect tab.texts(css(".path li")) == ["Toddlers through Jun 3, 2027"]
+  expect tab.texts(cell("Cy", "move")) == ["Jun 4, 2027 first day gone"]
 }
 
 test "just after a hold, the bar says that it's speaking of a further month" {

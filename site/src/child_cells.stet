@@ -55,7 +55,6 @@ view NextMove(child: Child) {
 
   <span class="move" class.is-soon={child.is_enrolled and stay.until <= outlook.day + soon_days}>
     {words.date(stay.until)}
-    if schedule.room_on(stay.until) is none { <small>" leaves"</small> }
     if child.chosen_moves.has(store.rooms[stay.room].id) {
       <span
         role="img"
@@ -65,6 +64,7 @@ view NextMove(child: Child) {
         <Icon name={icons.pin}/>
       </span>
     }
+    if schedule.room_on(stay.until) is none { <small>" first day gone"</small> }
   </span>
 
   verb = if child.is_enrolled { "Hold back" } else { "Enroll" }

@@ -110,9 +110,9 @@ test "a last day that the first version saved or backed up can be taken back too
     tab.click("Replace")
   }
 
-  expect tab.texts(css(".move")) == ["Aug 25, 2029 leaves", "Aug 25, 2029 leaves"]
+  expect tab.texts(css(".move")) == ["Aug 25, 2029 first day gone", "Aug 25, 2029 first day gone"]
   for name in ["Di", "Jo"] { set_last_day(tab, name, "") }
-  expect tab.texts(css(".move")) == ["Mar 5, 2029 leaves", "Apr 5, 2029 leaves"]
+  expect tab.texts(css(".move")) == ["Mar 5, 2029 first day gone", "Apr 5, 2029 first day gone"]
 
   // What this version saves is never taken for a copy.
   set_last_day(tab, "Jo", "2029-04-04")
@@ -121,7 +121,7 @@ test "a last day that the first version saved or backed up can be taken back too
   open_backup(tab, tab.downloads()[0].body)
   tab.click("Replace")
   set_last_day(tab, "Jo", "")
-  expect tab.texts(cell("Jo", "move")) == ["Apr 5, 2029 leaves"]
+  expect tab.texts(cell("Jo", "move")) == ["Apr 5, 2029 first day gone"]
 }
 
 // The page made this before it kept the start that a family asked for.

@@ -21,7 +21,8 @@ test "a click or Space turns a weekday on or off, and it's still so after a relo
 test "a new birthday changes the room and the move-up date with it" {
   tab = open_small_school()
   set_cell(tab, "Ed", "birthday", "8/20/23")
-  expect row(tab, "Ed") == "Ed | Aug 20, 2023 | 3y 6m | Jan 4, 2027 | Pre-K | Aug 21, 2028 leaves"
+  expect row(tab, "Ed")
+    == "Ed | Aug 20, 2023 | 3y 6m | Jan 4, 2027 | Pre-K | Aug 21, 2028 first day gone"
   expect sections(tab)[2] == "Pre-K: Ed"
 }
 
@@ -216,7 +217,7 @@ test "a move-up date is refused if another tab has moved the child while it was 
   newer.update(Child { ..newer.children[4], birthday: fixtures.day("2023-08-20") })
   tab.store(:local, "roster", json.encode(newer), is_heard: each(true, false))
   tab.press_in(css(".roster input"), "enter")
-  expect tab.texts(cell("Ed", "move")) == ["Aug 21, 2028 leaves"]
+  expect tab.texts(cell("Ed", "move")) == ["Aug 21, 2028 first day gone"]
   expect tab.is_visible("That date was for a room that this child is no longer in.")
 }
 
