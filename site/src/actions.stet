@@ -148,7 +148,7 @@ pub action return_to_waiting(id: Int) {
   var notice: Text? = none
   is_saved = await save_or_ask(outlook.day, roster => {
     child = try roster.child(id)
-    waiting = changes.back_to_waiting(child)
+    waiting = changes.back_to_waiting(child, clock.today)
     roster.update(waiting)
     notice = if child.asked_start is some(asked) and asked != waiting.start {
       "{child.name} keeps this start, since {words.date(asked)} no longer fits their birthday or last day."

@@ -368,13 +368,15 @@ pub fn enrolled_from(child: Child, roster: Roster, day: Day) -> Child {
 }
 
 // The child gets back the start that they had while waiting, unless their birthday or last day has
-// since been moved past it.
-pub fn back_to_waiting(child: Child) -> Child {
+// since been moved past it. They keep the weekdays that their row shows today, for every date.
+pub fn back_to_waiting(child: Child, today: Day) -> Child {
   claim identical(result, Child {
     ..child,
     is_enrolled: false,
     start: result.start,
     asked_start: none,
+    weekdays: child.weekdays_at(today),
+    planned: Map(),
   })
 
   claim result.start == child.start or result.start == child.asked_start
@@ -384,7 +386,14 @@ pub fn back_to_waiting(child: Child) -> Child {
     result.birthday <= result.start <= (result.last_day else result.start)
   }
 
-  waiting = Child { ..child, is_enrolled: false, asked_start: none }
+  waiting = Child {
+    ..child,
+    is_enrolled: false,
+    asked_start: none,
+    weekdays: child.weekdays_at(today),
+    planned: Map(),
+  }
+
   asked = child.asked_start else return waiting
   with_dates(waiting, child.birthday, asked, child.last_day) catch _ { waiting }
 }

@@ -1,5 +1,6 @@
 // What's recorded about a child, and the schedule that follows from it.
 import ./calendar { Day, EnteredDay, Weekday }
+import ./plan { Plan }
 import ./room { Name, Room }
 import ./schedule { Schedule }
 
@@ -7,7 +8,9 @@ pub data Child {
   key id: Int = 0,
   name: Name,
   birthday: EnteredDay,
+  // Each of these holds until that weekday's first planned change.
   weekdays: List<Weekday>,
+  planned: Plan = Map(),
   is_enrolled: Bool,
   // The first day, or for a child who's waiting, the day that the family asked for.
   start: EnteredDay,
@@ -18,7 +21,7 @@ pub data Child {
   last_day: EnteredDay? = none,
   // The move-up dates that the director chose, by the id of the room that the child leaves.
   chosen_moves: Map<Int, EnteredDay> = Map(),
-}
+} where is_enrolled or planned.is_empty()
 
 pub fn Child.move_from(self, room: Room) -> Day {
   @chosen_moves.get(room.id) else room.usual_move(@birthday)
@@ -27,6 +30,7 @@ pub fn Child.move_from(self, room: Room) -> Day {
 // For a child who's waiting, this is the schedule that enrolling would give.
 pub fn Child.schedule(self, rooms: [Room]) -> Schedule {
   claim result.moves.size == rooms.size and result.start == @start and result.weekdays == @weekdays
+  claim every day: Day { result.comes_on(day) == @wants(day) }
   claim every room: Size {
     every day: Day {
       result.belongs_to(room, day) == @belongs_to(rooms, room, day)
@@ -39,7 +43,7 @@ pub fn Child.schedule(self, rooms: [Room]) -> Schedule {
   }
 
   moves = List.filled_by(rooms.size, room => @leaves(rooms, room))
-  Schedule { weekdays: @weekdays, start: @start, moves }
+  Schedule { weekdays: @weekdays, planned: @planned, start: @start, moves }
 }
 
 // Returns none before the child starts, and once the child has left the school.
@@ -75,11 +79,22 @@ pub spec fn Child.attends(self, rooms: [Room], day: Day) -> Bool {
   @start <= day
     and day <= (@last_day else day)
     and (any room in rooms { day < @move_from(room) or @last_day is not none })
-    and (any weekday in @weekdays { calendar.weekday_of(day) == weekday })
+    and @wants(day)
 }
 
-pub spec fn Child.wants(self, day: Day) -> Bool {
-  calendar.weekday_of(day) is some(weekday) and @weekdays.has(weekday)
+pub fn Child.wants(self, day: Day) -> Bool { plan.comes_on(@weekdays, @planned, day) }
+
+// The date that a weekday's cell is about, with the table on `day`.
+pub fn Child.cell_date(self, weekday: Weekday, day: Day) -> Day {
+  weekday.on_or_after(max(day, @start))
+}
+
+// The weekdays that the child's row shows, with the table on `day`.
+pub fn Child.weekdays_at(self, day: Day) -> List<Weekday> {
+  claim every weekday: Weekday { result.has(weekday) == @wants(@cell_date(weekday, day)) }
+
+  if @planned.is_empty() { return @weekdays }
+  Weekday.all.filter(weekday => @wants(@cell_date(weekday, day)))
 }
 
 pub spec fn Child.takes_a_place(self, rooms: [Room], room: Int, day: Day) -> Bool {

@@ -35,6 +35,12 @@ pub fn waiting(name: Str, birthday: Str, pattern: Str = "MTWTF") -> Child {
   Child { ..enrolled(name, birthday, pattern), is_enrolled: false }
 }
 
+// Each change is a date after a + that starts its weekday, or a - that stops it.
+pub fn planning(take child: Child, changes: Str) -> Child {
+  for change in changes.words() { child.planned[day(change[1..])] = change[0] == '+' }
+  child
+}
+
 // The children get the ids 1, 2, 3 and so on.
 pub fn school(children: [Child]) -> Roster {
   var roster = Roster(3, rooms)

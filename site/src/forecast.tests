@@ -1,6 +1,6 @@
 import ./calendar { Weekday }
 import ./child { Child }
-import ./fixtures { day, enrolled, rooms, school, waiting }
+import ./fixtures { day, enrolled, planning, rooms, school, waiting }
 import ./openings { Opening }
 
 test "heads, spare places and teachers follow the children from room to room" {
@@ -28,6 +28,25 @@ test "the first overflow is on a day that the extra child really comes, even yea
   overflow = forecast.first_overflow(day("2029-02-01"))
   expect overflow == Load { room: 2, day: day("2029-06-14"), heads: 5, spare: -1, teachers: 2 }
   expect forecast.first_overflow(day("2031-01-10")) is none
+}
+
+test "each date is counted by its own weekdays, in whatever order they were planned" {
+  bo = planning(enrolled("Bo", "2026-06-10", "-T---"), "+2027-09-07 -2027-06-08 +2027-06-11")
+  forecast = Forecast(school([bo]))
+  for (date, heads) in [
+    ("2027-06-01", 1), ("2027-06-04", 0), ("2027-06-08", 0), ("2027-06-11", 1), ("2027-08-31", 0),
+    ("2027-09-07", 1),
+  ] {
+    expect forecast.heads(0, day(date)) == heads
+  }
+}
+
+test "the first overflow can come from a planned change, in a week when nobody moves" {
+  var children = List.filled(2, enrolled("Twin", "2026-06-10"))
+  children.push(planning(enrolled("Bo", "2026-06-10", "-----"), "+2027-07-15 -2027-07-22"))
+  forecast = Forecast(school(children))
+  expect forecast.first_overflow(day("2027-03-01"))?.day == day("2027-07-15")
+  expect forecast.first_overflow(day("2027-07-16")) is none
 }
 
 expect Forecast(school([])).first_overflow(day("2027-01-04")) is none

@@ -26,6 +26,14 @@ test "a saved roster reads back, unless it breaks a rule" {
   expect json.try_decode<Roster>(saved.replace(`"until_months":36`, `"until_months":18`)) is none
 }
 
+test "planned changes read back, unless one is on a weekend or belongs to a waiting child" {
+  roster = school([fixtures.planning(enrolled("Bo", "2025-10-10"), "-2027-06-11")])
+  (saved, friday) = (json.encode(roster), day("2027-06-11"))
+  expect json.try_decode<Roster>(saved) == roster
+  expect json.try_decode<Roster>(saved.replace("{friday}", "{friday + 1}")) is none
+  expect json.try_decode<Roster>(saved.replace(`"is_enrolled":true`, `"is_enrolled":false`)) is none
+}
+
 type Gap = Int where 0 <= it <= 2
 
 test "whatever ids a saved roster has, it takes more children and still reads back" (

@@ -3,9 +3,10 @@
 // A child's room is never stored. It's the youngest one that the child hasn't yet left, so no
 // choice of dates can put a child in two rooms, or leave a gap between one and the next.
 import ./calendar { Day, Weekday }
+import ./plan { Plan }
 
 // `moves` has, for each room, the first day that the child is no longer in it.
-pub data Schedule { weekdays: List<Weekday>, start: Day, moves: List<Day> }
+pub data Schedule { weekdays: List<Weekday>, planned: Plan, start: Day, moves: List<Day> }
 
 pub spec fn Schedule.belongs_to(self, room: Int, day: Day) -> Bool {
   0 <= room < @moves.size
@@ -22,18 +23,16 @@ pub fn Schedule.room_on(self, day: Day) -> Size? {
   @moves.find_where(move => day < move)
 }
 
-pub fn Schedule.comes_on(self, day: Day) -> Bool {
-  calendar.weekday_of(day) is some(weekday) and @weekdays.has(weekday)
-}
+pub fn Schedule.comes_on(self, day: Day) -> Bool { plan.comes_on(@weekdays, @planned, day) }
 
-// The first of the child's weekdays from `from` on, or none if they have no weekdays.
+// The first of the child's weekdays from `from` on, or none if they have no more.
 pub fn Schedule.first_visit(self, from: Day) -> Day? {
-  claim if result is some(visit) { from <= visit < from + 7 and @comes_on(visit) }
+  claim if result is some(visit) { from <= visit and @comes_on(visit) }
   claim every day: Day {
     if from <= day < (result else day + 1) { not @comes_on(day) }
   }
 
-  for day in from..from + 7 {
+  for day in days_to_search([self], from) {
     if @comes_on(day) { return day }
   }
 
@@ -81,18 +80,24 @@ pub fn Schedule.stays_from(self, day: Day) -> List<Stay> {
   stays
 }
 
-// The two days are the same day of the week, and nobody's room differs between them.
+// The two days are the same day of the week, and nobody's room or attendance differs.
 pub spec fn are_alike(schedules: [Schedule], day: Day, other: Day) -> Bool {
-  calendar.weekday_of(day) == calendar.weekday_of(other)
-    and every it in schedules { it.room_on(day) == it.room_on(other) }
+  calendar.weekday_of(day) == calendar.weekday_of(other) and every it in schedules {
+    it.room_on(day) == it.room_on(other) and it.comes_on(day) == it.comes_on(other)
+  }
 }
 
-// The first day after `day` that anyone starts, moves or leaves.
+// From `day` to `later` the child stays in one room, and no planned change begins.
+spec fn Schedule.is_steady(self, day: Day, later: Day) -> Bool {
+  @room_on(day) == @room_on(later) and every date, _ in @planned { not (day < date <= later) }
+}
+
+// The first day after `day` that anyone starts, moves, changes a weekday or leaves.
 fn next_change(schedules: [Schedule], day: Day) -> Day? {
   claim if result is some(next) { day < next }
   claim every later: Day {
     if day <= later < (result else later + 1) {
-      every it in schedules { it.room_on(day) == it.room_on(later) }
+      every it in schedules { it.is_steady(day, later) }
     }
   }
 
@@ -102,14 +107,19 @@ fn next_change(schedules: [Schedule], day: Day) -> Day? {
 fn Schedule.next_change(self, day: Day) -> Day? {
   claim if result is some(next) { day < next }
   claim every later: Day {
-    if day <= later < (result else later + 1) { @room_on(day) == @room_on(later) }
+    if day <= later < (result else later + 1) { @is_steady(day, later) }
   }
 
-  if day < @start { @start } else { @moves[try @room_on(day)] }
+  var next: Day? = if day < @start { @start } else { @room_on(day).map(room => @moves[room]) }
+  for date, _ in @planned {
+    if day < date <= (next else date) { next = date }
+  }
+
+  next
 }
 
-// Each week is like the last until someone starts, moves or leaves. So a search from `from` on only
-// needs the week after each of those, however many years lie between them.
+// Each week is like the last until someone's room or weekdays change. So a search from `from` on
+// only needs the week after each of those, however many years lie between them.
 pub fn days_to_search(schedules: [Schedule], from: Day) -> List<Day> {
   claim every day in result { from <= day }
   claim every later in 0..result.size {

@@ -12,10 +12,10 @@ pub proof fn equal_children_count_alike(child: Child, other: Child, rooms: [Room
 }
 
 // The child is put back on the waiting list.
-pub proof fn an_enrollment_is_taken_back(child: Child, roster: Roster, day: Day) {
+pub proof fn an_enrollment_is_taken_back(child: Child, roster: Roster, day: Day, today: Day) {
   require not child.is_enrolled and child.birthday <= child.start
   claim if changes.enrolled_from(child, roster, day) returns enrolled {
-    changes.back_to_waiting(enrolled) == Child { ..child, asked_start: none }
+    changes.back_to_waiting(enrolled, today) == Child { ..child, asked_start: none }
   }
 }
 
