@@ -14,6 +14,7 @@ import ./roster { Roster }
 import ./rows { Row }
 import ./store
 import ./trials
+import ./weekday_edits
 import ./words
 
 fn explain(reason: Refusal) { toasts.show(words.refusal(reason), kind: :error) }
@@ -22,7 +23,20 @@ fn caution(text: Str) { toasts.show(text, kind: :warning, duration: 10s) }
 
 // Saves an edit, and reports the first overflow that it adds.
 pub fn save<E>(make_change: fn(edit Roster) fails E | Refusal) fails E | Refusal {
-  if store.change(clock.today, make_change) is some(load) { warn("", load) }
+  save_and_tell(roster => {
+    make_change(edit roster)
+    none
+  })
+}
+
+// `make_change` returns any news of what it did, which shares a message with its overflow.
+pub fn save_and_tell<E>(make_change: fn(edit Roster) -> Text? fails E | Refusal) fails E | Refusal {
+  var news: Text? = none
+  if store.change(clock.today, roster => news = make_change(edit roster)) is some(load) {
+    warn(news.map(text => "{text} ") else "", load)
+  } else if news is some(text) {
+    toasts.show(text)
+  }
 }
 
 fn save_child(id: Int, changed: fn(Child) -> Child fails Refusal) {
@@ -33,17 +47,25 @@ fn save_child(id: Int, changed: fn(Child) -> Child fails Refusal) {
 
 data MustAsk { question: Text, first_change: Day }
 
-// `make_change` returns the question to ask if it would change a headcount before `table_day`.
+data Outcome { question: Text? = none, news: Text? = none }
+
+// `make_change` gives the question to ask if it would change a headcount before `table_day`.
 // After a yes it's made again, on the newest roster, and she's asked again if that gives another
 // day. Returns whether the change was saved.
-fn save_or_ask(table_day: Day, make_change: fn(edit Roster) -> Text? fails Refusal) -> Bool {
+fn save_or_ask(table_day: Day, make_change: fn(edit Roster) -> Outcome fails Refusal) -> Bool {
   var agreed: Day? = none
   loop {
-    save(roster => {
+    save_and_tell(roster => {
       before = copy roster
-      question = make_change(edit roster) else return
-      first_change = effects.first_changed_count(before, roster, clock.today, table_day) else return
-      if first_change != agreed { fail MustAsk { question, first_change } }
+      outcome = make_change(edit roster)
+      if outcome.question is some(question)
+          and effects.first_changed_count(before, roster, clock.today, table_day)
+            is some(first_change)
+          and first_change != agreed {
+        fail MustAsk { question, first_change }
+      }
+
+      outcome.news
     }) catch failure {
       match failure {
         Refusal(reason) => explain(reason)
@@ -73,22 +95,26 @@ pub action edit_rows(edits: List<grid.Edit<Row>>, pasted: List<Text>) {
   var aged_out = List<Text>()
   is_saved = await save_or_ask(day, roster => {
     aged_out.clear()
-    var moved_down = List<Text>()
+    var moved_down = List<Text>(), dated = List<effects.DatedEdit>()
     for change in edits {
       child = roster.child(change.before.id) else continue
       if rows.moves_down(child, roster.rooms, day, change.before, change.after, pasted) {
         moved_down.push(child.name)
       }
 
-      edited = rows.edited(child, roster.rooms, day, change.before, change.after, pasted)
+      edited =
+        rows.edited(child, roster.rooms, clock.today, day, change.before, change.after, pasted)
       if [clock.today, day].any(date => effects.ages_out(child, edited, roster.rooms, date)) {
         aged_out.push(edited.name)
       }
 
+      dated += effects.dated_edits(child, edited, clock.today, day)
       roster.update(edited)
     }
 
-    if moved_down.is_empty() { none } else { "Move {locale.list(moved_down)} to a younger room?" }
+    news = words.dated_edits(dated)
+    if moved_down.is_empty() { return Outcome { news } }
+    Outcome { news, question: "Move {locale.list(moved_down)} to a younger room?" }
   })
 
   if not is_saved or aged_out.is_empty() { return }
@@ -97,7 +123,16 @@ pub action edit_rows(edits: List<grid.Edit<Row>>, pasted: List<Text>) {
 }
 
 pub fn toggle_weekday(id: Int, weekday: Weekday) {
-  save_child(id, child => Child { ..child, weekdays: calendar.toggled(child.weekdays, weekday) })
+  (today, day) = (clock.today, outlook.day)
+  save_and_tell(roster => {
+    child = try roster.child(id)
+    comes = not child.wants(child.cell_date(weekday, day))
+    toggled = weekday_edits.with_weekday(child, today, day, weekday, comes)
+    roster.update(toggled)
+    words.dated_edits(effects.dated_edits(child, toggled, today, day))
+  }) catch reason {
+    explain(reason)
+  }
 }
 
 pub fn hold_back(id: Int) {
@@ -147,7 +182,7 @@ pub action return_to_waiting(id: Int) {
 
   var notice: Text? = none
   is_saved = await save_or_ask(outlook.day, roster => {
-    child = try roster.child(id)
+    child = roster.child(id) else return Outcome {}
     waiting = changes.back_to_waiting(child, clock.today)
     roster.update(waiting)
     notice = if child.asked_start is some(asked) and asked != waiting.start {
@@ -156,7 +191,7 @@ pub action return_to_waiting(id: Int) {
       none
     }
 
-    "Put {child.name} back on the waiting list?"
+    Outcome { question: "Put {child.name} back on the waiting list?" }
   })
 
   if is_saved and notice is some(text) { caution(text) }

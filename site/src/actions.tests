@@ -20,7 +20,7 @@ test "an edit names its own overflow, while the top names an earlier one" {
   tab.click("Show that day")
   expect tab.value("Show the roster on") == "2027-03-18"
   tab.click(in_row("Di", css("[aria-label='No Fridays']")))
-  expect messages(tab).is_empty() and tab.is_visible(top)
+  expect messages(tab) == ["Di comes on Fridays from Mar 19, 2027."] and tab.is_visible(top)
   expect figures(tab, 1, "heads") == "3, 3, 4, 4, 3"
 }
 

@@ -33,7 +33,7 @@ claim never uses Storage.set except [
 ]
 
 // No edit can go round the function that reports its overflow.
-claim never uses store.change except [actions.save]
+claim never uses store.change except [actions.save_and_tell]
 
 // The whole roster is only replaced once she has said yes.
 claim before store.replace(_) { dialog.confirm returned true }

@@ -1,11 +1,12 @@
 // What an edit does that the director has to be told of, from the roster before it and after it.
-import ./calendar { Day }
+import ./calendar { Day, Weekday }
 import ./child { Child }
 import ./forecast { Forecast, Load }
 import ./room { Room }
 import ./roster { Roster }
 import ./schedule
 import ./trials { excess }
+import ./weekday_edits
 
 // A room is the same one if it has the same id, wherever it now stands. A new one had no excess.
 spec fn has_got_worse(before: Roster, after: Roster, room: Size, day: Day) -> Bool {
@@ -111,6 +112,18 @@ pub fn ages_out(before: Child, after: Child, rooms: [Room], day: Day) -> Bool {
     and after.birthday != before.birthday
     and before.schedule(rooms).stay_at(day) is not none
     and after.schedule(rooms).stay_at(day) is none
+}
+
+pub data DatedEdit { name: Text, weekday: Weekday, from: Day, comes: Bool }
+
+// The cells that an edit of a row has changed from a date, with the table on `day`.
+pub fn dated_edits(before: Child, after: Child, today: Day, day: Day) -> List<DatedEdit> {
+  if not weekday_edits.is_dated(after, today, day) { return [] }
+  Weekday.all.filter_map(weekday => {
+    from = after.cell_date(weekday, day)
+    comes = after.wants(from)
+    if comes == before.wants(from) { none } else { some(DatedEdit { name: after.name, weekday, from, comes }) }
+  })
 }
 
 spec fn count_alike(forecast: Forecast, day: Day, other: Day) -> Bool {

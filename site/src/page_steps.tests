@@ -1,6 +1,7 @@
 // What the page tests share. Their clock starts on Monday, March 1, 2027.
 import json
 import test_tabs { BrowserTab, css, in_row, open_blank_tab, wait }
+import ./calendar { Weekday }
 import ./fixtures { enrolled, school, waiting }
 import ./roster { Roster }
 
@@ -41,6 +42,26 @@ pub fn figures(tab: BrowserTab, room: Int, line: Str) -> Text {
 }
 
 pub fn go_to(tab: BrowserTab, date: Str) { tab.type("Show the roster on", date) }
+
+// Sets the table to `date`, and reads a room's heads.
+pub fn heads_at(tab: BrowserTab, room: Int, date: Str) -> Text {
+  go_to(tab, date)
+  figures(tab, room, "heads")
+}
+
+// Sets the table to `date`, and clicks one of a child's weekdays.
+pub fn toggle_at(tab: BrowserTab, date: Str, name: Str, weekday: Weekday) {
+  go_to(tab, date)
+  tab.click(in_row(name, css("td:nth-child({7 + Int(weekday)}) .toggle")))
+}
+
+// The weekdays in a child's row, as in "-T-T-".
+pub fn shown_days(tab: BrowserTab, name: Str) -> Text {
+  List.filled_by(5, i => {
+    is_off = tab.count(in_row(name, css("td:nth-child({7 + i}) .absent"))) == 1
+    if is_off { "-" } else { "{"MTWTF"[i..i + 1]}" }
+  }).join("")
+}
 
 // A child's cell, by the class of what's drawn in it.
 pub fn cell(name: Str, class: Str) -> Text { in_row(name, css(".{class}")) }

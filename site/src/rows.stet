@@ -8,6 +8,7 @@ import ./forecast { Forecast }
 import ./openings { Opening }
 import ./room { Name, Room }
 import ./roster { Roster }
+import ./weekday_edits
 
 pub type Section = room(Size) | starting_later | waiting | left
 
@@ -85,9 +86,10 @@ pub fn row_for(child: Child, rooms: [Room], day: Day, opening: Opening?) -> Row 
     }
   }
 
-  claim every weekday: Weekday { result.comes_on(weekday) == child.weekdays.has(weekday) }
+  claim every weekday: Weekday { result.comes_on(weekday) == child.wants(weekday.on_or_after(max(day, child.start))) }
 
   stay = child.schedule(rooms).stay_at(day)
+  weekdays = child.weekdays_at(day)
   Row {
     id: child.id,
     section: section_of(child, rooms, day).rank(rooms, opening),
@@ -101,11 +103,11 @@ pub fn row_for(child: Child, rooms: [Room], day: Day, opening: Opening?) -> Row 
     room: stay.map(it => rooms[it.room].name) else "",
     start: date_of(child.start),
     moves_up: stay.map(it => date_of(it.until)),
-    monday: child.weekdays.has(:monday),
-    tuesday: child.weekdays.has(:tuesday),
-    wednesday: child.weekdays.has(:wednesday),
-    thursday: child.weekdays.has(:thursday),
-    friday: child.weekdays.has(:friday),
+    monday: weekdays.has(:monday),
+    tuesday: weekdays.has(:tuesday),
+    wednesday: weekdays.has(:wednesday),
+    thursday: weekdays.has(:thursday),
+    friday: weekdays.has(:friday),
   }
 }
 
@@ -115,10 +117,12 @@ fn Row.comes_on(self, weekday: Weekday) -> Bool {
 
 // Applies what was typed or pasted into a child's row. Only the cells that differ are applied,
 // since another tab may have changed the rest. But the room and the move-up date would follow a new
-// birthday, so they're also applied if they're among the `pasted` fields.
+// birthday, and the weekdays a new start, so they're also applied if they're among the `pasted`
+// fields.
 pub fn edited(
   take child: Child,
   rooms: [Room],
+  today: Day,
   day: Day,
   before: Row,
   after: Row,
@@ -144,12 +148,17 @@ pub fn edited(
       and (after.start == before.start or result.start == after.start.day_number())
   }
 
-  claim if succeeds {
+  claim if succeeds and today <= day {
     every weekday: Weekday {
-      comes = after.comes_on(weekday)
-      result.weekdays.has(weekday)
-        == if comes == before.comes_on(weekday) { was.weekdays.has(weekday) } else { comes }
+      date = result.cell_date(weekday, day)
+      result.wants(date)
+        == if sets_weekday(before, after, pasted, weekday) { after.comes_on(weekday) } else { was.wants(date) }
     }
+  }
+
+  // Planned changes keep their dates when any other cell is edited.
+  claim if succeeds and every weekday: Weekday { not sets_weekday(before, after, pasted, weekday) } {
+    result.weekdays == was.weekdays and identical(result.planned, was.planned)
   }
 
   claim if succeeds and roster.are_in_order(rooms) {
@@ -178,14 +187,13 @@ pub fn edited(
   }
 
   if after.name != before.name { child.name = after.name.trim() }
-  child.weekdays = Weekday.all.filter(weekday => {
-    comes = after.comes_on(weekday)
-    if comes != before.comes_on(weekday) { comes } else { child.weekdays.has(weekday) }
-  })
-
   birthday = edited_day(child.birthday, before.birthday, after.birthday)
   start = edited_day(child.start, before.start, after.start)
   child = changes.with_dates(child, birthday, start, child.last_day)
+  for weekday in Weekday.all {
+    if not sets_weekday(before, after, pasted, weekday) { continue }
+    child = weekday_edits.with_weekday(child, today, day, weekday, after.comes_on(weekday))
+  }
 
   if sets_room(before, after, pasted) {
     room = rooms.find_where(it => it.name == after.room) else fail Refusal.no_such_room
@@ -218,6 +226,10 @@ fn sets_room(before: Row, after: Row, pasted: [Text]) -> Bool {
 
 fn sets_move(before: Row, after: Row, pasted: [Text]) -> Bool {
   after.moves_up != before.moves_up or (pasted.has("moves_up") and after.moves_up is not none)
+}
+
+fn sets_weekday(before: Row, after: Row, pasted: [Text], weekday: Weekday) -> Bool {
+  after.comes_on(weekday) != before.comes_on(weekday) or pasted.has(weekday.name)
 }
 
 fn edited_day(current: EnteredDay, before: Date, after: Date) -> EnteredDay {

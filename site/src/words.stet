@@ -2,6 +2,7 @@
 import locale
 import ./calendar { Day, Weekday, date_of }
 import ./changes { Refusal }
+import ./effects { DatedEdit }
 import ./forecast { Load }
 import ./room { Room }
 import ./roster { Roster }
@@ -70,6 +71,23 @@ pub fn refusal(reason: Refusal) -> Text {
 
 // As in "Tue and Thu".
 pub fn weekdays(days: [Weekday]) -> Text { locale.list(days.map(day => "{day.short}")) }
+
+// A paste can cover every row, so the children are named only if they're few.
+pub fn dated_edits(edits: [DatedEdit]) -> Text? {
+  first = try edits.min_by(it => it.from)
+  if edits.size == 1 {
+    verb = if first.comes { "comes" } else { "doesn't come" }
+    return "{first.name} {verb} on {first.weekday.label}s from {date(first.from)}."
+  }
+
+  var names = List<Text>()
+  for it in edits {
+    if not names.has(it.name) { names.push(it.name) }
+  }
+
+  who = if names.size > 3 { "{names.size} children" } else { locale.list(names) }
+  "The weekdays change for {who} from {date(first.from)}."
+}
 
 pub fn figures(load: Load) -> Text {
   teachers = load.teachers.with_noun("teacher", "teachers")

@@ -1,0 +1,73 @@
+import test_tabs { css }
+import ./fixtures { enrolled, planning, school }
+import ./page_steps {
+  cell, go_to, heads_at, messages, open_school, open_small_school, shown_days, toggle_at,
+}
+
+test "a cell that's edited while looking ahead changes from its own date" with test_tabs {
+  tab = open_small_school()
+  saved = tab.stored(:local, "roster")
+  toggle_at(tab, "2027-06-07", "Bo", :tuesday)
+  expect messages(tab) == ["Bo doesn't come on Tuesdays from Jun 8, 2027."]
+  expect heads_at(tab, 0, "2027-06-07") == "1, 0, 1, 1, 1"
+  expect heads_at(tab, 0, "2027-05-31") == "1, 1, 1, 1, 1"
+  expect heads_at(tab, 0, "2027-03-01") == "1, 2, 2, 2, 1"
+  go_to(tab, "2027-06-03")
+  expect shown_days(tab, "Bo") == "M-WTF"
+  toggle_at(tab, "2027-06-03", "Bo", :tuesday)
+  expect tab.stored(:local, "roster") == saved
+}
+
+test "a key or a paste is dated too, and is one step to undo" with test_tabs {
+  tab = open_small_school()
+  go_to(tab, "2027-06-03")
+  tab.click(cell("Ed", "move"))
+  for key in ["right", "space"] { tab.press(key) }
+  expect messages(tab) == ["Ed doesn't come on Mondays from Jun 7, 2027."]
+  tab.press("up")
+  tab.paste("Roster", "No\tYes\tYes\tYes\tNo\nNo\tYes\tYes\tNo\tYes")
+  expect messages(tab) == ["The weekdays change for Cy and Ed from Jun 4, 2027."]
+  expect heads_at(tab, 1, "2027-05-31") == "2, 2, 3, 2, 1"
+  expect heads_at(tab, 1, "2027-06-07") == "0, 3, 3, 2, 1"
+  tab.click("Undo")
+  expect heads_at(tab, 1, "2027-06-07") == "1, 2, 3, 2, 2"
+}
+
+test "weekdays that are pasted with a later start hold from that start" with test_tabs {
+  tab = open_school(school([planning(enrolled("Bo", "2026-06-10"), "-2027-04-06 -2027-06-11")]))
+  tab.click(cell("Bo", "start"))
+  tab.paste("Roster", "2027-05-03\tInfants\t2027-12-13\tNo\tYes\tYes\tYes\tYes")
+  expect shown_days(tab, "Bo") == "-TWTF" and messages(tab).is_empty()
+  expect heads_at(tab, 0, "2027-06-07") == "0, 1, 1, 1, 0"
+}
+
+test "a weekday that's dropped makes a place for a hold" with test_tabs {
+  tab = open_small_school()
+  toggle_at(tab, "2027-03-15", "Di", :wednesday)
+  tab.click("Back to today")
+  expect tab.texts(css(".advice")) == ["There's a place for a further month."]
+  tab.click("Hold back a month")
+  expect heads_at(tab, 1, "2027-03-08") == "3, 2, 3, 2, 2"
+  expect heads_at(tab, 1, "2027-03-15") == "3, 3, 3, 3, 2"
+  expect heads_at(tab, 2, "2027-04-12") == "1, 1, 0, 1, 0"
+}
+
+test "a waiting child's weekdays are edited for all dates" with test_tabs {
+  tab = open_small_school()
+  toggle_at(tab, "2027-09-06", "Flo", :friday)
+  expect messages(tab).is_empty() and heads_at(tab, 0, "2027-09-06") == "1, 1, 1, 1, 1"
+  expect heads_at(tab, 0, "2027-03-01") == "1, 2, 2, 2, 1" and shown_days(tab, "Flo") == "-T-TF"
+}
+
+test "a correction today overrides a change that has passed, and keeps one to come" with test_tabs {
+  tab = open_school(school([planning(enrolled("Bo", "2026-06-10"), "-2027-02-02 -2027-06-08")]))
+  toggle_at(tab, "2027-03-01", "Bo", :tuesday)
+  expect messages(tab).is_empty() and heads_at(tab, 0, "2027-03-01") == "1, 1, 1, 1, 1"
+  expect heads_at(tab, 0, "2027-06-07") == "1, 0, 1, 1, 1"
+}
+
+test "a cell can be edited on the last date that the table takes" with test_tabs {
+  tab = open_small_school()
+  toggle_at(tab, "2099-12-31", "Bo", :wednesday)
+  expect messages(tab) == ["Bo doesn't come on Wednesdays from Jan 6, 2100."]
+}
