@@ -135,6 +135,10 @@ pub fn toggle_weekday(id: Int, weekday: Weekday) {
   }
 }
 
+pub fn remove_changes(id: Int, dates: [Day]) {
+  save_child(id, child => weekday_edits.without_changes(child, dates))
+}
+
 pub fn hold_back(id: Int) {
   if store.roster.child(id)?.is_enrolled != true { return }
   trial = store.carry_out(roster => trials.try_holding_back(roster, id, outlook.day)) catch reason {

@@ -20,6 +20,7 @@ import ./year_map { YearMap }
 claim never uses Storage.set except [
   actions.edit_rows,
   actions.toggle_weekday,
+  actions.remove_changes,
   actions.hold_back,
   actions.enroll,
   actions.return_to_waiting,

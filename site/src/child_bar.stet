@@ -8,9 +8,11 @@ import ./calendar { Day }
 import ./changes { Refusal }
 import ./child { Child }
 import ./child_cells { RoomName }
+import ./clock
 import ./icon_button { IconButton }
 import ./openings
 import ./outlook
+import ./plan_lines
 import ./sheet
 import ./store
 import ./trials { Trial }
@@ -22,6 +24,7 @@ pub view ChildBar() {
   <footer class="child-bar" tabindex="-1">
     if sheet.current_row is some(row) and store.roster.child(row.id) is some(child) {
       <div><Path child={child}/></div>
+      <PlannedChanges child={child} key={child.id}/>
       <div><NextStep child={child}/><OtherChanges child={child} key={child.id}/></div>
     } else {
       <p><b>"Roll the date forward"</b>" to see which weekdays open up."</p>
@@ -42,6 +45,29 @@ view Path(child: Child) {
       <li><RoomName room={stay.room}/>" {words.through(stay)}"</li>
     }
   </ol>
+}
+
+view PlannedChanges(child: Child) {
+  lines = plan_lines.to_come(child, clock.today)
+
+  if lines.is_empty() { return }
+
+  <ul class="planned" aria-label="Planned changes">
+    for line in lines {
+      <li>
+        {words.planned(line)}
+        // The next line takes this one's place, so the second half of a double click mustn't count.
+        <button
+          class="ghost icon small"
+          aria-label="Remove: {words.planned(line)}"
+          data-tip="Remove this change"
+          on.click={if event.click_count <= 1 { actions.remove_changes(child.id, line.dates) }}
+        >
+          <Icon name={icons.x}/>
+        </button>
+      </li>
+    }
+  </ul>
 }
 
 fn advice_for(child: Child) -> Advice {

@@ -4,7 +4,9 @@ import locale
 import ./actions
 import ./calendar { Weekday }
 import ./child { Child }
+import ./clock
 import ./outlook
+import ./plan_lines
 import ./rows { Row }
 import ./store
 import ./words
@@ -14,13 +16,23 @@ const soon_days = 31
 
 pub view ChildCell(row: Row, field: Text) {
   match field {
-    "name" => <span class="name">{row.name}</span>
+    "name" => <div class="named"><span class="name">{row.name}</span><PlanMark id={row.id}/></div>
     "birthday" => <span class="birthday">{locale.date(row.birthday)}</span>
     "age_months" => <span class="age muted">{row.age_months.map(words.age) else "due"}</span>
     "start" => <span class="start" class.muted={row.start.day_number() < outlook.day}>
       {locale.date(row.start)}
     </span>
     else => <ScheduleCell id={row.id} field={field}/>
+  }
+}
+
+view PlanMark(id: Int) {
+  child = store.roster.child(id) else return
+
+  if plan_lines.has_changes_to_come(child, clock.today) {
+    <span class="has-plan" role="img" aria-label="Has planned changes" data-tip="Has planned changes">
+      <Icon name={icons.calendar_clock}/>
+    </span>
   }
 }
 

@@ -63,6 +63,11 @@ pub fn shown_days(tab: BrowserTab, name: Str) -> Text {
   }).join("")
 }
 
+// The planned changes that the bar lists.
+pub fn planned(tab: BrowserTab) -> List<Text> { tab.texts(css(".planned li")) }
+
+pub fn is_marked(tab: BrowserTab, name: Str) -> Bool { tab.count(cell(name, "has-plan")) == 1 }
+
 // A child's cell, by the class of what's drawn in it.
 pub fn cell(name: Str, class: Str) -> Text { in_row(name, css(".{class}")) }
 

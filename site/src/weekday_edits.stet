@@ -71,3 +71,18 @@ fn with_change(take child: Child, date: Day, comes: Bool) -> Child {
   if child.wants(date) != comes { child.planned[date] = comes }
   child
 }
+
+pub fn without_changes(take child: Child, dates: [Day]) -> Child {
+  claim only_days_differ(old child, result) and result.weekdays == (old child).weekdays
+  claim every date: plan.ChangeDay {
+    result.planned.get(date) == if dates.has(date) { none } else { (old child).planned.get(date) }
+  }
+
+  // No day before the first of them is altered.
+  claim every day: Day {
+    if every date in dates { day < date } { result.wants(day) == (old child).wants(day) }
+  }
+
+  child.planned.retain((date, _) => not dates.has(date))
+  child
+}

@@ -1,7 +1,8 @@
 import test_tabs { css }
 import ./fixtures { enrolled, planning, school }
 import ./page_steps {
-  cell, go_to, heads_at, messages, open_school, open_small_school, shown_days, toggle_at,
+  cell, go_to, heads_at, is_marked, messages, open_school, open_small_school, planned, shown_days,
+  toggle_at,
 }
 
 test "a cell that's edited while looking ahead changes from its own date" with test_tabs {
@@ -9,6 +10,7 @@ test "a cell that's edited while looking ahead changes from its own date" with t
   saved = tab.stored(:local, "roster")
   toggle_at(tab, "2027-06-07", "Bo", :tuesday)
   expect messages(tab) == ["Bo doesn't come on Tuesdays from Jun 8, 2027."]
+  expect planned(tab) == ["Drops Tuesdays from Jun 8, 2027"] and is_marked(tab, "Bo")
   expect heads_at(tab, 0, "2027-06-07") == "1, 0, 1, 1, 1"
   expect heads_at(tab, 0, "2027-05-31") == "1, 1, 1, 1, 1"
   expect heads_at(tab, 0, "2027-03-01") == "1, 2, 2, 2, 1"
@@ -16,6 +18,7 @@ test "a cell that's edited while looking ahead changes from its own date" with t
   expect shown_days(tab, "Bo") == "M-WTF"
   toggle_at(tab, "2027-06-03", "Bo", :tuesday)
   expect tab.stored(:local, "roster") == saved
+  expect planned(tab).is_empty() and not is_marked(tab, "Bo")
 }
 
 test "a key or a paste is dated too, and is one step to undo" with test_tabs {
@@ -57,6 +60,7 @@ test "a waiting child's weekdays are edited for all dates" with test_tabs {
   toggle_at(tab, "2027-09-06", "Flo", :friday)
   expect messages(tab).is_empty() and heads_at(tab, 0, "2027-09-06") == "1, 1, 1, 1, 1"
   expect heads_at(tab, 0, "2027-03-01") == "1, 2, 2, 2, 1" and shown_days(tab, "Flo") == "-T-TF"
+  expect planned(tab).is_empty() and not is_marked(tab, "Flo")
 }
 
 test "a correction today overrides a change that has passed, and keeps one to come" with test_tabs {

@@ -4,6 +4,7 @@ import ./calendar { Day, Weekday, date_of }
 import ./changes { Refusal }
 import ./effects { DatedEdit }
 import ./forecast { Load }
+import ./plan_lines { Line }
 import ./room { Room }
 import ./roster { Roster }
 import ./schedule { Stay }
@@ -71,6 +72,26 @@ pub fn refusal(reason: Refusal) -> Text {
 
 // As in "Tue and Thu".
 pub fn weekdays(days: [Weekday]) -> Text { locale.list(days.map(day => "{day.short}")) }
+
+// As in "from Jul 1 through Aug 13, 2027".
+pub fn period(from: Day, last: Day?) -> Text {
+  end = last else return "from {date(from)}"
+  if end == from { return "on {date(from)}" }
+  first = if date_of(from).year == date_of(end).year { short_date(from) } else { date(from) }
+  "from {first} through {date(end)}"
+}
+
+// As in "Drops Tuesdays from Jun 8, 2027".
+pub fn planned(line: Line) -> Text {
+  days = if line.weekdays is [weekday] { "{weekday.label}s" } else { weekdays(line.weekdays) }
+  what = match line.kind {
+    :adds => "Adds {days}"
+    :drops => "Drops {days}"
+    :away => "Away"
+  }
+
+  "{what} {period(line.from, line.through)}"
+}
 
 // A paste can cover every row, so the children are named only if they're few.
 pub fn dated_edits(edits: [DatedEdit]) -> Text? {

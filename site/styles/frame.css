@@ -107,6 +107,33 @@ main {
 }
 .path li { margin: 0; }
 .path li:not(:last-child)::after { content: "›"; margin-inline: 6px; }
+/* However many changes there are, they scroll within two and a half lines. */
+.planned {
+  display: flex;
+  flex-wrap: wrap;
+  gap: 2px 6px;
+  max-height: 64px;
+  margin: 0;
+  padding: 0;
+  overflow-y: auto;
+  list-style: none;
+  font-size: 12px;
+}
+.planned li {
+  display: flex;
+  align-items: center;
+  margin: 0;
+  padding-left: 9px;
+  border-radius: 12px;
+  background: color-mix(in srgb, var(--primary) 11%, var(--paper));
+}
+.planned button {
+  flex: none;
+  height: 24px;
+  min-height: 0;
+  border-radius: 12px;
+  outline-offset: -2px;
+}
 .advice { display: flex; align-items: center; gap: 6px; }
 .advice.is-open { color: var(--free); }
 .advice.is-over { color: var(--over); }

@@ -73,7 +73,9 @@
   height: 26px;
   border-color: color-mix(in srgb, var(--border) 55%, transparent);
 }
-.name { font-weight: 600; }
+.named { display: flex; align-items: center; gap: 5px; }
+.name { overflow: hidden; text-overflow: ellipsis; font-weight: 600; }
+.has-plan { display: flex; flex: none; color: var(--primary-text); }
 .room-name { color: var(--room); font-weight: 600; }
 .move.is-soon { font-weight: 700; }
 .move small { font-weight: 400; color: var(--muted-foreground); }

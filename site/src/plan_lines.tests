@@ -1,0 +1,123 @@
+import messages
+import test_tabs
+import ./fixtures { day, enrolled, planning, school }
+import ./page_steps {
+  cell, heads_at, is_marked, open_school, open_small_school, planned, toggle_at,
+}
+import ./words
+
+const leaving = "-2027-07-01 -2027-07-02 -2027-07-05 -2027-07-06 -2027-07-07"
+const summer = "{leaving} +2027-08-16 +2027-08-17 +2027-08-18 +2027-08-19 +2027-08-20"
+
+fn listed(pattern: Str, changes: Str, today: Str = "2027-03-01") -> List<Text> {
+  with Intl = messages.English {} {
+    to_come(planning(enrolled("Cy", "2025-01-10", pattern), changes), day(today)).map(words.planned)
+  }
+}
+
+test "a time away is one line, until its last change has passed" {
+  for today in ["2027-03-01", "2027-07-05", "2027-08-20"] {
+    expect listed("MTWTF", summer, today) == ["Away from Jul 1 through Aug 13, 2027"]
+  }
+
+  expect listed("MTWTF", summer, "2027-08-21").is_empty()
+  expect listed("MTWTF", leaving) == ["Away from Jul 1, 2027"]
+  expect listed("-T---", "-2027-12-21 +2028-01-11")
+    == ["Away from Dec 21, 2027 through Jan 4, 2028"]
+  expect listed("MTWTF", "-2027-06-08 +2027-06-15") == ["Away on Jun 8, 2027"]
+}
+
+test "weekdays that change together share a line only if they also change back together" {
+  expect listed("M-W-F", "+2027-07-01 +2027-07-06 -2027-08-17 -2027-08-19")
+    == ["Adds Tue and Thu from Jul 1 through Aug 12, 2027"]
+  expect listed("M-W-F", "+2027-07-01 +2027-07-06")
+    == ["Adds Thursdays from Jul 1, 2027", "Adds Tuesdays from Jul 6, 2027"]
+  expect listed("M-W-F", "+2027-07-01 +2027-07-06 -2027-08-10 -2027-08-19").size == 4
+}
+
+test "a time away doesn't hide the return of a weekday that was dropped before it" {
+  expect listed("MTWTF", "{summer} -2027-04-06") == [
+    "Drops Tuesdays from Apr 6, 2027",
+    "Away from Jul 1 through Aug 13, 2027",
+    "Drops Tuesdays from Jul 6, 2027",
+    "Adds Tuesdays from Aug 17, 2027",
+  ]
+}
+
+type Week = Int where 0 <= it <= 4
+
+test "each change to come is in one line, the lines are in order, and what each says is true" (
+  weekdays: List<Weekday>,
+  changes: List<(Week, Weekday, Bool)>,
+  weeks_gone: Week,
+) {
+  monday = day("2027-03-01")
+  var child = Child { ..enrolled("Cy", "2025-01-10"), weekdays }
+  for (week, weekday, comes) in changes { child.planned[monday + 7 * week + Int(weekday)] = comes }
+  today = monday + 7 * weeks_gone
+  found = to_come(child, today)
+  expect found == found.sorted_by(line => line.from)
+  expect found.is_empty() != has_changes_to_come(child, today)
+  expect child.planned.all(
+    (date, _) => date < today or found.count(line => line.dates.has(date)) == 1
+  )
+  for line in found {
+    for date in line.from..=(line.through
+        else if line.kind is :away { monday + 50 } else { line.from }) {
+      if line.kind is :away or line.weekdays.any(weekday => weekday_of(date) == weekday) {
+        expect child.wants(date) == (line.kind is :adds)
+      }
+    }
+  }
+}
+
+test "the bar lists changes by date, and removing one can be undone" with test_tabs {
+  tab = open_small_school()
+  toggle_at(tab, "2027-06-07", "Bo", :tuesday)
+  toggle_at(tab, "2027-09-06", "Bo", :tuesday)
+  toggle_at(tab, "2027-04-05", "Bo", :friday)
+  for _ in 0..2 { toggle_at(tab, "2027-07-05", "Bo", :tuesday) }
+  all = planned(tab)
+  expect all == [
+    "Drops Fridays from Apr 9, 2027",
+    "Drops Tuesdays from Jun 8, 2027",
+    "Adds Tuesdays from Sep 7, 2027",
+  ]
+  expect heads_at(tab, 0, "2027-07-05") == "1, 0, 1, 1, 0"
+  expect heads_at(tab, 0, "2027-09-06") == "1, 1, 1, 1, 0"
+  tab.click("Remove: Adds Tuesdays from Sep 7, 2027")
+  expect heads_at(tab, 0, "2027-09-06") == "1, 0, 1, 1, 0" and planned(tab) == all[..2]
+  tab.click("Undo")
+  expect heads_at(tab, 0, "2027-09-06") == "1, 1, 1, 1, 0" and planned(tab) == all
+}
+
+test "removing a time away that has begun brings the child back, and reports an overflow"
+    with test_tabs {
+  away = planning(
+    enrolled("Bo", "2026-06-10", "-T-T-"),
+    "-2027-02-02 -2027-02-04 +2028-02-01 +2028-02-03",
+  )
+  tab = open_school(school([away, enrolled("Jo", "2026-06-10"), enrolled("Kit", "2026-06-10")]))
+  tab.click(cell("Bo", "name"))
+  tab.click("Remove: Away from Feb 2, 2027 through Jan 27, 2028")
+  expect page_steps.messages(tab) == ["That overflows Infants on Tue, Mar 2, 2027."]
+  expect planned(tab).is_empty() and not is_marked(tab, "Bo")
+}
+
+test "planned changes keep their dates when the child or the rooms are edited" with test_tabs {
+  tab = open_school(school([planning(enrolled("Cy", "2025-01-10"), summer)]))
+  for (class, text) in [
+    ("birthday", "2026-01-20"), ("start", "2027-07-12"), ("move", "2027-07-20"),
+  ] {
+    page_steps.set_cell(tab, "Cy", class, text)
+  }
+
+  page_steps.set_room(tab, "Cy", "Toddlers")
+  page_steps.set_last_day(tab, "Cy", "2027-07-30")
+  for control in ["Rooms and limits", test_tabs.css("[aria-label='Room 2'] button"), "Save"] {
+    tab.click(control)
+  }
+
+  expect page_steps.row(tab, "Cy").ends_with("Jul 12, 2027 | Pre-K | Jul 31, 2027 first day gone")
+  expect planned(tab) == ["Away from Jul 1 through Aug 13, 2027"]
+}
