@@ -10,6 +10,7 @@ import ./clock
 import ./effects
 import ./forecast { Load }
 import ./outlook
+import ./plan_lines { Line }
 import ./roster { Roster }
 import ./rows { Row }
 import ./store
@@ -45,32 +46,30 @@ fn save_child(id: Int, changed: fn(Child) -> Child fails Refusal) {
   }
 }
 
-data MustAsk { question: Text, first_change: Day }
+// `dropped` has the planned changes that she must agree to lose.
+data Outcome { question: Text? = none, dropped: List<Line> = [], news: Text? = none }
 
-data Outcome { question: Text? = none, news: Text? = none }
+data MustAsk { question: Text, detail: Text }
 
-// `make_change` gives the question to ask if it would change a headcount before `table_day`.
-// After a yes it's made again, on the newest roster, and she's asked again if that gives another
-// day. Returns whether the change was saved.
+// `make_change` gives the question to ask if it would change a headcount before `table_day`, or
+// drop planned changes. After a yes it's made again, on the newest roster, and she's asked again if
+// that gives another day or other changes. Returns whether the change was saved.
 fn save_or_ask(table_day: Day, make_change: fn(edit Roster) -> Outcome fails Refusal) -> Bool {
-  var agreed: Day? = none
+  var agreed: Text? = none
   loop {
     save_and_tell(roster => {
       before = copy roster
       outcome = make_change(edit roster)
-      if outcome.question is some(question)
-          and effects.first_changed_count(before, roster, clock.today, table_day)
-            is some(first_change)
-          and first_change != agreed {
-        fail MustAsk { question, first_change }
-      }
-
+      question = outcome.question else return outcome.news
+      first_change = effects.first_changed_count(before, roster, clock.today, table_day)
+      detail = words.side_effects(outcome.dropped, first_change)
+      if detail != "" and detail != agreed { fail MustAsk { question, detail } }
       outcome.news
     }) catch failure {
       match failure {
         Refusal(reason) => explain(reason)
-        MustAsk(it) => if await it.ask() {
-          agreed = it.first_change
+        MustAsk(it) => if await dialog.confirm(it.question, detail: it.detail, accept: "Go ahead") {
+          agreed = it.detail
           continue
         }
       }
@@ -80,12 +79,6 @@ fn save_or_ask(table_day: Day, make_change: fn(edit Roster) -> Outcome fails Ref
 
     return true
   }
-}
-
-fn MustAsk.ask(self) -> Bool {
-  first = words.weekday_and_date(@first_change)
-  detail = "That also changes headcounts before the table's date, starting on {first}."
-  await dialog.confirm(@question, detail: detail, accept: "Go ahead")
 }
 
 pub action edit_rows(edits: List<grid.Edit<Row>>, pasted: List<Text>) {
@@ -195,7 +188,10 @@ pub action return_to_waiting(id: Int) {
       none
     }
 
-    Outcome { question: "Put {child.name} back on the waiting list?" }
+    Outcome {
+      question: "Put {child.name} back on the waiting list?",
+      dropped: plan_lines.to_come(child, clock.today),
+    }
   })
 
   if is_saved and notice is some(text) { caution(text) }

@@ -1,6 +1,7 @@
 import test_tabs { css, in_row, open_tab }
 import ./page_steps {
-  cell, figures, go_to, messages, open_small_school, sections, set_cell, set_room,
+  cell, figures, go_to, heads_at, messages, open_small_school, planned, sections, set_cell,
+  set_room, shown_days, toggle_at,
 }
 import ./fixtures
 
@@ -96,4 +97,42 @@ test "a birthday's message names just the enrolled children that it takes out of
   expect not tab.is_disabled("Undo")
   expect messages(tab).join("")
     == if named == "" { "" } else { "{named} to “Moved on”. Undo takes it back." }
+}
+
+test "a child who's put back on the waiting list keeps today's weekdays, once she has said yes" {
+  tab = open_small_school()
+  go_to(tab, "2027-04-05")
+  for control in [cell("Gil", "name"), "Enroll from Apr 5, 2027"] { tab.click(control) }
+  toggle_at(tab, "2027-03-01", "Gil", :monday)
+  expect planned(tab).is_empty()
+  toggle_at(tab, "2027-06-07", "Gil", :friday)
+  expect heads_at(tab, 1, "2027-04-05") == "3, 3, 3, 3, 2"
+  expect heads_at(tab, 1, "2027-06-07") == "3, 3, 3, 3, 3"
+  tab.click("Back to today")
+  for (answer, lines) in [("Cancel", 1), ("Go ahead", 0)] {
+    tab.click("Put back on the waiting list")
+    expect tab.is_visible("That removes what's planned: Adds Fridays from Jun 11, 2027.")
+    tab.click(answer)
+    expect planned(tab).size == lines
+  }
+
+  for date in ["2027-03-01", "2027-06-07"] {
+    go_to(tab, date)
+    expect shown_days(tab, "Gil") == "MT-T-" and sections(tab).has("Waiting list: Flo Gil Hal Ivy")
+  }
+}
+
+test "one question names the changes to come and the earlier counts, and comes again for a new one" {
+  bo = fixtures.planning(fixtures.enrolled("Bo", "2026-06-10"), "-2027-02-01 -2027-06-08")
+  tab = page_steps.open_school(fixtures.school([bo]))
+  go_to(tab, "2027-07-05")
+  for control in [cell("Bo", "name"), "Put back on the waiting list"] { tab.click(control) }
+  expect tab.is_visible(
+    "That removes what's planned: Drops Tuesdays from Jun 8, 2027. That also changes headcounts before the table's date, starting on Tue, Mar 2, 2027."
+  )
+  toggle_at(open_tab("/"), "2027-09-06", "Bo", :friday)
+  tab.click("Go ahead")
+  expect tab.has_text(css("dialog"), "Jun 8, 2027; Drops Fridays from Sep 10, 2027.")
+  tab.click("Go ahead")
+  expect shown_days(tab, "Bo") == "-TWTF" and tab.count(css("dialog")) == 0
 }

@@ -93,6 +93,21 @@ pub fn planned(line: Line) -> Text {
   "{what} {period(line.from, line.through)}"
 }
 
+// What else an edit would do, or "" if there's nothing.
+pub fn side_effects(dropped: [Line], first_changed_count: Day?) -> Text {
+  var sentences = List<Text>()
+  if not dropped.is_empty() {
+    sentences.push("That removes what's planned: {dropped.map(planned).join("; ")}.")
+  }
+
+  if first_changed_count is some(day) {
+    first = weekday_and_date(day)
+    sentences.push("That also changes headcounts before the table's date, starting on {first}.")
+  }
+
+  sentences.join(" ")
+}
+
 // A paste can cover every row, so the children are named only if they're few.
 pub fn dated_edits(edits: [DatedEdit]) -> Text? {
   first = try edits.min_by(it => it.from)
