@@ -11,6 +11,8 @@ pub type Refusal =
   | out_of_range
   | starts_before_birth
   | ends_before_start
+  | before_today
+  | through_before_from
   | has_left
   | in_another_room
   | not_enrolled

@@ -148,7 +148,7 @@ fn full_room(forecast: Forecast, extra: Schedule, day: Day) -> Load? {
 }
 
 // The first day that a child's new schedule takes them to a full room. If the forecast already
-// counts them on the same weekdays, `counted` says where, and they don't need a second place there.
+// counts them, `counted` says where and when, and they don't need a second place there.
 pub fn first_clash(forecast: Forecast, extra: Schedule, counted: Schedule? = none) -> Load? {
   claim every day: Day {
     if day < (result?.day else day + 1) { not clashes(forecast, extra, counted, day) }
@@ -159,15 +159,19 @@ pub fn first_clash(forecast: Forecast, extra: Schedule, counted: Schedule? = non
   }
 
   for day in extra.start..extra.end() {
-    if counted?.room_on(day) == extra.room_on(day) { continue }
+    if is_counted(extra, counted, day) { continue }
     if full_room(forecast, extra, day) is some(load) { return load }
   }
 
   none
 }
 
+fn is_counted(extra: Schedule, counted: Schedule?, day: Day) -> Bool {
+  counted is some(it) and it.room_on(day) == extra.room_on(day) and it.comes_on(day)
+}
+
 pub spec fn clashes(forecast: Forecast, extra: Schedule, counted: Schedule?, day: Day) -> Bool {
-  counted?.room_on(day) != extra.room_on(day) and not has_place(forecast, extra, day)
+  not is_counted(extra, counted, day) and not has_place(forecast, extra, day)
 }
 
 // From `start` on the child still has a day to come, and there's a place on every such day.

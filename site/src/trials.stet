@@ -1,5 +1,5 @@
-// Holding a child back, and enrolling one. The warning and the roster that it's about are made
-// together, so the bar can show the one before the other is saved.
+// Holding a child back, enrolling one, and changing their days. The warning and the roster that it's
+// about are made together, so the page can show the one before the other is saved.
 import ./calendar { Day }
 import ./changes { Refusal }
 import ./child { Child }
@@ -7,6 +7,7 @@ import ./forecast { Forecast, Load }
 import ./openings { Opening }
 import ./roster { Roster }
 import ./schedule { Stay }
+import ./weekday_edits { Request }
 
 // A change to one child, the roster that it gives, and the first day that it overflows a room.
 pub type Trial {
@@ -73,6 +74,37 @@ pub fn try_enrolling(roster: Roster, id: Int, day: Day) -> Trial {
   try_replacing(roster, child, enrolled, visit)
 }
 
+pub fn try_changing_days(roster: Roster, id: Int, request: Request, today: Day) -> Trial {
+  claim succeeds
+    == (roster.child(id) is some(child)
+      and child.is_enrolled
+      and today <= request.from <= (request.through else request.from)
+      and max(request.from, child.start) < child.schedule(roster.rooms).end())
+
+  claim if succeeds { identical(result.before, roster) }
+  claim if succeeds {
+    roster.child(id) is some(child)
+      and identical(result.child, weekday_edits.with_days(child, request))
+      and changes_only(roster, result.after, result.child)
+  }
+
+  // No headcount is altered until the change begins, or after its last day.
+  claim if succeeds {
+    every room: Size {
+      every day: Day {
+        request.from <= day <= (request.through else day)
+          or result.after.heads(room, day) == roster.heads(room, day)
+      }
+    }
+  }
+
+  child = roster.child(id) else fail Refusal.not_enrolled
+  if not child.is_enrolled { fail Refusal.not_enrolled }
+  if request.from < today { fail Refusal.before_today }
+  if not request.covers(request.from) { fail Refusal.through_before_from }
+  try_replacing(roster, child, weekday_edits.with_days(child, request), request.from)
+}
+
 spec fn changes_only(before: Roster, after: Roster, changed: Child) -> Bool {
   after.rooms == before.rooms
     and after.youngest_months == before.youngest_months
@@ -84,7 +116,7 @@ spec fn changes_only(before: Roster, after: Roster, changed: Child) -> Bool {
 
 fn try_replacing(roster: Roster, child: Child, changed: Child, day: Day) -> Trial {
   proved require roster.child(changed.id) is some(saved) and identical(saved, child)
-  proved require changed.is_enrolled and changed.weekdays == child.weekdays
+  proved require changed.is_enrolled
   claim if succeeds { changes_only(roster, result.after, changed) }
   claim if succeeds {
     changed.belongs_to(roster.rooms, result.stay.room, max(day, changed.start))

@@ -1,6 +1,6 @@
 // The edits that the director can make to a child's weekdays. Each returns the child as changed.
 // `day` is the date that the table is set to.
-import ./calendar { Day, Weekday, weekday_of }
+import ./calendar { Day, EnteredDay, Weekday, weekday_of }
 import ./child { Child }
 import ./plan
 
@@ -62,6 +62,54 @@ pub fn with_weekday(
   }
 
   child
+}
+
+// Exactly these weekdays, from `from` through `through`, or for good.
+pub data Request { weekdays: List<Weekday>, from: EnteredDay, through: EnteredDay? }
+
+pub fn Request.covers(self, day: Day) -> Bool { @from <= day <= (@through else day) }
+
+pub spec fn Request.asks_for(self, day: Day) -> Bool {
+  weekday_of(day) is some(weekday) and @weekdays.has(weekday)
+}
+
+pub fn with_days(take child: Child, request: Request) -> Child {
+  require child.is_enrolled
+  spec before = old child
+  claim only_days_differ(before, result)
+  claim every day: Day {
+    result.wants(day)
+      == if request.from <= day <= (request.through else day) {
+        request.asks_for(day)
+      } else {
+        before.wants(day)
+      }
+  }
+
+  for weekday in Weekday.all { child = with_requested(child, request, weekday) }
+  child
+}
+
+fn with_requested(child: Child, request: Request, weekday: Weekday) -> Child {
+  require child.is_enrolled
+  claim only_days_differ(child, result)
+  claim every day: Day {
+    result.wants(day)
+      == if request.covers(day) and weekday_of(day) == weekday {
+        request.weekdays.has(weekday)
+      } else {
+        child.wants(day)
+      }
+  }
+
+  first = weekday.on_or_after(request.from)
+  if not request.covers(first) { return child }
+  var changed = copy child
+  changed.planned.retain((date, _) => not (plan.reaches(first, date) and request.covers(date)))
+  changed = with_change(changed, first, request.weekdays.has(weekday))
+  last = request.through else return changed
+  afterward = weekday.on_or_after(last + 1)
+  with_change(changed, afterward, child.wants(afterward))
 }
 
 // Plans a change, unless that's how the date stands anyway.

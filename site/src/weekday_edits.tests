@@ -1,5 +1,5 @@
 import test_tabs { css }
-import ./fixtures { enrolled, planning, school }
+import ./fixtures { day, enrolled, planning, school }
 import ./page_steps {
   cell, go_to, heads_at, is_marked, messages, open_school, open_small_school, planned, shown_days,
   toggle_at,
@@ -74,4 +74,62 @@ test "a cell can be edited on the last date that the table takes" with test_tabs
   tab = open_small_school()
   toggle_at(tab, "2099-12-31", "Bo", :wednesday)
   expect messages(tab) == ["Bo doesn't come on Wednesdays from Jan 6, 2100."]
+}
+
+type Offset = Int where 0 <= it <= 30
+type Step = toggle(Offset, Weekday) | form(List<Weekday>, Offset, Offset?) | next_day
+
+// The model is a calendar with a box for each day, and a set of the days that have a change. Its
+// day 0 is a Monday.
+test "cells and the form agree with a plain calendar, as the days go by" (
+  start: Offset,
+  weekdays: List<Weekday>,
+  steps: [Step; 10],
+) {
+  monday = day("2027-03-01")
+  var child = Child { ..enrolled("Bo", "2026-06-10"), weekdays, start: monday + start }
+  var boxes = List.filled_by(120, i => weekdays.any(it => Int(it) == i % 7))
+  var marks = List.filled(120, false), today = 14
+  for step in steps {
+    match step {
+      :next_day => today += 1
+      :toggle(ahead, weekday) => {
+        var at = max(today + ahead, start)
+        while at % 7 != Int(weekday) { at += 1 }
+        comes = not boxes[at]
+        child = with_weekday(child, monday + today, monday + today + ahead, weekday, comes)
+        if ahead == 0 or today + ahead <= start {
+          for i in at % 7..at by 7 { (boxes[i], marks[i]) = (comes, false) }
+        }
+
+        marks[at] = boxes[at - 7] != comes
+        for i in at..120 by 7 {
+          if i > at and marks[i] { break }
+          boxes[i] = comes
+        }
+      }
+      :form(ticked, ahead, length) => {
+        from = today + ahead
+        last = length.map(days => from + days) else 119
+        child = with_days(child, Request {
+          weekdays: ticked,
+          from: monday + from,
+          through: length.map(_ => EnteredDay(monday + last)),
+        })
+
+        for i in from..=last {
+          (boxes[i], marks[i]) = (ticked.any(it => Int(it) == i % 7), false)
+        }
+
+        for i in from..120 {
+          if boxes[i] != boxes[i - 7] { marks[i] = true }
+        }
+      }
+    }
+
+    for i in today..120 {
+      expect child.wants(monday + i) == boxes[i]
+      expect child.planned.any((date, _) => date == monday + i) == marks[i]
+    }
+  }
 }

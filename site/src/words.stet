@@ -58,6 +58,8 @@ pub fn refusal(reason: Refusal) -> Text {
     :out_of_range => "A date has to be in the years 2000 to 2099."
     :starts_before_birth => "A child can't start before they're born."
     :ends_before_start => "A child's last day can't be before their first."
+    :before_today => "“From” can't be before today."
+    :through_before_from => "“Through” can't be before “From”."
     :has_left => "This child has left or outgrown the school by then."
     :in_another_room => "That date was for a room that this child is no longer in."
     :not_enrolled => "This child is no longer enrolled."
