@@ -159,7 +159,7 @@ pub fn take_next_step(child: Child, click: PointerEvent) {
   if child.is_enrolled { hold_back(child.id) } else { enroll(child.id) }
 }
 
-fn report(done: Str, clash: Load?) {
+pub fn report(done: Str, clash: Load?) {
   load = clash else return toasts.show("{done} There's room for that.", kind: :success)
   warn("{done} ", load)
 }

@@ -10,6 +10,7 @@ import ./openings
 import ./outlook
 import ./store
 import ./trials
+import ./weekday_choices { WeekdayChoices }
 import ./words
 
 pub view AddDialog(on.close, on.add: Int) {
@@ -43,18 +44,7 @@ pub view AddDialog(on.close, on.add: Int) {
         <label>"Birthday or due date" <input type="date" required value={edit @birthday}/></label>
         <label>"Wants to start" <input type="date" required value={edit @start}/></label>
       </div>
-      <div class="weekday-choices" role="group" aria-label="Weekdays">
-        for weekday in Weekday.all {
-          <label>
-            <input
-              type="checkbox"
-              checked={@weekdays.has(weekday)}
-              on.change={@weekdays = calendar.toggled(@weekdays, weekday)}
-            />
-            {weekday.short}
-          </label>
-        }
-      </div>
+      <WeekdayChoices weekdays={edit @weekdays}/>
       <p class="alert answer" class.danger={@problem is not none} role="status">
         {@problem else answer(@birthday, @start, @weekdays)}
       </p>

@@ -8,6 +8,7 @@ import ./add_dialog
 import ./child_bar { ChildBar }
 import ./commands { OpenPanel }
 import ./date_bar { DateBar }
+import ./days_dialog
 import ./icon_button { IconButton }
 import ./rooms_dialog
 import ./roster_menu { RosterMenu, UnreadableWarning }
@@ -27,6 +28,7 @@ claim never uses Storage.set except [
   actions.set_last_day,
   actions.remove,
   add_dialog.AddDialog,
+  days_dialog.DaysDialog,
   rooms_dialog.RoomsDialog,
   roster_menu.replace_with,
   store.undo,

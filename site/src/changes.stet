@@ -11,6 +11,7 @@ pub type Refusal =
   | out_of_range
   | starts_before_birth
   | ends_before_start
+  | no_from
   | before_today
   | through_before_from
   | has_left
@@ -18,6 +19,7 @@ pub type Refusal =
   | not_enrolled
   | not_waiting
   | no_weekdays
+  | advice_changed
   | unreadable_roster
   | before_arrival(arrival: Day)
   | after_last_day(last_day: Day)

@@ -9,6 +9,7 @@ import ./changes { Refusal }
 import ./child { Child }
 import ./child_cells { RoomName }
 import ./clock
+import ./commands
 import ./icon_button { IconButton }
 import ./openings
 import ./outlook
@@ -25,7 +26,10 @@ pub view ChildBar() {
     if sheet.current_row is some(row) and store.roster.child(row.id) is some(child) {
       <div><Path child={child}/></div>
       <PlannedChanges child={child} key={child.id}/>
-      <div><NextStep child={child}/><OtherChanges child={child} key={child.id}/></div>
+      <div>
+        <NextStep child={child}/>
+        <div class="tools"><OtherChanges child={child} key={child.id}/></div>
+      </div>
     } else {
       <p><b>"Roll the date forward"</b>" to see which weekdays open up."</p>
       <p>
@@ -122,6 +126,9 @@ view NextStep(child: Child) {
 }
 
 view OtherChanges(child: Child) {
+  if child.is_enrolled {
+    <button class="ghost small" on.click={commands.open(:days(child))}>"Change days…"</button>
+  }
   <menus.Popover class="ghost small other-changes" popup_label="When {child.name} leaves">
     view label() {
       if child.last_day is some(day) { "Last day {words.date(day)}" } else { "Last day…" }

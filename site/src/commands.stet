@@ -3,13 +3,15 @@ import widgets/dialog
 import widgets/shortcuts { Command }
 import ./actions
 import ./add_dialog { AddDialog }
+import ./child { Child }
 import ./clock
+import ./days_dialog { DaysDialog }
 import ./outlook
 import ./rooms_dialog { RoomsDialog }
 import ./sheet
 import ./store
 
-pub type Panel = rooms | new_child | keys
+pub type Panel = rooms | new_child | days(Child) | keys
 
 table Shortcut  | keys: Str     | label: Str {
   next_week     | "]"           | "Next week"
@@ -64,6 +66,7 @@ pub view OpenPanel() {
   match shown {
     :rooms => <RoomsDialog on.close={@panel = none}/>
     :new_child => <AddDialog on.close={@panel = none} on.add={show_new_child(value)}/>
+    :days(child) => <DaysDialog child={child} key={child.id} on.close={@panel = none}/>
     :keys => <KeysDialog on.close={@panel = none}/>
   }
 }

@@ -101,6 +101,17 @@ pub fn set_last_day(tab: BrowserTab, name: Str, date: Str) {
   tab.click("Save")
 }
 
+// Opens "Change days…" and fills it in, without saving. The weekdays are written as in "-T-T-".
+pub fn fill_days(tab: BrowserTab, name: Str, pattern: Str, from: Str, through: Str = "") {
+  for control in [cell(name, "name"), "Change days…"] { tab.click(control) }
+  for weekday in Weekday.all {
+    if tab.is_checked(weekday.short) == (pattern[Int(weekday)] == '-') { tab.click(weekday.short) }
+  }
+
+  tab.type("From", from)
+  tab.type("Through", through)
+}
+
 // The figures for one weekday in a room's heading.
 pub fn opening(room: Str, weekday: Str) -> Text { css("[aria-label^='{room} on {weekday}:']") }
 

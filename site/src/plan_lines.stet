@@ -26,6 +26,11 @@ pub fn to_come(child: Child, today: Day) -> List<Line> {
     .filter(line => line.dates.any(date => date >= today))
 }
 
+// The child's changes that `after` no longer has.
+pub fn replaced(child: Child, after: Child) -> List<Line> {
+  lines(child, child.planned.keys().filter(date => after.planned.get(date) != child.planned.get(date)))
+}
+
 fn lines(child: Child, dates: [Day]) -> List<Line> {
   var rest = dates.sorted(), found = List<Line>()
   while rest.first() is some(first) {

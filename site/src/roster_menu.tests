@@ -27,6 +27,24 @@ test "a backup brings back a roster that was emptied" {
   expect sections(tab) == at_first
 }
 
+test "planned changes outlast a reload, and travel in a backup" {
+  tab = open_small_school()
+  page_steps.fill_days(tab, "Cy", "-----", "2027-07-01", "2027-08-13")
+  tab.click("Save")
+  if each(true, false) {
+    tab.reload()
+  } else {
+    choose(tab, "Download a backup")
+    tab.click("Undo")
+    open_backup(tab, tab.downloads()[0].body)
+    tab.click("Replace")
+  }
+
+  expect ["2027-06-28", "2027-07-05", "2027-08-09", "2027-08-16"].map(
+    date => page_steps.heads_at(tab, 1, date)
+  ) == ["2, 2, 3, 1, 1", "1, 1, 2, 1, 1", "1, 1, 2, 1, 1", "2, 2, 3, 2, 2"]
+}
+
 test "a file that isn't a backup changes nothing" {
   tab = open_small_school()
   open_backup(tab, `{"youngest_months":3,"rooms":[],"children":[],"next_id":1}`)

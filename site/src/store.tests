@@ -11,6 +11,7 @@ table Form    | button: Str {
   rooms       | "Save"
   new_child   | "Add to the waiting list"
   last_day    | "Save"
+  days        | "Save"
   removal     | "Remove"
   no_children | "Replace"
 }
@@ -32,6 +33,7 @@ fn Form.fill_in(self, tab: BrowserTab) {
       tab.click(css("button.other-changes"))
       tab.type("Last day", "2027-06-04")
     }
+    :days => page_steps.fill_days(tab, "Cy", "MT---", "2027-06-07")
     :removal => tab.click("Remove from the roster")
     :no_children => for control in ["More", "Start with no children…"] { tab.click(control) }
   }
@@ -41,7 +43,7 @@ type Meanwhile = fewer_places | another_room | youngest_age | another_child
 
 test "no form takes back what another tab saved while it was open" {
   set_time_limit(120s)
-  (form, meanwhile) = (Form.all[each(0..5)], Meanwhile.all[each(0..4)])
+  (form, meanwhile) = (Form.all[each(0..6)], Meanwhile.all[each(0..4)])
   var newer = small_school, limits = fixtures.rooms, youngest: Months = 3
   match meanwhile {
     :fewer_places => limits[1].capacity = 2

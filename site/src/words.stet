@@ -8,6 +8,7 @@ import ./plan_lines { Line }
 import ./room { Room }
 import ./roster { Roster }
 import ./schedule { Stay }
+import ./weekday_edits { Request }
 
 // As in "Mar 4, 2027".
 pub fn date(day: Day) -> Text { locale.date(date_of(day)) }
@@ -58,6 +59,7 @@ pub fn refusal(reason: Refusal) -> Text {
     :out_of_range => "A date has to be in the years 2000 to 2099."
     :starts_before_birth => "A child can't start before they're born."
     :ends_before_start => "A child's last day can't be before their first."
+    :no_from => "Choose a date for “From”."
     :before_today => "“From” can't be before today."
     :through_before_from => "“Through” can't be before “From”."
     :has_left => "This child has left or outgrown the school by then."
@@ -65,6 +67,7 @@ pub fn refusal(reason: Refusal) -> Text {
     :not_enrolled => "This child is no longer enrolled."
     :not_waiting => "This child is no longer on the waiting list."
     :no_weekdays => "Choose this child's weekdays to see whether there's a place."
+    :advice_changed => "Another tab has just changed the roster. Check the advice, and save again."
     :unreadable_roster => "That wasn't saved. Open a backup or start over first."
     :before_arrival(day) => "The move has to come after the first day in that room, {date(day)}."
     :after_last_day(day) => "This child's last day is {date(day)}."
@@ -93,6 +96,11 @@ pub fn planned(line: Line) -> Text {
   }
 
   "{what} {period(line.from, line.through)}"
+}
+
+pub fn request(name: Str, asked: Request) -> Text {
+  what = if asked.weekdays.is_empty() { "is away" } else { "comes {weekdays(asked.weekdays)}" }
+  "{name} {what} {period(asked.from, asked.through)}."
 }
 
 // What else an edit would do, or "" if there's nothing.

@@ -30,3 +30,5 @@ dialog.rooms form { max-width: none; }
 }
 .weekday-choices label:has(:checked) { border-color: var(--primary); }
 .answer { min-height: 64px; }
+.days-advice { --gap: 8px; min-height: 64px; }
+.days-advice p { margin: 0; }

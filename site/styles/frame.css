@@ -137,7 +137,7 @@ main {
 .advice { display: flex; align-items: center; gap: 6px; }
 .advice.is-open { color: var(--free); }
 .advice.is-over { color: var(--over); }
-.other-changes { margin-left: auto; }
+.tools { display: flex; align-items: center; gap: 4px; margin-left: auto; }
 
 /* Toasts stay clear of the child bar's buttons. */
 .toasts { --toasts-inset: auto 1rem 100px auto; width: min(34rem, 100vw - 2rem); }
