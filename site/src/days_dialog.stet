@@ -44,6 +44,17 @@ pub view DaysDialog(child: Child, on.close) {
     :refused(reason)
   }
 
+  fn fits_from() -> Day? {
+    trials.first_fitting_monday(store.roster, child.id, request(), clock.today) catch _ { none }
+  }
+
+  // The button goes with the warning, so the focus needs somewhere else to be.
+  fn take_offer(monday: Day) {
+    @from = date_of(monday)
+    @problem = none
+    Window.focus("days-from")
+  }
+
   // The newest roster may not be the one that she was advised on.
   fn save() {
     shown = copy @answer
@@ -62,7 +73,9 @@ pub view DaysDialog(child: Child, on.close) {
       <h2>"Change {child.name}'s days"</h2>
       <WeekdayChoices weekdays={edit @weekdays}/>
       <div class="pair">
-        <label>"From" <input type="date" max="2099-12-31" value={edit @from}/></label>
+        <label>
+          "From" <input id="days-from" type="date" max="2099-12-31" value={edit @from}/>
+        </label>
         <label>"Through" <input type="date" max="2099-12-31" value={edit @through}/></label>
       </div>
       <small class="muted">
@@ -74,6 +87,11 @@ pub view DaysDialog(child: Child, on.close) {
           :accepted(advice) => {
             if advice.overflow is some(place) {
               <p class="alert warning">"That would overflow {place}."</p>
+              if fits_from() is some(monday) {
+                <button type="button" class="link" on.click={take_offer(monday)}>
+                  "Fits from {words.date(monday)}"
+                </button>
+              }
             } else {
               <p class="alert success">"There's a place in every room on the way."</p>
             }

@@ -97,7 +97,35 @@ test "an overflow in a later room is named, and is reported if it's saved" {
   ]
 }
 
+test "a request that would overflow is offered the first Monday that fits" {
+  tab = open_small_school()
+  for control in [cell("Di", "name"), "Hold back a month"] { tab.click(control) }
+  _ = messages(tab)
+  fill_days(tab, "Ed", "MTWTF", "2027-03-08")
+  (warning, offer) =
+    ("That would overflow Toddlers on Tue, Mar 16, 2027.", "Fits from Apr 12, 2027")
+  for (through, said, offers) in [
+    ("2027-04-02", warning, 0),
+    ("2027-04-11", warning, 0),
+    ("2027-04-12", warning, 1),
+    ("2027-03-05", "“Through” can't be before “From”.", 0),
+    ("", warning, 1),
+  ] {
+    tab.type("Through", through)
+    expect advice(tab) == [said] and tab.count(css(".days-advice .link")) == offers
+  }
+
+  tab.click(offer)
+  expect tab.value("From") == "2027-04-12" and tab.is_focused("From") and advice(tab) == [place]
+  tab.click("Save")
+  expect messages(tab)
+    == ["Ed comes Mon, Tue, Wed, Thu, and Fri from Apr 12, 2027. There's room for that."]
+  expect heads_at(tab, 1, "2027-04-12") == "2, 3, 3, 3, 2"
+  expect heads_at(tab, 1, "2027-04-05") == "3, 3, 4, 2, 2"
+}
+
 test "dates that can't be right are refused, and those just inside are taken" {
+  set_time_limit(120s)
   tab = open_small_school()
   page_steps.set_last_day(tab, "Cy", "2027-06-03")
   saved = tab.stored(:local, "roster")

@@ -166,6 +166,20 @@ pub fn first_clash(forecast: Forecast, extra: Schedule, counted: Schedule? = non
   none
 }
 
+pub fn last_clash(forecast: Forecast, extra: Schedule, counted: Schedule? = none) -> Day? {
+  claim if result is some(last) { clashes(forecast, extra, counted, last) }
+  claim every day: Day {
+    if day > (result else day - 1) { not clashes(forecast, extra, counted, day) }
+  }
+
+  for day in reverse extra.start..extra.end() {
+    if is_counted(extra, counted, day) { continue }
+    if full_room(forecast, extra, day) is not none { return day }
+  }
+
+  none
+}
+
 fn is_counted(extra: Schedule, counted: Schedule?, day: Day) -> Bool {
   counted is some(it) and it.room_on(day) == extra.room_on(day) and it.comes_on(day)
 }
@@ -193,13 +207,7 @@ pub fn first_lasting_start(forecast: Forecast, extra: Schedule) -> Day? {
     }
   }
 
-  var start = extra.start
-  for day in reverse extra.start..extra.end() {
-    if full_room(forecast, extra, day) is not none {
-      start = Weekday.monday.on_or_after(day + 1)
-      break
-    }
-  }
-
+  start =
+    last_clash(forecast, extra).map(day => Weekday.monday.on_or_after(day + 1)) else extra.start
   if (try extra.first_visit(start)) < extra.end() { start } else { none }
 }

@@ -1,6 +1,6 @@
 // Holding a child back, enrolling one, and changing their days. The warning and the roster that it's
 // about are made together, so the page can show the one before the other is saved.
-import ./calendar { Day }
+import ./calendar { Day, EnteredDay, Weekday }
 import ./changes { Refusal }
 import ./child { Child }
 import ./forecast { Forecast, Load }
@@ -103,6 +103,15 @@ pub fn try_changing_days(roster: Roster, id: Int, request: Request, today: Day) 
   if request.from < today { fail Refusal.before_today }
   if not request.covers(request.from) { fail Refusal.through_before_from }
   try_replacing(roster, child, weekday_edits.with_days(child, request), request.from)
+}
+
+// For a request that gets a warning, the first later Monday from which it would be taken with none.
+pub fn first_fitting_monday(roster: Roster, id: Int, request: Request, today: Day) -> EnteredDay? {
+  trial = try_changing_days(roster, id, request, today)
+  (was, now) = ((try roster.child(id)).schedule(roster.rooms), trial.child.schedule(roster.rooms))
+  last = try openings.last_clash(Forecast(roster), now, counted: was)
+  monday = Weekday.monday.on_or_after(last + 1)
+  if request.covers(monday) and monday < now.end() { EnteredDay.of(monday) } else { none }
 }
 
 spec fn changes_only(before: Roster, after: Roster, changed: Child) -> Bool {

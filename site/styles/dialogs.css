@@ -32,3 +32,4 @@ dialog.rooms form { max-width: none; }
 .answer { min-height: 64px; }
 .days-advice { --gap: 8px; min-height: 64px; }
 .days-advice p { margin: 0; }
+.days-advice .link { align-self: start; justify-self: start; }
