@@ -1,9 +1,10 @@
 // An invented school. Its birthdays are counted back from the current week, so that it tells the
 // same story whenever it's opened: Toddlers has no Tuesdays or Thursdays for another eight weeks.
-import ./calendar { Day, Weekday }
+import ./calendar { Day, EnteredDay, Weekday }
 import ./child { Child }
 import ./room { Room }
 import ./roster { Roster }
+import ./weekday_edits { Request }
 
 const youngest_months = 3
 
@@ -109,6 +110,12 @@ const waiting: List<(Text, Room, Int, Text, Int)> = [
   ("Noah Kimani", pre_k, 47, "----F", 0),
 ]
 
+// A child's name, their other weekdays, in how many weeks those begin, and for how many they last.
+const requests: List<(Text, Text, Int, Int?)> = [
+  ("Luca Ferrari", "-----", 19, 6),
+  ("Wren Halloran", "MTWTF", 6, none),
+]
+
 pub fn empty_school() -> Roster {
   Roster(youngest_months, [infants, toddlers, preschool, pre_k])
 }
@@ -117,7 +124,7 @@ pub fn school(today: Day) -> Roster {
   monday = calendar.monday_of(today)
   var roster = empty_school()
   for (name, room, weeks_left, pattern) in enrolled {
-    roster.add(invent(name, room, monday, weeks_left, pattern))
+    roster.add(with_request(invent(name, room, monday, weeks_left, pattern), monday))
   }
 
   for (name, room, weeks_left, pattern, weeks_to_start) in waiting {
@@ -136,8 +143,20 @@ fn invent(name: Str, room: Room, monday: Day, weeks_left: Int, pattern: Str) -> 
   Child {
     name,
     birthday,
-    weekdays: Weekday.all.filter(weekday => pattern[Int(weekday)] != '-'),
+    weekdays: weekdays_in(pattern),
     is_enrolled: true,
     start: min(Weekday.monday.on_or_after(joined), monday),
   }
+}
+
+fn with_request(child: Child, monday: Day) -> Child {
+  (_, pattern, weeks_ahead, weeks) =
+    requests.first_where(it => it.0 == child.name) else return child
+  from = monday + 7 * weeks_ahead
+  through = weeks.map(count => EnteredDay(from + 7 * count - 1))
+  weekday_edits.with_days(child, Request { weekdays: weekdays_in(pattern), from, through })
+}
+
+fn weekdays_in(pattern: Str) -> List<Weekday> {
+  Weekday.all.filter(weekday => pattern[Int(weekday)] != '-')
 }
