@@ -59,6 +59,30 @@ test "on a phone of any width, the weekdays cut no column to a sliver" {
   expect birthday.x + birthday.width <= tab.bounding_box(opening("Infants", "Monday")).x
 }
 
+test "on a phone, the bar leaves the table more room than it takes, and its tools share a line" {
+  set_time_limit(120s)
+  tab = open_small_school()
+  page_steps.set_last_day(tab, "Bo", "2031-05-28")
+  for month in 4..10 {
+    page_steps.toggle_at(tab, "2027-0{month}-01", "Bo", :wednesday)
+  }
+
+  expect page_steps.planned(tab).size == 6
+  for width in [320, 360, 390, 540, 700, 701] {
+    tab.resize(width, 667)
+    (bar, tools) = (tab.bounding_box(css(".child-bar")), tab.bounding_boxes(css(".tools > button")))
+    expect bar.height <= 180.0 and tab.bounding_box(css(".roster")).height >= 260.0
+    expect tools.size == 4
+      and tools.all(it => (it.y - tools[0].y).abs() < 4.0 and it.x + it.width <= bar.x + bar.width)
+  }
+
+  tab.resize(320, 667)
+  _ = page_steps.messages(tab)
+  tab.click("Remove: Adds Wednesdays from Sep 1, 2027")
+  tab.click("Change days…")
+  expect page_steps.planned(tab).size == 5 and not tab.overflows_horizontally(css("dialog"))
+}
+
 test "random use never breaks the page" {
   set_time_limit(120s)
   tab = open_small_school()

@@ -1,4 +1,4 @@
-import test_tabs { css, role }
+import test_tabs { BrowserTab, css, role }
 import ./page_steps { cell, open_small_school, opening, sections }
 
 with test_tabs
@@ -49,4 +49,28 @@ test "the keys' sheet says what Delete does, since the pin's tip needs a pointer
   tab = open_small_school()
   tab.press("?")
   expect tab.has_text(role(:dialog, "Keys"), "Delete brings back the usual date.")
+}
+
+test "days can be changed, and the change removed, with no pointer at all" {
+  tab = open_small_school()
+  page_steps.go_to(tab, "2027-06-07")
+  tab.focus("Roster")
+  tab.press("down")
+  tab_to(tab, "Change days…")
+  for key in ["enter", "space"] { tab.press(key) }
+  tab_to(tab, "Save")
+  tab.press("enter")
+  expect tab.is_focused("Change days…")
+  for key in ["shift+tab", "shift+tab"] { tab.press(key) }
+  expect tab.is_focused("Remove: Drops Mondays from Jun 7, 2027")
+  tab.press("enter")
+  expect page_steps.planned(tab).is_empty() and tab.is_focused(css(".child-bar"))
+}
+
+fn tab_to(tab: BrowserTab, target: Str) {
+  for _ in 0..20 {
+    if not tab.is_focused(target) { tab.press("tab") }
+  }
+
+  expect tab.is_focused(target)
 }

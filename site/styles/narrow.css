@@ -13,8 +13,24 @@
   main { height: calc(100dvh - 110px); }
   .stepper { flex: 1 0 100%; justify-content: space-between; }
   .date-bar { font-size: 13px; }
-  .child-bar > div { flex-wrap: wrap; }
-  .path { flex-basis: 100%; }
+
+  /* The rooms ahead slide sideways beside the name, and the tools have one line to themselves. */
+  .child-bar { gap: 4px; padding-inline: 10px 6px; font-size: 12px; }
+  .child-bar > div:has(.tools) { flex-wrap: wrap; }
+  .child-bar strong { max-width: 45%; }
+  .path { flex-wrap: nowrap; overflow-x: auto; white-space: nowrap; scrollbar-width: none; }
+  .advice { flex: 1 1 100px; line-height: 1.25; }
+  .advice svg { display: none; }
+  .tools { flex-basis: 100%; gap: 0; min-width: 0; }
+  .tools > button:not(.icon) { padding-inline: 5px; font-size: 12px; }
+  .other-changes { margin-right: auto; }
+  .weekday-choices label {
+    display: flex;
+    flex-direction: column;
+    align-items: center;
+    gap: 2px;
+    padding-inline: 0;
+  }
 
   /* The names take up the slack, so that no column is left half under the weekdays. */
   .roster { container-type: inline-size; }

@@ -78,7 +78,7 @@
 .has-plan { display: flex; flex: none; color: var(--primary-text); }
 .room-name { color: var(--room); font-weight: 600; }
 .move.is-soon { font-weight: 700; }
-.move small { font-weight: 400; color: var(--muted-foreground); }
+.move small { font-size: 10.5px; font-weight: 400; color: var(--muted-foreground); }
 .move svg { width: 13px; height: 13px; margin-left: 4px; color: var(--primary-text); }
 
 .mark {
@@ -116,7 +116,7 @@ button.figures[aria-pressed="true"]:not(.is-open, .is-over) .spare { color: inhe
 .opening b { color: var(--foreground); }
 
 /* A row's own button shows under the pointer, or when the child fits the selected opening. */
-.roster td:has(.row-step) { position: relative; }
+.roster td:has(.row-step) { position: relative; padding-right: 0; }
 .row-step {
   position: absolute;
   inset: 3px 4px 3px auto;
