@@ -98,3 +98,13 @@ test "a new child is shown, though adding them ends a search that had unfolded t
   for control in ["Tue", "Add to the waiting list"] { tab.click(control) }
   expect sections(tab)[3] == "Waiting list: Flo Gil Hal Ivy Jo"
 }
+
+test "the cursor stays in view when a child's planned changes make the bar taller" {
+  tab = open_tab("/")
+  tab.resize(375, 667)
+  tab.click(cell("Arjun Mehta", "name"))
+  for _ in 0..9 { tab.press("down") }
+  wait(1s)
+  (name, box) = (tab.bounding_box(cell("Wren Halloran", "name")), tab.bounding_box(css(".roster")))
+  expect page_steps.planned(tab).size == 1 and name.y + name.height <= box.y + box.height
+}
