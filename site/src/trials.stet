@@ -1,5 +1,5 @@
-// Holding a child back, enrolling one, and changing their days. The warning and the roster that it's
-// about are made together, so the page can show the one before the other is saved.
+// Holding a child back, enrolling one, and changing their days. The warning and the roster that
+// it's about are made together, so the page can show the one before the other is saved.
 import ./calendar { Day, EnteredDay, Weekday }
 import ./changes { Refusal }
 import ./child { Child }

@@ -23,6 +23,7 @@ data Drawn {
   starts_in: Ahead,
   stays_for: Age?,
   moves_in: [Ahead?; 3],
+  changes_in: List<(Ahead, Bool)>,
 }
 
 // Every room has one place, so that most changes overflow one.
@@ -41,6 +42,12 @@ fn crowded_school(children: [Drawn]) -> Roster {
     if drawn.stays_for is some(days) { child.last_day = start + days }
     for room, move in drawn.moves_in {
       if move is some(days) { child.chosen_moves[roster.rooms[room].id] = today + days }
+    }
+
+    for (days, comes) in drawn.changes_in {
+      if child.is_enrolled and weekday_number(today + days) <= 5 {
+        child.planned[today + days] = comes
+      }
     }
 
     roster.add(child)
@@ -73,7 +80,12 @@ fn plain_room(child: Child, day: Day, rooms: [Room] = fixtures.rooms) -> Size? {
 }
 
 fn plainly_comes(child: Child, day: Day) -> Bool {
-  child.weekdays.any(weekday => Int(weekday) + 1 == weekday_number(day))
+  var comes = child.weekdays.any(weekday => Int(weekday) + 1 == weekday_number(day))
+  for date in child.planned.keys().sorted() {
+    if date <= day and (day - date) % 7 == 0 { comes = child.planned.get(date) == true }
+  }
+
+  comes
 }
 
 fn plain_heads(roster: Roster, room: Size, day: Day) -> Int {
@@ -146,6 +158,10 @@ fn draw_school(edit chance: random.Rng) -> Roster {
     starts_in: chance.below(200),
     stays_for: if chance.below(3) == 0 { chance.below(1900) } else { none },
     moves_in: [none, if chance.below(3) == 0 { chance.below(500) } else { none }, none],
+    changes_in: List.filled_by(
+      3 * chance.below(3),
+      _ => (Ahead(chance.below(500)), chance.below(2) == 0),
+    ),
   }))
 }
 
@@ -188,6 +204,55 @@ test "what the bar promises, saves and then counts agrees with a plain model" wi
   }
 }
 
+// The days on which a request brings the first child to a room that's already full.
+fn plain_clashes(roster: Roster, request: Request) -> List<Day> {
+  child = roster.children[0]
+  List
+    .filled_by(2500, i => request.from + i)
+    .filter(
+      day => day <= (request.through else day)
+        and request.weekdays.any(weekday => Int(weekday) + 1 == weekday_number(day))
+        and not plainly_comes(child, day)
+        and plain_room(child, day) is some(room)
+        and plain_heads(roster, room, day) >= roster.rooms[room].capacity
+    )
+}
+
+test "the form's refusals, warning and offer agree with a plain model" (
+  children: [Drawn; 4],
+  days_off: List<Weekday>,
+  ahead: Ahead,
+  length: Ahead?,
+) {
+  roster = crowded_school(children.map(it => Drawn { ..it, is_waiting: false }))
+  (child, from) = (roster.children[0], today + ahead)
+  request = Request {
+    weekdays: Weekday.all.filter(weekday => not days_off.has(weekday)),
+    from,
+    through: length.map(days => EnteredDay(from + days)),
+  }
+
+  if plain_room(child, max(from, child.start)) is none {
+    expect try_changing_days(roster, 1, request, today) fails Refusal.has_left
+    return
+  }
+
+  clashes = plain_clashes(roster, request)
+  clash = try_changing_days(roster, 1, request, today).clash
+  expect clash.map(load => (load.day, some(load.room)))
+    == clashes.first().map(day => (day, plain_room(child, day)))
+  if clash is none { return }
+  expect first_fitting_monday(roster, 1, request, today)
+    == List
+      .filled_by(2500, i => from + i)
+      .first_where(
+        day => weekday_number(day) == 1
+          and day <= (request.through else day)
+          and plain_room(child, day) is not none
+          and clashes.all(full => full < day)
+      )
+}
+
 type Edit =
   | birthday
   | start
@@ -195,6 +260,8 @@ type Edit =
   | move
   | usual_move
   | weekday
+  | dated_weekday
+  | fewer_changes
   | paste
   | last_day
   | limits
@@ -219,6 +286,14 @@ fn Edit.make(self, tab: BrowserTab, edit chance: random.Rng) {
       tab.press("delete")
     }
     :weekday => tab.click(in_row(name, css("td:nth-child({7 + chance.below(5)}) .toggle")))
+    :dated_weekday => {
+      page_steps.toggle_at(tab, future, name, Weekday.all[chance.below(5)])
+      go_to(tab, "2027-03-01")
+    }
+    :fewer_changes => {
+      tab.click(cell(name, "name"))
+      if page_steps.is_marked(tab, name) { tab.click(css(".planned li:first-child button")) }
+    }
     :paste => {
       tab.click(cell(name, "birthday"))
       tab.paste("Roster", "{past}\n{past}")
@@ -242,8 +317,9 @@ test "every kind of edit reports the overflow that a plain model finds, and no o
     before = saved_roster(tab)
     kind.make(tab, edit chance)
     if tab.count(css("dialog")) > 0 { tab.click("Save") }
-    expect messages(tab).first_where(it => it.starts_with("That overflows"))
-      == plain_warning(before, saved_roster(tab)).map(place => "That overflows {place}.")
+    said = messages(tab).first_where(it => it.contains("That overflows")) else ""
+    expect said.cut_text("That overflows ").1
+      == plain_warning(before, saved_roster(tab)).map(place => "{place}.")
   }
 }
 
@@ -257,7 +333,7 @@ fn plain_first_change(before: Roster, after: Roster, until: Day) -> Text? {
   none
 }
 
-test "a chosen room or the waiting list asks first just when an earlier count would change"
+test "a chosen room or the waiting list asks just if it changes an earlier count or a plan"
     with test_tabs {
   set_time_limit(120s)
   var chance = random.new(each(0..8))
@@ -267,6 +343,7 @@ test "a chosen room or the waiting list asks first just when an earlier count wo
     (before, room) = (saved_roster(tab), fixtures.rooms[chance.below(3)].name)
     go_to(tab, "{Date.from_day_number(day)}")
     tab.click(in_row(name, css("td:nth-child(5)")))
+    listed = page_steps.planned(tab)
     if turn > 6 and before.children[turn % 5].is_enrolled {
       tab.click("Put back on the waiting list")
     } else if turn % 2 == 0 and tab.count(cell(name, "room-name")) > 0 {
@@ -281,8 +358,17 @@ test "a chosen room or the waiting list asks first just when an earlier count wo
       tab.click("Go ahead")
     }
 
-    expect question == plain_first_change(before, saved_roster(tab), day)
-      .map(first => "That also changes headcounts before the table's date, starting on {first}.")
+    after = saved_roster(tab)
+    var reasons = List<Text>()
+    if after.children[turn % 5].planned != before.children[turn % 5].planned {
+      reasons.push("That removes what's planned: {listed.join("; ")}.")
+    }
+
+    if plain_first_change(before, after, day) is some(first) {
+      reasons.push("That also changes headcounts before the table's date, starting on {first}.")
+    }
+
+    expect question == if reasons.is_empty() { none } else { some(reasons.join(" ")) }
   }
 }
 
