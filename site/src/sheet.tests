@@ -26,7 +26,7 @@ test "no key leaves the cursor on a heading that's under another" {
   tab = open_tab("/")
   tab.resize(1400, each(500, 800))
   if each(false, true) { tab.click(css(".room-0 .fold")) }
-  for (key, presses) in [("control+home", 1), ("control+up", 1), ("pageup", 12)] {
+  for (key, presses) in [("control+home", 1), ("control+up", 1), ("pageup", 14)] {
     tab.press_in("Roster", "control+end")
     for _ in 0..presses {
       tab.press(key)
@@ -99,7 +99,7 @@ test "a new child is shown, though adding them ends a search that had unfolded t
   expect sections(tab)[3] == "Waiting list: Flo Gil Hal Ivy Jo"
 }
 
-test "the cursor stays in view when a child's planned changes make the bar taller" {
+test "the cursor stays in view on reaching a child who has planned changes" {
   tab = open_tab("/")
   tab.resize(375, 667)
   tab.click(cell("Arjun Mehta", "name"))
@@ -107,4 +107,15 @@ test "the cursor stays in view when a child's planned changes make the bar talle
   wait(1s)
   (name, box) = (tab.bounding_box(cell("Wren Halloran", "name")), tab.bounding_box(css(".roster")))
   expect page_steps.planned(tab).size == 1 and name.y + name.height <= box.y + box.height
+}
+
+// A press selects the child. If that made the bar taller, the row would move before the release.
+test "a weekday in the lowest row can be clicked, though the child has planned changes" {
+  tab = open_tab("/")
+  (width, height) = each((1280, 560), (800, 600), (375, 667))
+  tab.resize(width, height)
+  bar = tab.bounding_box(css(".child-bar"))
+  tab.click(test_tabs.in_row("Wren Halloran", css("td:nth-child(7) .toggle")))
+  expect page_steps.shown_days(tab, "Wren Halloran") == "-TWT-"
+  expect tab.bounding_box(css(".child-bar")).height == bar.height
 }

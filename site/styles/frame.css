@@ -74,13 +74,14 @@ main {
   font-weight: 600;
 }
 
+/* There's always room for planned changes, so that selecting a child doesn't move their row. */
 .child-bar {
-  display: grid;
+  display: flex;
   flex: none;
-  grid-template-columns: minmax(0, 1fr);
-  align-content: center;
+  flex-direction: column;
+  justify-content: center;
   gap: 6px;
-  min-height: 76px;
+  min-height: 106px;
   padding: 6px 8px 6px 14px;
   border-top: 1px solid var(--border);
   outline: none;
@@ -107,12 +108,13 @@ main {
 }
 .path li { margin: 0; }
 .path li:not(:last-child)::after { content: "›"; margin-inline: 6px; }
-/* However many changes there are, they scroll within two and a half lines. */
+/* However many changes there are, they scroll in what's left of the bar. */
 .planned {
   display: flex;
+  flex: 1 0 24px;
   flex-wrap: wrap;
+  align-content: safe center;
   gap: 2px 6px;
-  max-height: 64px;
   margin: 0;
   padding: 0;
   overflow-y: auto;

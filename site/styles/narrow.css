@@ -5,6 +5,9 @@
   .year { width: auto; height: 720px; }
 }
 
+/* Here the bar's lines may wrap. */
+@media (max-width: 900px) { .child-bar { min-height: 126px; } }
+
 /* On a phone, the weekdays stay in view, and the other columns slide under them. */
 @media (max-width: 700px) {
   .app { padding-inline: 6px; }
@@ -15,7 +18,7 @@
   .date-bar { font-size: 13px; }
 
   /* The rooms ahead slide sideways beside the name, and the tools have one line to themselves. */
-  .child-bar { gap: 4px; padding-inline: 10px 6px; font-size: 12px; }
+  .child-bar { gap: 4px; min-height: 156px; padding-inline: 10px 6px; font-size: 12px; }
   .child-bar > div:has(.tools) { flex-wrap: wrap; }
   .child-bar strong { max-width: 45%; }
   .path { flex-wrap: nowrap; overflow-x: auto; white-space: nowrap; scrollbar-width: none; }
