@@ -119,8 +119,7 @@ pub fn toggle_weekday(id: Int, weekday: Weekday) {
   (today, day) = (clock.today, outlook.day)
   save_and_tell(roster => {
     child = try roster.child(id)
-    comes = not child.wants(child.cell_date(weekday, day))
-    toggled = weekday_edits.with_weekday(child, today, day, weekday, comes)
+    toggled = weekday_edits.toggled(child, today, day, weekday)
     roster.update(toggled)
     words.dated_edits(effects.dated_edits(child, toggled, today, day))
   }) catch reason {

@@ -91,7 +91,9 @@ pub fn Child.cell_date(self, weekday: Weekday, day: Day) -> Day {
 
 // The weekdays that the child's row shows, with the table on `day`.
 pub fn Child.weekdays_at(self, day: Day) -> List<Weekday> {
-  claim every weekday: Weekday { result.has(weekday) == @wants(@cell_date(weekday, day)) }
+  claim every weekday: Weekday {
+    if @cell_date(weekday, day) returns date { result.has(weekday) == @wants(date) }
+  }
 
   if @planned.is_empty() { return @weekdays }
   Weekday.all.filter(weekday => @wants(@cell_date(weekday, day)))

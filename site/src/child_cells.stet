@@ -30,7 +30,12 @@ view PlanMark(id: Int) {
   child = store.roster.child(id) else return
 
   if plan_lines.has_changes_to_come(child, clock.today) {
-    <span class="has-plan" role="img" aria-label="Has planned changes" data-tip="Has planned changes">
+    <span
+      class="has-plan"
+      role="img"
+      aria-label="Has planned changes"
+      data-tip="Has planned changes"
+    >
       <Icon name={icons.calendar_clock}/>
     </span>
   }

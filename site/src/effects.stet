@@ -122,7 +122,11 @@ pub fn dated_edits(before: Child, after: Child, today: Day, day: Day) -> List<Da
   Weekday.all.filter_map(weekday => {
     from = after.cell_date(weekday, day)
     comes = after.wants(from)
-    if comes == before.wants(from) { none } else { some(DatedEdit { name: after.name, weekday, from, comes }) }
+    if comes == before.wants(from) {
+      none
+    } else {
+      some(DatedEdit { name: after.name, weekday, from, comes })
+    }
   })
 }
 

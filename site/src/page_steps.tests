@@ -57,10 +57,12 @@ pub fn toggle_at(tab: BrowserTab, date: Str, name: Str, weekday: Weekday) {
 
 // The weekdays in a child's row, as in "-T-T-".
 pub fn shown_days(tab: BrowserTab, name: Str) -> Text {
-  List.filled_by(5, i => {
-    is_off = tab.count(in_row(name, css("td:nth-child({7 + i}) .absent"))) == 1
-    if is_off { "-" } else { "{"MTWTF"[i..i + 1]}" }
-  }).join("")
+  List
+    .filled_by(5, i => {
+      is_off = tab.count(in_row(name, css("td:nth-child({7 + i}) .absent"))) == 1
+      if is_off { "-" } else { "{"MTWTF"[i..i + 1]}" }
+    })
+    .join("")
 }
 
 // The planned changes that the bar lists.

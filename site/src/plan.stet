@@ -9,6 +9,10 @@ pub type Plan = Map<ChangeDay, Bool>
 
 // `day` is `date`, or the same day of a later week.
 pub fn reaches(date: Day, day: Day) -> Bool {
+  claim if weekday_of(date) is not none {
+    result == (date <= day and weekday_of(day) == weekday_of(date))
+  }
+
   date <= day and date.floor_mod(7) == day.floor_mod(7)
 }
 

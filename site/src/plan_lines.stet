@@ -28,7 +28,10 @@ pub fn to_come(child: Child, today: Day) -> List<Line> {
 
 // The child's changes that `after` no longer has.
 pub fn replaced(child: Child, after: Child) -> List<Line> {
-  lines(child, child.planned.keys().filter(date => after.planned.get(date) != child.planned.get(date)))
+  lines(
+    child,
+    child.planned.keys().filter(date => after.planned.get(date) != child.planned.get(date)),
+  )
 }
 
 fn lines(child: Child, dates: [Day]) -> List<Line> {

@@ -86,7 +86,9 @@ pub fn row_for(child: Child, rooms: [Room], day: Day, opening: Opening?) -> Row 
     }
   }
 
-  claim every weekday: Weekday { result.comes_on(weekday) == child.wants(weekday.on_or_after(max(day, child.start))) }
+  claim every weekday: Weekday {
+    result.comes_on(weekday) == child.wants(weekday.on_or_after(max(day, child.start)))
+  }
 
   stay = child.schedule(rooms).stay_at(day)
   weekdays = child.weekdays_at(day)
@@ -150,14 +152,20 @@ pub fn edited(
 
   claim if succeeds and today <= day {
     every weekday: Weekday {
-      date = result.cell_date(weekday, day)
-      result.wants(date)
-        == if sets_weekday(before, after, pasted, weekday) { after.comes_on(weekday) } else { was.wants(date) }
+      if result.cell_date(weekday, day) returns date {
+        result.wants(date)
+          == if sets_weekday(before, after, pasted, weekday) {
+            after.comes_on(weekday)
+          } else {
+            was.wants(date)
+          }
+      }
     }
   }
 
   // Planned changes keep their dates when any other cell is edited.
-  claim if succeeds and every weekday: Weekday { not sets_weekday(before, after, pasted, weekday) } {
+  claim if succeeds
+      and every weekday: Weekday { not sets_weekday(before, after, pasted, weekday) } {
     result.weekdays == was.weekdays and identical(result.planned, was.planned)
   }
 
@@ -190,10 +198,7 @@ pub fn edited(
   birthday = edited_day(child.birthday, before.birthday, after.birthday)
   start = edited_day(child.start, before.start, after.start)
   child = changes.with_dates(child, birthday, start, child.last_day)
-  for weekday in Weekday.all {
-    if not sets_weekday(before, after, pasted, weekday) { continue }
-    child = weekday_edits.with_weekday(child, today, day, weekday, after.comes_on(weekday))
-  }
+  child = with_weekday_cells(child, today, day, before, after, pasted)
 
   if sets_room(before, after, pasted) {
     room = rooms.find_where(it => it.name == after.room) else fail Refusal.no_such_room
@@ -204,6 +209,55 @@ pub fn edited(
   (stay, move) = (changes.current_stay(child, rooms, day), after.moves_up?.day_number())
   if rooms[stay.room].name != after.room { fail Refusal.in_another_room }
   if move == stay.until { child } else { changes.with_move(child, rooms, day, move) }
+}
+
+fn with_weekday_cells(
+  take child: Child,
+  today: Day,
+  day: Day,
+  before: Row,
+  after: Row,
+  pasted: [Text],
+) -> Child {
+  spec was = old child
+  claim weekday_edits.only_days_differ(was, result)
+  claim if today <= day {
+    every weekday: Weekday {
+      if was.cell_date(weekday, day) returns date {
+        result.wants(date)
+          == if sets_weekday(before, after, pasted, weekday) {
+            after.comes_on(weekday)
+          } else {
+            was.wants(date)
+          }
+      }
+    }
+  }
+
+  claim if every weekday: Weekday { not sets_weekday(before, after, pasted, weekday) } {
+    identical(result, was)
+  }
+
+  for at, weekday in Weekday.all {
+    invariant weekday_edits.only_days_differ(was, child)
+    invariant if today <= day {
+      every other: Weekday {
+        if was.cell_date(other, day) returns date {
+          child.wants(date)
+            == if Int(other) < at and sets_weekday(before, after, pasted, other) {
+              after.comes_on(other)
+            } else {
+              was.wants(date)
+            }
+        }
+      }
+    }
+
+    if not sets_weekday(before, after, pasted, weekday) { continue }
+    child = weekday_edits.with_weekday(child, today, day, weekday, after.comes_on(weekday))
+  }
+
+  child
 }
 
 // Whether this edit chooses a room that an enrolled child has left by `day`.

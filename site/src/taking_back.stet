@@ -1,9 +1,11 @@
 // Taking a change back by hand gives the child as they were, and so the same counts.
-import ./calendar { Day, EnteredDay }
+import ./calendar { Day, EnteredDay, Weekday }
 import ./changes { current_stay, held_back, in_room, skips_a_chosen_date, with_last_day, with_move }
 import ./child { Child }
+import ./plan
 import ./room { Room }
 import ./roster { Roster, are_in_order }
+import ./weekday_edits
 
 // `==` ignores the order in which the dates were set, and so do the counts.
 pub proof fn equal_children_count_alike(child: Child, other: Child, rooms: [Room], day: Day) {
@@ -16,6 +18,44 @@ pub proof fn an_enrollment_is_taken_back(child: Child, roster: Roster, day: Day,
   require not child.is_enrolled and child.birthday <= child.start
   claim if changes.enrolled_from(child, roster, day) returns enrolled {
     changes.back_to_waiting(enrolled, today) == Child { ..child, asked_start: none }
+  }
+}
+
+// The same cell is toggled again. The child then takes the same places from today on.
+pub proof fn a_toggle_is_taken_back(
+  child: Child,
+  rooms: [Room],
+  today: Day,
+  day: Day,
+  weekday: Weekday,
+  room: Size,
+  date: Day,
+) {
+  require today <= day and today <= date
+  claim if weekday_edits.toggled(child, today, day, weekday) returns once
+      and weekday_edits.toggled(once, today, day, weekday) returns twice {
+    twice.takes_a_place(rooms, room, date) == child.takes_a_place(rooms, room, date)
+  }
+
+  if weekday_edits.toggled(child, today, day, weekday) returns once
+      and weekday_edits.toggled(once, today, day, weekday) returns twice
+      and child.cell_date(weekday, day) returns from {
+    prove once.cell_date(weekday, day) == from and plan.holds_on(child.planned, from, from)
+    prove once.wants(from) != child.wants(from)
+
+    // Later changes stay, so the second toggle reaches just as far as the first.
+    prove plan.holds_on(once.planned, from, date) == plan.holds_on(child.planned, from, date)
+    if child.is_enrolled and date >= child.start {
+      if plan.holds_on(child.planned, from, date) {
+        prove child.wants(date) == child.wants(from)
+        prove twice.wants(date) == child.wants(from)
+      } else {
+        prove once.wants(date) == child.wants(date)
+        prove twice.wants(date) == once.wants(date)
+      }
+    }
+
+    weekday_edits.rooms_are_kept(child, twice, rooms)
   }
 }
 

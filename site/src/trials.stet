@@ -84,8 +84,16 @@ pub fn try_changing_days(roster: Roster, id: Int, request: Request, today: Day) 
   claim if succeeds { identical(result.before, roster) }
   claim if succeeds {
     roster.child(id) is some(child)
-      and identical(result.child, weekday_edits.with_days(child, request))
+      and weekday_edits.only_days_differ(child, result.child)
       and changes_only(roster, result.after, result.child)
+      and every day: Day {
+        result.child.wants(day)
+          == if request.from <= day <= (request.through else day) {
+            request.asks_for(day)
+          } else {
+            child.wants(day)
+          }
+      }
   }
 
   // No headcount is altered until the change begins, or after its last day.
@@ -98,19 +106,96 @@ pub fn try_changing_days(roster: Roster, id: Int, request: Request, today: Day) 
     }
   }
 
+  claim if succeeds {
+    every room: Size {
+      every day: Day {
+        is_further_over(roster, result.after, room, day)
+          == (request.covers(day)
+            and request.asks_for(day)
+            and lacks_a_place(roster, id, room, day))
+      }
+    }
+  }
+
   child = roster.child(id) else fail Refusal.not_enrolled
   if not child.is_enrolled { fail Refusal.not_enrolled }
   if request.from < today { fail Refusal.before_today }
   if not request.covers(request.from) { fail Refusal.through_before_from }
-  try_replacing(roster, child, weekday_edits.with_days(child, request), request.from)
+  changed = weekday_edits.with_days(child, request)
+  proof weekday_edits.rooms_are_kept(child, changed, roster.rooms)
+  try_replacing(roster, child, changed, request.from)
+}
+
+// This is the child's room on `day`, and it's full without them.
+spec fn lacks_a_place(roster: Roster, id: Int, room: Size, day: Day) -> Bool {
+  roster.child(id) is some(child)
+    and child.belongs_to(roster.rooms, room, day)
+    and not child.wants(day)
+    and roster.heads(room, day) >= roster.rooms[room].capacity
+}
+
+spec fn would_overflow(roster: Roster, id: Int, request: Request, day: Day) -> Bool {
+  request.covers(day)
+    and request.asks_for(day)
+    and any room: Size { lacks_a_place(roster, id, room, day) }
+}
+
+// A later Monday that the form would take as its "From", with no overflow left to come.
+spec fn is_fitting_monday(roster: Roster, id: Int, request: Request, monday: Day) -> Bool {
+  monday > request.from
+    and request.covers(monday)
+    and calendar.weekday_of(monday) == :monday
+    and (roster.child(id) is some(child)
+      and max(monday, child.start) < child.schedule(roster.rooms).end())
+    and every day: Day { day < monday or not would_overflow(roster, id, request, day) }
 }
 
 // For a request that gets a warning, the first later Monday from which it would be taken with none.
 pub fn first_fitting_monday(roster: Roster, id: Int, request: Request, today: Day) -> EnteredDay? {
+  claim if succeeds and result is some(monday) { is_fitting_monday(roster, id, request, monday) }
+  claim if succeeds and any day: Day { would_overflow(roster, id, request, day) } {
+    every other: EnteredDay {
+      if is_fitting_monday(roster, id, request, other) {
+        result is some(monday) and monday <= other
+      }
+    }
+  }
+
   trial = try_changing_days(roster, id, request, today)
-  (was, now) = ((try roster.child(id)).schedule(roster.rooms), trial.child.schedule(roster.rooms))
-  last = try openings.last_clash(Forecast(roster), now, counted: was)
+  child = try roster.child(id)
+  (forecast, was, now) =
+    (Forecast(roster), child.schedule(roster.rooms), trial.child.schedule(roster.rooms))
+  proof weekday_edits.rooms_are_kept(child, trial.child, roster.rooms)
+  prove every day: Day {
+    openings.clashes(forecast, now, was, day) == would_overflow(roster, id, request, day)
+  } by {
+    prove now.comes_on(day)
+      == if request.covers(day) { request.asks_for(day) } else { child.wants(day) }
+    prove now.room_on(day) == was.room_on(day)
+    if now.room_on(day) is some(room) {
+      prove child.belongs_to(roster.rooms, room, day)
+        and forecast.heads(room, day) == roster.heads(room, day)
+      prove openings.has_place(forecast, now, day)
+        == (not now.comes_on(day) or roster.heads(room, day) < roster.rooms[room].capacity)
+      prove openings.clashes(forecast, now, was, day)
+        == (now.comes_on(day) and lacks_a_place(roster, id, room, day))
+    }
+  }
+
+  last = try openings.last_clash(forecast, now, counted: was)
+  prove would_overflow(roster, id, request, last)
   monday = Weekday.monday.on_or_after(last + 1)
+  prove every other: EnteredDay {
+    if is_fitting_monday(roster, id, request, other) {
+      monday <= other and request.covers(monday) and monday < now.end()
+    }
+  } by {
+    if is_fitting_monday(roster, id, request, other) {
+      prove request.from <= last < other
+      prove monday <= other
+    }
+  }
+
   if request.covers(monday) and monday < now.end() { EnteredDay.of(monday) } else { none }
 }
 
@@ -126,7 +211,21 @@ spec fn changes_only(before: Roster, after: Roster, changed: Child) -> Bool {
 fn try_replacing(roster: Roster, child: Child, changed: Child, day: Day) -> Trial {
   proved require roster.child(changed.id) is some(saved) and identical(saved, child)
   proved require changed.is_enrolled
+  claim succeeds == (max(day, changed.start) < changed.schedule(roster.rooms).end())
+  claim if succeeds {
+    identical(result.before, roster) and identical(result.child, changed)
+  }
+
   claim if succeeds { changes_only(roster, result.after, changed) }
+  claim if succeeds {
+    every room: Size {
+      every date: Day {
+        result.after.heads(room, date) - Int(changed.takes_a_place(roster.rooms, room, date))
+          == roster.heads(room, date) - Int(child.takes_a_place(roster.rooms, room, date))
+      }
+    }
+  }
+
   claim if succeeds {
     changed.belongs_to(roster.rooms, result.stay.room, max(day, changed.start))
       and result.stay.from <= max(day, changed.start) < result.stay.until
@@ -291,5 +390,65 @@ pub proof fn a_later_start_is_good(roster: Roster, id: Int, day: Day) {
       prove openings.has_place(Forecast(roster), schedule, load.day)
       prove roster.heads(load.room, load.day) < roster.rooms[load.room].capacity
     }
+  }
+}
+
+// The form takes the Monday that its "Fits from" names, and gives no warning.
+pub proof fn a_later_monday_is_good(roster: Roster, id: Int, request: Request, today: Day) {
+  claim if first_fitting_monday(roster, id, request, today) returns some(monday) {
+    monday > request.from
+      and calendar.weekday_of(monday) == :monday
+      and not (try_changing_days(roster, id, Request { ..request, from: monday }, today) fails)
+  }
+
+  claim if first_fitting_monday(roster, id, request, today) returns some(monday)
+      and try_changing_days(roster, id, Request { ..request, from: monday }, today) returns later {
+    later.clash is none
+  }
+
+  if first_fitting_monday(roster, id, request, today) returns some(monday)
+      and try_changing_days(roster, id, Request { ..request, from: monday }, today) returns later
+      and later.clash is some(load) {
+    prove is_further_over(roster, later.after, load.room, load.day)
+    prove load.day >= monday and lacks_a_place(roster, id, load.room, load.day)
+    prove would_overflow(roster, id, request, load.day)
+  }
+}
+
+// If any later Monday would end the form's warning, it offers that one or an earlier one.
+pub proof fn no_monday_is_passed_over(
+  roster: Roster,
+  id: Int,
+  request: Request,
+  today: Day,
+  monday: EnteredDay,
+) {
+  require monday > request.from and calendar.weekday_of(monday) == :monday
+  claim if try_changing_days(roster, id, request, today) returns now
+      and try_changing_days(roster, id, Request { ..request, from: monday }, today) returns later
+      and now.clash is not none
+      and later.clash is none
+      and first_fitting_monday(roster, id, request, today) returns offer {
+    offer is some(offered) and offered <= monday
+  }
+
+  if try_changing_days(roster, id, request, today) returns now
+      and try_changing_days(roster, id, Request { ..request, from: monday }, today) returns later
+      and now.clash is some(load)
+      and later.clash is none {
+    prove is_further_over(roster, now.after, load.room, load.day)
+    prove would_overflow(roster, id, request, load.day)
+    prove every room: Size {
+      every day: Day {
+        not (day >= monday
+          and request.covers(day)
+          and request.asks_for(day)
+          and lacks_a_place(roster, id, room, day))
+      }
+    } by {
+      prove not is_further_over(roster, later.after, room, day)
+    }
+
+    prove is_fitting_monday(roster, id, request, monday)
   }
 }

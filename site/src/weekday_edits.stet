@@ -3,13 +3,27 @@
 import ./calendar { Day, EnteredDay, Weekday, weekday_of }
 import ./child { Child }
 import ./plan
+import ./room { Room }
 
-// Only the weekdays differ, so the child is in the same room on every date.
 pub spec fn only_days_differ(before: Child, after: Child) -> Bool {
   identical(
     Child { ..after, weekdays: [], planned: Map() },
     Child { ..before, weekdays: [], planned: Map() },
   )
+}
+
+// No change of weekdays moves a child.
+pub proof fn rooms_are_kept(before: Child, after: Child, rooms: [Room]) {
+  require only_days_differ(before, after)
+  claim every room: Size {
+    every day: Day {
+      after.belongs_to(rooms, room, day) == before.belongs_to(rooms, room, day)
+    }
+  }
+
+  claim if before.schedule(rooms) returns was and after.schedule(rooms) returns now {
+    now.moves == was.moves and now.end() == was.end()
+  }
 }
 
 // Whether an edit of a cell is a planned change, and not just a correction.
@@ -53,6 +67,16 @@ pub fn with_weekday(
   if child.wants(date) == comes { return child }
   if is_dated(child, today, day) {
     _ = child.planned.swap_remove(date)
+    prove every other: Day {
+      plan.holds_on(before.planned, date, other) or child.wants(other) == before.wants(other)
+    } by {
+      follows_the_same_changes(before, child, date, other)
+    }
+
+    prove every other: Day {
+      plan.holds_on(before.planned, date, other) == plan.holds_on(child.planned, date, other)
+    }
+
     return with_change(child, date, comes)
   }
 
@@ -61,7 +85,39 @@ pub fn with_weekday(
     child.weekdays = calendar.toggled(child.weekdays, weekday)
   }
 
+  prove every other: Day {
+    if weekday_of(other) != weekday
+        or (date <= other and not plan.holds_on(before.planned, date, other)) {
+      child.wants(other) == before.wants(other)
+    }
+  } by {
+    follows_the_same_changes(before, child, date, other)
+  }
+
   child
+}
+
+pub fn toggled(child: Child, today: Day, day: Day, weekday: Weekday) -> Child {
+  with_weekday(child, today, day, weekday, not child.wants(child.cell_date(weekday, day)))
+}
+
+// Editing a cell while looking ahead never frees a place before then, or moves the child.
+pub proof fn a_cell_does_not_reach_back(
+  child: Child,
+  rooms: [Room],
+  today: Day,
+  day: Day,
+  weekday: Weekday,
+  comes: Bool,
+  room: Size,
+  date: Day,
+) {
+  claim if with_weekday(child, today, day, weekday, comes) returns edited {
+    edited.belongs_to(rooms, room, date) == child.belongs_to(rooms, room, date)
+      and if today <= date < weekday.on_or_after(day) {
+        edited.takes_a_place(rooms, room, date) == child.takes_a_place(rooms, room, date)
+      }
+  }
 }
 
 // Exactly these weekdays, from `from` through `through`, or for good.
@@ -106,15 +162,58 @@ fn with_requested(child: Child, request: Request, weekday: Weekday) -> Child {
   if not request.covers(first) { return child }
   var changed = copy child
   changed.planned.retain((date, _) => not (plan.reaches(first, date) and request.covers(date)))
+  prove every day: Day {
+    if day < first or weekday_of(day) != weekday { changed.wants(day) == child.wants(day) }
+  } by {
+    follows_the_same_changes(child, changed, first, day)
+  }
+
+  prove every it: plan.ChangeDay {
+    request.covers(it) or child.planned.get(it) == changed.planned.get(it)
+  }
+
   changed = with_change(changed, first, request.weekdays.has(weekday))
+  prove every day: Day {
+    if request.covers(day) and weekday_of(day) == weekday {
+      changed.wants(day) == request.weekdays.has(weekday)
+    }
+  }
+
+  prove every it: plan.ChangeDay {
+    request.covers(it) or child.planned.get(it) == changed.planned.get(it)
+  }
+
   last = request.through else return changed
   afterward = weekday.on_or_after(last + 1)
-  with_change(changed, afterward, child.wants(afterward))
+  changed = with_change(changed, afterward, child.wants(afterward))
+  prove changed.wants(afterward) == child.wants(afterward)
+  prove every it: plan.ChangeDay {
+    if afterward < it { child.planned.get(it) == changed.planned.get(it) }
+  }
+
+  prove every day: Day {
+    if day > last and weekday_of(day) == weekday { changed.wants(day) == child.wants(day) }
+  } by {
+    prove if day > last and weekday_of(day) == weekday { plan.reaches(afterward, day) }
+    follows_the_same_changes(child, changed, afterward, day)
+  }
+
+  changed
 }
 
 // Plans a change, unless that's how the date stands anyway.
 fn with_change(take child: Child, date: Day, comes: Bool) -> Child {
   require child.is_enrolled
+  spec before = old child
+  claim only_days_differ(before, result)
+  claim every other: plan.ChangeDay {
+    other == date or result.planned.get(other) == before.planned.get(other)
+  }
+
+  claim every day: Day {
+    result.wants(day)
+      == if plan.holds_on(before.planned, date, day) { comes } else { before.wants(day) }
+  }
 
   if child.wants(date) != comes { child.planned[date] = comes }
   child
@@ -133,4 +232,25 @@ pub fn without_changes(take child: Child, dates: [Day]) -> Child {
 
   child.planned.retain((date, _) => not dates.has(date))
   child
+}
+
+// Two children come alike on `day` if that weekday is the same for both up to then. They also do if
+// it has the same changes since `date`, and either has had one or stood the same on `date`.
+proof fn follows_the_same_changes(one: Child, other: Child, date: Day, day: Day) {
+  claim if (every it: plan.ChangeDay {
+    if plan.reaches(it, day) { one.planned.get(it) == other.planned.get(it) }
+  })
+      and (if weekday_of(day) is some(weekday) {
+        one.weekdays.has(weekday) == other.weekdays.has(weekday)
+      }) {
+    one.wants(day) == other.wants(day)
+  }
+
+  claim if plan.reaches(date, day)
+      and (every it: plan.ChangeDay {
+        if date < it { one.planned.get(it) == other.planned.get(it) }
+      })
+      and (one.wants(date) == other.wants(date) or not plan.holds_on(one.planned, date, day)) {
+    one.wants(day) == other.wants(day)
+  }
 }
