@@ -142,7 +142,20 @@ pub fn with_days(take child: Child, request: Request) -> Child {
       }
   }
 
-  for weekday in Weekday.all { child = with_requested(child, request, weekday) }
+  for at, weekday in Weekday.all {
+    invariant only_days_differ(before, child)
+    invariant every day: Day {
+      child.wants(day)
+        == if request.covers(day) and weekday_of(day) is some(it) and Int(it) < at {
+          request.asks_for(day)
+        } else {
+          before.wants(day)
+        }
+    }
+
+    child = with_requested(child, request, weekday)
+  }
+
   child
 }
 
