@@ -41,7 +41,6 @@ pub proof fn a_toggle_is_taken_back(
       and weekday_edits.toggled(once, today, day, weekday) returns twice
       and child.cell_date(weekday, day) returns from {
     prove once.cell_date(weekday, day) == from and plan.holds_on(child.planned, from, from)
-    prove once.wants(from) != child.wants(from)
 
     // Later changes stay, so the second toggle reaches just as far as the first.
     prove plan.holds_on(once.planned, from, date) == plan.holds_on(child.planned, from, date)

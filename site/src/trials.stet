@@ -177,8 +177,6 @@ pub fn first_fitting_monday(roster: Roster, id: Int, request: Request, today: Da
         and forecast.heads(room, day) == roster.heads(room, day)
       prove openings.has_place(forecast, now, day)
         == (not now.comes_on(day) or roster.heads(room, day) < roster.rooms[room].capacity)
-      prove openings.clashes(forecast, now, was, day)
-        == (now.comes_on(day) and lacks_a_place(roster, id, room, day))
     }
   }
 
@@ -289,7 +287,6 @@ pub proof fn an_offer_is_good(opening: Opening, roster: Roster, child: Child, da
       asked_start: child.start,
     }) and trial.child.start == first
 
-    prove opening.is_right_age(child, roster, day)
     prove every weekday in opening.weekdays {
       child.belongs_to(roster.rooms, opening.room, weekday.on_or_after(first))
         and child.wants(weekday.on_or_after(first))
@@ -332,10 +329,6 @@ pub proof fn nobody_is_passed_over(opening: Opening, roster: Roster, child: Chil
       first <= weekday.on_or_after(day)
         and child.belongs_to(roster.rooms, opening.room, weekday.on_or_after(day))
         and child.weekdays.has(weekday)
-    }
-
-    prove every weekday in opening.weekdays {
-      weekday.on_or_after(first) == weekday.on_or_after(day)
     }
 
     prove opening.is_right_age(child, roster, day)
@@ -409,8 +402,6 @@ pub proof fn a_later_monday_is_good(roster: Roster, id: Int, request: Request, t
   if first_fitting_monday(roster, id, request, today) returns some(monday)
       and try_changing_days(roster, id, Request { ..request, from: monday }, today) returns later
       and later.clash is some(load) {
-    prove is_further_over(roster, later.after, load.room, load.day)
-    prove load.day >= monday and lacks_a_place(roster, id, load.room, load.day)
     prove would_overflow(roster, id, request, load.day)
   }
 }
@@ -436,7 +427,6 @@ pub proof fn no_monday_is_passed_over(
       and try_changing_days(roster, id, Request { ..request, from: monday }, today) returns later
       and now.clash is some(load)
       and later.clash is none {
-    prove is_further_over(roster, now.after, load.room, load.day)
     prove would_overflow(roster, id, request, load.day)
     prove every room: Size {
       every day: Day {

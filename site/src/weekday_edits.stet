@@ -177,8 +177,6 @@ fn with_requested(child: Child, request: Request, weekday: Weekday) -> Child {
   changed.planned.retain((date, _) => not (plan.reaches(first, date) and request.covers(date)))
   prove every day: Day {
     if day < first or weekday_of(day) != weekday { changed.wants(day) == child.wants(day) }
-  } by {
-    follows_the_same_changes(child, changed, first, day)
   }
 
   prove every it: plan.ChangeDay {
