@@ -82,7 +82,22 @@ pub spec fn Child.attends(self, rooms: [Room], day: Day) -> Bool {
     and @wants(day)
 }
 
-pub fn Child.wants(self, day: Day) -> Bool { plan.comes_on(@weekdays, @planned, day) }
+// The change that holds on `day` starts its weekday. Or that weekday has had no change, and is one
+// of the child's own.
+pub spec fn Child.wants(self, day: Day) -> Bool {
+  opaque
+
+  claim result == @comes_on(day)
+
+  weekday = calendar.weekday_of(day) else return false
+  if any date, _ in @planned { date <= day and calendar.weekday_of(date) == weekday } {
+    any date, starts in @planned { starts and plan.holds_on(@planned, date, day) }
+  } else {
+    @weekdays.has(weekday)
+  }
+}
+
+pub fn Child.comes_on(self, day: Day) -> Bool { plan.comes_on(@weekdays, @planned, day) }
 
 // The date that a weekday's cell is about, with the table on `day`.
 pub fn Child.cell_date(self, weekday: Weekday, day: Day) -> Day {
@@ -96,7 +111,7 @@ pub fn Child.weekdays_at(self, day: Day) -> List<Weekday> {
   }
 
   if @planned.is_empty() { return @weekdays }
-  Weekday.all.filter(weekday => @wants(@cell_date(weekday, day)))
+  Weekday.all.filter(weekday => @comes_on(@cell_date(weekday, day)))
 }
 
 pub spec fn Child.takes_a_place(self, rooms: [Room], room: Int, day: Day) -> Bool {

@@ -103,7 +103,7 @@ view NextMove(child: Child) {
 view Attendance(child: Child, weekday: Weekday) {
   schedule = child.schedule(store.rooms)
 
-  if not child.wants(child.cell_date(weekday, outlook.day)) {
+  if not child.comes_on(child.cell_date(weekday, outlook.day)) {
     <span class="mark absent" role="img" aria-label="No {weekday.label}s"></span>
   } else if child.is_enrolled and schedule.room_on(weekday.on_or_after(outlook.day)) is some(room) {
     name = store.rooms[room].name

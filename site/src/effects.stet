@@ -121,8 +121,8 @@ pub fn dated_edits(before: Child, after: Child, today: Day, day: Day) -> List<Da
   if not weekday_edits.is_dated(after, today, day) { return [] }
   Weekday.all.filter_map(weekday => {
     from = after.cell_date(weekday, day)
-    comes = after.wants(from)
-    if comes == before.wants(from) {
+    comes = after.comes_on(from)
+    if comes == before.comes_on(from) {
       none
     } else {
       some(DatedEdit { name: after.name, weekday, from, comes })

@@ -47,15 +47,15 @@ fn lines(child: Child, dates: [Day]) -> List<Line> {
 
 fn line_for(child: Child, from: Day, through: Day?, dates: [Day]) -> Line {
   weekdays = Weekday.all.filter(weekday => dates.any(date => weekday_of(date) == weekday))
-  Line { from, through, kind: if child.wants(from) { :adds } else { :drops }, weekdays, dates }
+  Line { from, through, kind: if child.comes_on(from) { :adds } else { :drops }, weekdays, dates }
 }
 
 // The changes that go the same way as `first` within a week, with those that reverse them within a
 // week of each other. Returns none if they read better one by one. `dates` are in order.
 fn stretch(child: Child, dates: [Day], first: Day) -> Line? {
-  comes = child.wants(first)
+  comes = child.comes_on(first)
   turns = dates.filter(
-    date => date < first + 7 and child.wants(date) == comes and child.wants(date - 7) != comes
+    date => date < first + 7 and child.comes_on(date) == comes and child.comes_on(date - 7) != comes
   )
   if not turns.has(first) { return none }
   first_end = reversal(child, dates, first) else {
@@ -75,11 +75,13 @@ fn stretch(child: Child, dates: [Day], first: Day) -> Line? {
 }
 
 fn reversal(child: Child, dates: [Day], date: Day) -> Day? {
-  dates.first_where(later => plan.reaches(date, later) and child.wants(later) != child.wants(date))
+  dates.first_where(
+    later => plan.reaches(date, later) and child.comes_on(later) != child.comes_on(date)
+  )
 }
 
 // A first visit would be in the first week, or else on the date of a change.
 fn is_away(child: Child, from: Day, through: Day?) -> Bool {
   days = List.filled_by(7, offset => from + offset) + child.planned.map((date, _) => Day(date))
-  not days.any(day => from <= day <= (through else day) and child.wants(day))
+  not days.any(day => from <= day <= (through else day) and child.comes_on(day))
 }

@@ -65,7 +65,7 @@ test "each change to come is in one line, the lines are in order, and what each 
     for date in line.from..=(line.through
         else if line.kind is :away { monday + 50 } else { line.from }) {
       if line.kind is :away or line.weekdays.any(weekday => weekday_of(date) == weekday) {
-        expect child.wants(date) == (line.kind is :adds)
+        expect child.comes_on(date) == (line.kind is :adds)
       }
     }
   }

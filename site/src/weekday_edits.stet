@@ -64,7 +64,7 @@ pub fn with_weekday(
   }
 
   date = child.cell_date(weekday, day)
-  if child.wants(date) == comes { return child }
+  if child.comes_on(date) == comes { return child }
   if is_dated(child, today, day) {
     _ = child.planned.swap_remove(date)
     prove every other: Day {
@@ -98,7 +98,7 @@ pub fn with_weekday(
 }
 
 pub fn toggled(child: Child, today: Day, day: Day, weekday: Weekday) -> Child {
-  with_weekday(child, today, day, weekday, not child.wants(child.cell_date(weekday, day)))
+  with_weekday(child, today, day, weekday, not child.comes_on(child.cell_date(weekday, day)))
 }
 
 // Editing a cell while looking ahead never frees a place before then, or moves the child.
@@ -196,7 +196,7 @@ fn with_requested(child: Child, request: Request, weekday: Weekday) -> Child {
 
   last = request.through else return changed
   afterward = weekday.on_or_after(last + 1)
-  changed = with_change(changed, afterward, child.wants(afterward))
+  changed = with_change(changed, afterward, child.comes_on(afterward))
   prove changed.wants(afterward) == child.wants(afterward)
   prove every it: plan.ChangeDay {
     if afterward < it { child.planned.get(it) == changed.planned.get(it) }
@@ -226,7 +226,7 @@ fn with_change(take child: Child, date: Day, comes: Bool) -> Child {
       == if plan.holds_on(before.planned, date, day) { comes } else { before.wants(day) }
   }
 
-  if child.wants(date) != comes { child.planned[date] = comes }
+  if child.comes_on(date) != comes { child.planned[date] = comes }
   child
 }
 

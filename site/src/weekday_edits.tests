@@ -128,7 +128,7 @@ test "cells and the form agree with a plain calendar, as the days go by" (
     }
 
     for i in today..120 {
-      expect child.wants(monday + i) == boxes[i]
+      expect child.comes_on(monday + i) == boxes[i]
       expect child.planned.any((date, _) => date == monday + i) == marks[i]
     }
   }
