@@ -48,9 +48,6 @@ pub proof fn a_toggle_is_taken_back(
       if plan.holds_on(child.planned, from, date) {
         prove child.wants(date) == child.wants(from)
         prove twice.wants(date) == child.wants(from)
-      } else {
-        prove once.wants(date) == child.wants(date)
-        prove twice.wants(date) == once.wants(date)
       }
     }
 

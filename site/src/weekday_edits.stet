@@ -143,7 +143,6 @@ pub fn with_days(take child: Child, request: Request) -> Child {
   }
 
   for at, weekday in Weekday.all {
-    invariant only_days_differ(before, child)
     invariant every day: Day {
       child.wants(day)
         == if request.covers(day) and weekday_of(day) is some(it) and Int(it) < at {
