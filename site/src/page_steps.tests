@@ -117,6 +117,15 @@ pub fn fill_days(tab: BrowserTab, name: Str, pattern: Str, from: Str, through: S
 // The figures for one weekday in a room's heading.
 pub fn opening(room: Str, weekday: Str) -> Text { css("[aria-label^='{room} on {weekday}:']") }
 
+// Downloads the week, and reads the file's lines.
+pub fn week_lines(tab: BrowserTab) -> List<Text> {
+  for control in ["More", "Download this week"] { tab.click(control) }
+  wait(2s)
+  file = tab.downloads().last() else panic("nothing was downloaded")
+  text = file.body.utf8()?.strip_prefix("\u{feff}") else panic("that isn't marked as UTF-8")
+  text.lines().map(line => "{line}")
+}
+
 // The messages that are showing, which this then waits out.
 pub fn messages(tab: BrowserTab) -> List<Text> {
   shown = tab.texts(css(".toast span"))

@@ -1,4 +1,5 @@
-// Backups, and starting over. Each of these asks first, and replaces the roster as one step.
+// The week's file, backups, and starting over. Whatever replaces the roster asks first, and does so
+// as one step.
 import browser
 import icons { Icon }
 import json
@@ -8,9 +9,12 @@ import widgets/menus
 import widgets/toasts
 import ./calendar
 import ./clock
+import ./outlook
 import ./roster { Roster }
 import ./sample
+import ./sheet
 import ./store
+import ./week_list
 
 var is_opening = false
 
@@ -22,6 +26,7 @@ pub view RosterMenu() {
 
   <menus.Menu class="ghost icon" aria-label="More">
     view label() { <Icon name={icons.ellipsis}/> }
+    <menus.MenuItem on.click={download_week()}>"Download this week"</menus.MenuItem>
     <menus.MenuItem on.click={download()}>"Download a backup"</menus.MenuItem>
     <menus.MenuItem on.click={@is_opening = true}>"Open a backup…"</menus.MenuItem>
     <menus.MenuItem on.click={replace_with(:no_children, "an empty one")}>
@@ -70,6 +75,12 @@ fn download_unreadable() {
 
 fn download() {
   Files.download(File([json.encode(store.roster)], "roster-{calendar.date_of(clock.today)}.json"))
+}
+
+fn download_week() {
+  shown = List.filled_by(store.rooms.size, room => sheet.shown_children(:room(room)))
+  text = week_list.csv_text(store.roster, outlook.day, shown)
+  Files.download(File([text], "week-{calendar.date_of(outlook.day)}.csv", type: "text/csv"))
 }
 
 action open(file: File) {

@@ -5,6 +5,7 @@ import extra/data_table/clipboard_text
 import extra/data_table/grid
 import ./actions
 import ./calendar { Weekday }
+import ./child { Child }
 import ./outlook
 import ./rows { Row, Section }
 import ./store
@@ -88,6 +89,14 @@ pub fn scroll_to(section: Section) { Window.scroll_into_view(id_of(section)) }
 pub fn group_of(section: Section) -> Size? {
   name = "{section.rank(store.rooms, outlook.opening)}"
   @cursor.groups.find_where(group => group.name == name)
+}
+
+// The children whose rows are showing under the section's heading, in their order.
+pub fn shown_children(section: Section) -> List<Child> {
+  group = @cursor.groups[group_of(section) else return []]
+  if group.is_folded { return [] }
+  shown = @table.rows_at(group.positions)
+  shown.map(row => store.roster.child(row.id) else panic("every row is a child's"))
 }
 
 pub fn press(event: KeyEvent) {

@@ -1,0 +1,116 @@
+import test_tabs { BrowserTab, css, open_tab, wait }
+import ./fixtures { enrolled }
+import ./page_steps { cell, go_to, open_school, open_small_school, sections, set_cell, week_lines }
+
+with test_tabs
+
+fn toddlers(tab: BrowserTab) -> List<Text> {
+  week_lines(tab).filter(it => it.starts_with("Toddlers,"))
+}
+
+const this_week = """
+  Room,Child,Mon Mar 1,Tue Mar 2,Wed Mar 3,Thu Mar 4,Fri Mar 5
+  Infants,Ada,,x,x,x,
+  Infants,Bo,x,x,x,x,x
+  Infants,Heads,1,2,2,2,1
+  Infants,Spare,1,0,0,0,1
+  Infants,Teachers,1,2,2,2,1
+  Toddlers,Cy,x,x,x,x,x
+  Toddlers,Di,x,x,x,x,
+  Toddlers,Ed,x,,x,,x
+  Toddlers,Heads,3,2,3,2,2
+  Toddlers,Spare,0,1,0,1,1
+  Toddlers,Teachers,2,1,2,1,1
+  Pre-K,Heads,0,0,0,0,0
+  Pre-K,Spare,4,4,4,4,4
+  Pre-K,Teachers,0,0,0,0,0
+  """
+
+test "this week's file has every room, with its children and its totals" {
+  tab = open_small_school()
+  expect week_lines(tab).join("\n") == this_week
+  expect tab.downloads().map(file => file.name) == ["week-2027-03-01.csv"]
+  expect tab.is_disabled("Undo")
+}
+
+test "the children are in the table's order, and a room that's over has a negative spare" {
+  tab = open_small_school()
+  tab.click(cell("Di", "name"))
+  tab.press("alt+h")
+  go_to(tab, "2027-03-15")
+  tab.click("Moves up")
+  expect toddlers(tab) == [
+    "Toddlers,Di,x,x,x,x,",
+    "Toddlers,Ed,x,,x,,x",
+    "Toddlers,Cy,x,x,x,x,x",
+    "Toddlers,Ada,,x,x,x,",
+    "Toddlers,Heads,3,3,4,3,2",
+    "Toddlers,Spare,0,0,-1,0,1",
+    "Toddlers,Teachers,2,2,2,2,1",
+  ]
+}
+
+test "a child who's away keeps their line, with those dates blank" {
+  tab = open_small_school()
+  page_steps.fill_days(tab, "Cy", "-----", "2027-07-01", "2027-08-13")
+  tab.click("Save")
+  for (date, cy, heads) in [
+    ("2027-06-28", "Toddlers,Cy,x,x,x,,", "Toddlers,Heads,2,2,3,1,1"),
+    ("2027-07-05", "Toddlers,Cy,,,,,", "Toddlers,Heads,1,1,2,1,1"),
+  ] {
+    go_to(tab, date)
+    lines = toddlers(tab)
+    expect lines.has(cy) and lines.has(heads)
+  }
+}
+
+test "a name is quoted and keeps its accents, and Undo still takes back the last edit" {
+  tab = open_small_school()
+  set_cell(tab, "Bo", "name", `Lee, Zoë "Bo"`)
+  expect week_lines(tab)[2] == `Infants,"Lee, Zoë ""Bo""",x,x,x,x,x`
+  tab.click("Undo")
+  expect sections(tab)[0] == "Infants: Ada Bo"
+}
+
+test "a room's name is quoted too, and no name starts a formula" {
+  (name, written) = each(
+    ("Ones, Twos", `"Ones, Twos"`),
+    ("Bo + Al", "Bo + Al"),
+    ("=1+1", "'=1+1"),
+    ("+Bo", "'+Bo"),
+    ("-Bo", "'-Bo"),
+    ("@Bo,Al", `"'@Bo,Al"`),
+  )
+  var roster = Roster(3, [Room { ..fixtures.rooms[0], name }])
+  roster.add(enrolled(name, "2026-06-10"))
+  expect week_lines(open_school(roster))[1..3]
+    == ["{written},{written},x,x,x,x,x", "{written},Heads,1,1,1,1,1"]
+}
+
+test "a search, a fold or an opening shortens the list, but not its totals, and is left in place" {
+  tab = open_small_school()
+  (control, search, hidden) = each(
+    (none, "d", "Bo Cy"),
+    (none, "nobody", "Ada Bo Cy Di Ed"),
+    (some(css(".room-0 .fold")), "", "Ada Bo"),
+    (some(css(".room-0 .fold")), "bo", "Ada Cy Di Ed"),
+    (some(page_steps.opening("Toddlers", "Tuesday")), "", "Cy Di Ed"),
+  )
+  if control is some(it) { tab.click(it) }
+  tab.type("Find a child", search)
+  wait(1s)
+  before = tab.screen()
+  kept = this_week.lines().filter(it => not hidden.words().any(name => it.contains(",{name},")))
+  expect week_lines(tab).join("\n") == kept.join("\n")
+  expect tab.screen() == before
+}
+
+test "downloading doesn't save the sample, or lose what Redo would bring back" {
+  tab = open_tab("/")
+  expect week_lines(tab).count(it => it.contains(",Heads,")) == 4
+  expect tab.stored(:local, "roster") is none
+  set_cell(tab, "Theo Marsh", "name", "Theo")
+  tab.click("Undo")
+  _ = week_lines(tab)
+  expect tab.is_disabled("Undo") and not tab.is_disabled("Redo")
+}
