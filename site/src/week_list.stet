@@ -1,5 +1,6 @@
 // The teachers' lists for the five school days from one date, as the lines of a spreadsheet.
 import csv
+import locale
 import ./calendar { Day, Weekday }
 import ./child { Child }
 import ./forecast { Forecast }
@@ -36,7 +37,19 @@ fn without_formula(name: Str) -> Text {
 }
 
 fn room_lines(roster: Roster, room: Size, day: Day, shown: [Child]) -> List<Line> {
-  shown.map(child => child_line(child, roster.rooms, room, day)) + totals(roster, room, day)
+  children = shown + arrivals(roster, room, day)
+  children.map(child => child_line(child, roster.rooms, room, day)) + totals(roster, room, day)
+}
+
+// Those who come to the room that week, but aren't under it in the table until after `day`.
+fn arrivals(roster: Roster, room: Size, day: Day) -> List<Child> {
+  var found = roster.children.filter(
+    child => child.schedule(roster.rooms).room_on(day) != room
+      and visits(child, roster.rooms, room, day).has(true)
+  )
+
+  locale.sort_by(edit found, child => child.name)
+  found
 }
 
 fn child_line(child: Child, rooms: [Room], room: Size, day: Day) -> Line {

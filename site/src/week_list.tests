@@ -33,6 +33,72 @@ test "this week's file has every room, with its children and its totals" {
   expect tab.is_disabled("Undo")
 }
 
+test "a child who moves up that week is in both rooms, each on its own dates" {
+  tab = open_small_school()
+  go_to(tab, "2027-03-11")
+  expect week_lines(tab)[..10] == [
+    "Room,Child,Mon Mar 15,Tue Mar 16,Wed Mar 17,Thu Mar 11,Fri Mar 12",
+    "Infants,Ada,,,,x,",
+    "Infants,Bo,x,x,x,x,x",
+    "Infants,Heads,1,1,1,2,1",
+    "Infants,Spare,1,1,1,0,1",
+    "Infants,Teachers,1,1,1,2,1",
+    "Toddlers,Cy,x,x,x,x,x",
+    "Toddlers,Ed,x,,x,,x",
+    "Toddlers,Ada,,x,x,,",
+    "Toddlers,Heads,2,2,3,1,2",
+  ]
+  expect tab.downloads()[0].name == "week-2027-03-11.csv"
+}
+
+test "a child who starts that week comes after the room's own rows, and isn't there before" {
+  tab = open_small_school()
+  set_cell(tab, "Gil", "name", "Abe")
+  go_to(tab, "2027-04-06")
+  for control in [cell("Abe", "name"), "Enroll from Apr 6, 2027"] { tab.click(control) }
+  go_to(tab, "2027-04-05")
+  expect sections(tab).has("Starting later: Abe")
+  expect toddlers(tab)[..5] == [
+    "Toddlers,Ada,,x,x,x,",
+    "Toddlers,Cy,x,x,x,x,x",
+    "Toddlers,Ed,x,,x,,x",
+    "Toddlers,Abe,,x,,x,",
+    "Toddlers,Heads,2,3,3,3,2",
+  ]
+  go_to(tab, "2027-03-29")
+  expect not week_lines(tab).any(it => it.contains("Abe"))
+}
+
+test "those who arrive go by name whatever the sort, and only if they come that week" {
+  start = fixtures.day("2027-03-03")
+  tab = open_school(fixtures.school([
+    Child { ..enrolled("Zed", "2025-01-10"), start },
+    Child { ..enrolled("Émile", "2025-01-10", "M---F"), start },
+    Child { ..enrolled("de Vries", "2025-01-10", "--W--"), start },
+    Child { ..enrolled("Not yet", "2025-01-10", "MT---"), start },
+    Child { ..fixtures.waiting("Waiting", "2025-01-10"), start },
+  ]))
+  if each(false, true) { tab.click("Child") }
+  expect toddlers(tab)[..4] == [
+    "Toddlers,de Vries,,,x,,",
+    "Toddlers,Émile,,,,,x",
+    "Toddlers,Zed,,,x,x,x",
+    "Toddlers,Heads,0,0,2,1,2",
+  ]
+}
+
+test "a fold or a search keeps a child who arrives after the table's date, but not on it" {
+  tab = open_small_school()
+  (date, first_line) = each(
+    ("2027-03-13", "Toddlers,Ada,,x,x,x,"),  // This is a Saturday.
+    ("2027-03-15", "Toddlers,Heads,2,2,3,2,2"),
+  )
+  go_to(tab, date)
+  if each(false, true) { tab.click(css(".room-1 .fold")) } else { tab.type("Find a child", "bo") }
+  wait(1s)
+  expect toddlers(tab)[0] == first_line
+}
+
 test "the children are in the table's order, and a room that's over has a negative spare" {
   tab = open_small_school()
   tab.click(cell("Di", "name"))
