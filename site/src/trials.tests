@@ -396,6 +396,62 @@ test "the rooms' form names just the children that a plain model regroups" with 
   }
 }
 
+// The lines of the week's file after its first, with the table in its usual order.
+fn plain_week(roster: Roster, day: Day) -> List<Text> {
+  week =
+    List.filled_by(7, i => day + i).sorted_by(weekday_number).filter(it => weekday_number(it) <= 5)
+  by_name = roster.children.filter(child => child.is_enrolled).sorted_by(child => child.name[..])
+  var lines = List<Text>()
+  for position, room in roster.rooms {
+    var added = List<Text>()
+    for child in by_name {
+      marks = week.map(
+        date => if plain_room(child, date) == position and plainly_comes(child, date) {
+          "x"
+        } else {
+          ""
+        }
+      )
+      line = "{room.name},{child.name},{marks.join(",")}"
+      if plain_room(child, day) == position {
+        lines.push(line)
+      } else if marks.has("x") {
+        added.push(line)
+      }
+    }
+
+    heads = week.map(date => plain_heads(roster, position, date))
+    ratio = room.children_per_teacher
+    lines += added + [
+      "{room.name},Heads,{heads.map(n => "{n}").join(",")}",
+      "{room.name},Spare,{heads.map(n => "{room.capacity - n}").join(",")}",
+      "{room.name},Teachers,{heads.map(n => "{(n + ratio - 1) / ratio}").join(",")}",
+    ]
+  }
+
+  lines
+}
+
+test "the week's file agrees with a plain model, in the weeks when someone starts or moves"
+    with test_tabs {
+  set_time_limit(120s)
+  var chance = random.new(each(0..4))
+  roster = draw_school(edit chance)
+  tab = open_school(roster)
+  for child in roster.children {
+    var move: Day = child.start
+    while move < today + 1900 and plain_room(child, move) == plain_room(child, child.start) {
+      move += 1
+    }
+
+    for change in [child.start, move] {
+      day = max(today, change - chance.below(8))
+      go_to(tab, "{Date.from_day_number(day)}")
+      expect page_steps.week_lines(tab)[1..] == plain_week(roster, day)
+    }
+  }
+}
+
 test "a child who's offered an opening is never refused" (
   children: [Drawn; 3],
   ahead: Ahead,

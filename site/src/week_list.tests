@@ -1,3 +1,4 @@
+import json
 import test_tabs { BrowserTab, css, open_tab, wait }
 import ./fixtures { enrolled }
 import ./page_steps { cell, go_to, open_school, open_small_school, sections, set_cell, week_lines }
@@ -154,6 +155,7 @@ test "a room's name is quoted too, and no name starts a formula" {
 }
 
 test "a search, a fold or an opening shortens the list, but not its totals, and is left in place" {
+  set_time_limit(120s)
   tab = open_small_school()
   (control, search, hidden) = each(
     (none, "d", "Bo Cy"),
@@ -172,6 +174,7 @@ test "a search, a fold or an opening shortens the list, but not its totals, and 
 }
 
 test "downloading doesn't save the sample, or lose what Redo would bring back" {
+  set_time_limit(120s)
   tab = open_tab("/")
   expect week_lines(tab).count(it => it.contains(",Heads,")) == 4
   expect tab.stored(:local, "roster") is none
@@ -179,4 +182,30 @@ test "downloading doesn't save the sample, or lose what Redo would bring back" {
   tab.click("Undo")
   _ = week_lines(tab)
   expect tab.is_disabled("Undo") and not tab.is_disabled("Redo")
+}
+
+test "the keys alone download the week, and leave the cursor where it was" {
+  tab = open_small_school()
+  tab.press_in("Roster", "control+end")
+  expect tab.texts(css(".child-bar strong")) == ["Ivy"]
+  tab.press_in("Add a child", "tab")
+  for _ in 0..2 { tab.press("enter") }
+  expect tab.downloads().map(file => file.name) == ["week-2027-03-01.csv"]
+  expect tab.is_focused("More") and tab.texts(css(".child-bar strong")) == ["Ivy"]
+}
+
+test "on a phone, the item is on the screen, and a tap downloads the week" {
+  set_time_limit(120s)
+  tab = test_tabs.open_blank_tab()
+  tab.add_touch_screen()
+  width = each(320, 390)
+  tab.resize(width, 667)
+  tab.store(:local, "roster", json.encode(page_steps.small_school))
+  tab.visit("/")
+  tab.tap("More")
+  wait(1s)
+  item = tab.bounding_box("Download this week")
+  expect item.x >= 0.0 and item.x + item.width <= F64(width)
+  tab.tap("Download this week")
+  expect tab.downloads()[0].body == "\u{feff}{this_week.replace("\n", "\r\n")}\r\n".bytes
 }
