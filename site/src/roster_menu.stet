@@ -8,6 +8,7 @@ import widgets/dialog
 import widgets/menus
 import widgets/toasts
 import ./calendar
+import ./child { Child }
 import ./clock
 import ./outlook
 import ./roster { Roster }
@@ -26,7 +27,9 @@ pub view RosterMenu() {
 
   <menus.Menu class="ghost icon" aria-label="More">
     view label() { <Icon name={icons.ellipsis}/> }
-    <menus.MenuItem on.click={download_week()}>"Download this week"</menus.MenuItem>
+    <menus.MenuItem on.click={download_week(sheet.shown_children())}>
+      "Download this week"
+    </menus.MenuItem>
     <menus.MenuItem on.click={download()}>"Download a backup"</menus.MenuItem>
     <menus.MenuItem on.click={@is_opening = true}>"Open a backup…"</menus.MenuItem>
     <menus.MenuItem on.click={replace_with(:no_children, "an empty one")}>
@@ -77,8 +80,10 @@ fn download() {
   Files.download(File([json.encode(store.roster)], "roster-{calendar.date_of(clock.today)}.json"))
 }
 
-fn download_week() {
-  shown = List.filled_by(store.rooms.size, room => sheet.shown_children(:room(room)))
+fn download_week(shown: [List<Child>]) {
+  // Downloading saves nothing.
+  claim never uses Storage.set
+
   text = week_list.csv_text(store.roster, outlook.day, shown)
   Files.download(File([text], "week-{calendar.date_of(outlook.day)}.csv", type: "text/csv"))
 }

@@ -91,9 +91,11 @@ pub fn group_of(section: Section) -> Size? {
   @cursor.groups.find_where(group => group.name == name)
 }
 
-// The children whose rows are showing under the section's heading, in their order.
-pub fn shown_children(section: Section) -> List<Child> {
-  group = @cursor.groups[group_of(section) else return []]
+// For each room, the children whose rows are showing under its heading, in their order.
+pub fn shown_children() -> List<List<Child>> { List.filled_by(store.rooms.size, shown_in) }
+
+fn shown_in(room: Size) -> List<Child> {
+  group = @cursor.groups[group_of(:room(room)) else return []]
   if group.is_folded { return [] }
   shown = @table.rows_at(group.positions)
   shown.map(row => store.roster.child(row.id) else panic("every row is a child's"))

@@ -37,36 +37,76 @@ fn without_formula(name: Str) -> Text {
 }
 
 fn room_lines(roster: Roster, room: Size, day: Day, shown: [Child]) -> List<Line> {
-  children = shown + arrivals(roster, room, day)
-  children.map(child => child_line(child, roster.rooms, room, day)) + totals(roster, room, day)
-}
+  require room < roster.rooms.size
 
-// Those who come to the room that week, but aren't under it in the table until after `day`.
-fn arrivals(roster: Roster, room: Size, day: Day) -> List<Child> {
-  var found = roster.children.filter(
-    child => child.schedule(roster.rooms).room_on(day) != room
-      and visits(child, roster.rooms, room, day).has(true)
+  // The rows that are showing keep their order. Then come all who arrive, once each, and the
+  // totals.
+  claim result.size >= shown.size + 3
+  claim every at, child in shown { result[at] == child_line(child, roster.rooms, room, day) }
+  claim is_permutation(
+    result[shown.size..result.size - 3],
+    roster.children
+      .filter(child => arrives(child, roster.rooms, room, day))
+      .map(child => child_line(child, roster.rooms, room, day)),
   )
 
-  locale.sort_by(edit found, child => child.name)
-  found
+  claim result[result.size - 3..] == totals(roster, room, day)
+
+  own = shown.map(child => child_line(child, roster.rooms, room, day))
+  arriving = roster.children.filter(child => arrives(child, roster.rooms, room, day))
+  var added = arriving.map(child => child_line(child, roster.rooms, room, day))
+  locale.sort_by(edit added, line => line.label)
+  own + added + totals(roster, room, day)
+}
+
+// Whether the child comes to the room that week, though the table doesn't have them under it yet.
+fn arrives(child: Child, rooms: [Room], room: Size, day: Day) -> Bool {
+  claim result
+    == (not child.belongs_to(rooms, room, day)
+      and any weekday: Weekday { child.takes_a_place(rooms, room, weekday.on_or_after(day)) })
+
+  child.schedule(rooms).room_on(day) != room and child_line(child, rooms, room, day).days.has("x")
 }
 
 fn child_line(child: Child, rooms: [Room], room: Size, day: Day) -> Line {
-  days: List<Text> = visits(child, rooms, room, day).map(comes => if comes { "x" } else { "" })
-  Line { label: child.name, days }
-}
+  claim result.label == child.name and result.days.size == 5
 
-// For each weekday's column, whether the child comes to the room on its date.
-fn visits(child: Child, rooms: [Room], room: Size, day: Day) -> List<Bool> {
+  // There's an x on just the dates that the child really comes to the room.
+  claim every weekday: Weekday {
+    result.days[Int(weekday)]
+      == if child.takes_a_place(rooms, room, weekday.on_or_after(day)) { "x" } else { "" }
+  }
+
   schedule = child.schedule(rooms)
-  Weekday.all.map(it => child.is_enrolled and schedule.is_in(room, it.on_or_after(day)))
+  days: List<Text> = Weekday.all.map(
+    it => if child.is_enrolled and schedule.is_in(room, it.on_or_after(day)) { "x" } else { "" }
+  )
+
+  Line { label: child.name, days }
 }
 
 // These count the whole room, whichever of its children are listed.
 fn totals(roster: Roster, room: Size, day: Day) -> List<Line> {
+  require room < roster.rooms.size
+  claim result.size == 3 and result.all(line => line.days.size == 5)
+  claim result[0].label == "Heads" and result[1].label == "Spare" and result[2].label == "Teachers"
+  spec ratio = roster.rooms[room].children_per_teacher
+  claim every weekday: Weekday {
+    heads = roster.heads(room, weekday.on_or_after(day))
+    result[0].days[Int(weekday)] == "{heads}"
+      and result[1].days[Int(weekday)] == "{roster.rooms[room].capacity - heads}"
+      and result[2].days[Int(weekday)] == "{(heads + ratio - 1) / ratio}"
+  }
+
   forecast = Forecast(roster)
   loads = Weekday.all.map(it => forecast.load(room, it.on_or_after(day)))
+  prove every weekday: Weekday {
+    load = loads[Int(weekday)]
+    load.heads == roster.heads(room, weekday.on_or_after(day))
+      and load.spare == roster.rooms[room].capacity - load.heads
+      and load.teachers == (load.heads + ratio - 1) / ratio
+  }
+
   [
     Line { label: "Heads", days: loads.map(load => "{load.heads}") },
     Line { label: "Spare", days: loads.map(load => "{load.spare}") },
