@@ -39,3 +39,51 @@ Each of these follows README.md, and I saw it happen.
 - **A chosen room drops a date that was set by hand, and doesn't say so.** Type Mar 6, 2028 for Cy's move, choose Pre-K, and choose Toddlers again. His move is now Jan 10, 2028.
 - **An opening can offer a place that lasts only a week.** At Mar 8, Toddlers on Tuesday is "free before Dec 14, 2027", and lists Hal with an Enroll button. He also wants Wednesdays, which he overflows on Mar 17. The row's button says so only after saving.
 - **A child who's away today goes back on the waiting list with no weekdays,** and so fits no opening. The question names the time away, but not that.
+
+## January 8, 2027, a second look, at 13aa658
+
+I drove the released page in Chromium, by mouse, keys and emulated touch, where the review above didn't look. Today and the school are as they are there, and I didn't retry its bugs.
+
+These gave right answers: three far-apart time zones; typing a date in eight browser languages; typing in the date control; a half-typed "Through" and a five-digit year; pastes that are ragged, too long or made inside a cell's editor; double clicks on the forms' buttons and the menu at three widths; clicks on the map; ten rooms; and replacing the roster twice and undoing both. I didn't try another browser or a real phone.
+
+### Bugs, worst first
+
+**1. If an open edit moves its row, clicking another child selects a different one, who then gets the next edit.**
+
+- Input: in the sample school, click "Moves up" to sort. Click Theo Marsh's move-up date and type `7/5/2027`. Without pressing Enter, click Imani Okafor's move-up date, type `6/14/2027`, and press Enter.
+- Right answer: Imani moves on Jun 14, since that's the cell that she clicked. Pressing Enter after Theo's date does go to Imani.
+- What it did: it saved Jun 14 for Luca Ferrari, with no message. Imani still moves on May 31.
+- It needs no sort. Choose Toddlers in Ezra Feldman's Room cell, click Imani's name, and click "Hold back a month". That gave "Luca Ferrari stays in Infants through Jul 27, 2027." A new name that sorts elsewhere also puts the cursor on the wrong child.
+
+**2. Typing a room's name in a Room cell can put the child in another room.**
+
+- Input: in the sample school, click Theo Marsh's Room cell once, type `Pre-K`, and press Enter.
+- Right answer: Pre-K. README.md says that "Enter or typing edits", and the same letters give Pre-K if she presses Enter first.
+- What it did: it saved Preschool. Typed for Eli Rosen, who's already in Pre-K, it moved the child down to Preschool until Apr 1. The only message in each case was that Preschool overflows.
+- The names needn't start alike. With the small school's rooms named Ducklings, Robins and Owls, typing `Robins` for Ada put her in Owls, with no message.
+
+**3. On a touch screen, tapping another child's row throws away an open edit.**
+
+- Input: at 390 by 800, tap Cy's name twice, add `rus`, and tap Di's name.
+- Right answer: Cy is now Cyrus, as he is after the same steps with a mouse, or after a tap on his own row, the title or the bar.
+- What it did: he's still Cy, and the line under the table says "“Cyrus” wasn't kept." At a tablet's size, a chosen room and a typed move-up date were lost in the same way.
+
+**4. Two times away with only a few days between them are listed with the wrong dates.** This is like bug 3 above, but the child's weekdays never change.
+
+- Input: make Cy away from Jul 1 through Jul 30, and again from Aug 4 through Aug 27.
+- Right answer: those two lines. README.md says that a time away reads "from the first visit missed through the last".
+- What it did: it listed "Away from Jul 5 through Jul 27", "Away from Aug 9 through Aug 24" and "Drops Wed, Thu, and Fri from Jul 1 through Aug 27".
+- With Mar 8 through 12 and Mar 17 through 19, the only "Away" line is Mar 8 through 9. Removing it left him away on Mar 10 to 12.
+
+**5. The table says that it changed cells when it changed none.**
+
+- Input: click Cy's move-up date, and paste the three lines `6/7/2027`, `4/5/2027` and `8/2/2026`.
+- Right answer: the last date is refused, so nothing is saved, and the page says only that.
+- What it did: nothing was saved, but the line under the table read "Changed 3 cells". The refusal's message went after a few seconds, and that line stayed. It also reads "Changed 1 cell" after she cancels "Move Di to a younger room?" for a pasted room.
+
+### For the owner to decide
+
+- **A move-up date with no year is taken as this year's, even if that's past.** Cy moves on Jan 10, 2028. Typing `Feb 7` there saves Feb 7, 2027, and he's counted in Pre-K today, with no question or message.
+- **A wrong year in a last day or a start takes a child out of every count, with no message.** In the sample, a last day of Jun 30, 2026 for Anika Rao does so, and so does a start in 2037 for the small school's Cy. A birthday that does this gets a warning.
+- **While the saved roster can't be read, "Download a backup" gives the sample school,** under a real backup's name, `roster-2027-03-01.json`. The warning says that the table is the sample, but nothing in the file or its name does.
+- **A fold can pass to another room.** Fold Toddlers, and add a room for children up to 10 months. Infants is now the folded one, and the teachers' file leaves out a folded room's children.
