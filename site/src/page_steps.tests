@@ -65,6 +65,9 @@ pub fn shown_days(tab: BrowserTab, name: Str) -> Text {
     .join("")
 }
 
+// The child that the bar shows, or "" for nobody.
+pub fn selected(tab: BrowserTab) -> Text { tab.texts(css(".child-bar strong")).join("") }
+
 // The planned changes that the bar lists.
 pub fn planned(tab: BrowserTab) -> List<Text> { tab.texts(css(".planned li")) }
 
@@ -77,15 +80,19 @@ pub fn row(tab: BrowserTab, name: Str) -> Text {
   tab.texts(in_row(name, css("td")))[..6].join(" | ")
 }
 
-pub fn set_cell(tab: BrowserTab, name: Str, class: Str, text: Str) {
+// Types in a cell, or chooses a room there, and leaves the edit open.
+pub fn begin_edit(tab: BrowserTab, name: Str, class: Str, text: Str) {
   tab.double_click(cell(name, class))
-  tab.type(css(".roster input"), text)
+  tab.type(css(".roster :is(input, select)"), text)
+}
+
+pub fn set_cell(tab: BrowserTab, name: Str, class: Str, text: Str) {
+  begin_edit(tab, name, class, text)
   tab.press("enter")
 }
 
 pub fn set_room(tab: BrowserTab, name: Str, room: Str) {
-  tab.double_click(cell(name, "room-name"))
-  tab.type(css(".roster select"), room)
+  begin_edit(tab, name, "room-name", room)
   tab.press("tab")
 }
 

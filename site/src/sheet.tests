@@ -1,5 +1,5 @@
 import test_tabs { BrowserTab, css, open_tab, wait }
-import ./page_steps { cell, figures, go_to, open_small_school, sections }
+import ./page_steps { begin_edit, cell, figures, go_to, open_small_school, sections, selected }
 
 with test_tabs
 
@@ -118,4 +118,31 @@ test "a weekday in the lowest row can be clicked, though the child has planned c
   tab.click(test_tabs.in_row("Wren Halloran", css("td:nth-child(7) .toggle")))
   expect page_steps.shown_days(tab, "Wren Halloran") == "-TWT-"
   expect tab.bounding_box(css(".child-bar")).height == bar.height
+}
+
+test "a date goes to the child that she clicked, though the open edit moved the rows" {
+  tab = open_tab("/")
+  tab.click("Moves up")
+  begin_edit(tab, "Theo Marsh", "move", "7/5/2027")
+  tab.click(cell("Imani Okafor", "move"))
+  tab.press("enter")
+  tab.type(css(".roster input"), "6/14/2027")
+  tab.press("enter")
+  expect ["Theo Marsh", "Imani Okafor", "Luca Ferrari"].flat_map(it => tab.texts(cell(it, "move")))
+    == ["Jul 5, 2027", "Jun 14, 2027", "Jun 28, 2027"]
+}
+
+test "a click on another child keeps an open room, and selects that child" {
+  tab = open_tab("/")
+  begin_edit(tab, "Ezra Feldman", "room-name", "Toddlers")
+  tab.click(cell("Imani Okafor", "name"))
+  expect tab.texts(cell("Ezra Feldman", "room-name")) == ["Toddlers"]
+  expect selected(tab) == "Imani Okafor"
+}
+
+test "a click on another child keeps an open name, and selects that child" {
+  tab = open_small_school()
+  begin_edit(tab, "Cy", "name", "Zed")
+  tab.click(cell("Di", "name"))
+  expect sections(tab)[1] == "Toddlers: Di Ed Zed" and selected(tab) == "Di"
 }
