@@ -27,6 +27,10 @@ pub fn open_school(roster: Roster) -> BrowserTab {
   tab
 }
 
+pub fn saved_roster(tab: BrowserTab) -> Roster {
+  json.decode<Roster>(tab.stored(:local, "roster") else "")
+}
+
 // Each section's title and the names under it, as in "Infants: Ada Bo".
 pub fn sections(tab: BrowserTab) -> List<Text> {
   titles = tab.texts(css(".heading strong"))

@@ -1,5 +1,10 @@
-import test_tabs { BrowserTab, css, open_tab, wait }
-import ./page_steps { begin_edit, cell, figures, go_to, open_small_school, sections, selected }
+import json
+import random
+import test_tabs { BrowserTab, css, in_row, open_tab, wait }
+import ./page_steps {
+  begin_edit, cell, figures, go_to, open_small_school, saved_roster, sections, selected,
+  small_school,
+}
 
 with test_tabs
 
@@ -145,4 +150,39 @@ test "a click on another child keeps an open name, and selects that child" {
   begin_edit(tab, "Cy", "name", "Zed")
   tab.click(cell("Di", "name"))
   expect sections(tab)[1] == "Toddlers: Di Ed Zed" and selected(tab) == "Di"
+}
+
+// Each of these edits moves the other Toddlers' rows.
+test "whatever edit is open, a click or a double click lands on the cell that she aimed at" {
+  set_time_limit(120s)
+  edits = [
+    ("Cy", "name", "Zed"),
+    ("Ed", "name", "Abe"),
+    ("Cy", "birthday", "2023-01-10"),
+    ("Cy", "start", "2027-06-07"),
+    ("Cy", "room-name", "Pre-K"),
+    ("Di", "move", "2028-11-06"),
+  ]
+  draw = each(0..6)
+  (name, class, text) = edits[draw]
+  var chance = random.new(draw)
+  tab = open_small_school()
+  tab.resize(1280, 900)
+  if class == "move" { tab.click("Moves up") }
+  for turn, aimed_at in ["Cy", "Di", "Ed"].filter(it => it != name).flat_map(it => [it, it]) {
+    target = in_row(aimed_at, css("td:nth-child({[1, 2, 3, 5, 7, 10][chance.below(6)]})"))
+    begin_edit(tab, name, class, text)
+    if turn % 2 == 0 { tab.click(target) } else { tab.double_click(target) }
+    if tab.count(css(".roster :is(input, select)")) > 0 { tab.press("escape") }
+
+    expect selected(tab) == aimed_at and tab.attribute(target, "aria-selected") == "true"
+    expect tab.count(css(".roster td[aria-selected=true]")) == 1
+    for at, child in saved_roster(tab).children {
+      was = small_school.children[at]
+      if was.name != aimed_at { expect (child != was) == (was.name == name) }
+    }
+
+    tab.store(:local, "roster", json.encode(small_school))
+    wait(11s)
+  }
 }

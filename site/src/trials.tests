@@ -1,13 +1,12 @@
 // The proofs stop at the rules, and allow a refusal. So these tests compare the page itself with a
 // plain model, which shares none of the rules' code.
-import json
 import random
 import test_tabs { BrowserTab, css, in_row }
 import time { Date }
 import ./calendar { Weekday }
 import ./fixtures
 import ./page_steps {
-  cell, figures, fill_room, go_to, messages, open_school, set_cell, set_last_day, set_room,
+  cell, figures, fill_room, go_to, messages, open_school, saved_roster, set_cell, set_last_day, set_room,
 }
 import ./room { Room }
 
@@ -163,10 +162,6 @@ fn draw_school(edit chance: random.Rng) -> Roster {
       _ => (Ahead(chance.below(500)), chance.below(2) == 0),
     ),
   }))
-}
-
-fn saved_roster(tab: BrowserTab) -> Roster {
-  json.decode<Roster>(tab.stored(:local, "roster") else "")
 }
 
 // A page is slow to open, so this has forty fixed schools in place of hundreds of generated ones.
