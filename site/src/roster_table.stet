@@ -86,6 +86,8 @@ view SectionRows(section: Section) {
           row={row}
           cell={ChildCell}
           class="child"
+          on.pointerdown={sheet.begin_press()}
+          on.mousedown={sheet.finish_press(row.record.id, event)}
         >
           view editor(editing) { <grid.Editor cursor={sheet.cursor} editing={editing}/> }
         </grid.GridRow>

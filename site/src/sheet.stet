@@ -1,5 +1,5 @@
 // The table's columns, cursor and keys, on top of those of extra/data_table.
-import extra/data_table { Column, FilterOption, Group, column }
+import extra/data_table { Column, FilterOption, Group, Line, column }
 import extra/data_table/cells { Cell }
 import extra/data_table/clipboard_text
 import extra/data_table/grid
@@ -61,6 +61,30 @@ pub live current_row: Row? = row_at_cursor()
 fn row_at_cursor() -> Row? {
   cell = try @cursor.cell
   @table.row_at(try @cursor.lines.get(cell.line)?.position())?.record
+}
+
+fn line_of(id: Int) -> Size? {
+  @cursor.lines.find(:row(try @table.records.find_where(row => row.id == id)))
+}
+
+// A press keeps an open edit, which can move the rows and bring another child's under the pointer.
+var lines_before_press: List<Line> = []
+var moved_from_under_pointer: Int? = none
+
+pub fn begin_press() { @lines_before_press = @cursor.lines }
+
+// This runs once the grid has put the cursor on that child's row. If the rows have moved, she isn't
+// dragging over the other row, and the second half of a double click isn't meant for it.
+pub fn finish_press(id: Int, event: PointerEvent) {
+  if event.click_count <= 1 {
+    @moved_from_under_pointer = if @cursor.lines == @lines_before_press { none } else { id }
+  }
+
+  meant = @moved_from_under_pointer else return
+  @cursor.end_drag()
+  if meant != id and line_of(meant) is some(line) and @cursor.cell is some(cell) {
+    @cursor.go_to(Cell { ..cell, line })
+  }
 }
 
 fn weekday_at_cursor() -> Weekday? {
