@@ -186,3 +186,18 @@ test "whatever edit is open, a click or a double click lands on the cell that sh
     wait(11s)
   }
 }
+
+test "a tap on another child keeps an open edit, and selects that child" {
+  tab = test_tabs.open_blank_tab()
+  tab.add_touch_screen()
+  tab.resize(390, 800)
+  tab.store(:local, "roster", json.encode(small_school))
+  tab.visit("/")
+  (name, toddlers) = each(("Cyrus", "Toddlers: Cyrus Di Ed"), ("Zed", "Toddlers: Di Ed Zed"))
+  tab.tap(cell("Cy", "name"))
+  tab.press("enter")
+  tab.type(css(".roster input"), name)
+  tab.tap(cell("Di", "name"))
+  expect sections(tab)[1] == toddlers and selected(tab) == "Di"
+  expect tab.count(css(".roster td[aria-selected=true]")) == 1
+}
