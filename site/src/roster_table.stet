@@ -25,6 +25,8 @@ pub view RosterTable() {
       on.keydown={if event.target_is_self and not commands.press(event) { sheet.press(event) }}
       on.paste={sheet.paste(event)}
       on.pointerup={sheet.cursor.end_drag()}
+      // A tap's mousedown begins a drag, and comes after its pointerup.
+      on.mouseup={sheet.cursor.end_drag()}
     >
       <ColumnHeaders/>
       for section in sheet.sections key section.rank(store.rooms, none) {
