@@ -1,10 +1,13 @@
 import json
 import random
 import test_tabs { BrowserTab, css, in_row, open_tab, wait }
+import ./fixtures
 import ./page_steps {
-  begin_edit, cell, figures, go_to, open_small_school, saved_roster, sections, selected,
-  small_school,
+  begin_edit, cell, figures, go_to, messages, open_school, open_small_school, saved_roster,
+  sections, selected, small_school,
 }
+import ./room { Room }
+import ./roster { Roster }
 
 with test_tabs
 
@@ -200,4 +203,40 @@ test "a tap on another child keeps an open edit, and selects that child" {
   tab.tap(cell("Di", "name"))
   expect sections(tab)[1] == toddlers and selected(tab) == "Di"
   expect tab.count(css(".roster td[aria-selected=true]")) == 1
+}
+
+// Clicks a child's Room cell, presses these keys, types the text, and presses Enter.
+fn type_room(tab: BrowserTab, name: Str, text: Str, first_keys: [Str] = []) {
+  tab.click(cell(name, "room-name"))
+  for key in first_keys { tab.press(key) }
+  for letter in text.chars {
+    tab.press(if letter == ' ' { "space" } else { "{letter}" })
+  }
+
+  tab.press("enter")
+}
+
+fn school_with_rooms(names: [Str]) -> Roster {
+  var roster = small_school
+  roster.set_rooms(3, List.filled_by(3, at => Room { ..fixtures.rooms[at], name: names[at] }))
+  roster
+}
+
+test "typing a room's name puts the child in that room" {
+  tab = open_tab("/")
+  type_room(tab, "Theo Marsh", "Pre-K")
+  expect tab.texts(cell("Theo Marsh", "room-name")) == ["Pre-K"]
+  expect messages(tab) == ["That overflows Pre-K on Tue, Mar 2, 2027."]
+}
+
+test "typing the name of a child's own room changes nothing" {
+  tab = open_tab("/")
+  type_room(tab, "Eli Rosen", "Pre-K")
+  expect tab.texts(cell("Eli Rosen", "room-name")) == ["Pre-K"] and tab.is_disabled("Undo")
+}
+
+test "the second letter of a room's name isn't taken for the start of another's" {
+  tab = open_school(school_with_rooms(["Ducklings", "Robins", "Owls"]))
+  type_room(tab, "Ada", "Robins")
+  expect tab.texts(cell("Ada", "room-name")) == ["Robins"]
 }
