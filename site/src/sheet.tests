@@ -240,3 +240,30 @@ test "the second letter of a room's name isn't taken for the start of another's"
   type_room(tab, "Ada", "Robins")
   expect tab.texts(cell("Ada", "room-name")) == ["Robins"]
 }
+
+test "any letters choose the same room, whether or not she presses Enter first" {
+  set_time_limit(120s)
+  draw = each(0..3)
+  var chance = random.new(draw)
+  names = [
+    ["Pre-K", "Preschool", "Pre-K 2"],
+    ["Red Room", "Red Robins", "Owls"],
+    ["2s", "Sea Otters", "Seals"],
+  ][draw]
+  roster = school_with_rooms(names)
+  tab = open_school(roster)
+  for name in names {
+    for text in [name, name[..1 + chance.below(name.size)].lower_ascii()] {
+      child = ["Ada", "Cy", "Flo"][chance.below(3)]
+      var chosen = List<Text>()
+      for first_keys in [["enter"][..], []] {
+        type_room(tab, child, text, first_keys)
+        chosen += tab.texts(cell(child, "room-name"))
+        tab.store(:local, "roster", json.encode(roster))
+        wait(11s)
+      }
+
+      expect chosen[0] == chosen[1] and chosen[0].lower_ascii().starts_with(text.lower_ascii())
+    }
+  }
+}
