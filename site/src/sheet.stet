@@ -87,10 +87,9 @@ pub fn finish_press(id: Int, event: PointerEvent) {
   }
 }
 
-fn weekday_at_cursor() -> Weekday? {
-  cell = try @cursor.cell
-  Weekday.from_name(@table.visible_columns[cell.column].field)
-}
+fn field_at_cursor() -> Text? { @table.visible_columns[(try @cursor.cell).column].field }
+
+fn weekday_at_cursor() -> Weekday? { Weekday.from_name(try field_at_cursor()) }
 
 fn heading_at_cursor() -> Section? {
   cell = try @cursor.cell
@@ -126,6 +125,10 @@ fn shown_in(room: Size) -> List<Child> {
 }
 
 pub fn press(event: KeyEvent) {
+  // The grid would use up the first letter, and the list of rooms would search for just the rest.
+  // So this opens the list as Enter does, and leaves the key for the browser to type there.
+  if field_at_cursor() == "room" and is_typing(event) and @cursor.begin() { return }
+
   is_ours = match event.key {
     " " | "Enter" => weekday_at_cursor() is some(weekday) and toggle(weekday)
     "ArrowLeft" => step_along_heading(-1)
@@ -138,6 +141,11 @@ pub fn press(event: KeyEvent) {
   _ = @cursor.press(event)
   has_gone_up = (@cursor.cell?.line else line) < line
   if has_gone_up and heading_at_cursor() is some(section) { scroll_to(section) }
+}
+
+// AltGr, which types some letters, can come as Ctrl and Alt together.
+fn is_typing(event: KeyEvent) -> Bool {
+  event.key.char_count() == 1 and event.key != " " and event.ctrl == event.alt and not event.meta
 }
 
 // To the grid a heading is one cell, but a room's has its title and then a stop for each weekday.
