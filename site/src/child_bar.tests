@@ -1,8 +1,8 @@
 import json
-import test_tabs { css }
+import test_tabs { BrowserTab, css, open_tab }
 import ./fixtures { enrolled, school, waiting }
 import ./page_steps {
-  cell, figures, go_to, open_school, open_small_school, opening, row, sections, set_cell,
+  cell, figures, go_to, open_school, open_small_school, opening, row, sections, selected, set_cell,
   set_last_day, small_school,
 }
 
@@ -98,6 +98,50 @@ test "a child who doesn't fit yet is offered the first date that works" {
   expect row(tab, "Flo") == "Flo | May 1, 2026 | 20m | Jan 10, 2028 | Toddlers | May 7, 2029"
   tab.click("Put back on the waiting list")
   expect figures(tab, 1, "heads") == "1, 2, 2, 2, 1"
+}
+
+test "Fits from stays with its child, though they no longer fit the selected opening" {
+  tab = open_tab("/")
+  go_to(tab, "2027-03-22")
+  for control in [
+    opening("Toddlers", "Tuesday"),
+    cell("Sam Adeyemi", "name"),
+    "Fits from Mar 27, 2028",
+  ] {
+    tab.click(control)
+  }
+
+  expect selected(tab) == "Sam Adeyemi" and tab.is_visible("Enroll from Mar 27, 2028")
+}
+
+fn select_hal(is_waiting_list_folded: Bool = false) -> BrowserTab {
+  children = small_school.children
+  tab = open_school(school([
+    children[0],
+    children[2],
+    children[4],
+    waiting("Hal", "2024-07-01", "-TW--"),
+    waiting("Zoe", "2026-01-01", "-T---"),
+  ]))
+  if is_waiting_list_folded { tab.click(css(".room--1 .fold")) }
+  for control in [opening("Toddlers", "Tuesday"), cell("Hal", "name")] { tab.click(control) }
+  tab
+}
+
+test "the button after Fits from enrolls that child, and not the next who's waiting" {
+  tab = select_hal(is_waiting_list_folded: each(false, true))
+  for control in ["Fits from Jul 5, 2027", css(".child-bar button.primary")] { tab.click(control) }
+  expect tab.has_text(css(".toast"), "Hal starts in Pre-K on Jul 5, 2027.")
+  expect sections(tab)[2..] == ["Pre-K: Hal", "Waiting list: Zoe"]
+}
+
+test "while a date hides the selected child's row, the bar shows nobody" {
+  tab = select_hal()
+  go_to(tab, "2027-07-05")
+  expect sections(tab)[2] == "Waiting list: Zoe" and selected(tab) == ""
+  expect tab.is_focused("Show the roster on")
+  go_to(tab, "2027-03-01")
+  expect selected(tab) == "Hal"
 }
 
 test "a hold that would overflow isn't offered a later start" {
