@@ -267,3 +267,43 @@ test "any letters choose the same room, whether or not she presses Enter first" 
     }
   }
 }
+
+// What can move or hide a row, without her choosing another child.
+type Upset = date | no_opening | hold | birthday | removal | removal_elsewhere | undo
+
+test "until she chooses another, the cursor and the bar are on her child, or else on nobody" {
+  set_time_limit(120s)
+  var chance = random.new(each(0..12))
+  tab = open_small_school()
+  tab.click(page_steps.opening("Toddlers", "Thursday"))
+  if chance.below(2) == 0 { tab.click(css(".room-1 .fold")) }
+  if chance.below(3) == 0 { search(tab, "a") }
+  shown = tab.texts(css(".name"))
+  name = shown[chance.below(shown.size)]
+  tab.click(cell(name, "name"))
+  for _ in 0..6 {
+    match Upset.all[chance.below(Upset.all.size)] {
+      :date => go_to(tab, "{calendar.date_of(fixtures.day("2027-03-01") + chance.below(400))}")
+      :no_opening => tab.press_in("Roster", "escape")
+      :hold => tab.press_in("Roster", "alt+h")
+      :birthday => if selected(tab) != "" {
+        begin_edit(tab, name, "birthday", ["2026-11-02", "2024-12-02"][chance.below(2)])
+        tab.press("tab")
+      }
+      :removal => if selected(tab) != "" {
+        for control in ["Remove from the roster", "Remove"] { tab.click(control) }
+      }
+      :removal_elsewhere => {
+        var roster = saved_roster(tab)
+        roster.remove(1 + chance.below(9))
+        tab.store(:local, "roster", json.encode(roster))
+      }
+      :undo => tab.press_in("Roster", "control+z")
+    }
+
+    wait(11s)
+    expected = if tab.texts(css(".name")).has(name) { name } else { "" }
+    expect selected(tab) == expected
+    expect tab.texts(css("tr:has([aria-selected=true]) .name")).join("") == expected
+  }
+}
