@@ -91,6 +91,12 @@ fn better_start(child: Child, trial: Trial) -> Day? {
   openings.first_lasting_start(outlook.counts, trial.child.schedule(store.rooms))
 }
 
+// By then the child may not fit the selected opening, which would hide their row.
+fn follow(child: Child, day: Day) {
+  outlook.go_to(day)
+  if outlook.opening is not none { sheet.show_child(child.id) }
+}
+
 view NextStep(child: Child) {
   match advice_for(child) {
     :refused(reason) => <span class="advice muted">{words.refusal(reason)}</span>
@@ -119,7 +125,7 @@ view NextStep(child: Child) {
         </span>
       }
       if better_start(child, trial) is some(day) {
-        <button class="link" on.click={outlook.go_to(day)}>"Fits from {words.date(day)}"</button>
+        <button class="link" on.click={follow(child, day)}>"Fits from {words.date(day)}"</button>
       }
     }
   }

@@ -22,7 +22,7 @@ pub view Heading(section: Section, group: Group?, line: Size?) {
   live is_current = @current is some(cell) and cell.column < @span
 
   fn take_cursor(column: Size) {
-    if line is some(at) { sheet.cursor.go_to(Cell { line: at, column }) }
+    if line is some(at) { sheet.move_cursor(Cell { line: at, column }) }
   }
 
   <tr class="heading" on.keyup={if event.key == "Tab" { sheet.scroll_to(section) }}>

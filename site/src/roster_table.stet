@@ -88,8 +88,8 @@ view SectionRows(section: Section) {
           row={row}
           cell={ChildCell}
           class="child"
-          on.pointerdown={sheet.begin_press()}
-          on.mousedown={sheet.finish_press(row.record.id, event)}
+          on.pointerdown={sheet.begin_press(line + 1 + offset)}
+          on.mousedown={sheet.finish_press(event)}
         >
           view editor(editing) { <grid.Editor cursor={sheet.cursor} editing={editing}/> }
         </grid.GridRow>

@@ -63,28 +63,60 @@ fn row_at_cursor() -> Row? {
   @table.row_at(try @cursor.lines.get(cell.line)?.position())?.record
 }
 
-fn line_of(id: Int) -> Size? {
-  @cursor.lines.find(:row(try @table.records.find_where(row => row.id == id)))
+live key_at_cursor: Text? = @cursor.cell.map(cell => @cursor.key_of(@cursor.lines[cell.line]))
+
+fn line_with(key: Text?) -> Size? {
+  @cursor.lines.find_where(line => @cursor.key_of(line) == key)
+}
+
+// The keys of the row or heading that she chose, and of the one that the cursor was last on.
+var chosen_key: Text? = none
+var last_key: Text? = none
+live chosen_line = line_with(@chosen_key)
+
+fn choose(key: Text?) { (@chosen_key, @last_key) = (key, @key_at_cursor) }
+
+pub fn move_cursor(cell: Cell) {
+  @cursor.go_to(cell)
+  choose(@key_at_cursor)
+}
+
+// If the cursor's line is hidden, the grid puts it on whichever child takes that place, who would
+// get the next change. So it waits on a heading instead, until her line is back or she moves it.
+task stay_with_her_choice {
+  restart on @key_at_cursor, @chosen_line
+
+  cell = @cursor.cell else return
+  has_moved =
+    @key_at_cursor != @last_key and (@last_key is none or line_with(@last_key) is not none)
+  if has_moved { return choose(@key_at_cursor) }
+  line = @chosen_line
+    else @cursor.lines[..cell.line + 1].find_last_where(it => it is :heading(_))
+    else panic("every row is under a heading")
+  if @chosen_line != cell.line { @cursor.go_to(Cell { ..cell, line }) }
+  @last_key = @key_at_cursor
 }
 
 // A press keeps an open edit, which can move the rows and bring another child's under the pointer.
 var lines_before_press: List<Line> = []
-var moved_from_under_pointer: Int? = none
+var pressed_key = ""
+var moved_from_under_pointer: Text? = none
 
-pub fn begin_press() { @lines_before_press = @cursor.lines }
+pub fn begin_press(line: Size) {
+  @lines_before_press = @cursor.lines
+  @pressed_key = @cursor.key_of(@cursor.lines[line])
+}
 
-// This runs once the grid has put the cursor on that child's row. If the rows have moved, she isn't
-// dragging over the other row, and the second half of a double click isn't meant for it.
-pub fn finish_press(id: Int, event: PointerEvent) {
+// This runs once the grid has moved the cursor. If the rows have moved too, she isn't dragging over
+// the other row, and the second half of a double click isn't meant for it.
+pub fn finish_press(event: PointerEvent) {
   if event.click_count <= 1 {
-    @moved_from_under_pointer = if @cursor.lines == @lines_before_press { none } else { id }
+    has_moved = @cursor.lines != @lines_before_press
+    @moved_from_under_pointer = if has_moved { @pressed_key } else { none }
   }
 
-  meant = @moved_from_under_pointer else return
-  @cursor.end_drag()
-  if meant != id and line_of(meant) is some(line) and @cursor.cell is some(cell) {
-    @cursor.go_to(Cell { ..cell, line })
-  }
+  if @moved_from_under_pointer is not none { @cursor.end_drag() }
+  choose(@moved_from_under_pointer else @pressed_key)
 }
 
 fn field_at_cursor() -> Text? { @table.visible_columns[(try @cursor.cell).column].field }
@@ -125,6 +157,9 @@ fn shown_in(room: Size) -> List<Child> {
 }
 
 pub fn press(event: KeyEvent) {
+  // Using the heading where the cursor waits makes that her choice.
+  if event.key is " " | "Enter" { choose(@key_at_cursor) }
+
   // The grid would use up the first letter, and the list of rooms would search for just the rest.
   // So this opens the list as Enter does, and leaves the key for the browser to type there.
   if field_at_cursor() == "room" and is_typing(event) and @cursor.begin() { return }
@@ -219,7 +254,7 @@ pub action show_child(id: Int) {
     set_folded(group, false)
   }
 
-  @cursor.go_to(Cell { line: @cursor.lines.find(:row(position)) else return, column: 0 })
+  move_cursor(Cell { line: @cursor.lines.find(:row(position)) else return, column: 0 })
   Window.focus(@cursor.id)
 }
 

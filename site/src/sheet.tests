@@ -190,6 +190,16 @@ test "whatever edit is open, a click or a double click lands on the cell that sh
   }
 }
 
+test "if the open edit hides the row that she clicks, nobody is selected" {
+  tab = open_small_school()
+  tab.click(page_steps.opening("Toddlers", "Tuesday"))
+
+  // Ada then fills the last place in Toddlers on Tuesdays, so nobody fits.
+  begin_edit(tab, "Ada", "room-name", "Toddlers")
+  tab.click(cell("Gil", "name"))
+  expect sections(tab)[2] == "Waiting list: " and selected(tab) == ""
+}
+
 test "a tap on another child keeps an open edit, and selects that child" {
   tab = test_tabs.open_blank_tab()
   tab.add_touch_screen()
