@@ -1,7 +1,7 @@
 import json
-import test_tabs { BrowserTab, css }
+import test_tabs { BrowserTab, css, open_tab }
 import ./fixtures
-import ./page_steps { cell, open_small_school, small_school }
+import ./page_steps { cell, open_small_school, saved_roster, small_school }
 import ./room { Months, Room }
 
 with test_tabs
@@ -65,6 +65,57 @@ test "no form takes back what another tab saved while it was open" {
 
   // Only two changes to the rooms are in conflict, so every other form is saved.
   expect (kept == newer) == (form is :rooms and meanwhile is not :another_child)
+}
+
+const child_gone = "Nothing was saved, because that child is no longer on the roster."
+
+fn load_the_sample(tab: BrowserTab) {
+  for control in ["More", "Load the sample school…", "Replace"] { tab.click(control) }
+}
+
+fn add_child(tab: BrowserTab, name: Str) {
+  tab.click("Add a child")
+  tab.type("Name", name)
+  tab.type("Birthday or due date", "2026-10-01")
+  for control in ["Tue", "Add to the waiting list"] { tab.click(control) }
+}
+
+test "a question or a form changes nobody in the sample that another tab has loaded" {
+  set_time_limit(120s)
+  (tab, other) = (open_small_school(), open_tab("/"))
+  form = each(Form.removal, Form.days)
+  if form is :days {
+    page_steps.fill_days(tab, "Bo", "-----", "2027-07-01", "2027-08-13")
+  } else {
+    form.fill_in(tab)
+  }
+
+  load_the_sample(other)
+  loaded = saved_roster(other)
+  tab.click(form.button)
+  expect saved_roster(tab) == loaded and tab.is_visible(child_gone)
+  expect tab.count(css("tr.child")) == 62 and other.count(css("tr.child")) == 62
+}
+
+test "Remove Jo? leaves the child that another tab added after undoing Jo" {
+  (tab, other) = (open_small_school(), open_tab("/"))
+  add_child(other, "Jo")
+  for control in [cell("Jo", "name"), "Remove from the roster"] { tab.click(control) }
+  other.click("Undo")
+  add_child(other, "Kit")
+  tab.click("Remove")
+  expect page_steps.sections(tab)[3] == "Waiting list: Flo Gil Hal Ivy Kit"
+  expect tab.is_visible(child_gone)
+}
+
+test "Remove Cy? removes Cy, and keeps what another tab has changed meanwhile" {
+  (tab, other) = (open_small_school(), open_tab("/"))
+  Form.removal.fill_in(tab)
+  page_steps.toggle_at(other, "2027-03-01", "Ada", :monday)
+  if each(false, true) { page_steps.set_cell(other, "Cy", "name", "Cyrus") }
+  tab.click("Remove")
+  expect page_steps.sections(tab)[1] == "Toddlers: Di Ed"
+  expect page_steps.shown_days(tab, "Ada") == "MTWT-"
 }
 
 // The page hasn't yet heard of the damage, so each edit has to find it out before it saves.
