@@ -118,6 +118,58 @@ test "Remove Cy? removes Cy, and keeps what another tab has changed meanwhile" {
   expect page_steps.shown_days(tab, "Ada") == "MTWT-"
 }
 
+// Everything that's opened for one child, and waits.
+table Pending  | button: Str {
+  removal      | "Remove"
+  days         | "Save"
+  last_day     | "Save"
+  waiting_list | "Go ahead"
+  younger_room | "Go ahead"
+}
+
+type Loss = removed | undone | replaced | erased
+
+// Where it can, a namesake with the same birthday takes Jo's place.
+test "whatever is open for a child, and however they're taken away, it saves nothing and says so" {
+  set_time_limit(120s)
+  (pending, loss) = (Pending.all[each(0..5)], Loss.all[each(0..4)])
+  (tab, other) = (open_small_school(), open_tab("/"))
+  add_child(other, "Jo")
+  other.click("Enroll from Mar 1, 2027")
+  page_steps.go_to(tab, "2028-06-05")
+  tab.click(cell("Jo", "name"))
+  match pending {
+    :removal => tab.click("Remove from the roster")
+    :days => page_steps.fill_days(tab, "Jo", "-----", "2028-06-05")
+    :last_day => {
+      tab.click(css("button.other-changes"))
+      tab.type("Last day", "2028-06-09")
+    }
+    :waiting_list => tab.click("Put back on the waiting list")
+    :younger_room => page_steps.set_room(tab, "Jo", "Infants")
+  }
+
+  match loss {
+    :removed => for control in ["Remove from the roster", "Remove"] { other.click(control) }
+    :undone => {
+      for _ in 0..2 { other.click("Undo") }
+      add_child(other, "Jo")
+      other.click("Enroll from Mar 1, 2027")
+    }
+    :replaced => {
+      other.add_file("backup.json", "application/json", json.encode(saved_roster(other)))
+      for control in ["More", "Open a backup…"] { other.click(control) }
+      other.drop_files("Choose a file", ["backup.json"])
+      other.click("Replace")
+    }
+    :erased => tab.store(:local, "roster", none)
+  }
+
+  left = tab.stored(:local, "roster")
+  if tab.is_visible(pending.button) { tab.click(pending.button) }
+  expect tab.stored(:local, "roster") == left and tab.is_visible(child_gone)
+}
+
 // The page hasn't yet heard of the damage, so each edit has to find it out before it saves.
 test "no edit replaces a roster that can't be read" {
   set_time_limit(120s)
