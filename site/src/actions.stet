@@ -18,7 +18,7 @@ import ./trials
 import ./weekday_edits
 import ./words
 
-fn explain(reason: Refusal) { toasts.show(words.refusal(reason), kind: :error) }
+pub fn explain(reason: Refusal) { toasts.show(words.refusal(reason), kind: :error) }
 
 fn caution(text: Str) { toasts.show(text, kind: :warning, duration: 10s) }
 
@@ -40,10 +40,8 @@ pub fn save_and_tell<E>(make_change: fn(edit Roster) -> Text? fails E | Refusal)
   }
 }
 
-fn save_child(id: Int, changed: fn(Child) -> Child fails Refusal) {
-  save(it => if it.child(id) is some(child) { it.update(changed(child)) }) catch reason {
-    explain(reason)
-  }
+fn save_child(chosen: Child, changed: fn(Child) -> Child fails Refusal) {
+  save(it => it.update(changed(changes.newest(it, chosen)))) catch reason { explain(reason) }
 }
 
 // `dropped` has the planned changes that she must agree to lose.
@@ -90,13 +88,14 @@ pub action edit_rows(edits: List<grid.Edit<Row>>, pasted: List<Text>) {
     aged_out.clear()
     var moved_down = List<Text>(), dated = List<effects.DatedEdit>()
     for change in edits {
-      child = roster.child(change.before.id) else continue
-      if rows.moves_down(child, roster.rooms, day, change.before, change.after, pasted) {
+      row = change.before
+      child =
+        roster.same_child(row.id, row.name, row.birthday.day_number()) else fail Refusal.child_gone
+      if rows.moves_down(child, roster.rooms, day, row, change.after, pasted) {
         moved_down.push(child.name)
       }
 
-      edited =
-        rows.edited(child, roster.rooms, clock.today, day, change.before, change.after, pasted)
+      edited = rows.edited(child, roster.rooms, clock.today, day, row, change.after, pasted)
       if [clock.today, day].any(date => effects.ages_out(child, edited, roster.rooms, date)) {
         aged_out.push(edited.name)
       }
@@ -118,7 +117,7 @@ pub action edit_rows(edits: List<grid.Edit<Row>>, pasted: List<Text>) {
 pub fn toggle_weekday(id: Int, weekday: Weekday) {
   (today, day) = (clock.today, outlook.day)
   save_and_tell(roster => {
-    child = try roster.child(id)
+    child = roster.child(id) else fail Refusal.child_gone
     toggled = weekday_edits.toggled(child, today, day, weekday)
     roster.update(toggled)
     words.dated_edits(effects.dated_edits(child, toggled, today, day))
@@ -127,8 +126,8 @@ pub fn toggle_weekday(id: Int, weekday: Weekday) {
   }
 }
 
-pub fn remove_changes(id: Int, dates: [Day]) {
-  save_child(id, child => weekday_edits.without_changes(child, dates))
+pub fn remove_changes(chosen: Child, dates: [Day]) {
+  save_child(chosen, child => weekday_edits.without_changes(child, dates))
 }
 
 pub fn hold_back(id: Int) {
@@ -173,12 +172,12 @@ action warn(preface: Text, load: Load) {
   }
 }
 
-pub action return_to_waiting(id: Int) {
+pub action return_to_waiting(chosen: Child) {
   skip if running
 
   var notice: Text? = none
   is_saved = await save_or_ask(outlook.day, roster => {
-    child = roster.child(id) else return Outcome {}
+    child = changes.newest(roster, chosen)
     waiting = changes.back_to_waiting(child, clock.today)
     roster.update(waiting)
     notice = if child.asked_start is some(asked) and asked != waiting.start {
@@ -196,8 +195,8 @@ pub action return_to_waiting(id: Int) {
   if is_saved and notice is some(text) { caution(text) }
 }
 
-pub fn set_last_day(id: Int, last_day: Day?) {
-  save_child(id, child => changes.with_last_day(child, last_day))
+pub fn set_last_day(chosen: Child, last_day: Day?) {
+  save_child(chosen, child => changes.with_last_day(child, last_day))
 }
 
 pub action remove(child: Child) {
@@ -210,6 +209,6 @@ pub action remove(child: Child) {
     accept: "Remove",
     is_destructive: true,
   ) {
-    save(roster => roster.remove(child.id)) catch reason { explain(reason) }
+    save(roster => roster.remove(changes.newest(roster, child).id)) catch reason { explain(reason) }
   }
 }

@@ -16,6 +16,7 @@ pub type Refusal =
   | through_before_from
   | has_left
   | in_another_room
+  | child_gone
   | not_enrolled
   | not_waiting
   | no_weekdays
@@ -26,6 +27,11 @@ pub type Refusal =
   | set_by_last_day(last_day: Day)
 
 pub fn entered(day: Day) -> EnteredDay { EnteredDay.of(day) else fail Refusal.out_of_range }
+
+// The newest record of the child that a question or a form was opened for.
+pub fn newest(roster: Roster, child: Child) -> Child {
+  roster.same_child(child.id, child.name, child.birthday) else fail Refusal.child_gone
+}
 
 pub fn current_stay(child: Child, rooms: [Room], day: Day) -> Stay {
   child.schedule(rooms).stay_at(day) else fail Refusal.has_left

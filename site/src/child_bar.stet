@@ -65,7 +65,7 @@ view PlannedChanges(child: Child) {
           class="ghost icon small"
           aria-label="Remove: {words.planned(line)}"
           data-tip="Remove this change"
-          on.click={if event.click_count <= 1 { actions.remove_changes(child.id, line.dates) }}
+          on.click={if event.click_count <= 1 { actions.remove_changes(child, line.dates) }}
         >
           <Icon name={icons.x}/>
         </button>
@@ -146,7 +146,7 @@ view OtherChanges(child: Child) {
       label="Put back on the waiting list"
       icon={icons.hourglass}
       class="small"
-      on.click={actions.return_to_waiting(child.id)}
+      on.click={actions.return_to_waiting(child)}
     />
   }
   <IconButton
@@ -158,10 +158,18 @@ view OtherChanges(child: Child) {
 }
 
 view LastDayForm(child: Child) {
+  var opened_for = child
   var date: Date? = child.last_day.map(day => calendar.date_of(day))
 
+  // If another tab takes the child away, this form goes with the rest of their bar.
+  task tell_if_the_child_goes {
+    leaving =
+      on_exit(() => if store.roster.child(@opened_for.id) is none { actions.explain(:child_gone) })
+    await until false
+  }
+
   fn save() {
-    actions.set_last_day(child.id, @date?.day_number())
+    actions.set_last_day(@opened_for, @date?.day_number())
     menus.close_popover()
   }
 

@@ -37,7 +37,7 @@ pub view DaysDialog(child: Child, on.close) {
   }
 
   fn try_on(roster: Roster) -> Trial {
-    trials.try_changing_days(roster, child.id, request(), clock.today)
+    trials.try_changing_days(roster, changes.newest(roster, child).id, request(), clock.today)
   }
 
   live answer: Answer = Answer.accepted(advice_for(try_on(store.roster))) catch reason {

@@ -68,6 +68,13 @@ pub fn Roster.new(youngest_months: Months, take rooms: List<Room>) -> Roster {
 
 pub fn Roster.child(self, id: Int) -> Child? { @children.first_where(child => child.id == id) }
 
+// The child that the page showed with this id, name and birthday. The page gives an id out only
+// once, but it starts counting again if the saved roster is erased or can't be read. So a child who
+// has neither that name nor that birthday is taken to be someone else.
+pub fn Roster.same_child(self, id: Int, name: Str, birthday: Day) -> Child? {
+  @children.first_where(it => it.id == id and (it.name == name or it.birthday == birthday))
+}
+
 // The headcount by the saved records alone, which a Forecast is proved to agree with.
 pub spec fn Roster.heads(self, room: Int, day: Day) -> Int {
   @children.count(child => child.takes_a_place(@rooms, room, day))
@@ -86,7 +93,9 @@ pub fn spare_id(taken: [Int]) -> Int {
 // Gives the child a new id, and returns it.
 pub fn Roster.add(edit self, child: Child) -> ignorable Int {
   claim if old @next_id < Int.max_value() {
-    @children == old @children + [Child { ..child, id: result }]
+    identical(@children, old @children + [Child { ..child, id: result }])
+      and result == old @next_id
+      and @next_id == result + 1
   } else {
     any at in 0..=old @children.size {
       @children == (old @children)[..at] + [Child { ..child, id: result }] + (old @children)[at..]
@@ -103,6 +112,38 @@ pub fn Roster.add(edit self, child: Child) -> ignorable Int {
   @children.push(Child { ..child, id: @next_id })
   @next_id += 1
   @next_id - 1
+}
+
+// For Undo and Redo. The ids that have been given out since `step` stay used.
+pub fn Roster.restored_to(self, take step: Roster) -> Roster {
+  claim identical(result, Roster { ..old step, next_id: result.next_id })
+  claim result.next_id >= @next_id
+
+  Roster { ..step, next_id: max(step.next_id, @next_id) }
+}
+
+// The other roster's children get new ids, since its own may mean someone else to an open form.
+pub fn Roster.replaced_by(self, other: Roster) -> Roster {
+  claim result.youngest_months == other.youngest_months and result.rooms == other.rooms
+  claim result.children.size == other.children.size and result.next_id >= @next_id
+  claim if @next_id + other.children.size <= Int.max_value() {
+    every i, child in other.children {
+      identical(result.children[i], Child { ..child, id: @next_id + i })
+    }
+  }
+
+  var roster = Roster { ..other, children: [], next_id: @next_id }
+  for at, child in other.children {
+    invariant if @next_id + other.children.size <= Int.max_value() {
+      roster.next_id == @next_id + at and every i in 0..at {
+        identical(roster.children[i], Child { ..other.children[i], id: @next_id + i })
+      }
+    }
+
+    roster.add(child)
+  }
+
+  roster
 }
 
 // Replaces the child who has the same id, and nobody else.

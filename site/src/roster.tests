@@ -52,4 +52,10 @@ test "whatever ids a saved roster has, it takes more children and still reads ba
 
   expect roster.children.size == 8 and children.all(child => roster.child(child.id) == child)
   expect json.try_decode<Roster>(json.encode(roster)) == roster
+
+  // So does a backup that replaces it.
+  replaced = roster.replaced_by(roster)
+  expect replaced.children.map(it => it.name).sorted()
+    == roster.children.map(it => it.name).sorted()
+  expect json.try_decode<Roster>(json.encode(replaced)) == replaced
 }

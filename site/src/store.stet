@@ -70,7 +70,7 @@ fn save(before: Roster, after: Roster) {
 // The sample only stood in for an unreadable roster, so Undo has nothing to go back to.
 pub fn replace(replacement: fn(Roster) -> Roster) {
   @saved.read_again()
-  next = replacement(@roster)
+  next = @roster.replaced_by(replacement(@roster))
   if @is_unreadable { @saved.set(next) } else { save(@roster, next) }
 }
 
@@ -79,11 +79,11 @@ pub fn saved_text() -> Text? { Storage.get(:local, saved_key) }
 pub fn undo() {
   read_newest() catch :unreadable_roster { return }
   var earlier = copy @roster
-  if @history.undo(edit earlier) { @saved.set(earlier) }
+  if @history.undo(edit earlier) { @saved.set(@roster.restored_to(earlier)) }
 }
 
 pub fn redo() {
   read_newest() catch :unreadable_roster { return }
   var later = copy @roster
-  if @history.redo(edit later) { @saved.set(later) }
+  if @history.redo(edit later) { @saved.set(@roster.restored_to(later)) }
 }

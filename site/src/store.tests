@@ -170,6 +170,17 @@ test "whatever is open for a child, and however they're taken away, it saves not
   expect tab.stored(:local, "roster") == left and tab.is_visible(child_gone)
 }
 
+test "an open cell's edit goes to nobody else, once another tab has replaced the roster" {
+  tab = open_small_school()
+  page_steps.begin_edit(tab, "Cy", "name", "Cyrus")
+  is_heard = each(true, false)
+  replacement = json.encode(small_school.replaced_by(small_school))
+  tab.store(:local, "roster", replacement, is_heard: is_heard)
+  tab.press("enter")
+  expect tab.stored(:local, "roster") == replacement and page_steps.selected(tab) == ""
+  expect tab.is_visible(if is_heard { "“Cyrus” wasn't kept." } else { child_gone })
+}
+
 // The page hasn't yet heard of the damage, so each edit has to find it out before it saves.
 test "no edit replaces a roster that can't be read" {
   set_time_limit(120s)

@@ -6,7 +6,8 @@ import time { Date }
 import ./calendar { Weekday }
 import ./fixtures
 import ./page_steps {
-  cell, figures, fill_room, go_to, messages, open_school, saved_roster, set_cell, set_last_day, set_room,
+  cell, figures, fill_room, go_to, messages, open_school, saved_roster, set_cell, set_last_day,
+  set_room,
 }
 import ./room { Room }
 

@@ -64,6 +64,7 @@ pub fn refusal(reason: Refusal) -> Text {
     :through_before_from => "“Through” can't be before “From”."
     :has_left => "This child has left or outgrown the school by then."
     :in_another_room => "That date was for a room that this child is no longer in."
+    :child_gone => "Nothing was saved, because that child is no longer on the roster."
     :not_enrolled => "This child is no longer enrolled."
     :not_waiting => "This child is no longer on the waiting list."
     :no_weekdays => "Choose this child's weekdays to see whether there's a place."
