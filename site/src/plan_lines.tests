@@ -1,8 +1,8 @@
 import messages
-import test_tabs
+import test_tabs { BrowserTab }
 import ./fixtures { day, enrolled, planning, school }
 import ./page_steps {
-  cell, heads_at, is_marked, open_school, open_small_school, planned, toggle_at,
+  cell, fill_days, heads_at, is_marked, open_school, open_small_school, planned, toggle_at,
 }
 import ./words
 
@@ -120,4 +120,68 @@ test "planned changes keep their dates when the child or the rooms are edited" w
 
   expect page_steps.row(tab, "Cy").ends_with("Jul 12, 2027 | Pre-K | Jul 31, 2027 first day gone")
   expect planned(tab) == ["Away from Jul 1 through Aug 13, 2027"]
+}
+
+fn change_days(tab: BrowserTab, name: Str, pattern: Str, from: Str, through: Str = "") {
+  fill_days(tab, name, pattern, from, through)
+  tab.click("Save")
+  _ = page_steps.messages(tab)
+}
+
+fn toddlers_at(tab: BrowserTab, dates: [Str]) -> List<Text> {
+  dates.map(date => heads_at(tab, 1, date))
+}
+
+test "a time away keeps its dates when the child comes back on other weekdays" with test_tabs {
+  tab = open_small_school()
+  change_days(tab, "Ed", "-----", "2027-07-01", "2027-08-13")
+  change_days(tab, "Ed", "MT---", "2027-08-16")
+  lines = planned(tab)
+  expect lines == [
+    "Away from Jul 2 through Aug 13, 2027",
+    "Adds Tuesdays from Aug 17, 2027",
+    "Drops Wednesdays from Aug 18, 2027",
+    "Drops Fridays from Aug 20, 2027",
+  ]
+  dates = ["2027-07-05", "2027-08-09", "2027-08-16"]
+  expect toddlers_at(tab, dates) == ["1, 2, 2, 2, 1", "1, 2, 2, 2, 1", "2, 3, 2, 2, 1"]
+  tab.click("Remove: {lines[0]}")
+  expect toddlers_at(tab, dates) == ["2, 2, 3, 2, 2", "2, 2, 3, 2, 2", "2, 3, 2, 2, 1"]
+  expect planned(tab) == lines[1..]
+}
+
+test "a time away is listed even if none of its weekdays comes back" with test_tabs {
+  tab = open_small_school()
+  change_days(tab, "Ed", "-----", "2027-07-01", "2027-08-13")
+  change_days(tab, "Ed", "-T-T-", "2027-08-16")
+  expect planned(tab)[0] == "Away from Jul 2 through Aug 16, 2027"
+}
+
+test "two times away that are close together are two lines" with test_tabs {
+  tab = open_small_school()
+  change_days(tab, "Cy", "-----", "2027-07-01", "2027-07-30")
+  change_days(tab, "Cy", "-----", "2027-08-04", "2027-08-27")
+  lines = planned(tab)
+  expect lines == ["Away from Jul 1 through Jul 30, 2027", "Away from Aug 4 through Aug 27, 2027"]
+  tab.click("Remove: {lines[0]}")
+  expect planned(tab) == lines[1..]
+  expect toddlers_at(tab, ["2027-07-05", "2027-08-02", "2027-08-09"])
+    == ["2, 2, 3, 2, 2", "2, 2, 2, 1, 1", "1, 1, 2, 1, 1"]
+}
+
+test "a day that's turned on inside a time away ends it there" with test_tabs {
+  tab = open_small_school()
+  change_days(tab, "Cy", "-----", "2027-07-01", "2027-08-13")
+  toggle_at(tab, "2027-07-19", "Cy", :wednesday)
+  expect planned(tab)[..2] == [
+    "Away from Jul 1 through Jul 20, 2027",
+    "Drops Mon, Tue, Thu, and Fri from Jul 22 through Aug 13, 2027",
+  ]
+  tab.click("Remove: Away from Jul 1 through Jul 20, 2027")
+  cy = page_steps.saved_roster(tab).children[2]
+  for date in day("2027-06-01")..day("2027-10-01") {
+    is_wednesdays_only = day("2027-07-22") <= date <= day("2027-08-13")
+    expect cy.comes_on(date)
+      == (weekday_of(date) is some(weekday) and (weekday is :wednesday or not is_wednesdays_only))
+  }
 }
