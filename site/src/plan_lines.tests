@@ -1,9 +1,11 @@
 import messages
 import test_tabs { BrowserTab }
+import ./calendar { EnteredDay }
 import ./fixtures { day, enrolled, planning, school }
 import ./page_steps {
   cell, fill_days, heads_at, is_marked, open_school, open_small_school, planned, toggle_at,
 }
+import ./weekday_edits { Request }
 import ./words
 
 const leaving = "-2027-07-01 -2027-07-02 -2027-07-05 -2027-07-06 -2027-07-07"
@@ -69,6 +71,99 @@ test "each change to come is in one line, the lines are in order, and what each 
       }
     }
   }
+}
+
+type Offset = Int where 0 <= it <= 40
+type Length = Int where 0 <= it <= 20
+type Step = away(Offset, Length?) | form(List<Weekday>, Offset, Length?) | toggle(Offset, Weekday)
+
+const first_day = day("2027-03-01")
+const horizon = first_day + 90
+
+fn request(weekdays: [Weekday], ahead: Offset, length: Length?) -> Request {
+  Request {
+    weekdays,
+    from: first_day + ahead,
+    through: length.map(it => EnteredDay(first_day + ahead + it)),
+  }
+}
+
+fn Step.taken_by(self, child: Child) -> Child {
+  match self {
+    :away(ahead, length) => weekday_edits.with_days(child, request([], ahead, length))
+    :form(ticked, ahead, length) => weekday_edits.with_days(child, request(ticked, ahead, length))
+    :toggle(ahead, weekday) =>
+      weekday_edits.toggled(child, first_day - 1, first_day + ahead, weekday)
+  }
+}
+
+fn is_covered(line: Line, date: Day) -> Bool {
+  line.kind is :away and line.from <= date <= (line.through else date)
+}
+
+test "an Away line has the whole of its absence, and removing it brings back just those visits" (
+  days_off: List<Weekday>,
+  steps: [Step; 3],
+) {
+  usual = Weekday.all.filter(weekday => not days_off.has(weekday))
+  var child = Child { ..enrolled("Cy", "2025-01-10"), weekdays: usual }
+  for step in steps { child = step.taken_by(child) }
+  found = lines(child, child.planned.map((date, _) => date))
+
+  // A missed date is one that the child came on the week before, or was then away for.
+  var missed = List<Day>()
+  for date in first_day..horizon {
+    if not child.comes_on(date) and (child.comes_on(date - 7) or missed.has(date - 7)) {
+      is_a_whole_week = every later in date..date + 7 { not child.comes_on(later) }
+      is_same_absence = found.any(
+        line => line.kind is :away
+          and every it in min(date, line.from)..=max(date, line.from) { not child.comes_on(it) }
+      )
+      expect found.count(line => is_covered(line, date)) == Int(is_a_whole_week or is_same_absence)
+      if is_same_absence { missed.push(date) }
+    }
+  }
+
+  for line in found.filter(it => it.kind is :away) {
+    expect missed.has(line.from) and missed.has(line.through else line.from)
+    after = weekday_edits.without_changes(child, line.dates)
+    for date in first_day - 7..horizon {
+      expect not (is_covered(line, date) and child.comes_on(date))
+      expect after.comes_on(date)
+        == (child.comes_on(date) or (is_covered(line, date) and missed.has(date)))
+    }
+  }
+}
+
+test "two times away are listed as entered, if the weekdays stay and one is a week or more" (
+  days_off: List<Weekday>,
+  ahead: Week,
+  lengths: [Length; 2],
+  between: Week,
+) {
+  usual = Weekday.all.filter(weekday => not days_off.has(weekday))
+  before = Child { ..enrolled("Cy", "2025-01-10"), weekdays: usual }
+  periods = [
+    request([], ahead, lengths[0]),
+    request([], ahead + lengths[0] + between + 2, lengths[1]),
+  ]
+  child = weekday_edits.with_days(weekday_edits.with_days(before, periods[0]), periods[1])
+  if lengths.all(length => length < 6) { return }
+
+  // Each run of usual visits that are all missed.
+  var expected = List<(Day, Day?)>(), was_missed = false
+  for date in first_day..horizon {
+    if not before.comes_on(date) { continue }
+    if not child.comes_on(date) {
+      expected.push((if was_missed { expected.pop()?.0 else date } else { date }, date))
+    }
+
+    was_missed = not child.comes_on(date)
+  }
+
+  found = to_come(child, first_day)
+  expect found.all(line => line.kind is :away)
+  expect found.map(line => (line.from, line.through)) == expected
 }
 
 test "the bar lists changes by date, and removing one can be undone" with test_tabs {
