@@ -126,8 +126,8 @@ pub fn toggle_weekday(id: Int, weekday: Weekday) {
   }
 }
 
-pub fn remove_changes(chosen: Child, dates: [Day]) {
-  save_child(chosen, child => weekday_edits.without_changes(child, dates))
+pub fn remove_changes(chosen: Child, line: Line) {
+  save_child(chosen, child => plan_lines.without(child, line))
 }
 
 pub fn hold_back(id: Int) {

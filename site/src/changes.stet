@@ -21,6 +21,7 @@ pub type Refusal =
   | not_waiting
   | no_weekdays
   | advice_changed
+  | plan_changed
   | unreadable_roster
   | before_arrival(arrival: Day)
   | after_last_day(last_day: Day)

@@ -65,7 +65,7 @@ view PlannedChanges(child: Child) {
           class="ghost icon small"
           aria-label="Remove: {words.planned(line)}"
           data-tip="Remove this change"
-          on.click={if event.click_count <= 1 { actions.remove_changes(child, line.dates) }}
+          on.click={if event.click_count <= 1 { actions.remove_changes(child, line) }}
         >
           <Icon name={icons.x}/>
         </button>

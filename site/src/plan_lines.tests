@@ -1,20 +1,21 @@
+import json
 import messages
-import test_tabs { BrowserTab }
-import ./calendar { EnteredDay }
+import test_tabs { BrowserTab, css }
 import ./fixtures { day, enrolled, planning, school }
 import ./page_steps {
   cell, fill_days, heads_at, is_marked, open_school, open_small_school, planned, toggle_at,
 }
-import ./weekday_edits { Request }
 import ./words
 
 const leaving = "-2027-07-01 -2027-07-02 -2027-07-05 -2027-07-06 -2027-07-07"
 const summer = "{leaving} +2027-08-16 +2027-08-17 +2027-08-18 +2027-08-19 +2027-08-20"
 
 fn listed(pattern: Str, changes: Str, today: Str = "2027-03-01") -> List<Text> {
-  with Intl = messages.English {} {
-    to_come(planning(enrolled("Cy", "2025-01-10", pattern), changes), day(today)).map(words.planned)
-  }
+  in_english(to_come(planning(enrolled("Cy", "2025-01-10", pattern), changes), day(today)))
+}
+
+fn in_english(found: [Line]) -> List<Text> {
+  with Intl = messages.English {} { found.map(words.planned) }
 }
 
 test "a time away is one line, until its last change has passed" {
@@ -43,6 +44,40 @@ test "a time away doesn't hide the return of a weekday that was dropped before i
     "Away from Jul 1 through Aug 13, 2027",
     "Drops Tuesdays from Jul 6, 2027",
     "Adds Tuesdays from Aug 17, 2027",
+  ]
+}
+
+test "a few days are a time away only if one of those weekdays then comes back" {
+  expect listed("MTWTF", "-2027-06-08 -2027-06-09 +2027-06-15")
+    == ["Away from Jun 8 through Jun 9, 2027", "Drops Wednesdays from Jun 16, 2027"]
+  expect listed("MTWTF", "-2027-06-08 +2027-06-15 -2027-06-10 +2027-06-17")
+    == ["Away on Jun 8, 2027", "Away on Jun 10, 2027"]
+  expect listed("MTWTF", "-2027-06-08 -2027-06-14 +2027-06-21 +2027-06-22")
+    == ["Away on Jun 8, 2027", "Away from Jun 14 through Jun 15, 2027"]
+  expect listed("MTWTF", "-2027-06-08 -2027-06-09 +2027-06-22 +2027-06-23")
+    == ["Drops Tue and Wed from Jun 8 through Jun 16, 2027"]
+  expect listed("M----", "-2027-06-14 +2027-06-18")
+    == ["Drops Mondays from Jun 14, 2027", "Adds Fridays from Jun 18, 2027"]
+}
+
+test "extra weekdays don't share a line across a time away, where removing it would leave some" {
+  extra = "+2027-06-01 +2027-06-03 -2027-10-05 -2027-10-07"
+  expect listed("M-W-F", "{extra} {summer}") == [
+    "Adds Tuesdays from Jun 1, 2027",
+    "Adds Thursdays from Jun 3, 2027",
+    "Away from Jul 1 through Aug 13, 2027",
+    "Drops Tuesdays from Oct 5, 2027",
+    "Drops Thursdays from Oct 7, 2027",
+  ]
+}
+
+test "a time away that outlasts the century ends with it" {
+  away = planning(enrolled("Cy", "2099-01-10", "M----"), "-2099-12-07")
+  found = lines(weekday_edits.toggled(away, first_day, calendar.last_day, :wednesday))
+  expect in_english(found) == [
+    "Away from Dec 7 through Dec 28, 2099",
+    "Drops Mondays from Jan 4, 2100",
+    "Adds Wednesdays from Jan 6, 2100",
   ]
 }
 
@@ -108,7 +143,7 @@ test "an Away line has the whole of its absence, and removing it brings back jus
   usual = Weekday.all.filter(weekday => not days_off.has(weekday))
   var child = Child { ..enrolled("Cy", "2025-01-10"), weekdays: usual }
   for step in steps { child = step.taken_by(child) }
-  found = lines(child, child.planned.map((date, _) => date))
+  found = lines(child)
 
   // A missed date is one that the child came on the week before, or was then away for.
   var missed = List<Day>()
@@ -126,12 +161,23 @@ test "an Away line has the whole of its absence, and removing it brings back jus
 
   for line in found.filter(it => it.kind is :away) {
     expect missed.has(line.from) and missed.has(line.through else line.from)
-    after = weekday_edits.without_changes(child, line.dates)
+    after = without(child, line)
     for date in first_day - 7..horizon {
       expect not (is_covered(line, date) and child.comes_on(date))
       expect after.comes_on(date)
         == (child.comes_on(date) or (is_covered(line, date) and missed.has(date)))
     }
+  }
+}
+
+test "removing a line that drops weekdays brings them back from its date" (steps: [Step; 3]) {
+  var child = enrolled("Cy", "2025-01-10")
+  for step in steps { child = step.taken_by(child) }
+  usual = time_away.read(child).usual
+  for line in lines(child).filter(it => it.kind is :drops and usual.comes_on(it.from - 7)) {
+    after = without(child, line)
+    expect line.weekdays.all(weekday => after.comes_on(weekday.on_or_after(line.from)))
+    expect not lines(after).has(line)
   }
 }
 
@@ -279,4 +325,23 @@ test "a day that's turned on inside a time away ends it there" with test_tabs {
     expect cy.comes_on(date)
       == (weekday_of(date) is some(weekday) and (weekday is :wednesday or not is_wednesdays_only))
   }
+}
+
+test "the form names a time away that it replaces, but not by some of its dates" with test_tabs {
+  tab = open_school(school([planning(enrolled("Cy", "2025-01-10"), summer)]))
+  fill_days(tab, "Cy", "MTWTF", "2027-06-28")
+  expect tab.is_visible("This replaces what's planned: Away from Jul 1 through Aug 13, 2027.")
+  tab.click("Cancel")
+  fill_days(tab, "Cy", "-T---", "2027-07-01")
+  expect tab.has_text(css(".days-advice"), "planned: Drops Tuesdays from Jul 6, 2027; Adds Mondays")
+}
+
+test "a line isn't removed if another tab has just changed its dates" with test_tabs {
+  tab = open_school(school([planning(enrolled("Cy", "2025-01-10"), summer)]))
+  tab.click(cell("Cy", "name"))
+  newer = json.encode(school([planning(enrolled("Cy", "2025-01-10"), leaving)]))
+  tab.store(:local, "roster", newer, is_heard: false)
+  tab.click("Remove: Away from Jul 1 through Aug 13, 2027")
+  expect tab.stored(:local, "roster") == newer and planned(tab) == ["Away from Jul 1, 2027"]
+  expect tab.is_visible("Nothing was saved, because another tab has just changed those days.")
 }

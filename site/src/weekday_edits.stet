@@ -158,6 +158,36 @@ pub fn with_days(take child: Child, request: Request) -> Child {
   child
 }
 
+// Adds the visits that a time away misses, and takes away none.
+pub fn with_visits(take child: Child, missed: Request) -> Child {
+  require child.is_enrolled
+  spec before = old child
+  claim only_days_differ(before, result)
+  claim every day: Day {
+    result.wants(day) == (before.wants(day) or (missed.covers(day) and missed.asks_for(day)))
+  }
+
+  for weekday in missed.weekdays {
+    child = with_requested(child, missed, weekday)
+
+    // The change that brought this weekday back now says nothing.
+    if missed.through is some(last) {
+      child = without_idle_change(child, weekday.on_or_after(last + 1))
+    }
+  }
+
+  child
+}
+
+fn without_idle_change(take child: Child, date: Day) -> Child {
+  spec before = old child
+  claim only_days_differ(before, result)
+  claim every day: Day { result.wants(day) == before.wants(day) }
+
+  rest = without_changes(child, [date])
+  if rest.comes_on(date) == child.comes_on(date) { rest } else { child }
+}
+
 fn with_requested(child: Child, request: Request, weekday: Weekday) -> Child {
   require child.is_enrolled
   claim only_days_differ(child, result)
@@ -212,7 +242,7 @@ fn with_requested(child: Child, request: Request, weekday: Weekday) -> Child {
 }
 
 // Plans a change, unless that's how the date stands anyway.
-fn with_change(take child: Child, date: Day, comes: Bool) -> Child {
+pub fn with_change(take child: Child, date: Day, comes: Bool) -> Child {
   require child.is_enrolled
   spec before = old child
   claim only_days_differ(before, result)

@@ -69,6 +69,7 @@ pub fn refusal(reason: Refusal) -> Text {
     :not_waiting => "This child is no longer on the waiting list."
     :no_weekdays => "Choose this child's weekdays to see whether there's a place."
     :advice_changed => "Another tab has just changed the roster. Check the advice, and save again."
+    :plan_changed => "Nothing was saved, because another tab has just changed those days."
     :unreadable_roster => "That wasn't saved. Open a backup or start over first."
     :before_arrival(day) => "The move has to come after the first day in that room, {date(day)}."
     :after_last_day(day) => "This child's last day is {date(day)}."
