@@ -2,6 +2,7 @@
 // first. A visit is usual if the child came that day the week before, or was away for it then.
 import ./calendar { Day, EnteredDay, Weekday }
 import ./child { Child }
+import ./plan
 import ./weekday_edits { Request }
 
 // `missed` has the usual weekdays, from the first visit missed through the last. `dates` are those
@@ -16,12 +17,20 @@ pub fn read(child: Child) -> Reading {
 
   var times = List<TimeAway>(), usual = copy child, next: Day = 0
   while first_stop(usual, next) is some(from) {
+    invariant every time in times { is_an_absence(child, time.missed) }
+    invariant next == 0 or child.wants(next)
+    invariant every day: Day {
+      if child.wants(day) { usual.wants(day) } else { day < next or not usual.wants(day) }
+    }
+
     visit = next_visit(child, from)
     missed = missed_visits(usual, from, visit)
     lasts_a_week = (visit else from + 7) >= from + 7
     if lasts_a_week or missed.weekdays.any(it => is_back(child, it.on_or_after(from))) {
+      prove is_an_absence(child, missed)
       restored = weekday_edits.with_visits(usual, missed)
-      dates = usual.planned.keys().filter(it => child.planned.has(it) and not restored.planned.has(it))
+      dates =
+        usual.planned.keys().filter(it => child.planned.has(it) and not restored.planned.has(it))
       times.push(TimeAway { missed, dates })
       usual = restored
     }
@@ -32,22 +41,42 @@ pub fn read(child: Child) -> Reading {
   Reading { times, usual }
 }
 
-// The child doesn't come in that period. Nor is one of its weekdays missed again before they do.
+// The period has no visit, and is the whole of that absence. So it has every date in the absence on
+// which the child came the week before, and each of its weekdays up to their next visit.
 pub spec fn is_an_absence(child: Child, missed: Request) -> Bool {
-  every day: EnteredDay {
-    if missed.covers(day) {
-      not child.wants(day)
-    } else {
-      day < missed.from
-        or not missed.asks_for(day)
-        or any visit in missed.from..=day { child.wants(visit) }
+  (every day: Day { not (missed.covers(day) and child.wants(day)) }) and every day: EnteredDay {
+    if (child.wants(day - 7) or (day >= missed.from and missed.asks_for(day)))
+        and every between in min(day, missed.from)..=max(day, missed.from) {
+          not child.wants(between)
+        } {
+      missed.covers(day) and missed.asks_for(day)
     }
+  }
+}
+
+// A weekday stays as it was the week before, unless a change is planned for that date.
+proof fn repeats(child: Child, earlier: Day, day: Day) {
+  claim if plan.reaches(earlier, day)
+      and every date, _ in child.planned { not (earlier < date and plan.reaches(date, day)) } {
+    child.wants(day) == child.wants(earlier)
   }
 }
 
 fn stops_on(child: Child, day: Day) -> Bool { child.comes_on(day - 7) and not child.comes_on(day) }
 
 fn first_stop(child: Child, from: Day) -> EnteredDay? {
+  claim if result is some(stop) {
+    from <= stop and child.wants(stop - 7) and not child.wants(stop) and every day: EnteredDay {
+      if from <= day < stop { child.wants(day) or not child.wants(day - 7) }
+    }
+  }
+
+  prove every day: EnteredDay {
+    child.wants(day) == child.wants(day - 7) or any date, _ in child.planned { date == day }
+  } by {
+    repeats(child, day - 7, day)
+  }
+
   dates = child.planned.keys().filter(date => date >= from).sorted()
   EnteredDay.of(try dates.first_where(date => stops_on(child, date)))
 }
@@ -68,19 +97,55 @@ fn next_visit(child: Child, from: Day) -> Day? {
     if comes and from <= date <= (visit else date) { visit = date }
   }
 
+  prove every date, comes in child.planned {
+    if comes and from <= date { visit is some(first) and first <= date }
+  }
+
+  prove every day: Day {
+    if from <= day < (visit else day + 1) { not child.wants(day) }
+  } by {
+    if from <= day < (visit else day + 1) {
+      prove not child.wants(from + (day - from).floor_mod(7))
+      repeats(child, from + (day - from).floor_mod(7), day)
+    }
+  }
+
   visit
 }
 
 // The usual visits from `from` on that are before `visit`, as far as the calendar goes.
 fn missed_visits(usual: Child, from: EnteredDay, visit: Day?) -> Request {
+  require usual.comes_on(from - 7) and from < (visit else from + 1)
+  claim result.from == from
+  claim every day: Day {
+    if result.covers(day) { day < (visit else day + 1) }
+  }
+
+  claim every day: EnteredDay {
+    if from <= day < (visit else day + 1)
+        and (result.asks_for(day) or (day < from + 7 and usual.wants(day - 7))) {
+      result.covers(day) and result.asks_for(day)
+    }
+  }
+
   last = min((visit else calendar.last_day + 1) - 1, calendar.last_day)
-  weekdays = Weekday.all.filter(it => {
-    day = it.on_or_after(from)
-    day <= last and usual.comes_on(day - 7)
-  })
+  weekdays = Weekday.all.filter(
+    it => it.on_or_after(from) <= last and usual.comes_on(it.on_or_after(from) - 7)
+  )
+  prove every day in from..min(from + 7, last + 1) {
+    if usual.wants(day - 7) { calendar.weekday_of(day) is some(it) and weekdays.has(it) }
+  } by {
+    if calendar.weekday_of(day) is some(it) { prove it.on_or_after(from) == day }
+  }
 
   if visit is none { return Request { weekdays, from, through: none } }
   through = weekdays.map(it => it.on_or_after(last - 6)).max() else panic("`from` is one of them")
+  prove every day in from..=last {
+    if calendar.weekday_of(day) is some(it) and weekdays.has(it) { day <= through }
+  } by {
+    if calendar.weekday_of(day) is some(it) { prove day <= it.on_or_after(last - 6) }
+  }
+
   Request { weekdays, from, through }
 }
 

@@ -185,7 +185,12 @@ fn without_idle_change(take child: Child, date: Day) -> Child {
   claim every day: Day { result.wants(day) == before.wants(day) }
 
   rest = without_changes(child, [date])
-  if rest.comes_on(date) == child.comes_on(date) { rest } else { child }
+  if rest.comes_on(date) != child.comes_on(date) { return child }
+  prove every day: Day { rest.wants(day) == child.wants(day) } by {
+    follows_the_same_changes(child, rest, date, day)
+  }
+
+  rest
 }
 
 fn with_requested(child: Child, request: Request, weekday: Weekday) -> Child {
