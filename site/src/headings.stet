@@ -40,6 +40,7 @@ pub view Heading(section: Section, group: Group?, line: Size?) {
           aria-expanded={group?.is_folded == false}
           on.click={
             if group is some(it) { sheet.cursor.set_folded(it, not it.is_folded) }
+            sheet.note_her_fold(section)
             take_cursor(0)
           }
         >

@@ -146,12 +146,13 @@ pub fn group_of(section: Section) -> Size? {
   @cursor.groups.find_where(group => group.name == name)
 }
 
-// For each room, the children whose rows are showing under its heading, in their order.
+// For each room, the children whose rows are showing under its heading, in their order, or would be
+// if its opening weren't selected.
 pub fn shown_children() -> List<List<Child>> { List.filled_by(store.rooms.size, shown_in) }
 
 fn shown_in(room: Size) -> List<Child> {
   group = @cursor.groups[group_of(:room(room)) else return []]
-  if group.is_folded { return [] }
+  if group.is_folded and @folded_only_for_opening != room { return [] }
   shown = @table.rows_at(group.positions)
   shown.map(row => store.roster.child(row.id) else panic("every row is a child's"))
 }
@@ -172,6 +173,7 @@ pub fn press(event: KeyEvent) {
   }
 
   if is_ours { return event.prevent_default() }
+  if event.key is " " | "Enter" and heading_at_cursor() is some(section) { note_her_fold(section) }
   line = @cursor.cell?.line else 0
   _ = @cursor.press(event)
   has_gone_up = (@cursor.cell?.line else line) < line
@@ -229,14 +231,27 @@ fn set_folded(group: Group, is_folded: Bool) {
 var folded_for_opening: Group? = none
 live opening_room = outlook.opening?.room
 
+// That room, unless she has folded or unfolded it by hand too.
+var folded_only_for_opening: Size? = none
+
+pub fn note_her_fold(section: Section) {
+  if section is :room(room) and room == @folded_only_for_opening { @folded_only_for_opening = none }
+}
+
 // The selected room folds, so that the children who fit appear just below the heading.
 task make_way_for_the_waiting_list {
   restart on @opening_room
 
   if @folded_for_opening.take() is some(group) { set_folded(group, false) }
+  @folded_only_for_opening = none
   room = @opening_room else return
   @folded_for_opening = group_of(:room(room)).map(at => @cursor.groups[at])
-  if @folded_for_opening is some(group) { set_folded(group, true) }
+  if @folded_for_opening is some(group) {
+    was_folded = group.is_folded or @folded_after_search.any(it => it.name == group.name)
+    if not was_folded { @folded_only_for_opening = room }
+    set_folded(group, true)
+  }
+
   await next_draw()
   scroll_to(:waiting)
 }

@@ -154,7 +154,7 @@ test "a room's name is quoted too, and no name starts a formula" {
     == ["{written},{written},x,x,x,x,x", "{written},Heads,1,1,1,1,1"]
 }
 
-test "a search, a fold or an opening shortens the list, but not its totals, and is left in place" {
+test "a search or a fold shortens the list, but an opening doesn't, and each is left in place" {
   set_time_limit(120s)
   tab = open_small_school()
   (control, search, hidden) = each(
@@ -162,7 +162,8 @@ test "a search, a fold or an opening shortens the list, but not its totals, and 
     (none, "nobody", "Ada Bo Cy Di Ed"),
     (some(css(".room-0 .fold")), "", "Ada Bo"),
     (some(css(".room-0 .fold")), "bo", "Ada Cy Di Ed"),
-    (some(page_steps.opening("Toddlers", "Tuesday")), "", "Cy Di Ed"),
+    (some(page_steps.opening("Toddlers", "Tuesday")), "", ""),
+    (some(page_steps.opening("Toddlers", "Tuesday")), "d", "Bo Cy"),
   )
   if control is some(it) { tab.click(it) }
   tab.type("Find a child", search)
@@ -171,6 +172,30 @@ test "a search, a fold or an opening shortens the list, but not its totals, and 
   kept = this_week.lines().filter(it => not hidden.words().any(name => it.contains(",{name},")))
   expect week_lines(tab).join("\n") == kept.join("\n")
   expect tab.screen() == before
+}
+
+test "a room that's folded for its opening is listed, unless she has folded it too" {
+  set_time_limit(120s)
+  (opening, fold) = (page_steps.opening("Toddlers", "Tuesday"), css(".room-1 .fold"))
+  (controls, keys, is_listed) = each(
+    ([opening][..], "", true),
+    ([fold][..], "", false),
+    ([fold, opening][..], "", false),
+    ([opening, fold, fold][..], "", false),
+    ([opening][..], "left left enter enter", false),
+    ([opening][..], "left left space space", false),
+    ([opening, css(".room-0 .fold")][..], "enter", true),
+    ([page_steps.opening("Infants", "Monday"), opening][..], "", true),
+  )
+  tab = open_small_school()
+  go_to(tab, "2027-03-11")
+  unfolded = week_lines(tab)
+  for control in controls { tab.click(control) }
+  for key in keys.words() { tab.press(key) }
+  expect sections(tab)[1] == "Toddlers: "
+  expect week_lines(tab)
+    == unfolded.filter(it => is_listed or not (it.contains(",Cy,") or it.contains(",Ed,")))
+  expect tab.attribute(opening, "aria-pressed") == "{controls.has(opening)}"
 }
 
 test "downloading doesn't save the sample, or lose what Redo would bring back" {
