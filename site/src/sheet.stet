@@ -115,8 +115,9 @@ pub fn finish_press(event: PointerEvent) {
     @moved_from_under_pointer = if has_moved { @pressed_key } else { none }
   }
 
-  if @moved_from_under_pointer is not none { @cursor.end_drag() }
-  choose(@moved_from_under_pointer else @pressed_key)
+  meant = @moved_from_under_pointer else return
+  @cursor.end_drag()
+  choose(meant)
 }
 
 fn field_at_cursor() -> Text? { @table.visible_columns[(try @cursor.cell).column].field }
