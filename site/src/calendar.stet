@@ -7,7 +7,7 @@ pub type Day = Int
 // A day that someone may enter. The limit catches a mistyped year, and keeps the forecast short.
 pub type EnteredDay = Day where 10_957 <= it <= 47_481, "must be in the years 2000 to 2099"
 
-pub const last_day: EnteredDay = 47_481
+pub const last_entered_day: EnteredDay = 47_481
 
 pub table Weekday | short: Str | label: Str {
   monday          | "Mon"      | "Monday"

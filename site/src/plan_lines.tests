@@ -73,7 +73,7 @@ test "extra weekdays don't share a line across a time away, where removing it wo
 
 test "a time away that outlasts the century ends with it" {
   away = planning(enrolled("Cy", "2099-01-10", "M----"), "-2099-12-07")
-  found = lines(weekday_edits.toggled(away, first_day, calendar.last_day, :wednesday))
+  found = lines(weekday_edits.toggled(away, first_day, calendar.last_entered_day, :wednesday))
   expect in_english(found) == [
     "Away from Dec 7 through Dec 28, 2099",
     "Drops Mondays from Jan 4, 2100",

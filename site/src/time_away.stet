@@ -1,6 +1,6 @@
 // A child's times away. Only changes of weekday are saved, so these are read from them, earliest
 // first. A visit is usual if the child came that day the week before, or was away for it then.
-import ./calendar { Day, EnteredDay, Weekday }
+import ./calendar { Day, EnteredDay, Weekday, last_entered_day }
 import ./child { Child }
 import ./plan
 import ./weekday_edits { Request }
@@ -128,7 +128,7 @@ fn missed_visits(usual: Child, from: EnteredDay, visit: Day?) -> Request {
     }
   }
 
-  last = min((visit else calendar.last_day + 1) - 1, calendar.last_day)
+  last = min(visit.map(day => day - 1) else last_entered_day, last_entered_day)
   weekdays = Weekday.all.filter(
     it => it.on_or_after(from) <= last and usual.comes_on(it.on_or_after(from) - 7)
   )
