@@ -17,7 +17,6 @@ pub fn read(child: Child) -> Reading {
 
   var times = List<TimeAway>(), usual = copy child, next: Day = 0
   while first_stop(usual, next) is some(from) {
-    invariant every time in times { is_an_absence(child, time.missed) }
     invariant next == 0 or child.wants(next)
     invariant every day: Day {
       if child.wants(day) { usual.wants(day) } else { day < next or not usual.wants(day) }
@@ -104,10 +103,7 @@ fn next_visit(child: Child, from: Day) -> Day? {
   prove every day: Day {
     if from <= day < (visit else day + 1) { not child.wants(day) }
   } by {
-    if from <= day < (visit else day + 1) {
-      prove not child.wants(from + (day - from).floor_mod(7))
-      repeats(child, from + (day - from).floor_mod(7), day)
-    }
+    if from <= day < (visit else day + 1) { repeats(child, from + (day - from).floor_mod(7), day) }
   }
 
   visit
