@@ -1,7 +1,7 @@
 import test_tabs { css, in_row, open_tab }
 import ./page_steps {
-  cell, figures, go_to, heads_at, messages, open_small_school, planned, sections, set_cell,
-  set_room, shown_days, toggle_at,
+  cell, figures, go_to, heads_at, messages, open_school, open_small_school, planned, sections,
+  set_cell, set_room, shown_days, small_school, toggle_at,
 }
 import ./fixtures
 
@@ -88,9 +88,9 @@ test "a birthday's message names just the enrolled children that it takes out of
     ("2027-03-01", "Gil", "2015-01-10", ""),
     ("2027-03-01", "Jo", "2015-01-10", "That birthday sends Jo"),
   )
-  var roster = page_steps.small_school
+  var roster = small_school
   roster.add(Child { ..fixtures.enrolled("Jo", "2023-01-10"), start: fixtures.day("2027-09-06") })
-  tab = page_steps.open_school(roster)
+  tab = open_school(roster)
   go_to(tab, date)
   tab.click(cell(first, "birthday"))
   tab.paste("Roster", birthdays)
@@ -124,7 +124,7 @@ test "a child who's put back on the waiting list keeps today's weekdays, once sh
 
 test "one question names the changes to come and the earlier counts, and comes again for a new one" {
   bo = fixtures.planning(fixtures.enrolled("Bo", "2026-06-10"), "-2027-02-01 -2027-06-08")
-  tab = page_steps.open_school(fixtures.school([bo]))
+  tab = open_school(fixtures.school([bo]))
   go_to(tab, "2027-07-05")
   for control in [cell("Bo", "name"), "Put back on the waiting list"] { tab.click(control) }
   expect tab.is_visible(

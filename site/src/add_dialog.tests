@@ -1,18 +1,18 @@
 import json
 import test_tabs { css, open_tab }
 import ./fixtures { enrolled, school }
-import ./page_steps { cell, go_to, open_school, open_small_school, row, sections }
+import ./page_steps {
+  add_child, cell, fill_new_child, go_to, open_school, open_small_school, row, search, sections,
+  small_school,
+}
 
 with test_tabs
 
 test "a parent's request is answered as it's typed, and adding the child takes no place" {
   tab = open_small_school()
   figures = tab.texts(css(".figures"))
-  tab.type("Find a child", "Ada")
-  tab.click("Add a child")
-  tab.type("Name", " Jo ")
-  tab.type("Birthday or due date", "2026-10-01")
-  tab.click("Tue")
+  search(tab, "Ada")
+  fill_new_child(tab, " Jo ")
   tab.click("Thu")
   expect tab.is_visible(
     "That would overflow Infants on Tue, Mar 2, 2027. There's a lasting place from Mar 15, 2027."
@@ -69,14 +69,11 @@ test "a parent isn't promised a room that the child will have left by their firs
 
 test "a child can be added to a roster whose next id is the largest Int" {
   tab = open_small_school()
-  saved = json.encode(page_steps.small_school)
+  saved = json.encode(small_school)
   expect saved.contains(`"next_id":10`)
   tab.store(:local, "roster", saved.replace(`"next_id":10`, `"next_id":` + "{Int.max_value()}"))
   for name in ["Jo", "Kit"] {
-    tab.click("Add a child")
-    tab.type("Name", name)
-    tab.type("Birthday or due date", "2026-10-01")
-    for control in ["Tue", "Add to the waiting list"] { tab.click(control) }
+    add_child(tab, name)
     tab.reload()
   }
 

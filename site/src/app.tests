@@ -1,5 +1,8 @@
 import test_tabs { css, in_row, open_tab }
-import ./page_steps { figures, go_to, open_small_school, opening, sections }
+import ./page_steps {
+  cell, figures, go_to, messages, open_small_school, opening, planned, sections, set_last_day,
+  toggle_at,
+}
 
 with test_tabs
 
@@ -52,22 +55,20 @@ test "on a phone of any width, the weekdays cut no column to a sliver" {
   tab.resize(390, 800)
   tab.click(in_row("Ada", css("[aria-label='No Fridays']")))
   tab.click(opening("Toddlers", "Friday"))
-  expect tab.bounding_box(page_steps.cell("Ada", "name")).x > 0.0
-  tab.click(page_steps.cell("Ada", "name"))
+  expect tab.bounding_box(cell("Ada", "name")).x > 0.0
+  tab.click(cell("Ada", "name"))
   tab.press("right")
-  birthday = tab.bounding_box(page_steps.cell("Ada", "birthday"))
+  birthday = tab.bounding_box(cell("Ada", "birthday"))
   expect birthday.x + birthday.width <= tab.bounding_box(opening("Infants", "Monday")).x
 }
 
 test "on a phone, the bar leaves the table more room than it takes, and its tools share a line" {
   set_time_limit(120s)
   tab = open_small_school()
-  page_steps.set_last_day(tab, "Bo", "2031-05-28")
-  for month in 4..10 {
-    page_steps.toggle_at(tab, "2027-0{month}-01", "Bo", :wednesday)
-  }
+  set_last_day(tab, "Bo", "2031-05-28")
+  for month in 4..10 { toggle_at(tab, "2027-0{month}-01", "Bo", :wednesday) }
 
-  expect page_steps.planned(tab).size == 6
+  expect planned(tab).size == 6
   for width in [320, 360, 390, 540, 700, 701] {
     tab.resize(width, 667)
     (bar, tools) = (tab.bounding_box(css(".child-bar")), tab.bounding_boxes(css(".tools > button")))
@@ -77,10 +78,10 @@ test "on a phone, the bar leaves the table more room than it takes, and its tool
   }
 
   tab.resize(320, 667)
-  _ = page_steps.messages(tab)
+  _ = messages(tab)
   tab.click("Remove: Adds Wednesdays from Sep 1, 2027")
   tab.click("Change days…")
-  expect page_steps.planned(tab).size == 5 and not tab.overflows_horizontally(css("dialog"))
+  expect planned(tab).size == 5 and not tab.overflows_horizontally(css("dialog"))
 }
 
 test "random use never breaks the page" {

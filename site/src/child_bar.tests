@@ -2,8 +2,8 @@ import json
 import test_tabs { BrowserTab, css, open_tab }
 import ./fixtures { enrolled, school, waiting }
 import ./page_steps {
-  cell, figures, go_to, open_school, open_small_school, opening, row, sections, selected, set_cell,
-  set_last_day, small_school,
+  cell, figures, fold, go_to, open_school, open_small_school, opening, row, sections, selected,
+  set_cell, set_last_day, small_school,
 }
 
 with test_tabs
@@ -123,7 +123,7 @@ fn select_hal(is_waiting_list_folded: Bool = false) -> BrowserTab {
     waiting("Hal", "2024-07-01", "-TW--"),
     waiting("Zoe", "2026-01-01", "-T---"),
   ]))
-  if is_waiting_list_folded { tab.click(css(".room--1 .fold")) }
+  if is_waiting_list_folded { tab.click(fold("Waiting list")) }
   for control in [opening("Toddlers", "Tuesday"), cell("Hal", "name")] { tab.click(control) }
   tab
 }

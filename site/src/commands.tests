@@ -1,5 +1,7 @@
 import test_tabs { BrowserTab, css, role }
-import ./page_steps { cell, open_small_school, opening, sections }
+import ./page_steps {
+  begin_edit, cell, go_to, open_small_school, opening, planned, sections, selected,
+}
 
 with test_tabs
 
@@ -30,15 +32,13 @@ test "a child who fits an opening can be enrolled by the keys" {
   for key in ["down", "down", "alt+h"] { tab.press(key) }
   expect tab.is_disabled("Undo")
   tab.press("control+enter")
-  expect sections(tab)[1] == "Toddlers: Cy Di Ed Gil"
-    and tab.texts(css(".child-bar strong")) == ["Gil"]
+  expect sections(tab)[1] == "Toddlers: Cy Di Ed Gil" and selected(tab) == "Gil"
 }
 
 test "Escape gives up an edit first, and then the opening" {
   tab = open_small_school()
   tab.click(opening("Toddlers", "Thursday"))
-  tab.double_click(cell("Gil", "name"))
-  tab.type(css(".roster input"), "Gil [?]")
+  begin_edit(tab, "Gil", "name", "Gil [?]")
   tab.press("escape")
   expect sections(tab)[2] == "Waiting list: Gil" and tab.is_visible("Today")
   tab.press("escape")
@@ -53,7 +53,7 @@ test "the keys' sheet says what Delete does, since the pin's tip needs a pointer
 
 test "days can be changed, and the change removed, with no pointer at all" {
   tab = open_small_school()
-  page_steps.go_to(tab, "2027-06-07")
+  go_to(tab, "2027-06-07")
   tab.focus("Roster")
   tab.press("down")
   tab_to(tab, "Change days…")
@@ -64,7 +64,7 @@ test "days can be changed, and the change removed, with no pointer at all" {
   for key in ["shift+tab", "shift+tab"] { tab.press(key) }
   expect tab.is_focused("Remove: Drops Mondays from Jun 7, 2027")
   tab.press("enter")
-  expect page_steps.planned(tab).is_empty() and tab.is_focused(css(".child-bar"))
+  expect planned(tab).is_empty() and tab.is_focused(css(".child-bar"))
 }
 
 fn tab_to(tab: BrowserTab, target: Str) {

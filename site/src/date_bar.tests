@@ -1,6 +1,8 @@
 import test_tabs { css, in_row, wait }
 import ./fixtures { enrolled }
-import ./page_steps { figures, go_to, open_school, open_small_school, sections, small_school }
+import ./page_steps {
+  figures, go_to, open_school, open_small_school, search, sections, small_school,
+}
 
 with test_tabs
 
@@ -73,11 +75,9 @@ test "the first overflow is named, and a click goes to it" {
 test "a search hides rows, and changes nothing in the headings" {
   tab = open_small_school()
   headings = tab.texts(css(".heading"))
-  tab.type("Find a child", "ed")
-  wait(1s)
+  search(tab, "ed")
   expect sections(tab) == ["Infants: ", "Toddlers: Ed", "Pre-K: ", "Waiting list: "]
   expect tab.texts(css(".heading")) == headings
-  tab.type("Find a child", "nobody")
-  wait(1s)
+  search(tab, "nobody")
   expect tab.count(css("tr.child")) == 0 and tab.texts(css(".heading")) == headings
 }

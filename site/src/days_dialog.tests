@@ -2,8 +2,8 @@ import json
 import test_tabs { BrowserTab, css }
 import ./fixtures { enrolled }
 import ./page_steps {
-  cell, figures, fill_days, go_to, heads_at, messages, open_small_school, opening, planned,
-  sections, toggle_at,
+  cell, change_days, figures, fill_days, go_to, heads_at, messages, open_small_school, opening,
+  planned, sections, set_last_day, small_school, toggle_at,
 }
 
 with test_tabs
@@ -52,10 +52,8 @@ test "a summer away is an opening until the child comes back" {
   tab.click(opening("Toddlers", "Wednesday"))
   expect tab.is_visible("Opens up Aug 23, 2027")
   tab.click("Show everyone")
-  fill_days(tab, "Cy", "-----", "2027-07-01", "2027-08-13")
-  for control in ["Save", opening("Toddlers", "Wednesday"), "Opens up Jul 5, 2027"] {
-    tab.click(control)
-  }
+  change_days(tab, "Cy", "-----", "2027-07-01", "2027-08-13")
+  for control in [opening("Toddlers", "Wednesday"), "Opens up Jul 5, 2027"] { tab.click(control) }
 
   expect tab.is_visible("Toddlers on Wed: free before Aug 18, 2027")
   expect sections(tab)[2] == "Waiting list: Hal"
@@ -127,7 +125,7 @@ test "a request that would overflow is offered the first Monday that fits" {
 test "dates that can't be right are refused, and those just inside are taken" {
   set_time_limit(120s)
   tab = open_small_school()
-  page_steps.set_last_day(tab, "Cy", "2027-06-03")
+  set_last_day(tab, "Cy", "2027-06-03")
   saved = tab.stored(:local, "roster")
   for (from, through, refusal) in [
     ("", "", "Choose a date for “From”."),
@@ -145,8 +143,7 @@ test "dates that can't be right are refused, and those just inside are taken" {
     ("2027-06-03", "2027-06-03", "Away on Jun 3, 2027"),
     ("2027-03-01", "2099-12-31", "Away from Mar 1, 2027 through Dec 31, 2099"),
   ] {
-    fill_days(tab, "Cy", "-----", from, through)
-    tab.click("Save")
+    change_days(tab, "Cy", "-----", from, through)
     expect planned(tab) == [line]
   }
 }
@@ -154,7 +151,7 @@ test "dates that can't be right are refused, and those just inside are taken" {
 test "a place that another tab has just taken isn't saved as if it were there" {
   tab = open_small_school()
   fill_days(tab, "Ed", "MTW-F", "2027-03-01")
-  var newer = page_steps.small_school
+  var newer = small_school
   newer.add(enrolled("Kit", "2025-02-01", "-T---"))
   tab.store(:local, "roster", json.encode(newer), is_heard: false)
   expect advice(tab) == [place]

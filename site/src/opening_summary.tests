@@ -1,6 +1,6 @@
 import test_tabs { css, open_tab, wait }
 import ./fixtures { school, waiting }
-import ./page_steps { cell, go_to, opening, open_school, open_small_school, sections, set_cell }
+import ./page_steps { cell, go_to, open_school, open_small_school, opening, sections, set_cell }
 
 with test_tabs
 

@@ -1,5 +1,5 @@
 import test_tabs { css, open_tab }
-import ./page_steps { cell }
+import ./page_steps { cell, fold, opening }
 
 with test_tabs
 
@@ -11,13 +11,13 @@ test "no way of looking ahead saves anything" {
     "Next week",
     "Previous week",
     "Previous month",
-    page_steps.opening("Toddlers", "Tuesday"),
+    opening("Toddlers", "Tuesday"),
     "Opens up Apr 26, 2027",
     "Show everyone",
     "Back to today",
     cell("Sam Adeyemi", "name"),
     css(".child-bar .link"),
-    css(".room-1 .fold"),
+    fold("Toddlers"),
   ] {
     tab.click(control)
     expect tab.stored(:local, "roster") is none

@@ -20,8 +20,17 @@ pub const small_school = school([
 
 pub fn open_small_school() -> BrowserTab { open_school(small_school) }
 
-pub fn open_school(roster: Roster) -> BrowserTab {
+pub fn open_school(roster: Roster) -> BrowserTab { visit_with(open_blank_tab(), roster) }
+
+// Opens the small school on a touch screen of this size.
+pub fn open_on_phone(width: Int, height: Int) -> BrowserTab {
   tab = open_blank_tab()
+  tab.add_touch_screen()
+  tab.resize(width, height)
+  visit_with(tab, small_school)
+}
+
+fn visit_with(tab: BrowserTab, roster: Roster) -> BrowserTab {
   tab.store(:local, "roster", json.encode(roster))
   tab.visit("/")
   tab
@@ -46,6 +55,11 @@ pub fn figures(tab: BrowserTab, room: Int, line: Str) -> Text {
 }
 
 pub fn go_to(tab: BrowserTab, date: Str) { tab.type("Show the roster on", date) }
+
+pub fn search(tab: BrowserTab, text: Str) {
+  tab.type("Find a child", text)
+  wait(1s)
+}
 
 // Sets the table to `date`, and reads a room's heads.
 pub fn heads_at(tab: BrowserTab, room: Int, date: Str) -> Text {
@@ -107,10 +121,14 @@ pub fn fill_room(tab: BrowserTab, room: Int, texts: [Str]) {
   }
 }
 
-pub fn set_last_day(tab: BrowserTab, name: Str, date: Str) {
+pub fn fill_last_day(tab: BrowserTab, name: Str, date: Str) {
   tab.click(cell(name, "name"))
   tab.click(css("button.other-changes"))
   tab.type("Last day", date)
+}
+
+pub fn set_last_day(tab: BrowserTab, name: Str, date: Str) {
+  fill_last_day(tab, name, date)
   tab.click("Save")
 }
 
@@ -125,12 +143,47 @@ pub fn fill_days(tab: BrowserTab, name: Str, pattern: Str, from: Str, through: S
   tab.type("Through", through)
 }
 
+// Saves "Change days…", and waits out its message.
+pub fn change_days(tab: BrowserTab, name: Str, pattern: Str, from: Str, through: Str = "") {
+  fill_days(tab, name, pattern, from, through)
+  tab.click("Save")
+  _ = messages(tab)
+}
+
+// Opens "Add a child" and fills it in for a baby who wants Tuesdays, without saving.
+pub fn fill_new_child(tab: BrowserTab, name: Str, birthday: Str = "2026-10-01") {
+  tab.click("Add a child")
+  tab.type("Name", name)
+  tab.type("Birthday or due date", birthday)
+  tab.click("Tue")
+}
+
+pub fn add_child(tab: BrowserTab, name: Str) {
+  fill_new_child(tab, name)
+  tab.click("Add to the waiting list")
+}
+
+pub fn choose_in_menu(tab: BrowserTab, item: Str) {
+  tab.click("More")
+  tab.click(item)
+}
+
+// Chooses a file with these contents, and leaves the page's question unanswered.
+pub fn open_backup(tab: BrowserTab, contents: [u8]) {
+  tab.add_file("backup.json", "application/json", contents)
+  choose_in_menu(tab, "Open a backup…")
+  tab.drop_files("Choose a file", ["backup.json"])
+}
+
+// The button in a section's heading that folds or unfolds it.
+pub fn fold(title: Str) -> Text { css(".fold", text: title) }
+
 // The figures for one weekday in a room's heading.
 pub fn opening(room: Str, weekday: Str) -> Text { css("[aria-label^='{room} on {weekday}:']") }
 
 // Downloads the week, and reads the file's lines.
 pub fn week_lines(tab: BrowserTab) -> List<Text> {
-  for control in ["More", "Download this week"] { tab.click(control) }
+  choose_in_menu(tab, "Download this week")
   wait(2s)
   file = tab.downloads().last() else panic("nothing was downloaded")
   text = file.body.utf8()?.strip_prefix("\u{feff}") else panic("that isn't marked as UTF-8")

@@ -3,7 +3,8 @@ import messages
 import test_tabs { BrowserTab, css }
 import ./fixtures { day, enrolled, planning, school }
 import ./page_steps {
-  cell, fill_days, heads_at, is_marked, open_school, open_small_school, planned, toggle_at,
+  cell, change_days, fill_days, heads_at, is_marked, open_school, open_small_school, planned, row,
+  saved_roster, set_cell, set_last_day, set_room, toggle_at,
 }
 import ./words
 
@@ -250,23 +251,17 @@ test "planned changes keep their dates when the child or the rooms are edited" w
   for (class, text) in [
     ("birthday", "2026-01-20"), ("start", "2027-07-12"), ("move", "2027-07-20"),
   ] {
-    page_steps.set_cell(tab, "Cy", class, text)
+    set_cell(tab, "Cy", class, text)
   }
 
-  page_steps.set_room(tab, "Cy", "Toddlers")
-  page_steps.set_last_day(tab, "Cy", "2027-07-30")
+  set_room(tab, "Cy", "Toddlers")
+  set_last_day(tab, "Cy", "2027-07-30")
   for control in ["Rooms and limits", test_tabs.css("[aria-label='Room 2'] button"), "Save"] {
     tab.click(control)
   }
 
-  expect page_steps.row(tab, "Cy").ends_with("Jul 12, 2027 | Pre-K | Jul 31, 2027 first day gone")
+  expect row(tab, "Cy").ends_with("Jul 12, 2027 | Pre-K | Jul 31, 2027 first day gone")
   expect planned(tab) == ["Away from Jul 1 through Aug 13, 2027"]
-}
-
-fn change_days(tab: BrowserTab, name: Str, pattern: Str, from: Str, through: Str = "") {
-  fill_days(tab, name, pattern, from, through)
-  tab.click("Save")
-  _ = page_steps.messages(tab)
 }
 
 fn toddlers_at(tab: BrowserTab, dates: [Str]) -> List<Text> {
@@ -319,7 +314,7 @@ test "a day that's turned on inside a time away ends it there" with test_tabs {
     "Drops Mon, Tue, Thu, and Fri from Jul 22 through Aug 13, 2027",
   ]
   tab.click("Remove: Away from Jul 1 through Jul 20, 2027")
-  cy = page_steps.saved_roster(tab).children[2]
+  cy = saved_roster(tab).children[2]
   for date in day("2027-06-01")..day("2027-10-01") {
     is_wednesdays_only = day("2027-07-22") <= date <= day("2027-08-13")
     expect cy.comes_on(date)

@@ -1,5 +1,8 @@
 import test_tabs { BrowserTab, css, open_tab, role }
-import ./page_steps { cell, figures, fill_room, open_small_school, opening, sections }
+import ./page_steps {
+  cell, figures, fill_room, go_to, messages, open_school, open_small_school, opening, sections,
+  small_school,
+}
 import ./fixtures
 
 with test_tabs
@@ -73,21 +76,21 @@ test "a form that was left open doesn't put back the limits that another tab has
 
 test "the form names the children that it would move today, and then the overflow" {
   tab = open_small_school()
-  page_steps.go_to(tab, each("2027-03-01", "2027-06-07"))
+  go_to(tab, each("2027-03-01", "2027-06-07"))
   tab.click("Rooms and limits")
   fill_room(tab, 1, ["Babies"])
   expect tab.count(css(".regrouped li")) == 0
   fill_room(tab, 1, ["Infants", "27"])
   expect tab.texts(css(".regrouped li")) == ["Cy, from Toddlers to Infants"]
   tab.click("Save")
-  expect page_steps.messages(tab) == ["That overflows Infants on Tue, Mar 2, 2027."]
+  expect messages(tab) == ["That overflows Infants on Tue, Mar 2, 2027."]
 }
 
 test "rooms can be added whatever ids the others have" {
-  var roster = page_steps.small_school, rooms = fixtures.rooms
+  var roster = small_school, rooms = fixtures.rooms
   rooms[2].id = Int.max_value() - each(0, 1)
   roster.set_rooms(3, rooms)
-  tab = page_steps.open_school(roster)
+  tab = open_school(roster)
   for control in ["Rooms and limits", "Add a room", "Add a room"] { tab.click(control) }
   fill_room(tab, 4, ["Waddlers", "27", "5", "4"])
   fill_room(tab, 5, ["Twos", "33", "5", "4"])

@@ -1,24 +1,16 @@
 import test_tabs { BrowserTab, css }
-import ./page_steps { cell, figures, open_small_school, sections, set_cell, set_last_day }
+import ./page_steps {
+  cell, change_days, choose_in_menu, figures, heads_at, open_backup, open_small_school, sections,
+  set_cell, set_last_day, small_school,
+}
 
 with test_tabs
-
-fn choose(tab: BrowserTab, item: Str) {
-  tab.click("More")
-  tab.click(item)
-}
-
-fn open_backup(tab: BrowserTab, contents: [u8]) {
-  tab.add_file("backup.json", "application/json", contents)
-  choose(tab, "Open a backup…")
-  tab.drop_files("Choose a file", ["backup.json"])
-}
 
 test "a backup brings back a roster that was emptied" {
   tab = open_small_school()
   at_first = sections(tab)
-  choose(tab, "Download a backup")
-  choose(tab, "Start with no children…")
+  choose_in_menu(tab, "Download a backup")
+  choose_in_menu(tab, "Start with no children…")
   tab.click("Replace")
   expect tab.is_visible("Nobody is waiting.") and figures(tab, 0, "heads") == "0, 0, 0, 0, 0"
   open_backup(tab, tab.downloads()[0].body)
@@ -29,19 +21,18 @@ test "a backup brings back a roster that was emptied" {
 
 test "planned changes outlast a reload, and travel in a backup" {
   tab = open_small_school()
-  page_steps.fill_days(tab, "Cy", "-----", "2027-07-01", "2027-08-13")
-  tab.click("Save")
+  change_days(tab, "Cy", "-----", "2027-07-01", "2027-08-13")
   if each(true, false) {
     tab.reload()
   } else {
-    choose(tab, "Download a backup")
+    choose_in_menu(tab, "Download a backup")
     tab.click("Undo")
     open_backup(tab, tab.downloads()[0].body)
     tab.click("Replace")
   }
 
   expect ["2027-06-28", "2027-07-05", "2027-08-09", "2027-08-16"].map(
-    date => page_steps.heads_at(tab, 1, date)
+    date => heads_at(tab, 1, date)
   ) == ["2, 2, 3, 1, 1", "1, 1, 2, 1, 1", "1, 1, 2, 1, 1", "2, 2, 3, 2, 2"]
 }
 
@@ -57,7 +48,7 @@ test "the page says when it couldn't read or save the roster" {
   tab.set_storage_full(true)
   set_cell(tab, "Bo", "name", "Bobby")
   expect tab.is_visible("Not saved. Download a backup.")
-  choose(tab, "Download a backup")
+  choose_in_menu(tab, "Download a backup")
   expect tab.downloads()[0].text().contains("Bobby")
   tab.set_storage_full(false)
   tab.store(:local, "roster", "damaged")
@@ -77,7 +68,7 @@ test "an unreadable roster is kept, and can be downloaded, until a backup is ope
   tab.click("Download the unreadable text")
   expect tab.downloads()[0].text() == "damaged"
 
-  open_backup(tab, json.encode(page_steps.small_school))
+  open_backup(tab, json.encode(small_school))
   tab.click("Replace")
   expect not tab.is_visible(warning)
   tab.reload()
@@ -135,7 +126,7 @@ test "a last day that the first version saved or backed up can be taken back too
   // What this version saves is never taken for a copy.
   set_last_day(tab, "Jo", "2029-04-04")
   tab.reload()
-  choose(tab, "Download a backup")
+  choose_in_menu(tab, "Download a backup")
   open_backup(tab, tab.downloads()[0].body)
   tab.click("Replace")
   set_last_day(tab, "Jo", "")
@@ -155,7 +146,7 @@ test "a backup keeps the start that was asked for, and a child with none keeps t
   tab.store(:local, "roster", without_asked_starts)
   tab.click(cell("Jo", "name"))
   tab.click("Enroll from Mar 1, 2027")
-  choose(tab, "Download a backup")
+  choose_in_menu(tab, "Download a backup")
   tab.store(:local, "roster", without_asked_starts)
   open_backup(tab, tab.downloads()[0].body)
   tab.click("Replace")

@@ -3,7 +3,8 @@ import test_tabs { BrowserTab, css, in_row, open_tab, wait }
 import ./child { Child }
 import ./fixtures
 import ./page_steps {
-  cell, figures, go_to, open_small_school, row, sections, set_cell, small_school,
+  begin_edit, cell, figures, fold, go_to, open_school, open_small_school, row, sections, selected,
+  set_cell, set_room, small_school,
 }
 
 with test_tabs
@@ -39,7 +40,7 @@ test "a move-up date can be typed, and Delete brings back the usual one" {
 test "Delete on a jump of two rooms gives back the room that it skipped" {
   tab = open_small_school()
   go_to(tab, "2027-03-08")
-  page_steps.set_room(tab, "Ada", "Pre-K")
+  set_room(tab, "Ada", "Pre-K")
   tab.click("Back to today")
   tab.click(cell("Ada", "move"))
   tab.press("delete")
@@ -51,9 +52,7 @@ test "Delete on a jump of two rooms gives back the room that it skipped" {
 test "choosing a room moves the child from the table's date, and not before" {
   tab = open_small_school()
   go_to(tab, "2027-04-05")
-  tab.double_click(cell("Ed", "room-name"))
-  tab.type(css(".roster select"), "Pre-K")
-  tab.press("tab")
+  set_room(tab, "Ed", "Pre-K")
   expect sections(tab)[2] == "Pre-K: Di Ed"
   tab.click("Back to today")
   expect row(tab, "Ed").ends_with("Toddlers | Apr 5, 2027")
@@ -89,8 +88,7 @@ test "a mistake is explained, and changes nothing" {
 
 test "an edit that's interrupted by the date control applies to the date it was typed on" {
   tab = open_small_school()
-  tab.double_click(cell("Di", "move"))
-  tab.type(css(".roster input"), "2027-05-03")
+  begin_edit(tab, "Di", "move", "2027-05-03")
   tab.click("Next month")
   expect row(tab, "Di").ends_with("Toddlers | May 3, 2027")
 }
@@ -112,8 +110,7 @@ test "two tabs that edit one child at once keep each other's changes" {
   first = open_small_school()
   second = open_tab("/")
   set_cell(first, "Bo", "name", "Bob")
-  first.double_click(cell("Ed", "name"))
-  first.type(css(".roster input"), "Eddie")
+  begin_edit(first, "Ed", "name", "Eddie")
   second.click(in_row("Ed", css("[aria-label='No Tuesdays']")))
   expect first.is_disabled("Undo")
   first.press("enter")
@@ -142,8 +139,7 @@ test "an unreadable edit doesn't outlast a change of date" {
 
 test "an edit that's left open overnight is still there in the morning" {
   tab = open_small_school()
-  tab.double_click(cell("Bo", "name"))
-  tab.type(css(".roster input"), "Bobby")
+  begin_edit(tab, "Bo", "name", "Bobby")
   wait(16h)
   tab.press("enter")
   expect sections(tab)[0] == "Infants: Ada Bobby"
@@ -158,8 +154,7 @@ test "an edit in any cell outlasts midnight, even if the child moves up then" {
   moves_overnight = each(false, true)
   tab = open_small_school()
   if moves_overnight { set_cell(tab, "Ed", "move", "2027-03-02") }
-  tab.double_click(cell("Ed", class))
-  tab.type(css(".roster input"), typed)
+  begin_edit(tab, "Ed", class, typed)
   wait(16h)
   expect tab.value(css(".roster input")) == typed
   tab.press("enter")
@@ -172,10 +167,10 @@ test "an edit in any cell outlasts midnight, even if the child moves up then" {
 
 test "a room folds without changing its figures, and the arrows go on from there" {
   tab = open_small_school()
-  tab.click(css(".room-0 .fold"))
+  tab.click(fold("Infants"))
   expect sections(tab)[0] == "Infants: " and figures(tab, 0, "heads") == "1, 2, 2, 2, 1"
   for key in ["down", "down"] { tab.press(key) }
-  expect tab.texts(css(".child-bar strong")) == ["Cy"]
+  expect selected(tab) == "Cy"
 }
 
 test "a row can be edited with no pointer at all" {
@@ -211,8 +206,7 @@ test "a pasted room and move-up date hold, even if the birthday beside them says
 
 test "a move-up date is refused if another tab has moved the child while it was typed" {
   tab = open_small_school()
-  tab.double_click(cell("Ed", "move"))
-  tab.type(css(".roster input"), "2027-06-07")
+  begin_edit(tab, "Ed", "move", "2027-06-07")
   var newer = small_school
   newer.update(Child { ..newer.children[4], birthday: fixtures.day("2023-08-20") })
   tab.store(:local, "roster", json.encode(newer), is_heard: each(true, false))
@@ -228,7 +222,7 @@ test "any run of dates and rooms that's copied from one child to another reads t
   held.chosen_moves[2] = fixtures.day("2027-08-23")
   early.chosen_moves[1] = fixtures.day("2027-02-01")
   children = [held, early, small_school.children[1], small_school.children[4]]
-  tab = page_steps.open_school(fixtures.school(children))
+  tab = open_school(fixtures.school(children))
   (source, last_column) = (children[each(0..4)].name, each(4, 5))
   tab.click(cell(source, "birthday"))
   for _ in 1..last_column { tab.press("shift+right") }

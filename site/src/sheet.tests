@@ -3,8 +3,9 @@ import random
 import test_tabs { BrowserTab, css, in_row, open_tab, wait }
 import ./fixtures
 import ./page_steps {
-  begin_edit, cell, figures, go_to, messages, open_school, open_small_school, saved_roster,
-  sections, selected, small_school,
+  add_child, begin_edit, cell, figures, fold, go_to, messages, open_on_phone, open_school,
+  open_small_school, opening, planned, saved_roster, search, sections, selected, shown_days,
+  small_school,
 }
 import ./room { Room }
 import ./roster { Roster }
@@ -33,7 +34,7 @@ test "no key leaves the cursor on a heading that's under another" {
   set_time_limit(120s)
   tab = open_tab("/")
   tab.resize(1400, each(500, 800))
-  if each(false, true) { tab.click(css(".room-0 .fold")) }
+  if each(false, true) { tab.click(fold("Infants")) }
   for (key, presses) in [("control+home", 1), ("control+up", 1), ("pageup", 14)] {
     tab.press_in("Roster", "control+end")
     for _ in 0..presses {
@@ -51,17 +52,12 @@ test "Tab uncovers the heading of a room that has no rows" {
   go_to(tab, "2028-06-05")
   tab.press_in("Roster", "control+end")
   tab.press_in("Moves up", "tab")
-  expect tab.is_focused(page_steps.opening("Infants", "Monday")) and is_uncovered(tab, ":focus")
-}
-
-fn search(tab: BrowserTab, text: Str) {
-  tab.type("Find a child", text)
-  wait(1s)
+  expect tab.is_focused(opening("Infants", "Monday")) and is_uncovered(tab, ":focus")
 }
 
 test "a search finds a child in a folded room, which folds again afterward" {
   tab = open_small_school()
-  tab.click(css(".room-1 .fold"))
+  tab.click(fold("Toddlers"))
   search(tab, "ed")
   expect sections(tab)[1] == "Toddlers: Ed" and figures(tab, 1, "heads") == "3, 2, 3, 2, 2"
   search(tab, "")
@@ -72,11 +68,11 @@ test "no fold hides a match as the search and the date change, and each comes ba
   tab = open_small_school()
   go_to(tab, "2027-03-08")
   (control, is_during, at_last) = each(
-    (css(".room-2 .fold"), false, "Ada Bo Cy Ed Flo Gil Hal Ivy"),
-    (css(".room-1 .fold"), false, "Ada Bo Di Flo Gil Hal Ivy"),
-    (css(".room--1 .fold"), false, "Ada Bo Cy Di Ed"),
-    (page_steps.opening("Toddlers", "Tuesday"), false, "Ada Bo Di Gil Hal Ivy"),
-    (page_steps.opening("Toddlers", "Tuesday"), true, "Ada Bo Di Gil Hal Ivy"),
+    (fold("Pre-K"), false, "Ada Bo Cy Ed Flo Gil Hal Ivy"),
+    (fold("Toddlers"), false, "Ada Bo Di Flo Gil Hal Ivy"),
+    (fold("Waiting list"), false, "Ada Bo Cy Di Ed"),
+    (opening("Toddlers", "Tuesday"), false, "Ada Bo Di Gil Hal Ivy"),
+    (opening("Toddlers", "Tuesday"), true, "Ada Bo Di Gil Hal Ivy"),
   )
   if is_during { search(tab, "ed") }
   tab.click(control)
@@ -98,12 +94,9 @@ fn names(tab: BrowserTab) -> Text { tab.texts(css(".name")).sorted().join(" ") }
 
 test "a new child is shown, though adding them ends a search that had unfolded the waiting list" {
   tab = open_small_school()
-  tab.click(css(".room--1 .fold"))
+  tab.click(fold("Waiting list"))
   search(tab, "gil")
-  tab.click("Add a child")
-  tab.type("Name", "Jo")
-  tab.type("Birthday or due date", "2026-10-01")
-  for control in ["Tue", "Add to the waiting list"] { tab.click(control) }
+  add_child(tab, "Jo")
   expect sections(tab)[3] == "Waiting list: Flo Gil Hal Ivy Jo"
 }
 
@@ -114,7 +107,7 @@ test "the cursor stays in view on reaching a child who has planned changes" {
   for _ in 0..9 { tab.press("down") }
   wait(1s)
   (name, box) = (tab.bounding_box(cell("Wren Halloran", "name")), tab.bounding_box(css(".roster")))
-  expect page_steps.planned(tab).size == 1 and name.y + name.height <= box.y + box.height
+  expect planned(tab).size == 1 and name.y + name.height <= box.y + box.height
 }
 
 // A press selects the child. If that made the bar taller, the row would move before the release.
@@ -124,7 +117,7 @@ test "a weekday in the lowest row can be clicked, though the child has planned c
   tab.resize(width, height)
   bar = tab.bounding_box(css(".child-bar"))
   tab.click(test_tabs.in_row("Wren Halloran", css("td:nth-child(7) .toggle")))
-  expect page_steps.shown_days(tab, "Wren Halloran") == "-TWT-"
+  expect shown_days(tab, "Wren Halloran") == "-TWT-"
   expect tab.bounding_box(css(".child-bar")).height == bar.height
 }
 
@@ -192,7 +185,7 @@ test "whatever edit is open, a click or a double click lands on the cell that sh
 
 test "if the open edit hides the row that she clicks, nobody is selected" {
   tab = open_small_school()
-  tab.click(page_steps.opening("Toddlers", "Tuesday"))
+  tab.click(opening("Toddlers", "Tuesday"))
 
   // Ada then fills the last place in Toddlers on Tuesdays, so nobody fits.
   begin_edit(tab, "Ada", "room-name", "Toddlers")
@@ -201,11 +194,7 @@ test "if the open edit hides the row that she clicks, nobody is selected" {
 }
 
 test "a tap on another child keeps an open edit, and selects that child" {
-  tab = test_tabs.open_blank_tab()
-  tab.add_touch_screen()
-  tab.resize(390, 800)
-  tab.store(:local, "roster", json.encode(small_school))
-  tab.visit("/")
+  tab = open_on_phone(390, 800)
   (name, toddlers) = each(("Cyrus", "Toddlers: Cyrus Di Ed"), ("Zed", "Toddlers: Di Ed Zed"))
   tab.tap(cell("Cy", "name"))
   tab.press("enter")
@@ -285,8 +274,8 @@ test "until she chooses another, the cursor and the bar are on her child, or els
   set_time_limit(120s)
   var chance = random.new(each(0..12))
   tab = open_small_school()
-  tab.click(page_steps.opening("Toddlers", "Thursday"))
-  if chance.below(2) == 0 { tab.click(css(".room-1 .fold")) }
+  tab.click(opening("Toddlers", "Thursday"))
+  if chance.below(2) == 0 { tab.click(fold("Toddlers")) }
   if chance.below(3) == 0 { search(tab, "a") }
   shown = tab.texts(css(".name"))
   name = shown[chance.below(shown.size)]

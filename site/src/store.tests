@@ -1,7 +1,11 @@
 import json
 import test_tabs { BrowserTab, css, open_tab }
 import ./fixtures
-import ./page_steps { cell, open_small_school, saved_roster, small_school }
+import ./page_steps {
+  add_child, begin_edit, cell, choose_in_menu, fill_days, fill_last_day, fill_new_child, go_to,
+  open_backup, open_small_school, saved_roster, sections, selected, set_cell, set_room, shown_days,
+  small_school, toggle_at,
+}
 import ./room { Months, Room }
 
 with test_tabs
@@ -23,19 +27,11 @@ fn Form.fill_in(self, tab: BrowserTab) {
       tab.click("Rooms and limits")
       tab.click(css("[aria-label='Room 1'] [type=checkbox]"))
     }
-    :new_child => {
-      tab.click("Add a child")
-      tab.type("Name", "Jo")
-      tab.type("Birthday or due date", "2026-10-01")
-      tab.click("Tue")
-    }
-    :last_day => {
-      tab.click(css("button.other-changes"))
-      tab.type("Last day", "2027-06-04")
-    }
-    :days => page_steps.fill_days(tab, "Cy", "MT---", "2027-06-07")
+    :new_child => fill_new_child(tab, "Jo")
+    :last_day => fill_last_day(tab, "Cy", "2027-06-04")
+    :days => fill_days(tab, "Cy", "MT---", "2027-06-07")
     :removal => tab.click("Remove from the roster")
-    :no_children => for control in ["More", "Start with no children…"] { tab.click(control) }
+    :no_children => choose_in_menu(tab, "Start with no children…")
   }
 }
 
@@ -58,7 +54,7 @@ test "no form takes back what another tab saved while it was open" {
   tab.store(:local, "roster", json.encode(newer), is_heard: each(true, false))
   tab.click(form.button)
 
-  kept = json.decode<Roster>(tab.stored(:local, "roster") else "")
+  kept = saved_roster(tab)
   expect kept.youngest_months == youngest and kept.rooms[1..] == limits[1..]
   expect kept.children.any(child => child.name == "Kit")
     == (meanwhile is :another_child and form is not :no_children)
@@ -70,14 +66,8 @@ test "no form takes back what another tab saved while it was open" {
 const child_gone = "Nothing was saved, because that child is no longer on the roster."
 
 fn load_the_sample(tab: BrowserTab) {
-  for control in ["More", "Load the sample school…", "Replace"] { tab.click(control) }
-}
-
-fn add_child(tab: BrowserTab, name: Str) {
-  tab.click("Add a child")
-  tab.type("Name", name)
-  tab.type("Birthday or due date", "2026-10-01")
-  for control in ["Tue", "Add to the waiting list"] { tab.click(control) }
+  choose_in_menu(tab, "Load the sample school…")
+  tab.click("Replace")
 }
 
 test "a question or a form changes nobody in the sample that another tab has loaded" {
@@ -85,7 +75,7 @@ test "a question or a form changes nobody in the sample that another tab has loa
   (tab, other) = (open_small_school(), open_tab("/"))
   form = each(Form.removal, Form.days)
   if form is :days {
-    page_steps.fill_days(tab, "Bo", "-----", "2027-07-01", "2027-08-13")
+    fill_days(tab, "Bo", "-----", "2027-07-01", "2027-08-13")
   } else {
     form.fill_in(tab)
   }
@@ -104,18 +94,18 @@ test "Remove Jo? leaves the child that another tab added after undoing Jo" {
   other.click("Undo")
   add_child(other, "Kit")
   tab.click("Remove")
-  expect page_steps.sections(tab)[3] == "Waiting list: Flo Gil Hal Ivy Kit"
+  expect sections(tab)[3] == "Waiting list: Flo Gil Hal Ivy Kit"
   expect tab.is_visible(child_gone)
 }
 
 test "Remove Cy? removes Cy, and keeps what another tab has changed meanwhile" {
   (tab, other) = (open_small_school(), open_tab("/"))
   Form.removal.fill_in(tab)
-  page_steps.toggle_at(other, "2027-03-01", "Ada", :monday)
-  if each(false, true) { page_steps.set_cell(other, "Cy", "name", "Cyrus") }
+  toggle_at(other, "2027-03-01", "Ada", :monday)
+  if each(false, true) { set_cell(other, "Cy", "name", "Cyrus") }
   tab.click("Remove")
-  expect page_steps.sections(tab)[1] == "Toddlers: Di Ed"
-  expect page_steps.shown_days(tab, "Ada") == "MTWT-"
+  expect sections(tab)[1] == "Toddlers: Di Ed"
+  expect shown_days(tab, "Ada") == "MTWT-"
 }
 
 // Everything that's opened for one child, and waits.
@@ -136,17 +126,14 @@ test "whatever is open for a child, and however they're taken away, it saves not
   (tab, other) = (open_small_school(), open_tab("/"))
   add_child(other, "Jo")
   other.click("Enroll from Mar 1, 2027")
-  page_steps.go_to(tab, "2028-06-05")
+  go_to(tab, "2028-06-05")
   tab.click(cell("Jo", "name"))
   match pending {
     :removal => tab.click("Remove from the roster")
-    :days => page_steps.fill_days(tab, "Jo", "-----", "2028-06-05")
-    :last_day => {
-      tab.click(css("button.other-changes"))
-      tab.type("Last day", "2028-06-09")
-    }
+    :days => fill_days(tab, "Jo", "-----", "2028-06-05")
+    :last_day => fill_last_day(tab, "Jo", "2028-06-09")
     :waiting_list => tab.click("Put back on the waiting list")
-    :younger_room => page_steps.set_room(tab, "Jo", "Infants")
+    :younger_room => set_room(tab, "Jo", "Infants")
   }
 
   match loss {
@@ -157,9 +144,7 @@ test "whatever is open for a child, and however they're taken away, it saves not
       other.click("Enroll from Mar 1, 2027")
     }
     :replaced => {
-      other.add_file("backup.json", "application/json", json.encode(saved_roster(other)))
-      for control in ["More", "Open a backup…"] { other.click(control) }
-      other.drop_files("Choose a file", ["backup.json"])
+      open_backup(other, json.encode(saved_roster(other)))
       other.click("Replace")
     }
     :erased => tab.store(:local, "roster", none)
@@ -172,12 +157,12 @@ test "whatever is open for a child, and however they're taken away, it saves not
 
 test "an open cell's edit goes to nobody else, once another tab has replaced the roster" {
   tab = open_small_school()
-  page_steps.begin_edit(tab, "Cy", "name", "Cyrus")
+  begin_edit(tab, "Cy", "name", "Cyrus")
   is_heard = each(true, false)
   replacement = json.encode(small_school.replaced_by(small_school))
   tab.store(:local, "roster", replacement, is_heard: is_heard)
   tab.press("enter")
-  expect tab.stored(:local, "roster") == replacement and page_steps.selected(tab) == ""
+  expect tab.stored(:local, "roster") == replacement and selected(tab) == ""
   expect tab.is_visible(if is_heard { "“Cyrus” wasn't kept." } else { child_gone })
 }
 

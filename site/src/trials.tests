@@ -6,8 +6,8 @@ import time { Date }
 import ./calendar { Weekday }
 import ./fixtures
 import ./page_steps {
-  cell, figures, fill_room, go_to, messages, open_school, saved_roster, set_cell, set_last_day,
-  set_room,
+  cell, figures, fill_room, go_to, is_marked, messages, open_school, planned, saved_roster,
+  set_cell, set_last_day, set_room, toggle_at, week_lines,
 }
 import ./room { Room }
 
@@ -283,12 +283,12 @@ fn Edit.make(self, tab: BrowserTab, edit chance: random.Rng) {
     }
     :weekday => tab.click(in_row(name, css("td:nth-child({7 + chance.below(5)}) .toggle")))
     :dated_weekday => {
-      page_steps.toggle_at(tab, future, name, Weekday.all[chance.below(5)])
+      toggle_at(tab, future, name, Weekday.all[chance.below(5)])
       go_to(tab, "2027-03-01")
     }
     :fewer_changes => {
       tab.click(cell(name, "name"))
-      if page_steps.is_marked(tab, name) { tab.click(css(".planned li:first-child button")) }
+      if is_marked(tab, name) { tab.click(css(".planned li:first-child button")) }
     }
     :paste => {
       tab.click(cell(name, "birthday"))
@@ -339,7 +339,7 @@ test "a chosen room or the waiting list asks just if it changes an earlier count
     (before, room) = (saved_roster(tab), fixtures.rooms[chance.below(3)].name)
     go_to(tab, "{Date.from_day_number(day)}")
     tab.click(in_row(name, css("td:nth-child(5)")))
-    listed = page_steps.planned(tab)
+    listed = planned(tab)
     if turn > 6 and before.children[turn % 5].is_enrolled {
       tab.click("Put back on the waiting list")
     } else if turn % 2 == 0 and tab.count(cell(name, "room-name")) > 0 {
@@ -443,7 +443,7 @@ test "the week's file agrees with a plain model, in the weeks when someone start
     for change in [child.start, move] {
       day = max(today, change - chance.below(8))
       go_to(tab, "{Date.from_day_number(day)}")
-      expect page_steps.week_lines(tab)[1..] == plain_week(roster, day)
+      expect week_lines(tab)[1..] == plain_week(roster, day)
     }
   }
 }

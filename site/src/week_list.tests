@@ -1,7 +1,9 @@
-import json
 import test_tabs { BrowserTab, css, open_tab, wait }
 import ./fixtures { enrolled }
-import ./page_steps { cell, go_to, open_school, open_small_school, sections, set_cell, week_lines }
+import ./page_steps {
+  cell, change_days, fold, go_to, open_on_phone, open_school, open_small_school, opening, search,
+  sections, selected, set_cell, week_lines,
+}
 
 with test_tabs
 
@@ -95,8 +97,7 @@ test "a fold or a search keeps a child who arrives after the table's date, but n
     ("2027-03-15", "Toddlers,Heads,2,2,3,2,2"),
   )
   go_to(tab, date)
-  if each(false, true) { tab.click(css(".room-1 .fold")) } else { tab.type("Find a child", "bo") }
-  wait(1s)
+  if each(false, true) { tab.click(fold("Toddlers")) } else { search(tab, "bo") }
   expect toddlers(tab)[0] == first_line
 }
 
@@ -119,8 +120,7 @@ test "the children are in the table's order, and a room that's over has a negati
 
 test "a child who's away keeps their line, with those dates blank" {
   tab = open_small_school()
-  page_steps.fill_days(tab, "Cy", "-----", "2027-07-01", "2027-08-13")
-  tab.click("Save")
+  change_days(tab, "Cy", "-----", "2027-07-01", "2027-08-13")
   for (date, cy, heads) in [
     ("2027-06-28", "Toddlers,Cy,x,x,x,,", "Toddlers,Heads,2,2,3,1,1"),
     ("2027-07-05", "Toddlers,Cy,,,,,", "Toddlers,Heads,1,1,2,1,1"),
@@ -157,17 +157,16 @@ test "a room's name is quoted too, and no name starts a formula" {
 test "a search or a fold shortens the list, but an opening doesn't, and each is left in place" {
   set_time_limit(120s)
   tab = open_small_school()
-  (control, search, hidden) = each(
+  (control, text, hidden) = each(
     (none, "d", "Bo Cy"),
     (none, "nobody", "Ada Bo Cy Di Ed"),
-    (some(css(".room-0 .fold")), "", "Ada Bo"),
-    (some(css(".room-0 .fold")), "bo", "Ada Cy Di Ed"),
-    (some(page_steps.opening("Toddlers", "Tuesday")), "", ""),
-    (some(page_steps.opening("Toddlers", "Tuesday")), "d", "Bo Cy"),
+    (some(fold("Infants")), "", "Ada Bo"),
+    (some(fold("Infants")), "bo", "Ada Cy Di Ed"),
+    (some(opening("Toddlers", "Tuesday")), "", ""),
+    (some(opening("Toddlers", "Tuesday")), "d", "Bo Cy"),
   )
   if control is some(it) { tab.click(it) }
-  tab.type("Find a child", search)
-  wait(1s)
+  search(tab, text)
   before = tab.screen()
   kept = this_week.lines().filter(it => not hidden.words().any(name => it.contains(",{name},")))
   expect week_lines(tab).join("\n") == kept.join("\n")
@@ -176,16 +175,16 @@ test "a search or a fold shortens the list, but an opening doesn't, and each is 
 
 test "a room that's folded for its opening is listed, unless she has folded it too" {
   set_time_limit(120s)
-  (opening, fold) = (page_steps.opening("Toddlers", "Tuesday"), css(".room-1 .fold"))
+  (tuesday, title) = (opening("Toddlers", "Tuesday"), fold("Toddlers"))
   (controls, keys, is_listed) = each(
-    ([opening][..], "", true),
-    ([fold][..], "", false),
-    ([fold, opening][..], "", false),
-    ([opening, fold, fold][..], "", false),
-    ([opening][..], "left left enter enter", false),
-    ([opening][..], "left left space space", false),
-    ([opening, css(".room-0 .fold")][..], "enter", true),
-    ([page_steps.opening("Infants", "Monday"), opening][..], "", true),
+    ([tuesday][..], "", true),
+    ([title][..], "", false),
+    ([title, tuesday][..], "", false),
+    ([tuesday, title, title][..], "", false),
+    ([tuesday][..], "left left enter enter", false),
+    ([tuesday][..], "left left space space", false),
+    ([tuesday, fold("Infants")][..], "enter", true),
+    ([opening("Infants", "Monday"), tuesday][..], "", true),
   )
   tab = open_small_school()
   go_to(tab, "2027-03-11")
@@ -195,7 +194,7 @@ test "a room that's folded for its opening is listed, unless she has folded it t
   expect sections(tab)[1] == "Toddlers: "
   expect week_lines(tab)
     == unfolded.filter(it => is_listed or not (it.contains(",Cy,") or it.contains(",Ed,")))
-  expect tab.attribute(opening, "aria-pressed") == "{controls.has(opening)}"
+  expect tab.attribute(tuesday, "aria-pressed") == "{controls.has(tuesday)}"
 }
 
 test "downloading doesn't save the sample, or lose what Redo would bring back" {
@@ -212,21 +211,17 @@ test "downloading doesn't save the sample, or lose what Redo would bring back" {
 test "the keys alone download the week, and leave the cursor where it was" {
   tab = open_small_school()
   tab.press_in("Roster", "control+end")
-  expect tab.texts(css(".child-bar strong")) == ["Ivy"]
+  expect selected(tab) == "Ivy"
   tab.press_in("Add a child", "tab")
   for _ in 0..2 { tab.press("enter") }
   expect tab.downloads().map(file => file.name) == ["week-2027-03-01.csv"]
-  expect tab.is_focused("More") and tab.texts(css(".child-bar strong")) == ["Ivy"]
+  expect tab.is_focused("More") and selected(tab) == "Ivy"
 }
 
 test "on a phone, the item is on the screen, and a tap downloads the week" {
   set_time_limit(120s)
-  tab = test_tabs.open_blank_tab()
-  tab.add_touch_screen()
   width = each(320, 390)
-  tab.resize(width, 667)
-  tab.store(:local, "roster", json.encode(page_steps.small_school))
-  tab.visit("/")
+  tab = open_on_phone(width, 667)
   tab.tap("More")
   wait(1s)
   item = tab.bounding_box("Download this week")
