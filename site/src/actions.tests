@@ -1,9 +1,13 @@
+import random
 import test_tabs { css, in_row, open_tab }
+import time { Date }
 import ./page_steps {
-  cell, figures, go_to, heads_at, messages, open_school, open_small_school, planned, sections,
-  set_cell, set_room, shown_days, small_school, toggle_at,
+  cell, figures, go_to, heads_at, messages, open_school, open_small_school, planned, saved_roster,
+  sections, set_cell, set_room, shown_days, small_school, toggle_at,
 }
 import ./fixtures
+import ./plain_model { plain_first_change, plain_warning, today }
+import ./random_schools { Edit, draw_school }
 
 with test_tabs
 
@@ -135,4 +139,56 @@ test "one question names the changes to come and the earlier counts, and comes a
   expect tab.has_text(css("dialog"), "Jun 8, 2027; Drops Fridays from Sep 10, 2027.")
   tab.click("Go ahead")
   expect shown_days(tab, "Bo") == "-TWTF" and tab.count(css("dialog")) == 0
+}
+
+test "every kind of edit reports the overflow that a plain model finds, and no other" {
+  set_time_limit(120s)
+  var chance = random.new(each(0..12))
+  tab = open_school(draw_school(edit chance))
+  for kind in Edit.all {
+    before = saved_roster(tab)
+    kind.make(tab, edit chance)
+    if tab.count(css("dialog")) > 0 { tab.click("Save") }
+    said = messages(tab).first_where(it => it.contains("That overflows")) else ""
+    expect said.cut_text("That overflows ").1
+      == plain_warning(before, saved_roster(tab)).map(place => "{place}.")
+  }
+}
+
+test "a chosen room or the waiting list asks just if it changes an earlier count or a plan" {
+  set_time_limit(120s)
+  var chance = random.new(each(0..8))
+  tab = open_school(draw_school(edit chance))
+  for turn in 0..10 {
+    (name, day) = ("Child {turn % 5}", today + chance.below(400))
+    (before, room) = (saved_roster(tab), fixtures.rooms[chance.below(3)].name)
+    go_to(tab, "{Date.from_day_number(day)}")
+    tab.click(in_row(name, css("td:nth-child(5)")))
+    listed = planned(tab)
+    if turn > 6 and before.children[turn % 5].is_enrolled {
+      tab.click("Put back on the waiting list")
+    } else if turn % 2 == 0 and tab.count(cell(name, "room-name")) > 0 {
+      set_room(tab, name, room)
+    } else {
+      tab.paste("Roster", room)
+    }
+
+    question = tab.texts(css("dialog p")).last()
+    if question is not none {
+      expect saved_roster(tab) == before
+      tab.click("Go ahead")
+    }
+
+    after = saved_roster(tab)
+    var reasons = List<Text>()
+    if after.children[turn % 5].planned != before.children[turn % 5].planned {
+      reasons.push("That removes what's planned: {listed.join("; ")}.")
+    }
+
+    if plain_first_change(before, after, day) is some(first) {
+      reasons.push("That also changes headcounts before the table's date, starting on {first}.")
+    }
+
+    expect question == if reasons.is_empty() { none } else { some(reasons.join(" ")) }
+  }
 }

@@ -1,9 +1,12 @@
+import random
 import test_tabs { BrowserTab, css, open_tab, role }
 import ./page_steps {
-  cell, figures, fill_room, go_to, messages, open_school, open_small_school, opening, sections,
-  small_school,
+  cell, figures, fill_room, go_to, messages, open_school, open_small_school, opening, saved_roster,
+  sections, small_school,
 }
 import ./fixtures
+import ./plain_model { plain_room, today }
+import ./random_schools { Edit, draw_school }
 
 with test_tabs
 
@@ -96,4 +99,28 @@ test "rooms can be added whatever ids the others have" {
   fill_room(tab, 5, ["Twos", "33", "5", "4"])
   tab.click("Save")
   expect sections(tab)[1..4] == ["Waddlers: Cy", "Twos: Ed", "Toddlers: Di"]
+}
+
+test "the rooms' form names just the children that a plain model regroups" {
+  set_time_limit(120s)
+  var chance = random.new(each(0..6))
+  drawn = draw_school(edit chance)
+  var started = copy drawn
+  for child in drawn.children[1..] { started.update(Child { ..child, start: today }) }
+  tab = open_school(started)
+  for kind in [Edit.limits, :new_room, :fewer_rooms] {
+    before = saved_roster(tab)
+    kind.make(tab, edit chance)
+    named = tab.texts(css(".regrouped b"))
+    tab.click("Save")
+    after = saved_roster(tab)
+    expect named
+      == before.children
+        .filter(
+          child => child.is_enrolled
+            and plain_room(child, today, before.rooms).map(room => before.rooms[room].id)
+              != plain_room(child, today, after.rooms).map(room => after.rooms[room].id)
+        )
+        .map(child => child.name)
+  }
 }

@@ -1,9 +1,13 @@
+import random
 import test_tabs { BrowserTab, css, open_tab, wait }
+import time { Date }
 import ./fixtures { enrolled }
 import ./page_steps {
   cell, change_days, fold, go_to, open_on_phone, open_school, open_small_school, opening, search,
   sections, selected, set_cell, week_lines,
 }
+import ./plain_model { plain_room, plain_week, today }
+import ./random_schools { draw_school }
 
 with test_tabs
 
@@ -228,4 +232,23 @@ test "on a phone, the item is on the screen, and a tap downloads the week" {
   expect item.x >= 0.0 and item.x + item.width <= F64(width)
   tab.tap("Download this week")
   expect tab.downloads()[0].body == "\u{feff}{this_week.replace("\n", "\r\n")}\r\n".bytes
+}
+
+test "the week's file agrees with a plain model, in the weeks when someone starts or moves" {
+  set_time_limit(120s)
+  var chance = random.new(each(0..4))
+  roster = draw_school(edit chance)
+  tab = open_school(roster)
+  for child in roster.children {
+    var move: Day = child.start
+    while move < today + 1900 and plain_room(child, move) == plain_room(child, child.start) {
+      move += 1
+    }
+
+    for change in [child.start, move] {
+      day = max(today, change - chance.below(8))
+      go_to(tab, "{Date.from_day_number(day)}")
+      expect week_lines(tab)[1..] == plain_week(roster, day)
+    }
+  }
 }
