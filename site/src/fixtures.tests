@@ -41,6 +41,10 @@ pub fn planning(take child: Child, changes: Str) -> Child {
   child
 }
 
+// For `planning`, a child stops coming on July 1, and for a summer away is back on August 16.
+pub const leaving = "-2027-07-01 -2027-07-02 -2027-07-05 -2027-07-06 -2027-07-07"
+pub const summer = "{leaving} +2027-08-16 +2027-08-17 +2027-08-18 +2027-08-19 +2027-08-20"
+
 // The children get the ids 1, 2, 3 and so on.
 pub fn school(children: [Child]) -> Roster {
   var roster = Roster(3, rooms)
