@@ -2,8 +2,8 @@ import random
 import test_tabs { css, in_row, open_tab }
 import time { Date }
 import ./page_steps {
-  cell, figures, go_to, heads_at, messages, open_school, open_small_school, planned, saved_roster,
-  sections, set_cell, set_room, shown_days, small_school, toggle_at,
+  cell, figures, go_to, heads_at, messages, open_school, open_small_school, planned, row,
+  saved_roster, sections, set_cell, set_room, shown_days, small_school, toggle_at,
 }
 import ./fixtures
 import ./plain_model { plain_first_change, plain_warning, today }
@@ -139,6 +139,32 @@ test "one question names the changes to come and the earlier counts, and comes a
   expect tab.has_text(css("dialog"), "Jun 8, 2027; Drops Fridays from Sep 10, 2027.")
   tab.click("Go ahead")
   expect shown_days(tab, "Bo") == "-TWTF" and tab.count(css("dialog")) == 0
+}
+
+test "a paste down one weekday has one message, and is one step to undo" {
+  tab = open_small_school()
+  go_to(tab, "2027-06-07")
+  tab.click(cell("Bo", "move"))
+  tab.press("right")
+  tab.paste("Roster", "No\nYes\nNo\nNo\nNo")
+  expect messages(tab) == ["The weekdays change for 5 children from Jun 7, 2027."]
+  expect [0, 1, 2].map(room => figures(tab, room, "heads"))
+    == ["0, 1, 1, 1, 1", "1, 2, 3, 2, 2", "0, 1, 1, 1, 0"]
+  tab.click("Undo")
+  expect saved_roster(tab) == small_school and tab.is_disabled("Undo")
+}
+
+test "a paste of a younger room and a new weekday asks first, and then tells of the weekday" {
+  tab = open_small_school()
+  go_to(tab, "2027-06-07")
+  tab.click(cell("Ada", "birthday"))
+  tab.paste("Roster", "2025-09-10\t20\t2027-01-04\tInfants\t2027-07-05\tYes\tYes\tYes\tYes\tNo")
+  expect tab.is_visible("Move Ada to a younger room?")
+  expect tab.has_text(css("dialog"), "starting on Tue, Mar 16, 2027.")
+  tab.click("Go ahead")
+  expect messages(tab) == ["Ada comes on Mondays from Jun 7, 2027."]
+  expect row(tab, "Ada").ends_with("Infants | Jul 5, 2027")
+  expect figures(tab, 0, "heads") == "2, 2, 2, 2, 1"
 }
 
 test "every kind of edit reports the overflow that a plain model finds, and no other" {

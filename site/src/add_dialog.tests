@@ -79,3 +79,13 @@ test "a child can be added to a roster whose next id is the largest Int" {
 
   expect sections(tab)[3] == "Waiting list: Flo Gil Hal Ivy Jo Kit"
 }
+
+test "a baby who isn't born yet is offered a place from when they're old enough" {
+  tab = open_small_school()
+  fill_new_child(tab, "Jo", birthday: "2027-06-01")
+  tab.type("Wants to start", "2027-07-05")
+  expect tab.is_visible("There's a place in Infants from Sep 1, 2027, and in every room after it.")
+  tab.click("Add to the waiting list")
+  expect row(tab, "Jo") == "Jo | Jun 1, 2027 | due | Jul 5, 2027 | Infants | Dec 4, 2028"
+  expect tab.is_visible("Enroll from Sep 1, 2027")
+}

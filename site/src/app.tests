@@ -1,8 +1,10 @@
 import test_tabs { css, in_row, open_tab }
+import ./fixtures
 import ./page_steps {
-  cell, figures, go_to, messages, open_small_school, opening, planned, sections, set_last_day,
-  toggle_at,
+  cell, figures, go_to, messages, open_school, open_small_school, opening, planned, sections,
+  set_last_day, small_school, toggle_at,
 }
+import ./room { Room }
 
 with test_tabs
 
@@ -100,4 +102,34 @@ test "in the sample school, each headcount is the number of that room's marks in
       List.filled_by(5, day => "{tab.count(css("td:nth-child({7 + day}) .counted.room-{room}"))}")
     expect figures(tab, room, "heads") == marks.join(", ")
   }
+}
+
+test "in the sample, a parent who asks for Tuesdays and Thursdays in Toddlers is found a place" {
+  tab = open_tab("/")
+  for weekday in ["Tuesday", "Thursday"] { tab.click(opening("Toddlers", weekday)) }
+  expect tab.texts(css(".opening > *"))
+    == ["Toddlers on Tue and Thu: full on Mar 2", "12 waiting · 4 the right age · 0 whose days fit"]
+  tab.click("Opens up Apr 26, 2027")
+  expect tab.is_visible("Toddlers on Tue and Thu: stays free")
+  expect sections(tab)[2] == "Waiting list: Nora Castillo"
+  tab.click(cell("Nora Castillo", "name"))
+  expect tab.is_visible("Enroll from Apr 26, 2027")
+  expect tab.is_visible("There's a place in every room on the way.")
+}
+
+test "the seventh room has the first one's color, wherever a room is drawn" {
+  var roster = small_school, rooms = fixtures.rooms
+  for id in 4..=7 {
+    rooms.push(Room { ..rooms[2], id, name: "Year {id}", until_months: 18 * id })
+  }
+
+  roster.set_rooms(3, rooms)
+  roster.add(fixtures.enrolled("Jo", "2017-03-01", "M----"))
+  tab = open_school(roster)
+  expect tab.texts(css("tbody.room-0 .heading strong")) == ["Infants", "Year 7"]
+  expect tab.texts(css("tbody.room-5 .heading strong")) == ["Year 6"]
+  expect tab.texts(css(".year-rooms .room-0 b")) == ["Infants", "Year 7"]
+  expect tab.count(in_row("Jo", css(".room-name.room-0, .mark.room-0"))) == 2
+  tab.click("Rooms and limits")
+  expect tab.count(css(".room-0:is([aria-label='Room 1'], [aria-label='Room 7'])")) == 2
 }

@@ -2,7 +2,10 @@ import json
 import messages
 import test_tabs { css }
 import ./fixtures { day, enrolled, leaving, planning, school, summer }
-import ./page_steps { cell, fill_days, heads_at, open_school, open_small_school, planned, row, set_cell, set_last_day, set_room, toggle_at }
+import ./page_steps {
+  cell, fill_days, heads_at, open_school, open_small_school, planned, row, set_cell, set_last_day,
+  set_room, toggle_at,
+}
 import ./words
 
 // The lines that the bar would list for a child with these weekdays and planned changes.

@@ -90,6 +90,39 @@ test "no fold hides a match as the search and the date change, and each comes ba
   expect names(tab) == at_last
 }
 
+test "her own fold outlasts a search and another room's opening" {
+  tab = open_small_school()
+  for control in [fold("Infants"), opening("Toddlers", "Tuesday")] { tab.click(control) }
+  search(tab, "i")
+  expect names(tab) == "Di Gil Ivy"
+  tab.click("Show everyone")
+  search(tab, "")
+  expect sections(tab)
+    == ["Infants: ", "Toddlers: Cy Di Ed", "Pre-K: ", "Waiting list: Flo Gil Hal Ivy"]
+}
+
+test "during a search she can fold a room at once, and unfolding it doesn't undo an earlier fold" {
+  tab = open_small_school()
+  (was_folded, is_by_key) = (each(false, true), each(false, true))
+  if was_folded { tab.click(fold("Toddlers")) }
+  search(tab, "ed")
+  tab.click(fold("Toddlers"))
+  expect names(tab) == ""
+  if is_by_key { tab.press("enter") } else { tab.click(fold("Toddlers")) }
+  expect names(tab) == "Ed"
+  search(tab, "")
+  expect sections(tab)[1] == if was_folded { "Toddlers: " } else { "Toddlers: Cy Di Ed" }
+}
+
+test "clearing an opening unfolds its room, even if she had folded it" {
+  tab = open_small_school()
+  for control in [fold("Toddlers"), opening("Toddlers", "Tuesday"), "Show everyone"] {
+    tab.click(control)
+  }
+
+  expect sections(tab)[1] == "Toddlers: Cy Di Ed"
+}
+
 fn names(tab: BrowserTab) -> Text { tab.texts(css(".name")).sorted().join(" ") }
 
 test "a new child is shown, though adding them ends a search that had unfolded the waiting list" {
@@ -265,6 +298,14 @@ test "any letters choose the same room, whether or not she presses Enter first" 
       expect chosen[0] == chosen[1] and chosen[0].lower_ascii().starts_with(text.lower_ascii())
     }
   }
+}
+
+test "removing the selected child selects nobody, until Undo brings them back" {
+  tab = open_small_school()
+  for control in [cell("Cy", "name"), "Remove from the roster", "Remove"] { tab.click(control) }
+  expect selected(tab) == ""
+  tab.click("Undo")
+  expect sections(tab)[1] == "Toddlers: Cy Di Ed" and selected(tab) == "Cy"
 }
 
 // What can move or hide a row, without her choosing another child.

@@ -1,10 +1,11 @@
 import json
 import test_tabs { BrowserTab, css, open_tab }
+import ./child { Child }
 import ./fixtures
 import ./page_steps {
   add_child, begin_edit, cell, choose_in_menu, fill_days, fill_last_day, fill_new_child, go_to,
-  open_backup, open_small_school, saved_roster, sections, selected, set_cell, set_room, shown_days,
-  small_school, toggle_at,
+  messages, open_backup, open_small_school, saved_roster, sections, selected, set_cell, set_room,
+  shown_days, small_school, toggle_at,
 }
 import ./room { Months, Room }
 
@@ -106,6 +107,26 @@ test "Remove Cy? removes Cy, and keeps what another tab has changed meanwhile" {
   tab.click("Remove")
   expect sections(tab)[1] == "Toddlers: Di Ed"
   expect shown_days(tab, "Ada") == "MTWT-"
+}
+
+test "Remove Cy? still means Cy with a new birthday, but not with a new name as well" {
+  (tab, other) = (open_small_school(), open_tab("/"))
+  is_renamed = each(false, true)
+  Form.removal.fill_in(tab)
+  set_cell(other, "Cy", "birthday", "Jan 11, 2025")
+  if is_renamed { set_cell(other, "Cy", "name", "Cyrus") }
+  tab.click("Remove")
+  expect sections(tab)[1] == if is_renamed { "Toddlers: Cyrus Di Ed" } else { "Toddlers: Di Ed" }
+  expect messages(tab).join("") == if is_renamed { child_gone } else { "" }
+}
+
+test "a click on a weekday goes to its row's child, whatever their name and birthday now are" {
+  tab = open_small_school()
+  var newer = small_school
+  newer.update(Child { ..newer.children[2], name: "Cyrus", birthday: fixtures.day("2025-01-11") })
+  tab.store(:local, "roster", json.encode(newer), is_heard: false)
+  toggle_at(tab, "2027-03-01", "Cy", :monday)
+  expect shown_days(tab, "Cyrus") == "-TWTF"
 }
 
 // Everything that's opened for one child, and waits.

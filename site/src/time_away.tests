@@ -229,3 +229,23 @@ test "a day that's turned on inside a time away ends it there" with test_tabs {
       == (weekday_of(date) is some(weekday) and (weekday is :wednesday or not is_wednesdays_only))
   }
 }
+
+test "a week on fewer weekdays is a time away for each gap, which can be removed alone"
+    with test_tabs {
+  tab = open_small_school()
+  change_days(tab, "Cy", "-T-T-", "2027-06-07", "2027-06-11")
+  expect planned(tab) == ["Away on Jun 7, 2027", "Away on Jun 9, 2027", "Away on Jun 11, 2027"]
+  tab.click("Remove: Away on Jun 9, 2027")
+  expect planned(tab) == ["Away on Jun 7, 2027", "Away on Jun 11, 2027"]
+  expect heads_at(tab, 1, "2027-06-07") == "1, 2, 3, 2, 1"
+}
+
+test "a weekday that didn't come back from a time away does once its line is removed"
+    with test_tabs {
+  tab = open_small_school()
+  change_days(tab, "Ed", "-----", "2027-07-01", "2027-08-13")
+  change_days(tab, "Ed", "MT---", "2027-08-16")
+  tab.click("Remove: Drops Wednesdays from Aug 18, 2027")
+  expect planned(tab)[0] == "Away from Jul 2 through Aug 13, 2027"
+  expect toddlers_at(tab, ["2027-08-09", "2027-08-16"]) == ["1, 2, 2, 2, 1", "2, 3, 3, 2, 1"]
+}
