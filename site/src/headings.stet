@@ -3,6 +3,7 @@ import icons { Icon }
 import extra/data_table { Group }
 import extra/data_table/cells { Cell }
 import ./calendar { Weekday }
+import ./folds
 import ./opening_summary { OpeningSummary }
 import ./outlook
 import ./rows { Section }
@@ -39,8 +40,7 @@ pub view Heading(section: Section, group: Group?, line: Size?) {
           disabled={group is none}
           aria-expanded={group?.is_folded == false}
           on.click={
-            if group is some(it) { sheet.cursor.set_folded(it, not it.is_folded) }
-            sheet.note_her_fold(section)
+            if group is some(it) { folds.toggle_by_click(it) }
             take_cursor(0)
           }
         >

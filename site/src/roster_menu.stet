@@ -10,6 +10,7 @@ import widgets/toasts
 import ./calendar
 import ./child { Child }
 import ./clock
+import ./folds
 import ./outlook
 import ./roster { Roster }
 import ./sample
@@ -27,9 +28,7 @@ pub view RosterMenu() {
 
   <menus.Menu class="ghost icon" aria-label="More">
     view label() { <Icon name={icons.ellipsis}/> }
-    <menus.MenuItem on.click={download_week(sheet.shown_children())}>
-      "Download this week"
-    </menus.MenuItem>
+    <menus.MenuItem on.click={download_week(shown_children())}>"Download this week"</menus.MenuItem>
     <menus.MenuItem on.click={download()}>"Download a backup"</menus.MenuItem>
     <menus.MenuItem on.click={@is_opening = true}>"Open a backup…"</menus.MenuItem>
     <menus.MenuItem on.click={replace_with(:no_children, "an empty one")}>
@@ -78,6 +77,17 @@ fn download_unreadable() {
 
 fn download() {
   Files.download(File([json.encode(store.roster)], "roster-{calendar.date_of(clock.today)}.json"))
+}
+
+// For each room, the children whose rows are showing under its heading, in their order, or would be
+// if its opening weren't selected.
+fn shown_children() -> List<List<Child>> { List.filled_by(store.rooms.size, shown_in) }
+
+fn shown_in(room: Size) -> List<Child> {
+  group = sheet.cursor.groups[sheet.group_of(:room(room)) else return []]
+  if folds.is_folded_by_her(group) { return [] }
+  shown = sheet.table.rows_at(group.positions)
+  shown.map(row => store.roster.child(row.id) else panic("every row is a child's"))
 }
 
 fn download_week(shown: [List<Child>]) {

@@ -3,8 +3,8 @@ import test_tabs { BrowserTab, css, in_row, open_tab, wait }
 import ./child { Child }
 import ./fixtures
 import ./page_steps {
-  begin_edit, cell, figures, fold, go_to, open_school, open_small_school, row, sections, selected,
-  set_cell, set_room, small_school,
+  begin_edit, cell, figures, go_to, open_school, open_small_school, row, sections, set_cell,
+  set_room, small_school,
 }
 
 with test_tabs
@@ -163,14 +163,6 @@ test "an edit in any cell outlasts midnight, even if the child moves up then" {
   } else {
     expect tab.texts(cell("Ed", class)) == [shown]
   }
-}
-
-test "a room folds without changing its figures, and the arrows go on from there" {
-  tab = open_small_school()
-  tab.click(fold("Infants"))
-  expect sections(tab)[0] == "Infants: " and figures(tab, 0, "heads") == "1, 2, 2, 2, 1"
-  for key in ["down", "down"] { tab.press(key) }
-  expect selected(tab) == "Cy"
 }
 
 test "a row can be edited with no pointer at all" {

@@ -5,7 +5,7 @@ import extra/data_table/clipboard_text
 import extra/data_table/grid
 import ./actions
 import ./calendar { Weekday }
-import ./child { Child }
+import ./folds
 import ./outlook
 import ./rows { Row, Section }
 import ./store
@@ -124,9 +124,14 @@ fn field_at_cursor() -> Text? { @table.visible_columns[(try @cursor.cell).column
 
 fn weekday_at_cursor() -> Weekday? { Weekday.from_name(try field_at_cursor()) }
 
+// If the cursor is on a heading, that group's position among the cursor's groups.
+fn group_at_cursor() -> Size? {
+  :heading(group) = @cursor.lines[(try @cursor.cell).line] else return none
+  group
+}
+
 fn heading_at_cursor() -> Section? {
-  cell = try @cursor.cell
-  :heading(group) = @cursor.lines[cell.line] else return none
+  group = try group_at_cursor()
   @sections.first_where(section => group_of(section) == group)
 }
 
@@ -147,17 +152,6 @@ pub fn group_of(section: Section) -> Size? {
   @cursor.groups.find_where(group => group.name == name)
 }
 
-// For each room, the children whose rows are showing under its heading, in their order, or would be
-// if its opening weren't selected.
-pub fn shown_children() -> List<List<Child>> { List.filled_by(store.rooms.size, shown_in) }
-
-fn shown_in(room: Size) -> List<Child> {
-  group = @cursor.groups[group_of(:room(room)) else return []]
-  if group.is_folded and @folded_only_for_opening != room { return [] }
-  shown = @table.rows_at(group.positions)
-  shown.map(row => store.roster.child(row.id) else panic("every row is a child's"))
-}
-
 pub fn press(event: KeyEvent) {
   // Using the heading where the cursor waits makes that her choice.
   if event.key is " " | "Enter" { choose(@key_at_cursor) }
@@ -174,9 +168,13 @@ pub fn press(event: KeyEvent) {
   }
 
   if is_ours { return event.prevent_default() }
-  if event.key is " " | "Enter" and heading_at_cursor() is some(section) { note_her_fold(section) }
   line = @cursor.cell?.line else 0
-  _ = @cursor.press(event)
+  if event.key is " " | "Enter" and group_at_cursor() is some(at) {
+    folds.toggle_by_key(@cursor.groups[at], event)
+  } else {
+    _ = @cursor.press(event)
+  }
+
   has_gone_up = (@cursor.cell?.line else line) < line
   if has_gone_up and heading_at_cursor() is some(section) { scroll_to(section) }
 }
@@ -207,56 +205,6 @@ fn toggle(weekday: Weekday) -> Bool {
   true
 }
 
-live search_text = @table.shown_query.search
-live group_names = @cursor.groups.map(group => group.name)
-var folded_after_search: List<Group> = []
-
-// The cursor only knows the groups that have a match, so each is unfolded as it appears.
-task show_every_match {
-  restart on @search_text, @group_names
-
-  if @search_text.is_blank() {
-    while @folded_after_search.pop() is some(group) { @cursor.set_folded(group, true) }
-  } else {
-    for group in @cursor.groups.filter(it => it.is_folded) { set_folded(group, true) }
-  }
-}
-
-// During a search, a fold is put off until that's cleared.
-fn set_folded(group: Group, is_folded: Bool) {
-  @folded_after_search.retain(it => it.name != group.name)
-  if is_folded and not @search_text.is_blank() { @folded_after_search.push(group) }
-  @cursor.set_folded(group, is_folded and @search_text.is_blank())
-}
-
-var folded_for_opening: Group? = none
-live opening_room = outlook.opening?.room
-
-// That room, unless she has folded or unfolded it by hand too.
-var folded_only_for_opening: Size? = none
-
-pub fn note_her_fold(section: Section) {
-  if section is :room(room) and room == @folded_only_for_opening { @folded_only_for_opening = none }
-}
-
-// The selected room folds, so that the children who fit appear just below the heading.
-task make_way_for_the_waiting_list {
-  restart on @opening_room
-
-  if @folded_for_opening.take() is some(group) { set_folded(group, false) }
-  @folded_only_for_opening = none
-  room = @opening_room else return
-  @folded_for_opening = group_of(:room(room)).map(at => @cursor.groups[at])
-  if @folded_for_opening is some(group) {
-    was_folded = group.is_folded or @folded_after_search.any(it => it.name == group.name)
-    if not was_folded { @folded_only_for_opening = room }
-    set_folded(group, true)
-  }
-
-  await next_draw()
-  scroll_to(:waiting)
-}
-
 // Puts the cursor on a child's name, and undoes whatever was hiding their row.
 pub action show_child(id: Int) {
   restart if running
@@ -267,7 +215,7 @@ pub action show_child(id: Int) {
 
   position = @table.records.find_where(row => row.id == id) else return
   if @cursor.groups.first_where(it => it.positions.has(position)) is some(group) {
-    set_folded(group, false)
+    folds.unfold(group)
   }
 
   move_cursor(Cell { line: @cursor.lines.find(:row(position)) else return, column: 0 })
