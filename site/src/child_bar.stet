@@ -8,6 +8,7 @@ import ./calendar { Day }
 import ./changes { Refusal }
 import ./child { Child }
 import ./child_cells { RoomName }
+import ./choice
 import ./clock
 import ./commands
 import ./icon_button { IconButton }
@@ -94,7 +95,7 @@ fn better_start(child: Child, trial: Trial) -> Day? {
 // By then the child may not fit the selected opening, which would hide their row.
 fn follow(child: Child, day: Day) {
   outlook.go_to(day)
-  if outlook.opening is not none { sheet.show_child(child.id) }
+  if outlook.opening is not none { choice.show_child(child.id) }
 }
 
 view NextStep(child: Child) {

@@ -4,6 +4,7 @@ import widgets/shortcuts { Command }
 import ./actions
 import ./add_dialog { AddDialog }
 import ./child { Child }
+import ./choice
 import ./clock
 import ./days_dialog { DaysDialog }
 import ./outlook
@@ -57,7 +58,7 @@ pub fn press(event: KeyEvent) -> ignorable Bool {
 
 fn show_new_child(id: Int) {
   @panel = none
-  sheet.show_child(id)
+  choice.show_child(id)
 }
 
 pub view OpenPanel() {

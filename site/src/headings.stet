@@ -3,11 +3,13 @@ import icons { Icon }
 import extra/data_table { Group }
 import extra/data_table/cells { Cell }
 import ./calendar { Weekday }
+import ./choice
+import ./columns
 import ./folds
 import ./opening_summary { OpeningSummary }
 import ./outlook
 import ./rows { Section }
-import ./sheet { monday_column }
+import ./sheet
 import ./store
 import ./words
 
@@ -19,11 +21,16 @@ pub view Heading(section: Section, group: Group?, line: Size?) {
     none
   }
 
-  live span = if section is :room(_) { monday_column } else { monday_column + Weekday.all.size }
+  live span = if section is :room(_) {
+    columns.monday_column
+  } else {
+    columns.monday_column + Weekday.all.size
+  }
+
   live is_current = @current is some(cell) and cell.column < @span
 
   fn take_cursor(column: Size) {
-    if line is some(at) { sheet.move_cursor(Cell { line: at, column }) }
+    if line is some(at) { choice.move_cursor(Cell { line: at, column }) }
   }
 
   <tr class="heading" on.keyup={if event.key == "Tab" { sheet.scroll_to(section) }}>
@@ -61,7 +68,7 @@ pub view Heading(section: Section, group: Group?, line: Size?) {
     </th>
     if section is :room(room) {
       for weekday in Weekday.all {
-        column = monday_column + Int(weekday)
+        column = columns.monday_column + Int(weekday)
         // allow(a11y): The handler only brings the cursor to a click on the button inside.
         <td
           class.has-cursor={@current?.column == column}

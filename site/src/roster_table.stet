@@ -6,7 +6,9 @@ import ./calendar { Weekday }
 import ./child_cells { ChildCell }
 import ./commands
 import ./headings { Heading }
+import ./keys
 import ./outlook
+import ./presses
 import ./rows { Section }
 import ./sheet
 import ./store
@@ -22,7 +24,7 @@ pub view RosterTable() {
       aria-multiselectable="true"
       aria-activedescendant={sheet.cursor.cell.map(cell => sheet.cursor.id_of(cell))}
       tabindex="0"
-      on.keydown={if event.target_is_self and not commands.press(event) { sheet.press(event) }}
+      on.keydown={if event.target_is_self and not commands.press(event) { keys.press(event) }}
       on.paste={sheet.paste(event)}
       on.pointerup={sheet.cursor.end_drag()}
       // A tap's mousedown begins a drag, and comes after its pointerup.
@@ -88,8 +90,8 @@ view SectionRows(section: Section) {
           row={row}
           cell={ChildCell}
           class="child"
-          on.pointerdown={sheet.begin_press(line + 1 + offset)}
-          on.mousedown={sheet.finish_press(event)}
+          on.pointerdown={presses.begin(line + 1 + offset)}
+          on.mousedown={presses.finish(event)}
         >
           view editor(editing) { <grid.Editor cursor={sheet.cursor} editing={editing}/> }
         </grid.GridRow>
