@@ -1,16 +1,21 @@
 // What the director can do to a child. A change that's refused says why, and changes nothing.
+//
+// An edit finds its child with `Roster.newest`, since another tab may have replaced them while it
+// waited. Only a weekday, a hold and an enrollment go by the id alone, as they act at once on a
+// row.
 import locale
 import extra/data_table/grid
 import widgets/dialog
 import widgets/toasts
 import ./calendar { Day, Weekday }
-import ./changes { Refusal }
+import ./changes
 import ./child { Child }
 import ./clock
 import ./effects
 import ./forecast { Load }
 import ./outlook
 import ./plan_lines { Line }
+import ./refusal { Refusal }
 import ./roster { Roster }
 import ./rows { Row }
 import ./store
@@ -41,7 +46,7 @@ pub fn save_and_tell<E>(make_change: fn(edit Roster) -> Text? fails E | Refusal)
 }
 
 fn save_child(chosen: Child, changed: fn(Child) -> Child fails Refusal) {
-  save(it => it.update(changed(changes.newest(it, chosen)))) catch reason { explain(reason) }
+  save(it => it.update(changed(it.newest(chosen.identity())))) catch reason { explain(reason) }
 }
 
 // `dropped` has the planned changes that she must agree to lose.
@@ -89,8 +94,7 @@ pub action edit_rows(edits: List<grid.Edit<Row>>, pasted: List<Text>) {
     var moved_down = List<Text>(), dated = List<effects.DatedEdit>()
     for change in edits {
       row = change.before
-      child =
-        roster.same_child(row.id, row.name, row.birthday.day_number()) else fail Refusal.child_gone
+      child = roster.newest(row.identity())
       if rows.moves_down(child, roster.rooms, day, row, change.after, pasted) {
         moved_down.push(child.name)
       }
@@ -177,7 +181,7 @@ pub action return_to_waiting(chosen: Child) {
 
   var notice: Text? = none
   is_saved = await save_or_ask(outlook.day, roster => {
-    child = changes.newest(roster, chosen)
+    child = roster.newest(chosen.identity())
     waiting = changes.back_to_waiting(child, clock.today)
     roster.update(waiting)
     notice = if child.asked_start is some(asked) and asked != waiting.start {
@@ -209,6 +213,8 @@ pub action remove(child: Child) {
     accept: "Remove",
     is_destructive: true,
   ) {
-    save(roster => roster.remove(changes.newest(roster, child).id)) catch reason { explain(reason) }
+    save(roster => roster.remove(roster.newest(child.identity()).id)) catch reason {
+      explain(reason)
+    }
   }
 }

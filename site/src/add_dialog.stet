@@ -3,11 +3,12 @@ import time { Date }
 import widgets/dialog
 import ./actions
 import ./calendar { Weekday }
-import ./changes { Refusal }
+import ./changes
 import ./child { Child }
 import ./clock
 import ./openings
 import ./outlook
+import ./refusal { Refusal }
 import ./store
 import ./trials
 import ./weekday_choices { WeekdayChoices }

@@ -2,37 +2,12 @@
 // it can also be tried without being saved. `day` is the date that the table is set to.
 import ./calendar { Day, EnteredDay, Weekday }
 import ./child { Child }
+import ./refusal { Refusal }
 import ./room { Room }
 import ./roster { Roster }
 import ./schedule { Stay }
 
-pub type Refusal =
-  | no_such_room
-  | out_of_range
-  | starts_before_birth
-  | ends_before_start
-  | no_from
-  | before_today
-  | through_before_from
-  | has_left
-  | in_another_room
-  | child_gone
-  | not_enrolled
-  | not_waiting
-  | no_weekdays
-  | advice_changed
-  | plan_changed
-  | unreadable_roster
-  | before_arrival(arrival: Day)
-  | after_last_day(last_day: Day)
-  | set_by_last_day(last_day: Day)
-
 pub fn entered(day: Day) -> EnteredDay { EnteredDay.of(day) else fail Refusal.out_of_range }
-
-// The newest record of the child that a question or a form was opened for.
-pub fn newest(roster: Roster, child: Child) -> Child {
-  roster.same_child(child.id, child.name, child.birthday) else fail Refusal.child_gone
-}
 
 pub fn current_stay(child: Child, rooms: [Room], day: Day) -> Stay {
   child.schedule(rooms).stay_at(day) else fail Refusal.has_left

@@ -23,6 +23,11 @@ pub data Child {
   chosen_moves: Map<Int, EnteredDay> = Map(),
 } where is_enrolled or planned.is_empty()
 
+// What a child is known by while something that was opened for them waits to be saved.
+pub data Identity { id: Int, name: Text, birthday: Day }
+
+pub fn Child.identity(self) -> Identity { Identity { id: @id, name: @name, birthday: @birthday } }
+
 pub fn Child.move_from(self, room: Room) -> Day {
   @chosen_moves.get(room.id) else room.usual_move(@birthday)
 }

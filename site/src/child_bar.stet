@@ -5,7 +5,6 @@ import time { Date }
 import widgets/menus
 import ./actions
 import ./calendar { Day }
-import ./changes { Refusal }
 import ./child { Child }
 import ./child_cells { RoomName }
 import ./choice
@@ -15,6 +14,7 @@ import ./icon_button { IconButton }
 import ./openings
 import ./outlook
 import ./plan_lines
+import ./refusal { Refusal }
 import ./sheet
 import ./store
 import ./trials { Trial }

@@ -4,11 +4,12 @@ import time { Date }
 import widgets/dialog
 import ./actions
 import ./calendar { Day, Weekday, date_of }
-import ./changes { Refusal }
+import ./changes
 import ./child { Child }
 import ./clock
 import ./outlook
 import ./plan_lines
+import ./refusal { Refusal }
 import ./roster { Roster }
 import ./store
 import ./trials { Trial }
@@ -37,7 +38,7 @@ pub view DaysDialog(child: Child, on.close) {
   }
 
   fn try_on(roster: Roster) -> Trial {
-    trials.try_changing_days(roster, changes.newest(roster, child).id, request(), clock.today)
+    trials.try_changing_days(roster, roster.newest(child.identity()).id, request(), clock.today)
   }
 
   live answer: Answer = Answer.accepted(advice_for(try_on(store.roster))) catch reason {

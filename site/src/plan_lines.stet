@@ -1,9 +1,9 @@
 // A child's planned changes as they're listed. Each has a line of its own, unless it's part of a
 // time away, or of a stretch that begins and ends for several weekdays together.
 import ./calendar { Day, EnteredDay, Weekday, weekday_of }
-import ./changes { Refusal }
 import ./child { Child }
 import ./plan
+import ./refusal { Refusal }
 import ./time_away { TimeAway }
 import ./weekday_edits { Request }
 

@@ -2,11 +2,11 @@
 import icons { Icon }
 import widgets/dialog
 import ./actions
-import ./changes { Refusal }
 import ./child { Child }
 import ./clock
 import ./effects
 import ./icon_button { IconButton }
+import ./refusal { Refusal }
 import ./room { Months, Room }
 import ./room_drafts { Draft, Problem }
 import ./roster { spare_id }

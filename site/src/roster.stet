@@ -1,7 +1,8 @@
 // Everything that the director has entered: the rooms, and the children enrolled or waiting.
 import json { Json }
 import ./calendar { Day }
-import ./child { Child }
+import ./child { Child, Identity }
+import ./refusal { Refusal }
 import ./room { Months, Room }
 
 pub type Roster {
@@ -68,11 +69,14 @@ pub fn Roster.new(youngest_months: Months, take rooms: List<Room>) -> Roster {
 
 pub fn Roster.child(self, id: Int) -> Child? { @children.first_where(child => child.id == id) }
 
-// The child that the page showed with this id, name and birthday. The page gives an id out only
-// once, but it starts counting again if the saved roster is erased or can't be read. So a child who
-// has neither that name nor that birthday is taken to be someone else.
-pub fn Roster.same_child(self, id: Int, name: Str, birthday: Day) -> Child? {
-  @children.first_where(it => it.id == id and (it.name == name or it.birthday == birthday))
+// The present record of the child that a question, a form or a cell's editor was opened for. The
+// page gives an id out only once, but it starts counting again if the saved roster is erased or
+// can't be read. So a child who has neither that name nor that birthday is taken to be someone
+// else.
+pub fn Roster.newest(self, shown: Identity) -> Child {
+  @children.first_where(
+    it => it.id == shown.id and (it.name == shown.name or it.birthday == shown.birthday)
+  ) else fail Refusal.child_gone
 }
 
 // The headcount by the saved records alone, which a Forecast is proved to agree with.

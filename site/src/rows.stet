@@ -2,10 +2,11 @@
 import fields
 import time { Date }
 import ./calendar { Day, EnteredDay, Weekday, date_of }
-import ./changes { Refusal }
-import ./child { Child }
+import ./changes
+import ./child { Child, Identity }
 import ./forecast { Forecast }
 import ./openings { Opening }
+import ./refusal { Refusal }
 import ./room { Name, Room }
 import ./roster { Roster }
 import ./weekday_edits
@@ -60,6 +61,10 @@ pub data Row {
 }
 
 pub Row is fields.Fields
+
+pub fn Row.identity(self) -> Identity {
+  Identity { id: @id, name: @name, birthday: @birthday.day_number() }
+}
 
 // An opening filters the waiting list, and never hides an enrolled child.
 pub fn listed(roster: Roster, forecast: Forecast, day: Day, opening: Opening?) -> List<Child> {

@@ -2,10 +2,10 @@
 import storage
 import extra/undo { History }
 import ./calendar { Day }
-import ./changes { Refusal }
 import ./clock
 import ./effects
 import ./forecast { Load }
+import ./refusal { Refusal }
 import ./roster { Roster }
 import ./sample
 import ./trials { Trial }

@@ -1,10 +1,11 @@
 // Holding a child back, enrolling one, and changing their days. The warning and the roster that
 // it's about are made together, so the page can show the one before the other is saved.
 import ./calendar { Day, EnteredDay, Weekday }
-import ./changes { Refusal }
+import ./changes
 import ./child { Child }
 import ./forecast { Forecast, Load }
 import ./openings { Opening }
+import ./refusal { Refusal }
 import ./roster { Roster }
 import ./schedule { Stay }
 import ./weekday_edits { Request }

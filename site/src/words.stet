@@ -1,10 +1,10 @@
 // How dates, ages and rooms are put into words.
 import locale
 import ./calendar { Day, Weekday, date_of }
-import ./changes { Refusal }
 import ./effects { DatedEdit }
 import ./forecast { Load }
 import ./plan_lines { Line }
+import ./refusal { Refusal }
 import ./room { Room }
 import ./roster { Roster }
 import ./schedule { Stay }
