@@ -17,6 +17,7 @@ import ./outlook
 import ./plan_lines { Line }
 import ./refusal { Refusal }
 import ./roster { Roster }
+import ./row_edits { RowEdit }
 import ./rows { Row }
 import ./store
 import ./trials
@@ -93,13 +94,11 @@ pub action edit_rows(edits: List<grid.Edit<Row>>, pasted: List<Text>) {
     aged_out.clear()
     var moved_down = List<Text>(), dated = List<effects.DatedEdit>()
     for change in edits {
-      row = change.before
-      child = roster.newest(row.identity())
-      if rows.moves_down(child, roster.rooms, day, row, change.after, pasted) {
-        moved_down.push(child.name)
-      }
+      cells = RowEdit { before: change.before, after: change.after, pasted }
+      child = roster.newest(cells.before.identity())
+      if cells.moves_down(child, roster.rooms, day) { moved_down.push(child.name) }
 
-      edited = rows.edited(child, roster.rooms, clock.today, day, row, change.after, pasted)
+      edited = cells.applied_to(child, roster.rooms, clock.today, day)
       if [clock.today, day].any(date => effects.ages_out(child, edited, roster.rooms, date)) {
         aged_out.push(edited.name)
       }
