@@ -1,7 +1,6 @@
 // The form for a new child. It answers the parent's question while it's being filled in.
 import time { Date }
 import widgets/dialog
-import ./actions
 import ./calendar { Weekday }
 import ./changes
 import ./child { Child }
@@ -9,6 +8,7 @@ import ./clock
 import ./openings
 import ./outlook
 import ./refusal { Refusal }
+import ./saving { Outcome }
 import ./store
 import ./trials
 import ./weekday_choices { WeekdayChoices }
@@ -30,7 +30,11 @@ pub view AddDialog(on.close, on.add: Int) {
 
     child = new_child(@name.trim(), born, starts, @weekdays)
     var id = 0
-    actions.save(roster => id = roster.add(child))
+    saving.save(roster => {
+      id = roster.add(child)
+      Outcome {}
+    })
+
     on.add(id)
   }
 

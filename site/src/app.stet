@@ -13,6 +13,7 @@ import ./icon_button { IconButton }
 import ./rooms_dialog
 import ./roster_menu { RosterMenu, UnreadableWarning }
 import ./roster_table { RosterTable }
+import ./saving
 import ./sheet
 import ./store
 import ./year_map { YearMap }
@@ -35,8 +36,9 @@ claim never uses Storage.set except [
   store.redo,
 ]
 
-// No edit can go round the function that reports its overflow.
-claim never uses store.change except [actions.save_and_tell]
+// No edit can go round the functions that report its overflow.
+claim never uses store.change except [saving.save]
+claim never uses store.carry_out except [saving.save_trial]
 
 // The whole roster is only replaced once she has said yes.
 claim before store.replace(_) { dialog.confirm returned true }

@@ -15,6 +15,7 @@ import ./openings
 import ./outlook
 import ./plan_lines
 import ./refusal { Refusal }
+import ./saving
 import ./sheet
 import ./store
 import ./trials { Trial }
@@ -165,7 +166,7 @@ view LastDayForm(child: Child) {
   // If another tab takes the child away, this form goes with the rest of their bar.
   task tell_if_the_child_goes {
     leaving =
-      on_exit(() => if store.roster.child(@opened_for.id) is none { actions.explain(:child_gone) })
+      on_exit(() => if store.roster.child(@opened_for.id) is none { saving.explain(:child_gone) })
     await until false
   }
 

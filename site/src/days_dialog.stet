@@ -2,7 +2,6 @@
 // while it's being filled in.
 import time { Date }
 import widgets/dialog
-import ./actions
 import ./calendar { Day, Weekday, date_of }
 import ./changes
 import ./child { Child }
@@ -11,6 +10,7 @@ import ./outlook
 import ./plan_lines
 import ./refusal { Refusal }
 import ./roster { Roster }
+import ./saving
 import ./store
 import ./trials { Trial }
 import ./weekday_choices { WeekdayChoices }
@@ -57,15 +57,18 @@ pub view DaysDialog(child: Child, on.close) {
   }
 
   // The newest roster may not be the one that she was advised on.
+  fn try_as_advised(roster: Roster, shown: Answer) -> Trial {
+    trial = try_on(roster)
+    if shown != :accepted(advice_for(trial)) { fail Refusal.advice_changed }
+    trial
+  }
+
   fn save() {
     shown = copy @answer
-    trial = store.carry_out(roster => {
-      newest = try_on(roster)
-      if shown != :accepted(advice_for(newest)) { fail Refusal.advice_changed }
-      newest
-    })
-
-    actions.report(words.request(trial.child.name, request()), trial.clash)
+    saving.save_trial(
+      roster => try_as_advised(roster, shown),
+      trial => words.request(trial.child.name, request()),
+    )
     on.close()
   }
 

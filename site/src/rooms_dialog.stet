@@ -1,7 +1,6 @@
 // The form for the rooms and their limits. Nothing changes until it's saved.
 import icons { Icon }
 import widgets/dialog
-import ./actions
 import ./child { Child }
 import ./clock
 import ./effects
@@ -10,6 +9,7 @@ import ./refusal { Refusal }
 import ./room { Months, Room }
 import ./room_drafts { Draft, Problem }
 import ./roster { spare_id }
+import ./saving { Outcome }
 import ./store
 import ./words
 
@@ -36,9 +36,10 @@ pub view RoomsDialog(on.close) {
 
   fn save() {
     (youngest_months, rooms) = finish()
-    actions.save(roster => {
+    saving.save(roster => {
       if (roster.youngest_months, roster.rooms) != @at_first { fail Problem.out_of_date }
       roster.set_rooms(youngest_months, rooms)
+      Outcome {}
     })
 
     on.close()

@@ -1,4 +1,5 @@
-// The roster, which is saved in the browser. Every change to it goes through this file.
+// The roster, which is saved in the browser. Every change to it goes through this file, which an
+// edit reaches by way of saving.stet.
 import storage
 import extra/undo { History }
 import ./calendar { Day }
@@ -33,20 +34,20 @@ fn read_newest() {
   if @is_unreadable { fail Refusal.unreadable_roster }
 }
 
-// Makes a change as one step for Undo. If it fails, none of it is kept. Returns the first overflow
-// that it adds.
-pub fn change<E>(today: Day, make_change: fn(edit Roster) fails E | Refusal) -> Load?
+// Makes a change as one step for Undo. If it fails, none of it is kept. Returns the result
+// of `make_change`, and the first overflow that it adds.
+pub fn change<T, E>(today: Day, make_change: fn(edit Roster) -> T fails E | Refusal) -> (T, Load?)
     fails E | Refusal {
   claim if succeeds {
-    any save(was, now) returned _ { effects.is_first_overflow(was, now, today, result) }
+    any save(was, now) returned _ { effects.is_first_overflow(was, now, today, result.1) }
   }
 
   read_newest()
   before = @roster
   var changed = copy before
-  make_change(edit changed)
+  outcome = make_change(edit changed)
   save(before, changed)
-  effects.new_overflow(before, changed, today)
+  (outcome, effects.new_overflow(before, changed, today))
 }
 
 // The trial is made on the newest roster, so its warning is about the one that's saved.

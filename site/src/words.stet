@@ -8,6 +8,7 @@ import ./refusal { Refusal }
 import ./room { Room }
 import ./roster { Roster }
 import ./schedule { Stay }
+import ./trials { Trial }
 import ./weekday_edits { Request }
 
 // As in "Mar 4, 2027".
@@ -98,6 +99,15 @@ pub fn planned(line: Line) -> Text {
   }
 
   "{what} {period(line.from, line.through)}"
+}
+
+pub fn hold(trial: Trial) -> Text {
+  "{trial.child.name} stays in {trial.after.rooms[trial.stay.room].name} {through(trial.stay)}."
+}
+
+pub fn enrollment(trial: Trial) -> Text {
+  room = trial.after.rooms[trial.stay.room].name
+  "{trial.child.name} starts in {room} on {date(trial.stay.from)}."
 }
 
 pub fn request(name: Str, asked: Request) -> Text {
