@@ -104,6 +104,15 @@ pub spec fn Child.wants(self, day: Day) -> Bool {
 
 pub fn Child.comes_on(self, day: Day) -> Bool { plan.comes_on(@weekdays, @planned, day) }
 
+pub fn Child.first_visit(self, from: Day) -> Day? {
+  claim if result is some(visit) { from <= visit and @wants(visit) }
+  claim every day: Day {
+    if from <= day < (result else day + 1) { not @wants(day) }
+  }
+
+  plan.first_visit(@weekdays, @planned, from)
+}
+
 // The date that a weekday's cell is about, with the table on `day`.
 pub fn Child.cell_date(self, weekday: Weekday, day: Day) -> Day {
   weekday.on_or_after(max(day, @start))

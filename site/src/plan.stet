@@ -51,3 +51,43 @@ pub spec fn holds_on(planned: Plan, date: Day, day: Day) -> Bool {
     not (date < next <= day and weekday_of(next) == weekday_of(date))
   }
 }
+
+// A weekday stays as it was the week before, unless a change is planned for that date.
+pub proof fn repeats(weekdays: [Weekday], planned: Plan, earlier: Day, day: Day) {
+  claim if reaches(earlier, day)
+      and every date, _ in planned { not (earlier < date and reaches(date, day)) } {
+    comes_on(weekdays, planned, day) == comes_on(weekdays, planned, earlier)
+  }
+}
+
+// The first day from `from` on that the child comes, or none if they never do again. That's in the
+// first week, or else on the date of a change.
+pub fn first_visit(weekdays: [Weekday], planned: Plan, from: Day) -> Day? {
+  claim if result is some(visit) { from <= visit and comes_on(weekdays, planned, visit) }
+  claim every day: Day {
+    if from <= day < (result else day + 1) { not comes_on(weekdays, planned, day) }
+  }
+
+  for day in from..from + 7 {
+    if comes_on(weekdays, planned, day) { return day }
+  }
+
+  var visit: Day? = none
+  for date, comes in planned {
+    if comes and from <= date <= (visit else date) { visit = date }
+  }
+
+  prove every date, comes in planned {
+    if comes and from <= date { visit is some(first) and first <= date }
+  }
+
+  prove every day: Day {
+    if from <= day < (visit else day + 1) { not comes_on(weekdays, planned, day) }
+  } by {
+    if from <= day < (visit else day + 1) {
+      repeats(weekdays, planned, from + (day - from).floor_mod(7), day)
+    }
+  }
+
+  visit
+}

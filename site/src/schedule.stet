@@ -32,11 +32,7 @@ pub fn Schedule.first_visit(self, from: Day) -> Day? {
     if from <= day < (result else day + 1) { not @comes_on(day) }
   }
 
-  for day in days_to_search([self], from) {
-    if @comes_on(day) { return day }
-  }
-
-  none
+  plan.first_visit(@weekdays, @planned, from)
 }
 
 pub fn Schedule.is_in(self, room: Size, day: Day) -> Bool {

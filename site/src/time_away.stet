@@ -22,7 +22,7 @@ pub fn read(child: Child) -> Reading {
       if child.wants(day) { usual.wants(day) } else { day < next or not usual.wants(day) }
     }
 
-    visit = next_visit(child, from)
+    visit = child.first_visit(from)
     missed = missed_visits(usual, from, visit)
     lasts_a_week = (visit else from + 7) >= from + 7
     if lasts_a_week or missed.weekdays.any(it => is_back(child, it.on_or_after(from))) {
@@ -53,14 +53,6 @@ pub spec fn is_an_absence(child: Child, missed: Request) -> Bool {
   }
 }
 
-// A weekday stays as it was the week before, unless a change is planned for that date.
-proof fn repeats(child: Child, earlier: Day, day: Day) {
-  claim if plan.reaches(earlier, day)
-      and every date, _ in child.planned { not (earlier < date and plan.reaches(date, day)) } {
-    child.wants(day) == child.wants(earlier)
-  }
-}
-
 fn stops_on(child: Child, day: Day) -> Bool { child.comes_on(day - 7) and not child.comes_on(day) }
 
 fn first_stop(child: Child, from: Day) -> EnteredDay? {
@@ -73,40 +65,11 @@ fn first_stop(child: Child, from: Day) -> EnteredDay? {
   prove every day: EnteredDay {
     child.wants(day) == child.wants(day - 7) or any date, _ in child.planned { date == day }
   } by {
-    repeats(child, day - 7, day)
+    plan.repeats(child.weekdays, child.planned, day - 7, day)
   }
 
   dates = child.planned.keys().filter(date => date >= from).sorted()
   EnteredDay.of(try dates.first_where(date => stops_on(child, date)))
-}
-
-// That's in the first week, or else on the date of a change.
-fn next_visit(child: Child, from: Day) -> Day? {
-  claim if result is some(visit) { from <= visit and child.wants(visit) }
-  claim every day: Day {
-    if from <= day < (result else day + 1) { not child.wants(day) }
-  }
-
-  for day in from..from + 7 {
-    if child.comes_on(day) { return day }
-  }
-
-  var visit: Day? = none
-  for date, comes in child.planned {
-    if comes and from <= date <= (visit else date) { visit = date }
-  }
-
-  prove every date, comes in child.planned {
-    if comes and from <= date { visit is some(first) and first <= date }
-  }
-
-  prove every day: Day {
-    if from <= day < (visit else day + 1) { not child.wants(day) }
-  } by {
-    if from <= day < (visit else day + 1) { repeats(child, from + (day - from).floor_mod(7), day) }
-  }
-
-  visit
 }
 
 // The usual visits from `from` on that are before `visit`, as far as the calendar goes.
@@ -150,9 +113,12 @@ fn missed_visits(usual: Child, from: EnteredDay, visit: Day?) -> Request {
 fn is_back(child: Child, day: Day) -> Bool {
   var next = day + 7
   while not child.comes_on(next) {
-    visit = next_visit(child, next) else return false
-    nearby = List.filled_by(14, offset => next - 7 + offset)
-    if not nearby.any(it => stops_on(child, it) and next_visit(child, it) == visit) { return false }
+    visit = child.first_visit(next) else return false
+
+    // A weekday can only stop in an absence's first week. The child came in the week before `next`,
+    // so this absence began in that week or on `next`, and its stops are within a week of `next`.
+    nearby = List.filled_by(2 * 7, offset => next - 7 + offset)
+    if not nearby.any(it => stops_on(child, it) and child.first_visit(it) == visit) { return false }
     next = visit + (next - visit).floor_mod(7)
   }
 
