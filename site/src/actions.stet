@@ -11,7 +11,7 @@ import ./child { Child }
 import ./clock
 import ./effects
 import ./outlook
-import ./plan_lines { Line }
+import ./plan_lines { PlanLine }
 import ./refusal { Refusal }
 import ./room { Room }
 import ./roster { Roster }
@@ -88,7 +88,7 @@ pub fn toggle_weekday(id: Int, weekday: Weekday) {
   }
 }
 
-pub fn remove_changes(chosen: Child, line: Line) {
+pub fn remove_changes(chosen: Child, line: PlanLine) {
   saving.save(roster => {
     roster.update(plan_lines.without(roster.newest(chosen.identity()), line))
     Outcome {}

@@ -21,6 +21,9 @@ pub fn date_of(day: Day) -> Date { Date.from_day_number(day) }
 
 pub fn entered_day(date: Date) -> EnteredDay? { EnteredDay.of(date.day_number()) }
 
+// A period with no `through` never ends.
+pub fn is_within(day: Day, from: Day, through: Day?) -> Bool { from <= day <= (through else day) }
+
 // Day 0 was a Thursday. Adding after the first remainder can't overflow, so a claim covers any day.
 fn days_since_monday(day: Day) -> Int { (day.floor_mod(7) + 3) % 7 }
 

@@ -59,7 +59,7 @@ view PlannedChanges(child: Child) {
   if lines.is_empty() { return }
 
   <ul class="planned" aria-label="Planned changes">
-    for line in lines {
+    for line in lines key line.from() {
       <li>
         {words.planned(line)}
         // The next line takes this one's place, so the second half of a double click mustn't count.

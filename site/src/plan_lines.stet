@@ -1,22 +1,43 @@
 // A child's planned changes as they're listed. Each has a line of its own, unless it's part of a
 // time away, or of a stretch that begins and ends for several weekdays together.
-import ./calendar { Day, EnteredDay, Weekday, weekday_of }
+import ./calendar { Day, Weekday, weekday_of }
 import ./child { Child }
 import ./plan
 import ./refusal { Refusal }
 import ./time_away { TimeAway }
-import ./weekday_edits { Request }
-
-pub type Kind = adds | drops | away
+import ./weekday_edits
 
 // The child comes on these weekdays, or doesn't, from `from` through `through`. Without that, it
 // lasts until any later line says otherwise. `dates` are those of the changes that say so.
-pub data Line {
-  key from: Day,
-  through: Day?,
-  kind: Kind,
+pub data WeekdayChange {
+  comes: Bool,
   weekdays: List<Weekday>,
+  from: Day,
+  through: Day?,
   dates: List<Day>,
+}
+
+pub type PlanLine = away(TimeAway) | change(WeekdayChange)
+
+pub fn PlanLine.from(self) -> Day {
+  match self {
+    :away(time) => time.from
+    :change(change) => change.from
+  }
+}
+
+pub fn PlanLine.through(self) -> Day? {
+  match self {
+    :away(time) => time.through
+    :change(change) => change.through
+  }
+}
+
+fn PlanLine.dates(self) -> [Day] {
+  match self {
+    :away(time) => time.dates
+    :change(change) => change.dates
+  }
 }
 
 pub fn has_changes_to_come(child: Child, today: Day) -> Bool {
@@ -24,58 +45,62 @@ pub fn has_changes_to_come(child: Child, today: Day) -> Bool {
 }
 
 // A time away that has begun is still one line, so that removing it brings the child back.
-pub fn to_come(child: Child, today: Day) -> List<Line> {
+pub fn to_come(child: Child, today: Day) -> List<PlanLine> {
   if not has_changes_to_come(child, today) { return [] }
-  lines(child)
-    .filter(line => (line.through else line.from) >= today or line.dates.any(date => date >= today))
+  lines(child).filter(
+    line => (line.through() else line.from()) >= today or line.dates().any(date => date >= today)
+  )
 }
 
 // The child's changes that `after` no longer has. A time away is named if all of its changes go.
-pub fn replaced(child: Child, after: Child) -> List<Line> {
+pub fn replaced(child: Child, after: Child) -> List<PlanLine> {
   changed = child.planned.keys().filter(date => after.planned.get(date) != child.planned.get(date))
   gone = changed.map(date => Day(date))
   away = time_away.read(child).times
     .filter(it => not it.dates.is_empty() and it.dates.all(date => gone.has(date)))
   rest = gone.filter(date => not away.any(it => it.dates.has(date)))
-  (away.map(away_line) + weekday_lines(child, child, rest)).sorted_by(line => line.from)
+  in_order(away, weekday_changes(child, rest, []))
 }
 
 // The child once that line has been removed.
-pub fn without(child: Child, line: Line) -> Child {
+pub fn without(child: Child, line: PlanLine) -> Child {
   claim if succeeds { weekday_edits.only_days_differ(child, result) }
 
   // A time away's visits come back, and no other date changes.
-  claim if succeeds and line.kind is :away {
+  claim if succeeds and line is :away(time) {
     every day: Day {
       result.wants(day)
         == (child.wants(day)
-          or (line.from <= day <= (line.through else day)
+          or (time.from <= day <= (time.through else day)
             and weekday_of(day) is some(weekday)
-            and line.weekdays.has(weekday)))
+            and time.weekdays.has(weekday)))
     }
   }
 
   // No other line alters a day before its own changes.
-  claim if succeeds and line.kind is not :away {
+  claim if succeeds and line is :change(change) {
     every day: Day {
-      if every date in line.dates { day < date } { result.wants(day) == child.wants(day) }
+      if every date in change.dates { day < date } { result.wants(day) == child.wants(day) }
     }
   }
 
   if not lines(child).has(line) { fail Refusal.plan_changed }
-  if line.kind is :away {
-    through = line.through.map(last => EnteredDay(last))
-    return weekday_edits.with_visits(child, Request {
-      weekdays: line.weekdays,
-      from: line.from,
-      through,
-    })
+  match line {
+    :away(time) => time_away.without(child, time)
+    :change(change) => without_change(child, change)
+  }
+}
+
+fn without_change(child: Child, change: WeekdayChange) -> Child {
+  claim weekday_edits.only_days_differ(child, result)
+  claim every day: Day {
+    if every date in change.dates { day < date } { result.wants(day) == child.wants(day) }
   }
 
   // A weekday that doesn't come back from a time away is dropped with no change of its own.
   usual = time_away.read(child).usual
-  var rest = weekday_edits.without_changes(child, line.dates)
-  for date in line.dates {
+  var rest = weekday_edits.without_changes(child, change.dates)
+  for date in change.dates {
     if usual.comes_on(date - 7) and not child.comes_on(date - 7) {
       rest = weekday_edits.with_change(rest, date, true)
     }
@@ -85,57 +110,61 @@ pub fn without(child: Child, line: Line) -> Child {
 }
 
 // The times away, and the changes that the child would have without them.
-fn lines(child: Child) -> List<Line> {
+fn lines(child: Child) -> List<PlanLine> {
   reading = time_away.read(child)
-  others = weekday_lines(child, reading.usual, reading.usual.planned.map((date, _) => date))
-  (reading.times.map(away_line) + others).sorted_by(line => line.from)
+  dates = reading.usual.planned.map((date, _) => Day(date))
+  away_dates =
+    child.planned.map((date, _) => Day(date)).filter(date => not reading.usual.planned.has(date))
+  in_order(reading.times, weekday_changes(reading.usual, dates, away_dates))
 }
 
-fn away_line(time: TimeAway) -> Line {
-  Request { weekdays, from, through } = time.missed
-  Line { from, through, kind: :away, weekdays, dates: time.dates }
+fn in_order(times: [TimeAway], changes: [WeekdayChange]) -> List<PlanLine> {
+  all = times.map(it => PlanLine.away(it)) + changes.map(it => PlanLine.change(it))
+  all.sorted_by(line => line.from())
 }
 
-// `dates` are among those of `usual`'s changes.
-fn weekday_lines(child: Child, usual: Child, dates: [Day]) -> List<Line> {
-  var rest = dates.sorted(), found = List<Line>()
+// Groups the child's changes on these `dates`. `away_dates` are those of any times away that were
+// taken out of the child's plan first.
+fn weekday_changes(child: Child, dates: [Day], away_dates: [Day]) -> List<WeekdayChange> {
+  var rest = dates.sorted(), found = List<WeekdayChange>()
   while rest.first() is some(first) {
-    line = stretch(child, usual, rest, first) else line_for(usual, first, none, [first])
-    rest.retain(date => not line.dates.has(date))
-    found.push(line)
+    change = stretch(child, rest, first, away_dates) else change_for(child, first, none, [first])
+    rest.retain(date => not change.dates.has(date))
+    found.push(change)
   }
 
   found
 }
 
-fn line_for(child: Child, from: Day, through: Day?, dates: [Day]) -> Line {
+fn change_for(child: Child, from: Day, through: Day?, dates: [Day]) -> WeekdayChange {
   weekdays = Weekday.all.filter(weekday => dates.any(date => weekday_of(date) == weekday))
-  Line { from, through, kind: if child.comes_on(from) { :adds } else { :drops }, weekdays, dates }
+  WeekdayChange { comes: child.comes_on(from), weekdays, from, through, dates }
 }
 
 // The changes that go the same way as `first` within a week, with those that reverse them within a
 // week of each other. Returns none if they read better one by one. `dates` are in order.
-fn stretch(child: Child, usual: Child, dates: [Day], first: Day) -> Line? {
-  comes = usual.comes_on(first)
+fn stretch(child: Child, dates: [Day], first: Day, away_dates: [Day]) -> WeekdayChange? {
+  comes = child.comes_on(first)
   turns = dates.filter(
-    date => date < first + 7 and usual.comes_on(date) == comes and usual.comes_on(date - 7) != comes
+    date => date < first + 7 and child.comes_on(date) == comes and child.comes_on(date - 7) != comes
   )
   if not turns.has(first) { return none }
-  first_end = try reversal(usual, dates, first)
-  nearby = turns.filter_map(turn => reversal(usual, dates, turn)).filter(end => end > first_end - 7)
+  first_end = try reversal(child, dates, first)
+  nearby = turns.filter_map(turn => reversal(child, dates, turn)).filter(end => end > first_end - 7)
   ends = nearby.filter(end => nearby.all(other => end < other + 7))
   through = (ends.max() else panic("the first change's own end is among them")) - 7
-  line =
-    line_for(usual, first, through, dates.filter(date => ends.any(end => plan.reaches(date, end))))
+  change = change_for(
+    child,
+    first,
+    through,
+    dates.filter(date => ends.any(end => plan.reaches(date, end))),
+  )
 
   // A change in between may belong to a time away, and mustn't be removed with this stretch.
-  is_interrupted = child.planned.any(
-    (date, _) => date >= first
-      and not usual.planned.has(date)
-      and ends.any(end => plan.reaches(date, end))
-  )
-  if ends.size > 1 and line.dates.size == 2 * ends.size and not is_interrupted {
-    line
+  is_interrupted =
+    away_dates.any(date => date >= first and ends.any(end => plan.reaches(date, end)))
+  if ends.size > 1 and change.dates.size == 2 * ends.size and not is_interrupted {
+    change
   } else {
     none
   }

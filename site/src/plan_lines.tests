@@ -13,7 +13,7 @@ pub fn listed(pattern: Str, changes: Str, today: Str = "2027-03-01") -> List<Tex
   in_english(to_come(planning(enrolled("Cy", "2025-01-10", pattern), changes), day(today)))
 }
 
-pub fn in_english(found: [Line]) -> List<Text> {
+pub fn in_english(found: [PlanLine]) -> List<Text> {
   with Intl = messages.English {} { found.map(words.planned) }
 }
 
@@ -48,16 +48,19 @@ test "each change to come is in one line, the lines are in order, and what each 
   for (week, weekday, comes) in changes { child.planned[monday + 7 * week + Int(weekday)] = comes }
   today = monday + 7 * weeks_gone
   found = to_come(child, today)
-  expect found == found.sorted_by(line => line.from)
+  expect found == found.sorted_by(line => line.from())
   expect found.is_empty() != has_changes_to_come(child, today)
   expect child.planned.all(
-    (date, _) => date < today or found.count(line => line.dates.has(date)) == 1
+    (date, _) => date < today or found.count(line => line.dates().has(date)) == 1
   )
   for line in found {
-    for date in line.from..=(line.through
-        else if line.kind is :away { monday + 50 } else { line.from }) {
-      if line.kind is :away or line.weekdays.any(weekday => weekday_of(date) == weekday) {
-        expect child.comes_on(date) == (line.kind is :adds)
+    for date in line.from()..=(line.through()
+        else if line is :away(_) { monday + 50 } else { line.from() }) {
+      match line {
+        :away(_) => expect not child.comes_on(date)
+        :change(change) => if change.weekdays.any(weekday => weekday_of(date) == weekday) {
+          expect child.comes_on(date) == change.comes
+        }
       }
     }
   }

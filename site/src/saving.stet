@@ -11,7 +11,7 @@ import ./clock
 import ./effects
 import ./forecast { Load }
 import ./outlook
-import ./plan_lines { Line }
+import ./plan_lines { PlanLine }
 import ./refusal { Refusal }
 import ./roster { Roster }
 import ./store
@@ -35,7 +35,7 @@ pub fn save<E>(make_change: fn(edit Roster) -> Outcome fails E | Refusal) fails 
 
 // An edit that may need a yes. Without a `question` it never does. `dropped` has the planned
 // changes that she must agree to lose.
-pub data Proposal { question: Text?, dropped: List<Line> = [], outcome: Outcome }
+pub data Proposal { question: Text?, dropped: List<PlanLine> = [], outcome: Outcome }
 
 data MustAsk { question: Text, detail: Text }
 

@@ -3,17 +3,28 @@
 import ./calendar { Day, EnteredDay, Weekday, last_entered_day }
 import ./child { Child }
 import ./plan
-import ./weekday_edits { Request }
+import ./weekday_edits
 
-// `missed` has the usual weekdays, from the first visit missed through the last. `dates` are those
-// of the planned changes that make it.
-pub data TimeAway { missed: Request, dates: List<Day> }
+// The child misses these usual weekdays, from the first visit missed through the last, or for good.
+// `dates` are those of the planned changes that make it.
+pub data TimeAway {
+  weekdays: List<Weekday>,
+  from: EnteredDay,
+  through: EnteredDay?,
+  dates: List<Day> = [],
+}
+
+spec fn TimeAway.covers(self, day: Day) -> Bool { @from <= day <= (@through else day) }
+
+spec fn TimeAway.has_weekday_of(self, day: Day) -> Bool {
+  calendar.weekday_of(day) is some(weekday) and @weekdays.has(weekday)
+}
 
 // `usual` is the child as they'd be with none of their times away.
 pub data Reading { times: List<TimeAway>, usual: Child }
 
 pub fn read(child: Child) -> Reading {
-  claim every time in result.times { is_an_absence(child, time.missed) }
+  claim every time in result.times { is_an_absence(child, time) }
 
   var times = List<TimeAway>(), usual = copy child, next: Day = 0
   while first_stop(usual, next) is some(from) {
@@ -27,10 +38,10 @@ pub fn read(child: Child) -> Reading {
     lasts_a_week = (visit else from + 7) >= from + 7
     if lasts_a_week or missed.weekdays.any(it => is_back(child, it.on_or_after(from))) {
       prove is_an_absence(child, missed)
-      restored = weekday_edits.with_visits(usual, missed)
+      restored = without(usual, missed)
       dates =
         usual.planned.keys().filter(it => child.planned.has(it) and not restored.planned.has(it))
-      times.push(TimeAway { missed, dates })
+      times.push(TimeAway { ..missed, dates })
       usual = restored
     }
 
@@ -40,15 +51,36 @@ pub fn read(child: Child) -> Reading {
   Reading { times, usual }
 }
 
+// Adds the visits that a time away misses, and takes away none.
+pub fn without(take child: Child, time: TimeAway) -> Child {
+  require child.is_enrolled
+  spec before = old child
+  claim weekday_edits.only_days_differ(before, result)
+  claim every day: Day {
+    result.wants(day) == (before.wants(day) or (time.covers(day) and time.has_weekday_of(day)))
+  }
+
+  for weekday in time.weekdays {
+    child = weekday_edits.with_weekday_during(child, weekday, true, time.from, time.through)
+
+    // The change that brought this weekday back now says nothing.
+    if time.through is some(last) {
+      child = weekday_edits.without_idle_change(child, weekday.on_or_after(last + 1))
+    }
+  }
+
+  child
+}
+
 // The period has no visit, and is the whole of that absence. So it has every date in the absence on
 // which the child came the week before, and each of its weekdays up to their next visit.
-pub spec fn is_an_absence(child: Child, missed: Request) -> Bool {
+pub spec fn is_an_absence(child: Child, missed: TimeAway) -> Bool {
   (every day: Day { not (missed.covers(day) and child.wants(day)) }) and every day: EnteredDay {
-    if (child.wants(day - 7) or (day >= missed.from and missed.asks_for(day)))
+    if (child.wants(day - 7) or (day >= missed.from and missed.has_weekday_of(day)))
         and every between in min(day, missed.from)..=max(day, missed.from) {
           not child.wants(between)
         } {
-      missed.covers(day) and missed.asks_for(day)
+      missed.covers(day) and missed.has_weekday_of(day)
     }
   }
 }
@@ -73,7 +105,7 @@ fn first_stop(child: Child, from: Day) -> EnteredDay? {
 }
 
 // The usual visits from `from` on that are before `visit`, as far as the calendar goes.
-fn missed_visits(usual: Child, from: EnteredDay, visit: Day?) -> Request {
+fn missed_visits(usual: Child, from: EnteredDay, visit: Day?) -> TimeAway {
   require usual.comes_on(from - 7) and from < (visit else from + 1)
   claim result.from == from
   claim every day: Day {
@@ -82,8 +114,8 @@ fn missed_visits(usual: Child, from: EnteredDay, visit: Day?) -> Request {
 
   claim every day: EnteredDay {
     if from <= day < (visit else day + 1)
-        and (result.asks_for(day) or (day < from + 7 and usual.wants(day - 7))) {
-      result.covers(day) and result.asks_for(day)
+        and (result.has_weekday_of(day) or (day < from + 7 and usual.wants(day - 7))) {
+      result.covers(day) and result.has_weekday_of(day)
     }
   }
 
@@ -97,7 +129,7 @@ fn missed_visits(usual: Child, from: EnteredDay, visit: Day?) -> Request {
     if calendar.weekday_of(day) is some(it) { prove it.on_or_after(from) == day }
   }
 
-  if visit is none { return Request { weekdays, from, through: none } }
+  if visit is none { return TimeAway { weekdays, from, through: none } }
   through = weekdays.map(it => it.on_or_after(last - 6)).max() else panic("`from` is one of them")
   prove every day in from..=last {
     if calendar.weekday_of(day) is some(it) and weekdays.has(it) { day <= through }
@@ -105,7 +137,7 @@ fn missed_visits(usual: Child, from: EnteredDay, visit: Day?) -> Request {
     if calendar.weekday_of(day) is some(it) { prove day <= it.on_or_after(last - 6) }
   }
 
-  Request { weekdays, from, through }
+  TimeAway { weekdays, from, through }
 }
 
 // Whether the weekday that's missed on `day` is back a week later. If that date is in an absence

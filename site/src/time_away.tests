@@ -5,10 +5,11 @@ import ./page_steps {
   cell, change_days, heads_at, is_marked, messages, open_school, open_small_school, planned,
   saved_roster, toggle_at,
 }
-import ./plan_lines { Line, in_english, listed }
+import ./plan_lines { PlanLine, in_english, listed }
+import ./weekday_edits { Request }
 
 // Nothing is planned before day 0, so every line is still to come then.
-fn all_lines(child: Child) -> List<Line> { plan_lines.to_come(child, 0) }
+fn all_lines(child: Child) -> List<PlanLine> { plan_lines.to_come(child, 0) }
 
 test "a time away is one line, until its last change has passed" {
   for today in ["2027-03-01", "2027-07-05", "2027-08-20"] {
@@ -79,8 +80,8 @@ fn Step.taken_by(self, child: Child) -> Child {
   }
 }
 
-fn is_covered(line: Line, date: Day) -> Bool {
-  line.kind is :away and line.from <= date <= (line.through else date)
+fn is_covered(line: PlanLine, date: Day) -> Bool {
+  line is :away(_) and line.from() <= date <= (line.through() else date)
 }
 
 test "an Away line has the whole of its absence, and removing it brings back just those visits" (
@@ -98,16 +99,16 @@ test "an Away line has the whole of its absence, and removing it brings back jus
     if not child.comes_on(date) and (child.comes_on(date - 7) or missed.has(date - 7)) {
       is_a_whole_week = every later in date..date + 7 { not child.comes_on(later) }
       is_same_absence = found.any(
-        line => line.kind is :away
-          and every it in min(date, line.from)..=max(date, line.from) { not child.comes_on(it) }
+        line => line is :away(_)
+          and every it in min(date, line.from())..=max(date, line.from()) { not child.comes_on(it) }
       )
       expect found.count(line => is_covered(line, date)) == Int(is_a_whole_week or is_same_absence)
       if is_same_absence { missed.push(date) }
     }
   }
 
-  for line in found.filter(it => it.kind is :away) {
-    expect missed.has(line.from) and missed.has(line.through else line.from)
+  for line in found.filter(it => it is :away(_)) {
+    expect missed.has(line.from()) and missed.has(line.through() else line.from())
     after = plan_lines.without(child, line)
     for date in first_day - 7..horizon {
       expect not (is_covered(line, date) and child.comes_on(date))
@@ -121,9 +122,11 @@ test "removing a line that drops weekdays brings them back from its date" (steps
   var child = enrolled("Cy", "2025-01-10")
   for step in steps { child = step.taken_by(child) }
   usual = read(child).usual
-  for line in all_lines(child).filter(it => it.kind is :drops and usual.comes_on(it.from - 7)) {
+  for line in all_lines(child) {
+    :change(change) = line else continue
+    if change.comes or not usual.comes_on(change.from - 7) { continue }
     after = plan_lines.without(child, line)
-    expect line.weekdays.all(weekday => after.comes_on(weekday.on_or_after(line.from)))
+    expect change.weekdays.all(weekday => after.comes_on(weekday.on_or_after(change.from)))
     expect not all_lines(after).has(line)
   }
 }
@@ -155,8 +158,8 @@ test "two times away are listed as entered, if the weekdays stay and one is a we
   }
 
   found = plan_lines.to_come(child, first_day)
-  expect found.all(line => line.kind is :away)
-  expect found.map(line => (line.from, line.through)) == expected
+  expect found.all(line => line is :away(_))
+  expect found.map(line => (line.from(), line.through())) == expected
 }
 
 test "removing a time away that has begun brings the child back, and reports an overflow"

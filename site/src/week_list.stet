@@ -12,7 +12,7 @@ import ./words
 const byte_order_mark = "\u{feff}"
 
 // `label` is a child's name or a total's, and `days` has a cell for each weekday.
-data Line { label: Text, days: List<Text> }
+data WeekLine { label: Text, days: List<Text> }
 
 // `shown` has, for each room, the children whose rows the table is showing under it.
 pub fn csv_text(roster: Roster, day: Day, shown: [List<Child>]) -> Text {
@@ -36,7 +36,7 @@ fn without_formula(name: Str) -> Text {
   if name.trim().bytes.first() is some('=' | '+' | '-' | '@') { "'{name}" } else { name }
 }
 
-fn room_lines(roster: Roster, room: Size, day: Day, shown: [Child]) -> List<Line> {
+fn room_lines(roster: Roster, room: Size, day: Day, shown: [Child]) -> List<WeekLine> {
   require room < roster.rooms.size
 
   // The rows that are showing keep their order. Then come all who arrive, once each, and the
@@ -68,7 +68,7 @@ fn arrives(child: Child, rooms: [Room], room: Size, day: Day) -> Bool {
   child.schedule(rooms).room_on(day) != room and child_line(child, rooms, room, day).days.has("x")
 }
 
-fn child_line(child: Child, rooms: [Room], room: Size, day: Day) -> Line {
+fn child_line(child: Child, rooms: [Room], room: Size, day: Day) -> WeekLine {
   claim result.label == child.name and result.days.size == 5
 
   // There's an x on just the dates that the child really comes to the room.
@@ -82,11 +82,11 @@ fn child_line(child: Child, rooms: [Room], room: Size, day: Day) -> Line {
     it => if child.is_enrolled and schedule.is_in(room, it.on_or_after(day)) { "x" } else { "" }
   )
 
-  Line { label: child.name, days }
+  WeekLine { label: child.name, days }
 }
 
 // These count the whole room, whichever of its children are listed.
-fn totals(roster: Roster, room: Size, day: Day) -> List<Line> {
+fn totals(roster: Roster, room: Size, day: Day) -> List<WeekLine> {
   require room < roster.rooms.size
   claim result.size == 3 and result.all(line => line.days.size == 5)
   claim result[0].label == "Heads" and result[1].label == "Spare" and result[2].label == "Teachers"
@@ -108,8 +108,8 @@ fn totals(roster: Roster, room: Size, day: Day) -> List<Line> {
   }
 
   [
-    Line { label: "Heads", days: loads.map(load => "{load.heads}") },
-    Line { label: "Spare", days: loads.map(load => "{load.spare}") },
-    Line { label: "Teachers", days: loads.map(load => "{load.teachers}") },
+    WeekLine { label: "Heads", days: loads.map(load => "{load.heads}") },
+    WeekLine { label: "Spare", days: loads.map(load => "{load.spare}") },
+    WeekLine { label: "Teachers", days: loads.map(load => "{load.teachers}") },
   ]
 }

@@ -1,6 +1,6 @@
 // The edits that the director can make to a child's weekdays. Each returns the child as changed.
 // `day` is the date that the table is set to.
-import ./calendar { Day, EnteredDay, Weekday, weekday_of }
+import ./calendar { Day, EnteredDay, Weekday, is_within, weekday_of }
 import ./child { Child }
 import ./plan
 import ./room { Room }
@@ -123,7 +123,7 @@ pub proof fn a_cell_does_not_reach_back(
 // Exactly these weekdays, from `from` through `through`, or for good.
 pub data Request { weekdays: List<Weekday>, from: EnteredDay, through: EnteredDay? }
 
-pub fn Request.covers(self, day: Day) -> Bool { @from <= day <= (@through else day) }
+pub fn Request.covers(self, day: Day) -> Bool { is_within(day, @from, @through) }
 
 pub spec fn Request.asks_for(self, day: Day) -> Bool {
   weekday_of(day) is some(weekday) and @weekdays.has(weekday)
@@ -152,34 +152,15 @@ pub fn with_days(take child: Child, request: Request) -> Child {
         }
     }
 
-    child = with_requested(child, request, weekday)
+    comes = request.weekdays.has(weekday)
+    child = with_weekday_during(child, weekday, comes, request.from, request.through)
   }
 
   child
 }
 
-// Adds the visits that a time away misses, and takes away none.
-pub fn with_visits(take child: Child, missed: Request) -> Child {
-  require child.is_enrolled
-  spec before = old child
-  claim only_days_differ(before, result)
-  claim every day: Day {
-    result.wants(day) == (before.wants(day) or (missed.covers(day) and missed.asks_for(day)))
-  }
-
-  for weekday in missed.weekdays {
-    child = with_requested(child, missed, weekday)
-
-    // The change that brought this weekday back now says nothing.
-    if missed.through is some(last) {
-      child = without_idle_change(child, weekday.on_or_after(last + 1))
-    }
-  }
-
-  child
-}
-
-fn without_idle_change(take child: Child, date: Day) -> Child {
+// Drops the change on `date`, if the child would come on the same days without it.
+pub fn without_idle_change(take child: Child, date: Day) -> Child {
   spec before = old child
   claim only_days_differ(before, result)
   claim every day: Day { result.wants(day) == before.wants(day) }
@@ -193,42 +174,49 @@ fn without_idle_change(take child: Child, date: Day) -> Child {
   rest
 }
 
-fn with_requested(child: Child, request: Request, weekday: Weekday) -> Child {
+// Turns one weekday on or off from `from` through `through`, or for good.
+pub fn with_weekday_during(
+  child: Child,
+  weekday: Weekday,
+  comes: Bool,
+  from: EnteredDay,
+  through: EnteredDay?,
+) -> Child {
   require child.is_enrolled
   claim only_days_differ(child, result)
   claim every day: Day {
     result.wants(day)
-      == if request.covers(day) and weekday_of(day) == weekday {
-        request.weekdays.has(weekday)
+      == if is_within(day, from, through) and weekday_of(day) == weekday {
+        comes
       } else {
         child.wants(day)
       }
   }
 
-  first = weekday.on_or_after(request.from)
-  if not request.covers(first) { return child }
+  first = weekday.on_or_after(from)
+  if not is_within(first, from, through) { return child }
   var changed = copy child
-  changed.planned.retain((date, _) => not (plan.reaches(first, date) and request.covers(date)))
+  changed.planned.retain(
+    (date, _) => not (plan.reaches(first, date) and is_within(date, from, through))
+  )
   prove every day: Day {
     if day < first or weekday_of(day) != weekday { changed.wants(day) == child.wants(day) }
   }
 
   prove every it: plan.ChangeDay {
-    request.covers(it) or child.planned.get(it) == changed.planned.get(it)
+    is_within(it, from, through) or child.planned.get(it) == changed.planned.get(it)
   }
 
-  changed = with_change(changed, first, request.weekdays.has(weekday))
+  changed = with_change(changed, first, comes)
   prove every day: Day {
-    if request.covers(day) and weekday_of(day) == weekday {
-      changed.wants(day) == request.weekdays.has(weekday)
-    }
+    if is_within(day, from, through) and weekday_of(day) == weekday { changed.wants(day) == comes }
   }
 
   prove every it: plan.ChangeDay {
-    request.covers(it) or child.planned.get(it) == changed.planned.get(it)
+    is_within(it, from, through) or child.planned.get(it) == changed.planned.get(it)
   }
 
-  last = request.through else return changed
+  last = through else return changed
   afterward = weekday.on_or_after(last + 1)
   changed = with_change(changed, afterward, child.comes_on(afterward))
   prove changed.wants(afterward) == child.wants(afterward)

@@ -3,7 +3,7 @@ import locale
 import ./calendar { Day, Weekday, date_of }
 import ./effects { DatedEdit }
 import ./forecast { Load }
-import ./plan_lines { Line }
+import ./plan_lines { PlanLine }
 import ./refusal { Refusal }
 import ./room { Room }
 import ./roster { Roster }
@@ -90,15 +90,11 @@ pub fn period(from: Day, last: Day?) -> Text {
 }
 
 // As in "Drops Tuesdays from Jun 8, 2027".
-pub fn planned(line: Line) -> Text {
-  days = if line.weekdays is [weekday] { "{weekday.label}s" } else { weekdays(line.weekdays) }
-  what = match line.kind {
-    :adds => "Adds {days}"
-    :drops => "Drops {days}"
-    :away => "Away"
-  }
-
-  "{what} {period(line.from, line.through)}"
+pub fn planned(line: PlanLine) -> Text {
+  when = period(line.from(), line.through())
+  :change(change) = line else return "Away {when}"
+  days = if change.weekdays is [weekday] { "{weekday.label}s" } else { weekdays(change.weekdays) }
+  "{if change.comes { "Adds" } else { "Drops" }} {days} {when}"
 }
 
 pub fn hold(trial: Trial) -> Text {
@@ -116,7 +112,7 @@ pub fn request(name: Str, asked: Request) -> Text {
 }
 
 // What else an edit would do, or "" if there's nothing.
-pub fn side_effects(dropped: [Line], first_changed_count: Day?) -> Text {
+pub fn side_effects(dropped: [PlanLine], first_changed_count: Day?) -> Text {
   var sentences = List<Text>()
   if not dropped.is_empty() {
     sentences.push("That removes what's planned: {dropped.map(planned).join("; ")}.")
