@@ -86,7 +86,6 @@ fn availability(child: Child) -> Text {
     else return "There's a place in {room} from {words.date(trial.stay.from)}, and in every room after it."
 
   problem = "That would overflow {words.room_on_day(store.rooms, clash)}."
-  later = openings.first_lasting_start(outlook.counts, trial.child.schedule(store.rooms))
-    else return problem
+  later = trial.later_start(outlook.counts) else return problem
   "{problem} There's a lasting place from {words.date(later)}."
 }

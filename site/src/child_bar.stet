@@ -88,11 +88,6 @@ fn advice_for(child: Child) -> Advice {
   }
 }
 
-fn better_start(child: Child, trial: Trial) -> Day? {
-  if child.is_enrolled or trial.clash is none { return none }
-  openings.first_lasting_start(outlook.counts, trial.child.schedule(store.rooms))
-}
-
 // By then the child may not fit the selected opening, which would hide their row.
 fn follow(child: Child, day: Day) {
   outlook.go_to(day)
@@ -126,7 +121,7 @@ view NextStep(child: Child) {
           }
         </span>
       }
-      if better_start(child, trial) is some(day) {
+      if trial.later_start(outlook.counts) is some(day) {
         <button class="link" on.click={follow(child, day)}>"Fits from {words.date(day)}"</button>
       }
     }

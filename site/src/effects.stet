@@ -5,29 +5,8 @@ import ./forecast { Forecast, Load }
 import ./room { Room }
 import ./roster { Roster }
 import ./schedule
-import ./trials { excess }
+import ./warnings { has_got_worse, is_first_overflow }
 import ./weekday_edits
-
-// A room is the same one if it has the same id, wherever it now stands. A new one had no excess.
-spec fn has_got_worse(before: Roster, after: Roster, room: Size, day: Day) -> Bool {
-  id = after.rooms.get(room)?.id else return false
-  was = before.rooms.find_where(it => it.id == id) else return excess(after, room, day) > 0
-  excess(after, room, day) > excess(before, was, day)
-}
-
-// With no warning, no room is further over its places from `today` on. A warning names the first
-// day that one is, and the youngest such room.
-pub spec fn is_first_overflow(before: Roster, after: Roster, today: Day, warning: Load?) -> Bool {
-  (warning is not some(named)
-      or (today <= named.day and has_got_worse(before, after, named.room, named.day)))
-    and every room: Size {
-      every day: Day {
-        if today <= day and has_got_worse(before, after, room, day) {
-          warning is some(load) and (load.day < day or (load.day == day and load.room <= room))
-        }
-      }
-    }
-}
 
 pub fn new_overflow(before: Roster, after: Roster, today: Day) -> Load? {
   claim is_first_overflow(before, after, today, result)

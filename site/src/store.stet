@@ -10,6 +10,7 @@ import ./refusal { Refusal }
 import ./roster { Roster }
 import ./sample
 import ./trials { Trial }
+import ./warnings
 
 const saved_key = "roster"
 
@@ -39,7 +40,7 @@ fn read_newest() {
 pub fn change<T, E>(today: Day, make_change: fn(edit Roster) -> T fails E | Refusal) -> (T, Load?)
     fails E | Refusal {
   claim if succeeds {
-    any save(was, now) returned _ { effects.is_first_overflow(was, now, today, result.1) }
+    any save(was, now) returned _ { warnings.is_first_overflow(was, now, today, result.1) }
   }
 
   read_newest()
@@ -53,7 +54,7 @@ pub fn change<T, E>(today: Day, make_change: fn(edit Roster) -> T fails E | Refu
 // The trial is made on the newest roster, so its warning is about the one that's saved.
 pub fn carry_out<E>(try_change: fn(Roster) -> Trial fails E | Refusal) -> Trial fails E | Refusal {
   claim if succeeds {
-    any save(was, now) returned _ { trials.is_true_warning(was, now, result.clash) }
+    any save(was, now) returned _ { warnings.is_true_warning(was, now, result.clash) }
   }
 
   read_newest()

@@ -4,10 +4,11 @@ import ./calendar { Day, EnteredDay, Weekday }
 import ./changes
 import ./child { Child }
 import ./forecast { Forecast, Load }
-import ./openings { Opening }
+import ./openings
 import ./refusal { Refusal }
 import ./roster { Roster }
 import ./schedule { Stay }
+import ./warnings { is_further_over, is_true_warning }
 import ./weekday_edits { Request }
 
 // A change to one child, the roster that it gives, and the first day that it overflows a room.
@@ -19,26 +20,6 @@ pub type Trial {
   pub readonly clash: Load?,
 }
   claim is_true_warning(@before, @after, @clash)
-
-// How many of a room's children have no place.
-pub spec fn excess(roster: Roster, room: Size, day: Day) -> Int {
-  max(0, roster.heads(room, day) - (roster.rooms.get(room)?.capacity else 0))
-}
-
-pub spec fn is_further_over(before: Roster, after: Roster, room: Size, day: Day) -> Bool {
-  excess(after, room, day) > excess(before, room, day)
-}
-
-// With no warning, no room is further over its places on any day. A warning names the first day
-// that one is, and that room.
-pub spec fn is_true_warning(before: Roster, after: Roster, warning: Load?) -> Bool {
-  (if warning is some(load) { is_further_over(before, after, load.room, load.day) } else { true })
-    and every room: Size {
-      every day: Day {
-        if is_further_over(before, after, room, day) { warning is some(load) and load.day <= day }
-      }
-    }
-}
 
 pub fn try_holding_back(roster: Roster, id: Int, day: Day) -> Trial {
   claim if succeeds { identical(result.before, roster) }
@@ -73,6 +54,14 @@ pub fn try_enrolling(roster: Roster, id: Int, day: Day) -> Trial {
   enrolled = changes.enrolled_from(child, roster, day)
   visit = enrolled.schedule(roster.rooms).first_visit(enrolled.start) else fail Refusal.no_weekdays
   try_replacing(roster, child, enrolled, visit)
+}
+
+// If this trial enrolls a child and overflows a room, the first later start that wouldn't.
+// `forecast` is that of the roster before it.
+pub fn Trial.later_start(self, forecast: Forecast) -> Day? {
+  was_waiting = @before.child(@child.id)?.is_enrolled == false
+  if not was_waiting or @clash is none { return none }
+  openings.first_lasting_start(forecast, @child.schedule(@before.rooms))
 }
 
 pub fn try_changing_days(roster: Roster, id: Int, request: Request, today: Day) -> Trial {
@@ -128,21 +117,21 @@ pub fn try_changing_days(roster: Roster, id: Int, request: Request, today: Day) 
 }
 
 // This is the child's room on `day`, and it's full without them.
-spec fn lacks_a_place(roster: Roster, id: Int, room: Size, day: Day) -> Bool {
+pub spec fn lacks_a_place(roster: Roster, id: Int, room: Size, day: Day) -> Bool {
   roster.child(id) is some(child)
     and child.belongs_to(roster.rooms, room, day)
     and not child.wants(day)
     and roster.heads(room, day) >= roster.rooms[room].capacity
 }
 
-spec fn would_overflow(roster: Roster, id: Int, request: Request, day: Day) -> Bool {
+pub spec fn would_overflow(roster: Roster, id: Int, request: Request, day: Day) -> Bool {
   request.covers(day)
     and request.asks_for(day)
     and any room: Size { lacks_a_place(roster, id, room, day) }
 }
 
 // A later Monday that the form would take as its "From", with no overflow left to come.
-spec fn is_fitting_monday(roster: Roster, id: Int, request: Request, monday: Day) -> Bool {
+pub spec fn is_fitting_monday(roster: Roster, id: Int, request: Request, monday: Day) -> Bool {
   monday > request.from
     and request.covers(monday)
     and calendar.weekday_of(monday) == :monday
@@ -264,182 +253,5 @@ fn try_replacing(roster: Roster, child: Child, changed: Child, day: Day) -> Tria
     child: changed,
     stay: changes.current_stay(changed, roster.rooms, day),
     clash,
-  }
-}
-
-// In their first week, a child who's offered an opening is in that room on the selected days, and
-// overflows no room.
-pub proof fn an_offer_is_good(opening: Opening, roster: Roster, child: Child, day: Day) {
-  require opening.room < roster.rooms.size and not opening.weekdays.is_empty()
-  require roster.child(child.id) is some(saved) and identical(saved, child)
-  claim if try_enrolling(roster, child.id, day) returns trial
-      and opening.fits(child, roster, Forecast(roster), day) returns true {
-    takes_the_opening(trial, opening, trial.child.start)
-      and if trial.clash is some(load) { load.day >= trial.child.start + 7 }
-  }
-
-  if try_enrolling(roster, child.id, day) returns trial
-      and opening.fits(child, roster, Forecast(roster), day) returns true {
-    first = changes.first_day(child, roster, day)
-    prove identical(trial.child, Child {
-      ..child,
-      is_enrolled: true,
-      start: trial.child.start,
-      asked_start: child.start,
-    }) and trial.child.start == first
-
-    prove every weekday in opening.weekdays {
-      child.belongs_to(roster.rooms, opening.room, weekday.on_or_after(first))
-        and child.wants(weekday.on_or_after(first))
-    }
-
-    prove takes_the_opening(trial, opening, first)
-    if trial.clash is some(load) {
-      prove trial.child.takes_a_place(roster.rooms, load.room, load.day)
-      prove child.belongs_to(roster.rooms, load.room, load.day) and child.wants(load.day)
-      prove roster.heads(load.room, load.day) >= roster.rooms[load.room].capacity
-      prove not openings.has_place(Forecast(roster), child.schedule(roster.rooms), load.day)
-    }
-  }
-}
-
-// Nobody is passed over. If enrolling a child would have them in that room on each selected day of
-// the table's week, and overflow nothing in their first week, they're offered the opening.
-pub proof fn nobody_is_passed_over(opening: Opening, roster: Roster, child: Child, day: Day) {
-  require opening.room < roster.rooms.size and not opening.weekdays.is_empty()
-  require roster.child(child.id) is some(saved) and identical(saved, child)
-  claim if try_enrolling(roster, child.id, day) returns trial
-      and takes_the_opening(trial, opening, day)
-      and (if trial.clash is some(load) { load.day >= trial.child.start + 7 })
-      and opening.fits(child, roster, Forecast(roster), day) returns is_offered {
-    is_offered
-  }
-
-  if try_enrolling(roster, child.id, day) returns trial
-      and takes_the_opening(trial, opening, day)
-      and (if trial.clash is some(load) { load.day >= trial.child.start + 7 } else { true }) {
-    first = changes.first_day(child, roster, day)
-    prove identical(trial.child, Child {
-      ..child,
-      is_enrolled: true,
-      start: trial.child.start,
-      asked_start: child.start,
-    }) and trial.child.start == first
-
-    prove every weekday in opening.weekdays {
-      first <= weekday.on_or_after(day)
-        and child.belongs_to(roster.rooms, opening.room, weekday.on_or_after(day))
-        and child.weekdays.has(weekday)
-    }
-
-    prove opening.is_right_age(child, roster, day)
-    prove every room in 0..roster.rooms.size {
-      every date in first..first + 7 {
-        if child.belongs_to(roster.rooms, room, date) and child.wants(date) {
-          roster.heads(room, date) < roster.rooms[room].capacity
-        }
-      }
-    } by {
-      if child.belongs_to(roster.rooms, room, date) and child.wants(date) {
-        prove trial.child.takes_a_place(roster.rooms, room, date)
-      }
-    }
-
-    prove every date in first..first + 7 {
-      openings.has_place(Forecast(roster), child.schedule(roster.rooms), date)
-    }
-  }
-}
-
-// The child is counted in that room on each selected weekday of the week that begins on `from`.
-spec fn takes_the_opening(trial: Trial, opening: Opening, from: Day) -> Bool {
-  every weekday in opening.weekdays {
-    trial.child.takes_a_place(trial.after.rooms, opening.room, weekday.on_or_after(from))
-  }
-}
-
-// Going to the date that "Fits from" names, and enrolling the child there, gives no warning.
-pub proof fn a_later_start_is_good(roster: Roster, id: Int, day: Day) {
-  claim if try_enrolling(roster, id, day) returns now
-      and openings.first_lasting_start(
-        Forecast(roster),
-        now.child.schedule(roster.rooms),
-      ) returns some(start)
-      and try_enrolling(roster, id, start) returns later {
-    later.child.start == start and later.clash is none
-  }
-
-  if try_enrolling(roster, id, day) returns now
-      and openings.first_lasting_start(
-        Forecast(roster),
-        now.child.schedule(roster.rooms),
-      ) returns some(start)
-      and try_enrolling(roster, id, start) returns later {
-    schedule = now.child.schedule(roster.rooms)
-    prove start >= now.child.start and calendar.weekday_of(start) is not none
-    prove later.child.start == start
-    if later.clash is some(load) {
-      prove later.child.takes_a_place(roster.rooms, load.room, load.day)
-      prove now.child.takes_a_place(roster.rooms, load.room, load.day)
-      prove openings.has_place(Forecast(roster), schedule, load.day)
-      prove roster.heads(load.room, load.day) < roster.rooms[load.room].capacity
-    }
-  }
-}
-
-// The form takes the Monday that its "Fits from" names, and gives no warning.
-pub proof fn a_later_monday_is_good(roster: Roster, id: Int, request: Request, today: Day) {
-  claim if first_fitting_monday(roster, id, request, today) returns some(monday) {
-    monday > request.from
-      and calendar.weekday_of(monday) == :monday
-      and not (try_changing_days(roster, id, Request { ..request, from: monday }, today) fails)
-  }
-
-  claim if first_fitting_monday(roster, id, request, today) returns some(monday)
-      and try_changing_days(roster, id, Request { ..request, from: monday }, today) returns later {
-    later.clash is none
-  }
-
-  if first_fitting_monday(roster, id, request, today) returns some(monday)
-      and try_changing_days(roster, id, Request { ..request, from: monday }, today) returns later
-      and later.clash is some(load) {
-    prove would_overflow(roster, id, request, load.day)
-  }
-}
-
-// If any later Monday would end the form's warning, it offers that one or an earlier one.
-pub proof fn no_monday_is_passed_over(
-  roster: Roster,
-  id: Int,
-  request: Request,
-  today: Day,
-  monday: EnteredDay,
-) {
-  require monday > request.from and calendar.weekday_of(monday) == :monday
-  claim if try_changing_days(roster, id, request, today) returns now
-      and try_changing_days(roster, id, Request { ..request, from: monday }, today) returns later
-      and now.clash is not none
-      and later.clash is none
-      and first_fitting_monday(roster, id, request, today) returns offer {
-    offer is some(offered) and offered <= monday
-  }
-
-  if try_changing_days(roster, id, request, today) returns now
-      and try_changing_days(roster, id, Request { ..request, from: monday }, today) returns later
-      and now.clash is some(load)
-      and later.clash is none {
-    prove would_overflow(roster, id, request, load.day)
-    prove every room: Size {
-      every day: Day {
-        not (day >= monday
-          and request.covers(day)
-          and request.asks_for(day)
-          and lacks_a_place(roster, id, room, day))
-      }
-    } by {
-      prove not is_further_over(roster, later.after, room, day)
-    }
-
-    prove is_fitting_monday(roster, id, request, monday)
   }
 }

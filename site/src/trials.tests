@@ -3,6 +3,7 @@ import test_tabs { css }
 import time { Date }
 import ./calendar { Weekday }
 import ./fixtures
+import ./openings { Opening }
 import ./page_steps { cell, figures, go_to, open_school, saved_roster }
 import ./plain_model {
   plain_clashes, plain_heads, plain_next_step, plain_room, plain_warning, today, weekday_number,
