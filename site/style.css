@@ -24,6 +24,7 @@
   --room: light-dark(#726a5d, #a8a092);
 }
 
+/* src/room_colors.stet lists these classes. Whatever isn't in a room keeps the gray above. */
 .room-0 { --room: light-dark(#a86508, #e9b25c); }
 .room-1 { --room: light-dark(#1f74a8, #74bbe8); }
 .room-2 { --room: light-dark(#7b52b8, #b99cec); }

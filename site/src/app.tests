@@ -128,6 +128,7 @@ test "the seventh room has the first one's color, wherever a room is drawn" {
   tab = open_school(roster)
   expect tab.texts(css("tbody.room-0 .heading strong")) == ["Infants", "Year 7"]
   expect tab.texts(css("tbody.room-5 .heading strong")) == ["Year 6"]
+  expect tab.texts(css("tbody:not([class]) .heading strong")) == ["Waiting list"]
   expect tab.texts(css(".year-rooms .room-0 b")) == ["Infants", "Year 7"]
   expect tab.count(in_row("Jo", css(".room-name.room-0, .mark.room-0"))) == 2
   tab.click("Rooms and limits")

@@ -7,6 +7,7 @@ import ./child { Child }
 import ./clock
 import ./outlook
 import ./plan_lines
+import ./room_colors
 import ./rows { Row }
 import ./store
 import ./words
@@ -63,7 +64,7 @@ view ScheduleCell(id: Int, field: Str) {
 }
 
 pub view RoomName(room: Size) {
-  <span class="room-name room-{room % 6}">{store.rooms[room].name}</span>
+  <span class="room-name {room_colors.class_of(room)}">{store.rooms[room].name}</span>
 }
 
 view NextMove(child: Child) {
@@ -108,7 +109,11 @@ view Attendance(child: Child, weekday: Weekday) {
   } else if child.is_enrolled and schedule.room_on(weekday.on_or_after(outlook.day)) is some(room) {
     name = store.rooms[room].name
     has_moved = schedule.room_on(outlook.day) != room
-    <span class="mark counted room-{room % 6}" role="img" aria-label="{weekday.label} in {name}">
+    <span
+      class="mark counted {room_colors.class_of(room)}"
+      role="img"
+      aria-label="{weekday.label} in {name}"
+    >
       if has_moved {
         <span data-tip="In {name} by then">"→{initial(name)}"</span>
       }

@@ -7,6 +7,7 @@ import ./effects
 import ./icon_button { IconButton }
 import ./refusal { Refusal }
 import ./room { Months, Room }
+import ./room_colors
 import ./room_drafts { Draft, Problem }
 import ./roster { spare_id }
 import ./saving { Outcome }
@@ -63,7 +64,7 @@ pub view RoomsDialog(on.close) {
       for i, draft in @drafts {
         <RoomFields
           draft={edit @drafts[i]}
-          number={i + 1}
+          position={i}
           can_remove={@drafts.size > 1}
           on.remove={@drafts.retain(it => it.id != draft.id)}
         />
@@ -105,8 +106,12 @@ fn room_today(child: Child, rooms: [Room]) -> Text {
   child.room_on(rooms, clock.today)?.name else "“Moved on”"
 }
 
-view RoomFields(edit draft: Draft, number: Int, can_remove: Bool, on.remove) {
-  <div class="room-fields room-{(number - 1) % 6}" role="group" aria-label="Room {number}">
+view RoomFields(edit draft: Draft, position: Size, can_remove: Bool, on.remove) {
+  <div
+    class="room-fields {room_colors.class_of(position)}"
+    role="group"
+    aria-label="Room {position + 1}"
+  >
     <label>"Name" <input value={edit @draft.name}/></label>
     <label>"Up to (months)" <input inputmode="numeric" value={edit @draft.until_months}/></label>
     <label>"Places" <input inputmode="numeric" value={edit @draft.capacity}/></label>

@@ -9,6 +9,7 @@ import ./headings { Heading }
 import ./keys
 import ./outlook
 import ./presses
+import ./room_colors
 import ./rows { Section }
 import ./sheet
 import ./store
@@ -71,7 +72,7 @@ view SectionRows(section: Section) {
   // allow(a11y): The handler only gives the focus back to the table after a click.
   <tbody
     id={sheet.id_of(section)}
-    class="room-{if section is :room(room) { room % 6 } else { -1 }}"
+    class={if section is :room(room) { some(room_colors.class_of(room)) } else { none }}
     on.click={if event.click_count > 0 { keep_the_keys() }}
   >
     <Heading section={section} group={@group} line={@line}/>

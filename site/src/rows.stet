@@ -31,7 +31,8 @@ pub fn section_of(child: Child, rooms: [Room], day: Day) -> Section {
 }
 
 // The table groups its rows by this number, and shows the groups in its order. While an opening is
-// selected, the waiting list comes straight after that room.
+// selected, the waiting list comes straight after that room. So the other sections take the even
+// numbers, which leaves an odd one for it after each, and none of theirs changes when it moves.
 pub fn Section.rank(self, rooms: [Room], opening: Opening?) -> Int {
   match self {
     :room(room) => 2 * room

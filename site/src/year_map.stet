@@ -3,6 +3,7 @@
 import ./calendar { Day, Weekday }
 import ./clock
 import ./outlook
+import ./room_colors
 import ./store
 import ./words
 
@@ -29,7 +30,7 @@ pub view YearMap() {
     </p>
     <div class="year-rooms" aria-hidden="true">
       for position, room in store.rooms {
-        <div class="room-{position % 6}">
+        <div class={room_colors.class_of(position)}>
           <b>{room.name}</b>
           <span>
             for weekday in Weekday.all { <span>{weekday.short.first_bytes(1)}</span> }
