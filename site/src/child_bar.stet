@@ -7,9 +7,9 @@ import ./actions
 import ./calendar { Day }
 import ./child { Child }
 import ./child_cells { RoomName }
-import ./choice
 import ./clock
 import ./commands
+import ./folds
 import ./icon_button { IconButton }
 import ./openings
 import ./outlook
@@ -91,7 +91,7 @@ fn advice_for(child: Child) -> Advice {
 // By then the child may not fit the selected opening, which would hide their row.
 fn follow(child: Child, day: Day) {
   outlook.go_to(day)
-  if outlook.opening is not none { choice.show_child(child.id) }
+  if outlook.opening is not none { folds.show_child(child.id) }
 }
 
 view NextStep(child: Child) {

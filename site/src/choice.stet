@@ -1,8 +1,6 @@
 // The row or heading that she chose. The cursor stays with it, and never passes to another child by
 // itself.
 import extra/data_table/cells { Cell }
-import ./folds
-import ./outlook
 import ./sheet
 
 live key_at_cursor: Text? =
@@ -41,21 +39,4 @@ task stay_with_her_choice {
     else panic("every row is under a heading")
   if @chosen_line != cell.line { sheet.cursor.go_to(Cell { ..cell, line }) }
   @last_key = @key_at_cursor
-}
-
-// Puts the cursor on a child's name, and undoes whatever was hiding their row.
-pub action show_child(id: Int) {
-  restart if running
-
-  outlook.clear_opening()
-  sheet.table.show(sheet.table.shown_query.unfiltered())
-  await next_draw()
-
-  position = sheet.table.records.find_where(row => row.id == id) else return
-  if sheet.cursor.groups.first_where(it => it.positions.has(position)) is some(group) {
-    folds.unfold(group)
-  }
-
-  move_cursor(Cell { line: sheet.cursor.lines.find(:row(position)) else return, column: 0 })
-  Window.focus(sheet.cursor.id)
 }

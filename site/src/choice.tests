@@ -67,3 +67,14 @@ test "until she chooses another, the cursor and the bar are on her child, or els
     expect tab.texts(css("tr:has([aria-selected=true]) .name")).join("") == expected
   }
 }
+
+// If the folds' tasks ran first, the cursor would wait on the heading of Toddlers.
+test "the cursor finds its heading before the opening's room unfolds" {
+  tab = open_small_school()
+  for control in [fold("Waiting list"), opening("Toddlers", "Tuesday"), cell("Gil", "name")] {
+    tab.click(control)
+  }
+
+  tab.click("Show everyone")
+  expect selected(tab) == "" and tab.texts(css(".has-cursor strong")) == ["Waiting list"]
+}

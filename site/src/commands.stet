@@ -4,9 +4,9 @@ import widgets/shortcuts { Command }
 import ./actions
 import ./add_dialog { AddDialog }
 import ./child { Child }
-import ./choice
 import ./clock
 import ./days_dialog { DaysDialog }
+import ./folds
 import ./outlook
 import ./rooms_dialog { RoomsDialog }
 import ./sheet
@@ -58,7 +58,7 @@ pub fn press(event: KeyEvent) -> ignorable Bool {
 
 fn show_new_child(id: Int) {
   @panel = none
-  choice.show_child(id)
+  folds.show_child(id)
 }
 
 pub view OpenPanel() {

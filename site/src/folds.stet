@@ -5,8 +5,11 @@
 // - Selecting an opening folds its room. Clearing it unfolds the room, even if she had folded it.
 // - Going to a child's row unfolds their section.
 //
-// The grid keeps which groups are folded now, and this file keeps why.
+// The grid keeps which groups are folded now, and this file keeps why. It imports choice.stet, so
+// its tasks run after that file's, and the cursor has found its place before any rows move.
 import extra/data_table { Group }
+import extra/data_table/cells { Cell }
+import ./choice
 import ./outlook
 import ./sheet
 
@@ -43,7 +46,7 @@ fn count_as_hers(group: Group) {
 }
 
 // Unfolds the group, and keeps it so when a search is cleared.
-pub fn unfold(group: Group) {
+fn unfold(group: Group) {
   @folded_after_search.retain(it => it.name != group.name)
   sheet.cursor.set_folded(group, false)
 }
@@ -82,4 +85,21 @@ task make_way_for_the_waiting_list {
 
   await next_draw()
   sheet.scroll_to(:waiting)
+}
+
+// Puts the cursor on a child's name, and undoes whatever was hiding their row.
+pub action show_child(id: Int) {
+  restart if running
+
+  outlook.clear_opening()
+  sheet.table.show(sheet.table.shown_query.unfiltered())
+  await next_draw()
+
+  position = sheet.table.records.find_where(row => row.id == id) else return
+  if sheet.cursor.groups.first_where(it => it.positions.has(position)) is some(group) {
+    unfold(group)
+  }
+
+  choice.move_cursor(Cell { line: sheet.cursor.lines.find(:row(position)) else return, column: 0 })
+  Window.focus(sheet.cursor.id)
 }

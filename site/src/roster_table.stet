@@ -112,3 +112,14 @@ fn why_no_rows(section: Section) -> Str {
 fn keep_the_keys() {
   if sheet.cursor.editing is none { Window.focus(sheet.cursor.id) }
 }
+
+// An edit can still be open when the date changes, as at midnight. It's dropped only if it can't be
+// read. Its row may have moved to another room, where the field needs the focus again.
+task carry_an_edit_over {
+  restart on outlook.day
+
+  editing = sheet.cursor.editing else return
+  if editing.problem is not none { return sheet.cursor.cancel() }
+  await next_draw()
+  Window.focus(sheet.cursor.editor_id)
+}

@@ -57,14 +57,3 @@ pub fn group_of(section: Section) -> Size? {
   name = "{section.rank(store.rooms, outlook.opening)}"
   @cursor.groups.find_where(group => group.name == name)
 }
-
-// An edit can still be open when the date changes, as at midnight. It's dropped only if it can't be
-// read. Its row may have moved to another room, where the field needs the focus again.
-task carry_an_edit_over {
-  restart on outlook.day
-
-  editing = @cursor.editing else return
-  if editing.problem is not none { return @cursor.cancel() }
-  await next_draw()
-  Window.focus(@cursor.editor_id)
-}
