@@ -1,4 +1,4 @@
-import test_tabs { css, in_row, open_tab }
+import test_tabs { css, in_row, open_blank_tab, open_tab, wait }
 import ./fixtures
 import ./page_steps {
   cell, figures, go_to, messages, open_school, open_small_school, opening, planned, sections,
@@ -115,6 +115,31 @@ test "in the sample, a parent who asks for Tuesdays and Thursdays in Toddlers is
   tab.click(cell("Nora Castillo", "name"))
   expect tab.is_visible("Enroll from Apr 26, 2027")
   expect tab.is_visible("There's a place in every room on the way.")
+}
+
+test "README.md's example runs as it's told, on any day of the week" {
+  set_time_limit(120s)
+  days_gone = each(0..7)
+  tab = open_blank_tab()
+  wait(24h * days_gone)
+  tab.visit("/")
+  expect tab.value("Show the roster on") == "2027-03-0{1 + days_gone}"
+  at_first = tab.texts(css(".figures"))
+  for weekday in ["Tuesday", "Thursday"] { tab.click(opening("Toddlers", weekday)) }
+  expect tab.has_text(css(".opening"), "Toddlers on Tue and Thu: full on")
+  expect tab.is_visible("12 waiting · 4 the right age · 0 whose days fit")
+  tab.click("Opens up Apr 26, 2027")
+  expect tab.is_visible("Toddlers on Tue and Thu: stays free")
+  expect sections(tab)[2] == "Waiting list: Nora Castillo"
+  tab.click(cell("Nora Castillo", "name"))
+  expect tab.is_visible("There's a place in every room on the way.")
+  tab.click("Enroll from Apr 26, 2027")
+  expect tab.has_text(css("tbody.room-1"), "Nora Castillo")
+  spare = tab.texts(css("tbody.room-1 .heading td .spare"))
+  expect spare[1] == "full" and spare[3] == "full"
+  tab.click("Back to today")
+  expect sections(tab).has("Starting later: Nora Castillo")
+  expect tab.texts(css(".figures")) == at_first
 }
 
 test "the seventh room has the first one's color, wherever a room is drawn" {
