@@ -104,19 +104,6 @@ test "in the sample school, each headcount is the number of that room's marks in
   }
 }
 
-test "in the sample, a parent who asks for Tuesdays and Thursdays in Toddlers is found a place" {
-  tab = open_tab("/")
-  for weekday in ["Tuesday", "Thursday"] { tab.click(opening("Toddlers", weekday)) }
-  expect tab.texts(css(".opening > *"))
-    == ["Toddlers on Tue and Thu: full on Mar 2", "12 waiting · 4 the right age · 0 whose days fit"]
-  tab.click("Opens up Apr 26, 2027")
-  expect tab.is_visible("Toddlers on Tue and Thu: stays free")
-  expect sections(tab)[2] == "Waiting list: Nora Castillo"
-  tab.click(cell("Nora Castillo", "name"))
-  expect tab.is_visible("Enroll from Apr 26, 2027")
-  expect tab.is_visible("There's a place in every room on the way.")
-}
-
 test "README.md's example runs as it's told, on any day of the week" {
   set_time_limit(120s)
   days_gone = each(0..7)
@@ -126,8 +113,10 @@ test "README.md's example runs as it's told, on any day of the week" {
   expect tab.value("Show the roster on") == "2027-03-0{1 + days_gone}"
   at_first = tab.texts(css(".figures"))
   for weekday in ["Tuesday", "Thursday"] { tab.click(opening("Toddlers", weekday)) }
-  expect tab.has_text(css(".opening"), "Toddlers on Tue and Thu: full on")
-  expect tab.is_visible("12 waiting · 4 the right age · 0 whose days fit")
+  expect tab.texts(css(".opening > *")) == [
+    "Toddlers on Tue and Thu: full on Mar {[2, 2, 4, 4, 9, 9, 9][days_gone]}",
+    "12 waiting · 4 the right age · 0 whose days fit",
+  ]
   tab.click("Opens up Apr 26, 2027")
   expect tab.is_visible("Toddlers on Tue and Thu: stays free")
   expect sections(tab)[2] == "Waiting list: Nora Castillo"
